@@ -98,3 +98,15 @@ pub proof fn no_walk_is_shorter(ways: [Way?], streets: [Street], walk: [Int], go
     no_walk_is_shorter(ways, streets, walk[..walk.size - 1], streets[last].other_end(goal))
   }
 }
+
+// The streets that a corner's way follows, from the square.
+pub spec fn walk_to(goal: Int, ways: [Way?], streets: [Street]) -> [Int] {
+  require are_ways(ways, streets), 0 <= goal < ways.size
+  decreases ways[goal]?.meters else 0
+  claim if ways[goal] is some(way) {
+    is_walk(result, streets, goal) and length_of(result, streets) == way.meters
+  }
+
+  step = ways[goal]?.last else return []
+  walk_to(step.from, ways, streets) + [step.street]
+}
