@@ -86,6 +86,11 @@ pub fn Routes.new(streets: [Street], residents: [Size], stretch: Stretch) -> Rou
   Routes { streets, residents, stretch, shortest, ways: shortest, arriving, unmerged_meters }
 }
 
+// The street by which singers come to a corner, if any do.
+pub fn Routes.street_into(self, corner: Size) -> Size? {
+  if @arriving[corner] > 0 { @ways[corner]?.last?.street } else { none }
+}
+
 pub fn Routes.meters_used(self) -> Int {
   claim result == trodden_meters(@ways, @arriving, @streets)
 

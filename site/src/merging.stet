@@ -1,0 +1,186 @@
+// The search for company. It looks for a branch that could hang from a neighbor by a link that's
+// shorter than the street that it has to itself. It only proposes: Routes decides.
+import ./routes { Routes, Stretch }
+import ./streets { Street, are_within, square }
+
+pub const stretch_step = 5
+const most_streets_in_link = 5
+
+// The routes for a town, or none if somebody has no way home.
+pub fn plan(streets: [Street], residents: [Size], stretch: Stretch) -> Routes? {
+  require residents.size > 0, are_within(streets, residents.size)
+  claim if result is some(routes) {
+    routes.streets == streets and routes.residents == residents and routes.stretch == stretch
+  }
+
+  var routes = try Routes(streets, residents, stretch)
+  exits = open_exits(streets, residents.size)
+
+  // Small detours are tried first, so that a greedy merge doesn't use up everyone's patience. It
+  // also means that each step up in the stretch starts from the routes of the step below.
+  for step in 0..=stretch.ceil_div(stretch_step) {
+    while merge_where_possible(edit routes, exits, min(step * stretch_step, stretch)) {}
+  }
+
+  routes
+}
+
+// The open streets at each corner.
+fn open_exits(streets: [Street], corner_count: Size) -> List<List<Size>> {
+  var exits = List.filled(corner_count, List<Size>())
+  for index, street in streets {
+    if street.is_open {
+      exits[street.a].push(index)
+      exits[street.b].push(index)
+    }
+  }
+
+  exits
+}
+
+// Visits each corner once, and returns whether anything was merged.
+fn merge_where_possible(edit routes: Routes, exits: [List<Size>], stretch: Int) -> Bool {
+  claim routes.streets == old routes.streets, routes.residents == old routes.residents
+  claim routes.stretch == old routes.stretch
+
+  var tree = Tree.of(routes, stretch), has_merged = false
+  for corner in 0..exits.size {
+    if routes.arriving[corner] == 0 { continue }
+    merges = links_from(corner, routes, exits).filter_map(link => tree.best_merge(link))
+    best = merges.max_by(merge => merge.saving) else continue
+    if routes.try_merge(best.streets(routes)) {
+      tree = Tree.of(routes, stretch)
+      has_merged = true
+    }
+  }
+
+  has_merged
+}
+
+// A way between two corners of the procession, by streets that nobody walks yet.
+data Link { start: Size, end: Size, streets: List<Size> = [], meters: Int = 0 }
+
+fn links_from(start: Size, routes: Routes, exits: [List<Size>]) -> List<Link> {
+  var links = List<Link>(), unfinished: List<Link> = [Link { start, end: start }]
+  while unfinished.pop() is some(link) {
+    for index in exits[link.end] {
+      if link.streets.has(index) or is_walked(index, routes) { continue }
+      street = routes.streets[index]
+      longer = Link {
+        start,
+        end: street.other_end(link.end),
+        streets: link.streets + [index],
+        meters: link.meters + street.meters,
+      }
+
+      if routes.arriving[longer.end] > 0 {
+        links.push(longer)
+      } else if longer.streets.size < most_streets_in_link {
+        unfinished.push(longer)
+      }
+    }
+  }
+
+  links
+}
+
+fn is_walked(index: Size, routes: Routes) -> Bool {
+  street = routes.streets[index]
+  routes.street_into(street.a) == index or routes.street_into(street.b) == index
+}
+
+// The procession takes the link, and gives up the street that leads into the corner `cut`.
+data Merge { link: Link, cut: Size, saving: Int }
+
+fn Merge.streets(self, routes: Routes) -> List<Size> {
+  var streets = @link.streets.reversed()
+  for corner in 0..routes.ways.size {
+    if corner != @cut and routes.street_into(corner) is some(index) { streets.push(index) }
+  }
+
+  streets
+}
+
+// What the search needs to know about a corner. `patience` is how many more meters the people who
+// live there would walk, and `branch_patience` is the least of anyone who passes through.
+data Fork {
+  parent: Size,
+  children: List<Size> = [],
+  meters: Int,
+  singers: Int,
+  patience: Int,
+  branch_patience: Int = Int.max_value(),
+}
+
+type Tree { forks: List<Fork> }
+
+fn Tree.of(routes: Routes, stretch: Int) -> Tree {
+  var forks = List.filled_by(routes.ways.size, corner => {
+    meters = routes.ways[corner]?.meters else 0
+    longest = (routes.shortest[corner]?.meters else 0) * (100 + stretch) / 100
+    Fork {
+      parent: routes.ways[corner]?.last?.from else square,
+      meters,
+      singers: routes.arriving[corner],
+      patience: if routes.residents[corner] > 0 { longest - meters } else { Int.max_value() },
+    }
+  })
+
+  for corner in 1..forks.size {
+    if forks[corner].singers > 0 { forks[forks[corner].parent].children.push(corner) }
+    patience = forks[corner].patience
+    var at = corner
+    while forks[at].branch_patience > patience {
+      forks[at].branch_patience = patience
+      at = forks[at].parent
+    }
+  }
+
+  Tree { forks }
+}
+
+// The link closes a loop, and cutting any street between its start and the top of that loop makes a
+// tree again. Those who live between the start and the cut are then reached from the other side.
+fn Tree.best_merge(self, link: Link) -> Merge? {
+  top = @last_shared_corner(link.start, link.end)
+  (start_was, start_is) = (@forks[link.start].meters, @forks[link.end].meters + link.meters)
+  var best: Merge? = none, cut = link.start, below: Size? = none
+  while cut != top {
+    was = @forks[cut].meters
+    if start_is + (start_was - was) - was > @patience_beside(cut, below) { break }
+    saving = @meters_of_its_own(cut, top) - link.meters
+    if saving > (best?.saving else 0) { best = Merge { link, cut, saving } }
+    (cut, below) = (@forks[cut].parent, cut)
+  }
+
+  best
+}
+
+fn Tree.last_shared_corner(self, one: Size, other: Size) -> Size {
+  var a = one, b = other
+  while a != b {
+    if @forks[a].meters > @forks[b].meters { a = @forks[a].parent } else { b = @forks[b].parent }
+  }
+
+  a
+}
+
+// The least patience at a corner and in the branches that leave it, apart from one.
+fn Tree.patience_beside(self, corner: Size, left_out: Size?) -> Int {
+  var least = @forks[corner].patience
+  for child in @forks[corner].children {
+    if child != left_out { least = min(least, @forks[child].branch_patience) }
+  }
+
+  least
+}
+
+// How far a corner's singers have come with no other company, counting no higher than `top`.
+fn Tree.meters_of_its_own(self, corner: Size, top: Size) -> Int {
+  var from = @forks[corner].parent
+  while from != top and @forks[from].singers == @forks[corner].singers {
+    from = @forks[from].parent
+  }
+
+  @forks[corner].meters - @forks[from].meters
+}
