@@ -1,0 +1,174 @@
+// Lays out a town's corners, streets, bridges and alleys from a seed.
+import math { tau }
+import random { Rng }
+import shading { Vec2, direction, vec2 }
+import ./land {
+  Land, between, distance_to_line, river_half_width, square_radius, town_middle, town_reach,
+}
+import ./streets { Street, square }
+import ./ways { shortest_ways }
+
+const square_exits = 7
+const quay_spacing: F32 = 32
+const longest_street: F32 = 62
+
+const bridge_names: List<Text> = ["Mill", "Goose", "Market", "Chapel", "Ferry"]
+
+const alley_names: List<Text> = [
+  "Candle", "Holly", "Pudding", "Robin", "Chestnut", "Ivy", "Mitten", "Cinder", "Plum", "Wren",
+  "Bell", "Ginger",
+]
+
+pub type GateKind = bridge | alley
+
+// A street that the viewer can open and close.
+pub data Gate { kind: GateKind, name: Text, street: Size }
+
+// In a new town every bridge is open, and every alley is shut.
+pub data Town {
+  land: Land,
+  corners: List<Vec2>,
+  streets: List<Street> = [],
+  gates: List<Gate> = [],
+}
+
+pub fn Town.new(edit rng: Rng) -> Town {
+  var town = Town { land: Land(edit rng), corners: [Vec2.zero()] }
+  town.add_square(between(edit rng, 0, tau))
+  crossings = town.add_quays()
+  town.scatter_corners(edit rng)
+  unbuilt = town.build_streets()
+  town.build_bridges(crossings)
+  town.build_alleys(unbuilt)
+  town
+}
+
+pub fn Town.ends_of(self, street: Street) -> (Vec2, Vec2) {
+  (@corners[street.a], @corners[street.b])
+}
+
+pub fn Town.middle_of(self, street: Street) -> Vec2 {
+  @corners[street.a].mix(@corners[street.b], 0.5)
+}
+
+fn Town.street_between(self, a: Size, b: Size) -> Street {
+  Street { a, b, meters: (@corners[a] - @corners[b]).length().round().to_int_clamped(1, 1000) }
+}
+
+// ## Corners
+
+fn Town.add_square(edit self, turn: F32) {
+  for exit in 0..square_exits {
+    @corners.push(direction(turn + F32(exit) * tau / F32(square_exits)) * square_radius)
+    @streets.push(@street_between(square, @corners.size - 1))
+  }
+}
+
+// Puts corners in pairs that face each other over the river, and returns the bridges that could
+// join them, from west to east.
+fn Town.add_quays(edit self) -> List<Street> {
+  var crossings = List<Street>(), x = -town_reach.x
+  while x < town_reach.x {
+    (middle, downstream) = (@land.river_at(x), @land.downstream(x))
+    to_bank = downstream.perpendicular() * (river_half_width + 9)
+    if @land.remoteness(middle) < 0.95 {
+      @corners.extend([middle + to_bank, middle - to_bank])
+      crossings.push(@street_between(@corners.size - 2, @corners.size - 1))
+    }
+
+    x += quay_spacing * downstream.x
+  }
+
+  crossings
+}
+
+fn Town.scatter_corners(edit self, edit rng: Rng) {
+  for _ in 0..5000 {
+    at = town_middle + town_reach * vec2(between(edit rng, -1, 1), between(edit rng, -1, 1))
+    is_dry = @land.south_of_river(at).abs() > river_half_width + 24
+    if not is_dry or at.length() < square_radius + 16 or @land.remoteness(at) > 1 { continue }
+    if @corners.all(corner => (corner - at).length_squared() > 22 * 22) { @corners.push(at) }
+  }
+}
+
+// ## Streets
+
+// Builds the shortest streets first, and each only if the way round is much longer. That leaves
+// blocks with room for houses. It returns the streets that weren't needed.
+fn Town.build_streets(edit self) -> List<Street> {
+  var unbuilt = List<Street>(), exits = List.filled(@corners.size, List<Street>())
+  for street in @possible_streets().sorted_by(street => street.meters) {
+    if @has_way_within(street.meters * 5 / 2, street.a, street.b, exits) {
+      unbuilt.push(street)
+    } else {
+      @streets.push(street)
+      exits[street.a].push(street)
+      exits[street.b].push(street)
+    }
+  }
+
+  unbuilt
+}
+
+// Two corners can be joined if no other lies in the circle that they span, so streets never cross.
+fn Town.possible_streets(self) -> List<Street> {
+  var possible = List<Street>()
+  for a in 1..@corners.size {
+    from = @corners[a]
+    nearby = @corners.filter(corner => (corner - from).length_squared() < longest_street.powi(2))
+    for b in a + 1..@corners.size {
+      to = @corners[b]
+      if (to - from).length_squared() >= longest_street.powi(2) { continue }
+      if @land.south_of_river(from) * @land.south_of_river(to) < 0 { continue }
+      if @land.south_of_river(from.mix(to, 0.5)).abs() < river_half_width + 5 { continue }
+      if distance_to_line(Vec2.zero(), from, to) < square_radius - 2 { continue }
+      if nearby.all(other => (from - other).dot(to - other) >= 0) {
+        possible.push(@street_between(a, b))
+      }
+    }
+  }
+
+  possible
+}
+
+fn Town.has_way_within(self, meters: Int, from: Size, to: Size, exits: [List<Street>]) -> Bool {
+  if F32(meters) < (@corners[from] - @corners[to]).length() { return false }
+  from == to
+    or exits[from].any(
+      street => @has_way_within(meters - street.meters, street.other_end(from), to, exits)
+    )
+}
+
+// ## Gates
+
+fn Town.add_gate(edit self, kind: GateKind, name: Str, street: Street) {
+  @gates.push(Gate { kind, name, street: @streets.size })
+  @streets.push(Street { ..street, is_open: kind == :bridge })
+}
+
+fn Town.build_bridges(edit self, crossings: [Street]) {
+  for k, name in bridge_names {
+    @add_gate(
+      :bridge,
+      "{name} Bridge",
+      crossings[(2 * k + 1) * crossings.size / (2 * bridge_names.size)],
+    )
+  }
+}
+
+// The alleys are the best short cuts that weren't built, so that opening one is worth trying.
+fn Town.build_alleys(edit self, unbuilt: [Street]) {
+  ways = shortest_ways(@corners.size, @streets, List.filled_by(@streets.size, index => index))
+  meters = ways.map(way => way?.meters else 0)
+  best_first =
+    unbuilt.sorted_by(street => street.meters - (meters[street.a] - meters[street.b]).abs())
+  for name in alley_names {
+    alley = best_first.first_where(street => @has_room_for_gate(@middle_of(street))) else return
+    @add_gate(:alley, "{name} Alley", alley)
+  }
+}
+
+fn Town.has_room_for_gate(self, at: Vec2) -> Bool {
+  @land.remoteness(at) < 0.8
+    and @gates.all(gate => (@middle_of(@streets[gate.street]) - at).length() > 70)
+}

@@ -1,0 +1,42 @@
+import random
+
+pub fn town_from(seed: Int) -> Town {
+  var rng = random.new(seed)
+  Town(edit rng)
+}
+
+fn cross_each_other(one: (Vec2, Vec2), other: (Vec2, Vec2)) -> Bool {
+  separates(one, other) and separates(other, one)
+}
+
+fn separates(line: (Vec2, Vec2), points: (Vec2, Vec2)) -> Bool {
+  along = line.1 - line.0
+  along.cross(points.0 - line.0) * along.cross(points.1 - line.0) < 0
+}
+
+test "any one bridge is enough to reach every corner" {
+  town = town_from(each(0..20))
+  for bridge in town.gates.filter(gate => gate.kind == :bridge) {
+    chosen = List
+      .filled_by(town.streets.size, index => Size(index))
+      .filter(index => index == bridge.street or town.gates.all(gate => gate.street != index))
+    expect shortest_ways(town.corners.size, town.streets, chosen).all(way => way is not none)
+  }
+}
+
+test "only bridges cross the river, and no street crosses another" {
+  town = town_from(each(0..5))
+  for index, street in town.streets {
+    (from, to) = town.ends_of(street)
+    is_bridge = town.gates.any(gate => gate.street == index and gate.kind == :bridge)
+    expect is_bridge == (town.land.south_of_river(from) * town.land.south_of_river(to) < 0)
+    expect not town.streets.any(other => cross_each_other((from, to), town.ends_of(other)))
+  }
+}
+
+test "a town has five open bridges and twelve shut alleys" {
+  town = town_from(each(0..20))
+  expect town.gates.count(gate => gate.kind == :bridge and town.streets[gate.street].is_open) == 5
+  expect town.gates.count(gate => gate.kind == :alley and not town.streets[gate.street].is_open)
+    == 12
+}
