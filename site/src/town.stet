@@ -1,7 +1,7 @@
 // Lays out a town's corners, streets, bridges and alleys from a seed.
 import math { tau }
 import random { Rng }
-import shading { Vec2, direction, vec2 }
+import shading { Vec2, direction, smoothstep, vec2 }
 import ./land {
   Land, between, distance_to_line, river_half_width, square_radius, town_middle, town_reach,
 }
@@ -49,6 +49,16 @@ pub fn Town.ends_of(self, street: Street) -> (Vec2, Vec2) {
 
 pub fn Town.middle_of(self, street: Street) -> Vec2 {
   @corners[street.a].mix(@corners[street.b], 0.5)
+}
+
+pub fn Town.gate_on(self, index: Size) -> read Gate? {
+  @gates.first_where(gate => gate.street == index)
+}
+
+// Streets widen toward the square, where the crowd is thickest.
+pub fn Town.half_width_of(self, index: Size) -> F32 {
+  if @gate_on(index)?.kind == :alley { return 2.8 }
+  3.4 + smoothstep(330, 40, @middle_of(@streets[index]).length()) * 2.2
 }
 
 fn Town.street_between(self, a: Size, b: Size) -> Street {

@@ -1,0 +1,30 @@
+import random
+import ./land { distance_to_line }
+
+pub fn built_town(seed: Int) -> (Town, List<House>) {
+  var rng = random.new(seed)
+  town = Town(edit rng)
+  var plots = Plots(town)
+  houses = build_houses(town, edit plots, edit rng)
+  (town, houses)
+}
+
+test "no house stands in a street, or on another" {
+  (town, houses) = built_town(each(0..3))
+  expect houses.size > 1000
+  for k, house in houses {
+    expect houses[..k].all(other => (other.at - house.at).length() > 4.5)
+    for street in town.streets {
+      (from, to) = town.ends_of(street)
+      expect corners_of(house.plot()).all(at => distance_to_line(at, from, to) > 2)
+    }
+  }
+}
+
+test "every door is a short way from its corner, and faces it" {
+  (town, houses) = built_town(each(0..3))
+  for house in houses {
+    to_corner = town.corners[house.corner] - house.door()
+    expect to_corner.length() < 33 and to_corner.dot(house.facing) > 0
+  }
+}
