@@ -37,9 +37,9 @@ pub fn Town.new(edit rng: Rng) -> Town {
   town.add_square(between(edit rng, 0, tau))
   crossings = town.add_quays()
   town.scatter_corners(edit rng)
-  unbuilt = town.build_streets()
+  town.build_streets()
   town.build_bridges(crossings)
-  town.build_alleys(unbuilt)
+  town.shut_alleys()
   town
 }
 
@@ -104,20 +104,15 @@ fn Town.scatter_corners(edit self, edit rng: Rng) {
 // ## Streets
 
 // Builds the shortest streets first, and each only if the way round is much longer. That leaves
-// blocks with room for houses. It returns the streets that weren't needed.
-fn Town.build_streets(edit self) -> List<Street> {
-  var unbuilt = List<Street>(), exits = List.filled(@corners.size, List<Street>())
+// blocks with room for houses.
+fn Town.build_streets(edit self) {
+  var exits = List.filled(@corners.size, List<Street>())
   for street in @possible_streets().sorted_by(street => street.meters) {
-    if @has_way_within(street.meters * 5 / 2, street.a, street.b, exits) {
-      unbuilt.push(street)
-    } else {
-      @streets.push(street)
-      exits[street.a].push(street)
-      exits[street.b].push(street)
-    }
+    if @has_way_within(street.meters * 5 / 2, street.a, street.b, exits) { continue }
+    @streets.push(street)
+    exits[street.a].push(street)
+    exits[street.b].push(street)
   }
-
-  unbuilt
 }
 
 // Two corners can be joined if no other lies in the circle that they span, so streets never cross.
@@ -151,34 +146,43 @@ fn Town.has_way_within(self, meters: Int, from: Size, to: Size, exits: [List<Str
 
 // ## Gates
 
-fn Town.add_gate(edit self, kind: GateKind, name: Str, street: Street) {
-  @gates.push(Gate { kind, name, street: @streets.size })
-  @streets.push(Street { ..street, is_open: kind == :bridge })
-}
-
 fn Town.build_bridges(edit self, crossings: [Street]) {
   for k, name in bridge_names {
-    @add_gate(
-      :bridge,
-      "{name} Bridge",
-      crossings[(2 * k + 1) * crossings.size / (2 * bridge_names.size)],
-    )
+    @gates.push(Gate { kind: :bridge, name: "{name} Bridge", street: @streets.size })
+    @streets.push(crossings[(2 * k + 1) * crossings.size / (2 * bridge_names.size)])
   }
 }
 
-// The alleys are the best short cuts that weren't built, so that opening one is worth trying.
-fn Town.build_alleys(edit self, unbuilt: [Street]) {
-  ways = shortest_ways(@corners.size, @streets, List.filled_by(@streets.size, index => index))
-  meters = ways.map(way => way?.meters else 0)
-  best_first =
-    unbuilt.sorted_by(street => street.meters - (meters[street.a] - meters[street.b]).abs())
+// The streets that would be most missed become the alleys, so that opening one is worth trying.
+fn Town.shut_alleys(edit self) {
+  all = List.filled_by(@streets.size, index => Size(index))
+  walks_without = all.map(index => @total_walk(all.filter(other => other != index)))
+  most_missed = all.sorted_by(index => -walks_without[index])
   for name in alley_names {
-    alley = best_first.first_where(street => @has_room_for_gate(@middle_of(street))) else return
-    @add_gate(:alley, "{name} Alley", alley)
+    index = most_missed.first_where(index => @could_be_alley(index)) else return
+    @gates.push(Gate { kind: :alley, name: "{name} Alley", street: index })
+    @streets[index].is_open = false
   }
 }
 
-fn Town.has_room_for_gate(self, at: Vec2) -> Bool {
-  @land.remoteness(at) < 0.8
-    and @gates.all(gate => (@middle_of(@streets[gate.street]) - at).length() > 70)
+// The shortest ways to all the corners, added up.
+fn Town.total_walk(self, chosen: [Size]) -> Int {
+  shortest_ways(@corners.size, @streets, chosen).sum(way => way?.meters else 0)
+}
+
+// An alley stands clear of the square and the other gates, and has a way round by plain streets.
+fn Town.could_be_alley(self, index: Size) -> Bool {
+  street = @streets[index]
+  at = @middle_of(street)
+  if at.length() < 110 or @land.remoteness(at) > 0.8 { return false }
+  if @gates.any(gate => (@middle_of(@streets[gate.street]) - at).length() < 70) { return false }
+
+  var exits = List.filled(@corners.size, List<Street>())
+  for other_index, other in @streets {
+    if other_index == index or @gate_on(other_index) is not none { continue }
+    exits[other.a].push(other)
+    exits[other.b].push(other)
+  }
+
+  @has_way_within(180, street.a, street.b, exits)
 }

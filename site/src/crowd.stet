@@ -1,0 +1,63 @@
+// Who is out singing. The households differ from night to night, but always add up to the same
+// crowd.
+import random { Rng }
+import shading { smoothstep }
+import ./houses { House }
+import ./land { between }
+import ./town { Town }
+
+pub const singer_count = 20_000
+
+// The routes have little to gain by merging if they must visit every corner anyway.
+const share_of_corners_out = 0.52
+
+// How many singers live in each house.
+pub fn choose_households(town: Town, houses: [House], edit rng: Rng) -> List<Size> {
+  require houses.size > 0
+  claim result.size == houses.size, result.sum() == singer_count
+
+  is_out = town.corners.map(_ => rng.chance(share_of_corners_out))
+  var weights = List<Size>()
+  for house in houses {
+    closeness = smoothstep(1.02, 0.6, town.land.remoteness(house.at))
+    room = 40 + F32(house.storeys) * closeness * between(edit rng, 200, 600)
+    weights.push(if is_out[house.corner] { room.to_int_clamped(1, 10_000) } else { 0 })
+  }
+
+  if weights.sum() == 0 { weights[0] = 1 }
+  share_out(weights)
+}
+
+// What's left over from rounding one share is carried to the next, so nobody is lost to rounding.
+fn share_out(weights: [Size]) -> List<Size> {
+  require weights.sum() > 0
+  claim result.size == weights.size, result.sum() == singer_count
+
+  whole = weights.sum()
+  var shares = List<Size>(), carry = 0
+  for done, weight in weights {
+    invariant shares.size == done, 0 <= carry < whole
+    invariant shares.sum() * whole + carry == singer_count * weights[..done].sum()
+
+    due = singer_count * weight + carry
+    shares.push(due / whole)
+    carry = due % whole
+  }
+
+  shares
+}
+
+// How many singers live at each corner.
+pub fn residents_by_corner(households: [Size], houses: [House], corner_count: Size) -> List<Size> {
+  require households.size == houses.size
+  claim result.size == corner_count, result.sum() == households.sum()
+
+  var residents: List<Size> = List.filled(corner_count, 0)
+  for index, singers in households {
+    invariant residents.size == corner_count, residents.sum() == households[..index].sum()
+
+    residents[houses[index].corner] += singers
+  }
+
+  residents
+}

@@ -1,0 +1,75 @@
+// A town, tonight's singers and their routes home, with all that the viewer can change about them.
+import random { Rng }
+import ./crowd { choose_households, residents_by_corner, singer_count }
+import ./houses { House, build_houses }
+import ./merging { plan }
+import ./plots { Plots }
+import ./routes { Routes, Stretch }
+import ./streets { square }
+import ./town { Gate, Town }
+
+// `households` says how many singers live in each house. Which gates are open is kept in the
+// routes' streets.
+pub type Evening {
+  pub readonly town: Town,
+  pub readonly houses: List<House>,
+  pub readonly plots: Plots,
+  pub readonly households: List<Size>,
+  pub readonly routes: Routes,
+  rng: Rng,
+}
+  // The whole crowd leaves the square, and the whole crowd has a home to go to.
+  claim @routes.arriving[square] == singer_count
+  claim @routes.residents.sum() == singer_count
+
+pub fn Evening.new(seed: Int, stretch: Stretch) -> Evening {
+  claim result.routes.stretch == stretch
+
+  var rng = random.new(seed)
+  loop {
+    town = Town(edit rng)
+    var plots = Plots(town)
+    houses = build_houses(town, edit plots, edit rng)
+    households = choose_households(town, houses, edit rng)
+    residents = residents_by_corner(households, houses, town.corners.size)
+
+    // Should a town ever come out in pieces, the next one will do.
+    routes = plan(town.streets, residents, stretch) else continue
+    return Evening { town, houses, plots, households, routes, rng }
+  }
+}
+
+pub fn Evening.is_open(self, gate: Gate) -> Bool { @routes.streets[gate.street].is_open }
+
+// Opens a closed gate, or closes an open one. It's refused if somebody couldn't then get home.
+pub fn Evening.toggle(edit self, gate: Gate) -> Bool {
+  claim if not result { identical(self, old self) }
+  claim if result { @is_open(gate) != old @is_open(gate) }
+  claim every index, street in old @routes.streets {
+    index == gate.street or @routes.streets[index] == street
+  }
+
+  claim @routes.stretch == old @routes.stretch
+
+  var streets = copy @routes.streets
+  streets[gate.street].is_open = not @is_open(gate)
+  @routes = plan(streets, @routes.residents, @routes.stretch) else return false
+  true
+}
+
+pub fn Evening.set_stretch(edit self, stretch: Stretch) {
+  claim @routes.stretch == stretch, @routes.streets == old @routes.streets
+
+  @routes = plan(@routes.streets, @routes.residents, stretch)
+    else panic("everyone could get home by these streets before")
+}
+
+// Other households come out to sing, unless the gates would strand one of them.
+pub fn Evening.invite_new_singers(edit self) {
+  claim @routes.stretch == old @routes.stretch, @routes.streets == old @routes.streets
+
+  households = choose_households(@town, @houses, edit @rng)
+  residents = residents_by_corner(households, @houses, @town.corners.size)
+  @routes = plan(@routes.streets, residents, @routes.stretch) else return
+  @households = households
+}
