@@ -5,8 +5,8 @@ import shading { Vec2, direction, smoothstep, vec2 }
 import ./land {
   Land, between, distance_to_line, river_half_width, square_radius, town_middle, town_reach,
 }
-import ./streets { Street, square }
-import ./ways { shortest_ways }
+import ../rules/streets { Street, square }
+import ../rules/ways { shortest_ways }
 
 const square_exits = 7
 const quay_spacing: F32 = 32

@@ -2,10 +2,10 @@
 import random { Rng }
 import ./crowd { choose_households, residents_by_corner, singer_count }
 import ./houses { House, build_houses }
-import ./merging { plan }
+import ../rules/merging { plan }
 import ./plots { Plots }
-import ./routes { Routes, Stretch }
-import ./streets { square }
+import ../rules/routes { Routes, Stretch }
+import ../rules/streets { square }
 import ./town { Gate, Town }
 
 // `households` says how many singers live in each house. Which gates are open is kept in the
