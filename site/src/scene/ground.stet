@@ -1,0 +1,86 @@
+// The snow, the streets and the river.
+import gpu
+import graphics { Fragment, RenderPass }
+import shading { Quad, Rgb, Rgba, Vec2, mix, noise, rgb, rgba, sin, smoothstep, vec2 }
+import ../town/land { Land, distance_to_line, river_half_width, square_radius }
+import ../town/town { Town }
+import ./night { Night, snow }
+
+const deep_water = rgb(0.002, 0.007, 0.022)
+const ice = rgb(0.36, 0.56, 0.68)
+
+// What lies on the snow at one pixel, each from 0 to 1. These are drawn into a texture first, where
+// shapes that overlap keep the greater value, so that they don't darken each other.
+pub data Marks { street: F32 = 0, shadow: F32 = 0, trodden: F32 = 0, warmth: F32 = 0 }
+
+pub fn Marks.of(texel: Rgba) -> Marks {
+  Marks { street: texel.r, shadow: texel.g, trodden: texel.b, warmth: texel.a }
+}
+
+pub fn Marks.texel(self) -> Rgba { rgba(@street, @shadow, @trodden, @warmth) }
+
+data Road { from: Vec2, to: Vec2, half_width: F32 }
+
+pub type Ground { land: Land, roads: gpu.Buffer<Road> }
+
+pub fn Ground.new(town: Town) -> Ground {
+  roads = List.filled_by(town.streets.size, index => {
+    (from, to) = town.ends_of(town.streets[index])
+    Road { from, to, half_width: town.half_width_of(index) }
+  })
+
+  Ground { land: town.land, roads: gpu.Buffer.of(roads) }
+}
+
+pub fn Ground.mark_streets(self, edit pass: RenderPass) {
+  pass.draw_quads(
+    @roads,
+    :max,
+    road => Quad.stroke(road.from, road.to, road.half_width + 1),
+    (pixel, road) => {
+      inside = road.half_width - distance_to_line(pixel.position_2d(), road.from, road.to)
+      Marks { street: smoothstep(-1, 1, inside) }.texel()
+    },
+  )
+}
+
+pub fn Ground.draw(self, edit pass: RenderPass, marks: graphics.Texture, night: Night) {
+  land = @land
+  pass.fill(pixel => {
+    at = pixel.position_2d()
+    from_shore = river_half_width - land.south_of_river(at).abs() + noise(at * 0.13) * 2 - 1
+    bank = snow_at(at, Marks.of(pixel.sample(marks, pixel.uv)), night)
+    if from_shore < -3 { return bank }
+
+    (bank * mix(1, 0.7, smoothstep(-3, 0, from_shore))).mix(
+      river_at(at, from_shore, night),
+      night.coverage(from_shore),
+    )
+  })
+}
+
+fn snow_at(at: Vec2, marks: Marks, night: Night) -> Rgb {
+  paved = max(marks.street, smoothstep(square_radius + 1, square_radius - 1, at.length()))
+
+  // Drifts are lit on the side that faces the moon, and streets have been swept flat.
+  slope = drift_height(at) - drift_height(at - vec2(1.2, 0.5))
+  moon = (1 + slope * mix(1.5, 0.3, paved)) * (1 - marks.shadow * 0.72)
+
+  // The sweeping has left a low ridge along each side.
+  ridge = paved * (1 - paved) * 4
+  night.shade(snow * (1 - paved * 0.2 + ridge * 0.12), moon)
+}
+
+fn drift_height(at: Vec2) -> F32 {
+  noise(at * vec2(0.03, 0.05)) * 1.4 + noise(at.rotate(vec2(0.12, 0.09))) * 0.3
+}
+
+// Ice has grown out from both banks, and the water still runs between.
+fn river_at(at: Vec2, from_shore: F32, night: Night) -> Rgb {
+  ripples = noise(at * vec2(0.22, 1.1) - vec2(night.time * 0.4, sin(at.x * 0.1)))
+    * noise(at * vec2(0.1, 0.3) - vec2(night.time * 0.25, 0))
+  water = deep_water + night.shade(ice, 1) * (0.08 + ripples * ripples * 0.55)
+  ice_width = 0.5 + noise(at * 0.06) * 5 + noise(at * 0.4) * 1.2
+  frost = ice.mix(snow * 0.8, smoothstep(ice_width, 0, from_shore) * noise(at * 0.3))
+  water.mix(night.shade(frost, 0.7), night.coverage(ice_width - from_shore))
+}

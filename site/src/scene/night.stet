@@ -1,0 +1,36 @@
+// The light that everything in the picture shares.
+import shading { Rgb, Vec2, Vec3, exp, rgb, saturate, smoothstep, vec2, vec3 }
+import ../town/land { town_middle, town_reach }
+
+// The town is seen from above and a little to the south, so a meter of height is drawn as this.
+pub const up = vec2(0, -0.62)
+
+// Where the shadow of something a meter high falls.
+pub const shadow_offset = vec2(0.75, 0.32)
+
+pub const snow = rgb(0.9, 0.93, 1)
+
+const toward_moon = vec3(-0.58, -0.25, 0.775)
+const moonlight = rgb(0.105, 0.16, 0.29)
+const skylight = rgb(0.028, 0.048, 0.125)
+const mist = rgb(0.012, 0.02, 0.052)
+
+// `pixel` is the width of one of the picture's pixels, in meters.
+pub data Night { time: F32, pixel: F32 }
+
+// How much moonlight falls on a surface that faces this way, where z is up.
+pub fn moon_on(normal: Vec3) -> F32 { saturate(normal.dot(toward_moon) / toward_moon.z) }
+
+pub fn Night.shade(self, color: Rgb, moon: F32) -> Rgb { color * (skylight + moonlight * moon) }
+
+// How much of a pixel a shape covers, when the pixel is this many meters inside its edge.
+pub fn Night.coverage(self, inside: F32) -> F32 { saturate(inside / @pixel + 0.5) }
+
+// A pattern of this size fades out as it nears the size of a pixel, where it would only shimmer.
+pub fn Night.detail(self, meters: F32) -> F32 { smoothstep(1, 3, meters / @pixel) }
+
+// The last touches to a pixel: the country fades into mist, and bright lights ease toward white.
+pub fn develop(color: Rgb, at: Vec2) -> Rgb {
+  remoteness = ((at - town_middle) / town_reach).length()
+  color.mix(mist, smoothstep(0.75, 1.75, remoteness)).map(amount => 1 - exp(amount * -1.25))
+}
