@@ -3,10 +3,12 @@ import browser
 import gpu
 import graphics
 import shading { vec2 }
+import extra/gestures
 import ./scene/scene { Scene }
 import ./state
 
 var screen: HTMLCanvasElement? = none
+var pointers = gestures.Pointers()
 var has_gpu: Bool? = none
 
 // A browser may take its GPU away, as after a long sleep, and then have none for a while.
@@ -41,11 +43,18 @@ task play {
 }
 
 view Page() {
-  <main class="dark">
+  <main
+    class="dark"
+    on.wheel.prevent={state.move_camera(gestures.wheel(event, always_zooms: true))}
+  >
     <canvas
       role="img"
       aria-label="A snowy town at night, seen from above. Carolers with lanterns walk home from its square."
       on.mount={@screen = element}
+      on.pointerdown={if event.button == 0 { @pointers.press(event) }}
+      on.pointermove={if @pointers.move(event) is some(motion) { state.move_camera(motion) }}
+      on.pointerup={@pointers.lift(event)}
+      on.pointercancel={@pointers.cancel(event)}
     ></canvas>
     if @has_gpu == false {
       <p class="no-gpu alert">"This page needs a browser that has WebGPU."</p>

@@ -1,6 +1,7 @@
-import shading { Vec2 }
+import shading { Vec2, vec2 }
 import test_tabs { BrowserTab, TestColor, css, open_blank_tab, open_tab, wait }
 import ./camera { Camera }
+import ./scene/night { up }
 import ./town/evening { Evening }
 
 with test_tabs
@@ -12,6 +13,7 @@ fn first_evening() -> Evening { Evening(state.first_seed, state.first_stretch) }
 fn open_town() -> BrowserTab {
   tab = open_blank_tab()
   tab.add_gpu()
+  tab.add_touch_screen()
   tab.resize(960, 600)
   tab.set_frame_rate(4)
   tab.visit("/")
@@ -25,6 +27,19 @@ fn look(tab: BrowserTab) {
   tab.set_gpu_drawing(false)
 }
 
+// Pinches a place to eight times its size, and returns what the camera should then be.
+fn close_in(tab: BrowserTab, place: Vec2) -> Camera {
+  pixel = Camera {}.pixel_of(place)
+  (x, y) = (F64(pixel.x), F64(pixel.y))
+  tab.finger_down(css("canvas"), x - 10, y, finger: 1)
+  tab.finger_down(css("canvas"), x + 10, y, finger: 2)
+  tab.finger_move(css("canvas"), x - 80, y, finger: 1)
+  tab.finger_move(css("canvas"), x + 80, y, finger: 2)
+  tab.finger_up(finger: 1)
+  tab.finger_up(finger: 2)
+  Camera { zoom: 8, center: place + (Camera {}.center - place) / 8 }
+}
+
 fn color_at(tab: BrowserTab, place: Vec2, camera: Camera = Camera {}) -> TestColor {
   pixel = camera.pixel_of(place)
   tab.color_at(css("canvas"), F64(pixel.x), F64(pixel.y))
@@ -35,12 +50,32 @@ fn is_snow(color: TestColor) -> Bool { color.b > 130 and color.b > color.r + 30 
 fn is_dark(color: TestColor) -> Bool { color.b < 100 and color.r < 70 }
 
 test "a dark river runs between snowy banks" {
+  set_time_limit(3m)
   (tab, land) = (open_town(), first_evening().town.land)
   look(tab)
   for x in [F32(-240), 250] {
     expect is_dark(color_at(tab, land.river_at(x)))
     expect is_snow(color_at(tab, land.river_at(x) + land.downstream(x).perpendicular() * 18))
   }
+}
+
+test "houses have colored walls, and a fir stands in the square" {
+  set_time_limit(3m)
+  (tab, evening) = (open_town(), first_evening())
+  look(tab)
+  tall = evening.houses.filter(house => house.storeys == 3 and house.facing.y > 0.9)[..10]
+  expect tall.all(house => not is_snow(color_at(tab, house.door() + up * 3)))
+  expect List.filled_by(8, k => up * F32(4 + k)).any(at => is_dark(color_at(tab, at)))
+}
+
+test "a pinch zooms in on the place between the fingers" {
+  set_time_limit(3m)
+  (tab, river) = (open_town(), first_evening().town.land.river_at(250))
+  wait(1s)
+  camera = close_in(tab, river)
+  look(tab)
+  expect is_dark(color_at(tab, river + vec2(0, 6), camera))
+  expect is_snow(color_at(tab, river + vec2(0, 21), camera))
 }
 
 test "a browser that has no GPU is told so" {

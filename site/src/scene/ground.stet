@@ -5,6 +5,7 @@ import shading { Quad, Rgb, Rgba, Vec2, mix, noise, rgb, rgba, sin, smoothstep, 
 import ../town/land { Land, distance_to_line, river_half_width, square_radius }
 import ../town/town { Town }
 import ./night { Night, snow }
+import ./quads
 
 const deep_water = rgb(0.002, 0.007, 0.022)
 const ice = rgb(0.36, 0.56, 0.68)
@@ -33,12 +34,13 @@ pub fn Ground.new(town: Town) -> Ground {
 }
 
 pub fn Ground.mark_streets(self, edit pass: RenderPass) {
-  pass.draw_quads(
+  quads.draw(
+    edit pass,
     @roads,
     :max,
     road => Quad.stroke(road.from, road.to, road.half_width + 1),
-    (pixel, road) => {
-      inside = road.half_width - distance_to_line(pixel.position_2d(), road.from, road.to)
+    (spot, road) => {
+      inside = road.half_width - distance_to_line(spot.at, road.from, road.to)
       Marks { street: smoothstep(-1, 1, inside) }.texel()
     },
   )

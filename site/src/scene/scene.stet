@@ -5,10 +5,13 @@ import shading { Camera2d, black, transparent }
 import ../town/evening { Evening }
 import ./ground { Ground }
 import ./night { Night, develop }
+import ./scenery { Scenery }
 
-pub type Scene { ground: Ground, time: F32 = 0 }
+pub type Scene { ground: Ground, scenery: Scenery, time: F32 = 0 }
 
-pub fn Scene.new(evening: Evening) -> Scene { Scene { ground: Ground(evening.town) } }
+pub fn Scene.new(evening: Evening) -> Scene {
+  Scene { ground: Ground(evening.town), scenery: Scenery(evening) }
+}
 
 pub fn Scene.step(edit self, seconds: F32) { @time += seconds }
 
@@ -19,11 +22,13 @@ pub fn Scene.draw(self, canvas: HTMLCanvasElement, view: Camera2d) {
   marks = frame.render_to_texture(frame.width, frame.height, transparent, (edit pass) => {
     pass.camera = view
     @ground.mark_streets(edit pass)
+    @scenery.mark_shadows(edit pass)
   })
 
   picture = frame.render_to_texture(frame.width, frame.height, transparent, (edit pass) => {
     pass.camera = view
     @ground.draw(edit pass, marks, night)
+    @scenery.draw(edit pass, night)
   })
 
   frame.render_to_screen(black, (edit pass) => {

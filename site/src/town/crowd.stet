@@ -9,14 +9,14 @@ import ./town { Town }
 pub const singer_count = 20_000
 
 // The routes have little to gain by merging if they must visit every corner anyway.
-const share_of_corners_out = 0.52
+const share_of_corners_out = 0.48
 
 // How many singers live in each house.
 pub fn choose_households(town: Town, houses: [House], edit rng: Rng) -> List<Size> {
   require houses.size > 0
   claim result.size == houses.size, result.sum() == singer_count
 
-  is_out = town.corners.map(_ => rng.chance(share_of_corners_out))
+  is_out = choose_corners(town, edit rng)
   var weights = List<Size>()
   for house in houses {
     closeness = smoothstep(1.02, 0.6, town.land.remoteness(house.at))
@@ -26,6 +26,17 @@ pub fn choose_households(town: Town, houses: [House], edit rng: Rng) -> List<Siz
 
   if weights.sum() == 0 { weights[0] = 1 }
   share_out(weights)
+}
+
+// People always come out from both ends of a gate, so that it has someone to matter to.
+fn choose_corners(town: Town, edit rng: Rng) -> List<Bool> {
+  var is_out = town.corners.map(_ => rng.chance(share_of_corners_out))
+  for gate in town.gates {
+    is_out[town.streets[gate.street].a] = true
+    is_out[town.streets[gate.street].b] = true
+  }
+
+  is_out
 }
 
 // What's left over from rounding one share is carried to the next, so nobody is lost to rounding.

@@ -8,8 +8,8 @@ pub const square_radius: F32 = 42
 pub const river_half_width: F32 = 14
 
 // The town fits in a rectangle that reaches this far from its middle.
-pub const town_middle = vec2(0, -30)
-pub const town_reach = vec2(450, 255)
+pub const town_middle = vec2(0, -45)
+pub const town_reach = vec2(450, 270)
 
 // The two angles say where the river bends.
 pub data Land { meander: F32, wiggle: F32 }
@@ -22,8 +22,8 @@ pub fn between(edit rng: Rng, low: F32, high: F32) -> F32 { low + F32(rng.float(
 
 // The river runs from west to east, and always passes north of the square.
 pub fn Land.river_at(self, x: F32) -> Vec2 {
-  swing = (sin(x / 170 + @meander) - sin(@meander)) * 48
-  vec2(x, swing + sin(x / 62 + @wiggle) * 13 - 108)
+  swing = (sin(x / 170 + @meander) - sin(@meander)) * 36
+  vec2(x, swing + sin(x / 62 + @wiggle) * 13 - 104)
 }
 
 pub fn Land.downstream(self, x: F32) -> Vec2 {

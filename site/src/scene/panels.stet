@@ -1,0 +1,93 @@
+// Everything that stands up from the ground is made of flat panels: walls, roofs and firs. They're
+// drawn from north to south, so that nearer ones cover those behind.
+import shading {
+  Quad, Rgb, Rgba, Vec2, abs, floor, fract, mix, noise, rgb, saturate, smoothstep, vec2,
+}
+import ./firs
+import ./night { Night, snow }
+import ./quads { Spot }
+
+pub type PanelKind = wall | roof | fir
+
+// `foot` is the place on the ground that it stands on, `size` is its width and height in meters,
+// and `moon` is how much moonlight it catches. The top `gable` meters of a wall come to a point.
+pub data Panel {
+  kind: PanelKind,
+  quad: Quad,
+  foot: Vec2,
+  size: Vec2,
+  color: Rgb,
+  moon: F32,
+  seed: F32,
+  gable: F32 = 0,
+  has_door: Bool = false,
+}
+
+pub const storey_height: F32 = 2.6
+
+const timber = rgb(0.07, 0.035, 0.025)
+const dark_glass = rgb(0.03, 0.04, 0.08)
+
+// The quad is a pixel larger all round, which leaves room to smooth its edges.
+pub fn Panel.outline(self, night: Night) -> Quad {
+  margin = @spans().map(span => 1 + night.pixel / span)
+  Quad { ..@quad, across: @quad.across * margin.x, down: @quad.down * margin.y }
+}
+
+pub fn Panel.is_edge_on(self) -> Bool { min(@spans().x, @spans().y) < 0.1 }
+
+// How far the sides, and the top and bottom, are drawn from the center.
+fn Panel.spans(self) -> Vec2 {
+  area = abs(@quad.across.cross(@quad.down))
+  vec2(area / @quad.down.length(), area / @quad.across.length())
+}
+
+pub fn Panel.color_at(self, spot: Spot, night: Night) -> Rgba {
+  // `local` runs from -1 to 1 across the panel, and `at` is in meters from the middle of its foot.
+  spans = @spans()
+  local = spot.local * spans.map(span => 1 + night.pixel / span)
+  at = vec2(local.x, 1 - local.y) * @size / 2
+  inside = (vec2(1, 1) - local.abs()) * spans
+
+  // Panels overlap their neighbors a little, or the ground would show through the seams.
+  coverage = night.coverage(min(inside.x, inside.y) + night.pixel * 0.25)
+  match @kind {
+    :wall => @wall_at(at, night).with_alpha(coverage * @under_gable(at, night))
+    :roof => @roof_at(at, night).with_alpha(coverage)
+    :fir => firs.color_at(at / @size, @size.y, @seed, night)
+  }
+}
+
+fn Panel.under_gable(self, at: Vec2, night: Night) -> F32 {
+  night.coverage((@size.y - @gable * abs(at.x) * 2 / @size.x - at.y) * 0.5 + night.pixel * 0.25)
+}
+
+fn Panel.wall_at(self, at: Vec2, night: Night) -> Rgb {
+  // The wall is divided into bays, each with a window, apart from the one that has the door.
+  bay = vec2(@size.x / max(floor(@size.x / 2.1), 1), storey_height)
+  cell = vec2(at.x + @size.x / 2, at.y) / bay
+  in_bay = (cell.map(fract) - vec2(0.5, 0.55)) * bay
+  has_window = (floor(cell.y) + 0.9) * storey_height
+    < @size.y - @gable * saturate(abs(at.x - in_bay.x) * 3 / @size.x + 0.3)
+  window = if has_window { box(in_bay, vec2(0.45, 0.62), night) } else { 0 }
+  door = if @has_door { box(at - vec2(0, 1), vec2(0.6, 1.1), night) } else { 0 }
+
+  beams = 1 - box(cell.map(fract) * bay - bay / 2, bay / 2 - vec2(0.07, 0.08), night)
+  plaster = @color.mix(timber, beams * night.detail(0.4) * 0.7)
+  surface = plaster.mix(dark_glass, window).mix(timber, door)
+  night.shade(surface.mix(snow, night.coverage(noise(vec2(at.x, @seed * 99)) * 0.45 - at.y)), @moon)
+}
+
+fn box(at: Vec2, half_size: Vec2, night: Night) -> F32 {
+  inside = half_size - at.abs()
+  night.coverage(inside.x) * night.coverage(inside.y * 0.6)
+}
+
+// The snow has slipped back from the eaves, and shows a rim of tiles.
+fn Panel.roof_at(self, at: Vec2, night: Night) -> Rgb {
+  lumps = noise(at * 0.7 + vec2(@seed * 99, 0))
+  depth = min(at.y - 0.1 - lumps * 0.45, @size.x / 2 - abs(at.x) - 0.05 - lumps * 0.15)
+  surface =
+    @color.mix(snow * mix(1.05, 1.25, smoothstep(0, @size.y, at.y + lumps)), night.coverage(depth))
+  night.shade(surface, @moon)
+}
