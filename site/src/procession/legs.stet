@@ -23,6 +23,7 @@ pub fn Curve.heading(self, t: F32) -> Vec2 {
 // A street of the route, or the path from a corner to a door. It begins `start` meters from the
 // square, as a strip of its parent that's `start_width` wide, and is walked by the singers whose
 // ranks begin at `first_rank`. A leg that leaves the square has no parent, and a `start` of 0.
+// Widths are measured between the outermost lanes, so a single file's is 0.
 pub data Leg {
   parent: u32,
   curve: Curve,
@@ -88,7 +89,7 @@ fn turnings_by_corner(evening: Evening) -> List<List<Turning>> {
     (street, singers) = (routes.streets[index], F32(routes.arriving[corner]))
 
     // A crowd spreads out as it grows, but has to squeeze through an alley.
-    width = min(person_width * singers.pow(1.0 / 3.0), town.half_width_of(index) * 2)
+    width = min(person_width * (singers.pow(1.0 / 3.0) - 1), town.half_width_of(index) * 1.6)
     turnings[street.other_end(corner)].push(Turning {
       goal: :corner(corner),
       to,
@@ -107,7 +108,7 @@ fn turnings_by_corner(evening: Evening) -> List<List<Turning>> {
       to: house.door(),
       meters,
       singers,
-      width: person_width,
+      width: 0,
     })
   }
 
@@ -115,7 +116,7 @@ fn turnings_by_corner(evening: Evening) -> List<List<Turning>> {
 }
 
 // Adds a leg, with all that branches from it. Its curve is finished here, by aiming its end.
-fn Legs.add(edit self, take leg: Leg, goal: Goal, turnings: [List<Turning>], evening: Evening) {
+fn Legs.add(edit self, leg: Leg, goal: Goal, turnings: [List<Turning>], evening: Evening) {
   index = u32(@all.size)
   match goal {
     :door(house) => {

@@ -17,7 +17,7 @@ test "a house's last leg ends at its door, as far along as the routes say" {
   for index, house in evening.houses {
     expect (legs.to_door[index] is none) == (evening.households[index] == 0)
     leg = legs.all[legs.to_door[index] else continue]
-    expect leg.curve.to == house.door() and leg.width == person_width
+    expect leg.curve.to == house.door() and leg.width == 0
     expect leg.start == F32(evening.routes.ways[house.corner]?.meters else 0)
   }
 }

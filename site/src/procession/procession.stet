@@ -1,0 +1,122 @@
+// When each singer sets out, and where that puts them at any moment. Everyone walks at one pace, so
+// the clock counts meters: a singer has walked as far as it has run since their departure.
+import math { pi, tau }
+import shading { Vec2, direction, mix, modulo, random, sin, smoothstep, sqrt }
+import ../town/crowd { singer_count }
+import ../town/evening { Evening }
+import ../town/land { square_radius }
+import ./legs { Leg, Legs }
+
+// The last singer leaves about this far behind the first.
+const column_meters: F32 = 210
+const straggle_meters: F32 = 70
+
+// `bearing` is the direction of home from the square, and `whim` is a random number from 0 to 1.
+pub data Singer { last_leg: u32, rank: F32, departure: F32, arrival: F32, bearing: F32, whim: F32 }
+
+// The times at which the first and the last of some singers do something.
+pub data Span { first: F32, last: F32 }
+
+const never_comes = Span { first: 1e9, last: -1e9 }
+
+fn Span.with(self, other: Span) -> Span {
+  Span { first: min(@first, other.first), last: max(@last, other.last) }
+}
+
+// `departures` says when the singers on each leg set out, and `homecomings` when each house's are
+// back. Everyone is home at `end`.
+pub type Procession {
+  pub readonly legs: List<Leg>,
+  pub readonly singers: List<Singer>,
+  pub readonly departures: List<Span>,
+  pub readonly homecomings: List<Span>,
+  pub readonly end: F32,
+}
+
+pub fn Procession.of(evening: Evening) -> Procession {
+  (legs, slots) = (Legs.of(evening), departure_slots(evening))
+  var singers = List<Singer>(), departures = List.filled(legs.all.size, never_comes)
+  var homecomings = List.filled(evening.houses.size, never_comes)
+  for index, house in evening.houses {
+    last_leg = legs.to_door[index] else continue
+    leg = legs.all[last_leg]
+    for place in 0..evening.households[index] {
+      departure = slots[house.corner] + random(singers.size * 3) * straggle_meters
+      arrival = departure + leg.end()
+      departures[last_leg] = departures[last_leg].with(Span { first: departure, last: departure })
+      homecomings[index] = homecomings[index].with(Span { first: arrival, last: arrival })
+      singers.push(Singer {
+        last_leg,
+        rank: leg.first_rank + F32(place) + 0.5,
+        departure,
+        arrival,
+        bearing: house.at.y.atan2(house.at.x),
+        whim: random(singers.size * 3 + 1),
+      })
+    }
+  }
+
+  for index, leg in reverse legs.all {
+    if leg.start > 0 {
+      departures[leg.parent] = departures[leg.parent].with(departures[index])
+    }
+  }
+
+  var end: F32 = 0
+  for span in homecomings { end = max(end, span.last) }
+  Procession { legs: legs.all, singers, departures, homecomings, end }
+}
+
+// Neighbors leave together, and those with far to go tend to leave first. This doesn't depend on
+// the routes, so a singer whose route stays the same isn't moved by a change to somebody else's.
+fn departure_slots(evening: Evening) -> List<F32> {
+  corners = evening.town.corners
+  order = List
+    .filled_by(corners.size, corner => corner)
+    .sorted_by(corner => (random(corner) * 700 - corners[corner].length()).to_int_clamped())
+  var slots = List.filled(corners.size, F32(0)), ahead = 0
+  for corner in order {
+    slots[corner] = (column_meters - straggle_meters) * F32(ahead) / F32(singer_count)
+    ahead += evening.routes.residents[corner]
+  }
+
+  slots
+}
+
+pub data Census { in_square: Int, walking: Int, home: Int }
+
+pub fn Procession.census(self, clock: F32) -> Census {
+  in_square = @singers.count(singer => clock < singer.departure + square_radius)
+  home = @singers.count(singer => clock >= singer.arrival)
+  Census { in_square, walking: @singers.size - in_square - home, home }
+}
+
+// A singer who is home stays at the door.
+pub fn Singer.place(self, legs: [Leg], clock: F32) -> Vec2 {
+  walked = clock - @departure
+  var leg = legs[@last_leg]
+  for _ in 0..legs.size {
+    if leg.start <= max(walked, 0) { break }
+    leg = legs[leg.parent]
+  }
+
+  // People wander from their lanes, and the more so where there's more room.
+  t = ((walked - leg.start) / leg.meters).clamp(0, 1)
+  room = mix(legs[leg.parent].width, leg.width, smoothstep(0, 0.6, t))
+  wander = leg.curve.heading(t).perpendicular() * (sin(@whim * 900 + walked * 0.07) * room * 0.14)
+  in_lane = leg.point(t, leg.lane_of(@rank)) + wander
+  if leg.start > 0 { return in_lane }
+
+  @place_in_square(leg.curve.to, clock)
+    .mix(in_lane, smoothstep(square_radius - 16, square_radius, walked))
+}
+
+// The crowd stands in a ring round the fir, with the first to leave on the outside and everyone on
+// the side that's nearest home. As their turn comes, they edge round to their street.
+fn Singer.place_in_square(self, exit: Vec2, clock: F32) -> Vec2 {
+  walked = clock - @departure
+  radius = sqrt(mix((square_radius - 3).powi(2), 81, @departure / column_meters))
+  standing = @bearing + (@whim - 0.5) * 1.1 + sin(clock * 0.06 + radius * 0.25) * 0.04
+  to_exit = modulo(exit.y.atan2(exit.x) - standing + pi, tau) - pi
+  direction(standing + to_exit * smoothstep(-8, square_radius - 4, walked)) * max(radius, walked)
+}
