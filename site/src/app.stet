@@ -27,7 +27,7 @@ task find_gpu {
 task play {
   run while @has_gpu == true and @screen is some(canvas)
 
-  var scene = Scene(state.evening)
+  var scene = Scene(state.evening, state.procession)
   var last_frame = await Window.next_frame()
   loop {
     now = await Window.next_frame()
@@ -37,7 +37,8 @@ task play {
     last_frame = now
     graphics.resize_to_display(canvas)
     state.fit_window(vec2(F32(max(canvas.client_width, 1)), F32(max(canvas.client_height, 1))))
-    scene.step(seconds)
+    state.advance(seconds)
+    scene.step(seconds, state.clock)
     scene.draw(canvas, state.camera.view())
   }
 }

@@ -1,6 +1,7 @@
 import shading { Vec2, vec2 }
 import test_tabs { BrowserTab, TestColor, css, open_blank_tab, open_tab, wait }
 import ./camera { Camera }
+import ./procession/procession { Procession }
 import ./scene/night { up }
 import ./town/evening { Evening }
 
@@ -45,9 +46,11 @@ fn color_at(tab: BrowserTab, place: Vec2, camera: Camera = Camera {}) -> TestCol
   tab.color_at(css("canvas"), F64(pixel.x), F64(pixel.y))
 }
 
-fn is_snow(color: TestColor) -> Bool { color.b > 130 and color.b > color.r + 30 }
+fn is_snow(color: TestColor) -> Bool { color.b > 110 and color.b > color.r + 30 }
 
-fn is_dark(color: TestColor) -> Bool { color.b < 100 and color.r < 70 }
+fn is_bright(color: TestColor) -> Bool { color.r > 200 and color.r > color.b }
+
+fn is_dark(color: TestColor) -> Bool { color.b < 85 and color.r < 60 }
 
 test "a dark river runs between snowy banks" {
   set_time_limit(3m)
@@ -59,13 +62,25 @@ test "a dark river runs between snowy banks" {
   }
 }
 
-test "houses have colored walls, and a fir stands in the square" {
+test "houses have colored walls" {
   set_time_limit(3m)
   (tab, evening) = (open_town(), first_evening())
   look(tab)
-  tall = evening.houses.filter(house => house.storeys == 3 and house.facing.y > 0.9)[..10]
-  expect tall.all(house => not is_snow(color_at(tab, house.door() + up * 3)))
-  expect List.filled_by(8, k => up * F32(4 + k)).any(at => is_dark(color_at(tab, at)))
+  tall = evening.houses.filter(
+    house => house.storeys == 2 and house.facing.y > 0.9 and house.at.length() > 250
+  )
+  expect tall.count(house => is_dark(color_at(tab, house.door() + up * 2.5))) * 2 > tall.size
+}
+
+test "lanterns fill the square round its fir, and stream along the routes" {
+  set_time_limit(3m)
+  (tab, legs) = (open_town(), Procession.of(first_evening()).legs)
+  look(tab)
+  expect is_bright(color_at(tab, vec2(-18, 0))) and not is_bright(color_at(tab, up * 5))
+  trunks = legs.filter(leg => leg.singers > 3000 and 0 < leg.start < 80)
+  expect trunks.size > 0 and trunks.all(leg => is_bright(color_at(tab, leg.curve.point(0.5))))
+  far = legs.filter(leg => leg.singers > 500 and leg.start > 280)
+  expect far.size > 0 and not far.any(leg => is_bright(color_at(tab, leg.curve.point(0.5))))
 }
 
 test "a pinch zooms in on the place between the fingers" {

@@ -2,13 +2,24 @@
 import shading { Vec2 }
 import extra/gestures { Motion }
 import ./camera { Camera }
+import ./procession/procession { Procession }
 import ./town/evening { Evening }
+
+const meters_a_second: F32 = 7
 
 pub const first_seed = 2
 pub const first_stretch = 25
 
+// The page opens with the procession already on its way.
+pub const first_clock: F32 = 170
+
 pub var evening = Evening(first_seed, first_stretch)
+pub live procession = Procession.of(@evening)
+pub var clock: F32 = first_clock
 pub var camera = Camera {}
+
+// The evening is sped up, but less so as the camera comes closer.
+pub fn advance(seconds: F32) { @clock += seconds * meters_a_second / @camera.zoom.pow(0.55) }
 
 pub fn move_camera(motion: Motion) { @camera.follow(motion) }
 

@@ -8,8 +8,8 @@ import ../town/land { square_radius }
 import ./legs { Leg, Legs }
 
 // The last singer leaves about this far behind the first.
-const column_meters: F32 = 210
-const straggle_meters: F32 = 70
+const column_meters: F32 = 330
+const straggle_meters: F32 = 100
 
 // `bearing` is the direction of home from the square, and `whim` is a random number from 0 to 1.
 pub data Singer { last_leg: u32, rank: F32, departure: F32, arrival: F32, bearing: F32, whim: F32 }
@@ -73,7 +73,7 @@ fn departure_slots(evening: Evening) -> List<F32> {
   corners = evening.town.corners
   order = List
     .filled_by(corners.size, corner => corner)
-    .sorted_by(corner => (random(corner) * 700 - corners[corner].length()).to_int_clamped())
+    .sorted_by(corner => (random(corner) * 1100 - corners[corner].length()).to_int_clamped())
   var slots = List.filled(corners.size, F32(0)), ahead = 0
   for corner in order {
     slots[corner] = (column_meters - straggle_meters) * F32(ahead) / F32(singer_count)

@@ -1,10 +1,10 @@
 // The snow, the streets and the river.
 import gpu
 import graphics { Fragment, RenderPass }
-import shading { Quad, Rgb, Rgba, Vec2, mix, noise, rgb, rgba, sin, smoothstep, vec2 }
+import shading { Quad, Rgb, Rgba, Vec2, black, mix, noise, rgb, rgba, sin, smoothstep, vec2 }
 import ../town/land { Land, distance_to_line, river_half_width, square_radius }
 import ../town/town { Town }
-import ./night { Night, snow }
+import ./night { Night, shade, snow }
 import ./quads
 
 const deep_water = rgb(0.002, 0.007, 0.022)
@@ -70,7 +70,7 @@ fn snow_at(at: Vec2, marks: Marks, night: Night) -> Rgb {
 
   // The sweeping has left a low ridge along each side.
   ridge = paved * (1 - paved) * 4
-  night.shade(snow * (1 - paved * 0.2 + ridge * 0.12), moon)
+  shade(snow * (1 - paved * 0.2 + ridge * 0.12), moon, night.lamplight.at(at))
 }
 
 fn drift_height(at: Vec2) -> F32 {
@@ -81,8 +81,10 @@ fn drift_height(at: Vec2) -> F32 {
 fn river_at(at: Vec2, from_shore: F32, night: Night) -> Rgb {
   ripples = noise(at * vec2(0.22, 1.1) - vec2(night.time * 0.4, sin(at.x * 0.1)))
     * noise(at * vec2(0.1, 0.3) - vec2(night.time * 0.25, 0))
-  water = deep_water + night.shade(ice, 1) * (0.08 + ripples * ripples * 0.55)
+  lamps = night.lamplight.at(at)
+  reflected = night.lamplight.at(at - vec2(0, 4 + ripples * 14)) * (ripples * 2.2)
+  water = deep_water + shade(ice, 1, black) * (0.08 + ripples * ripples * 0.55) + reflected
   ice_width = 0.5 + noise(at * 0.06) * 5 + noise(at * 0.4) * 1.2
   frost = ice.mix(snow * 0.8, smoothstep(ice_width, 0, from_shore) * noise(at * 0.3))
-  water.mix(night.shade(frost, 0.7), night.coverage(ice_width - from_shore))
+  water.mix(shade(frost, 0.7, lamps), night.coverage(ice_width - from_shore))
 }

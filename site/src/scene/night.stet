@@ -1,6 +1,7 @@
 // The light that everything in the picture shares.
 import shading { Rgb, Vec2, Vec3, exp, rgb, saturate, smoothstep, vec2, vec3 }
 import ../town/land { town_middle, town_reach }
+import ./lamplight { Lamplight }
 
 // The town is seen from above and a little to the south, so a meter of height is drawn as this.
 pub const up = vec2(0, -0.62)
@@ -9,19 +10,23 @@ pub const up = vec2(0, -0.62)
 pub const shadow_offset = vec2(0.75, 0.32)
 
 pub const snow = rgb(0.9, 0.93, 1)
+pub const candlelight = rgb(1, 0.5, 0.13)
 
 const toward_moon = vec3(-0.58, -0.25, 0.775)
-const moonlight = rgb(0.105, 0.16, 0.29)
-const skylight = rgb(0.028, 0.048, 0.125)
-const mist = rgb(0.012, 0.02, 0.052)
+const moonlight = rgb(0.056, 0.095, 0.19)
+const skylight = rgb(0.014, 0.026, 0.078)
+const mist = rgb(0.007, 0.012, 0.034)
 
 // `pixel` is the width of one of the picture's pixels, in meters.
-pub data Night { time: F32, pixel: F32 }
+pub data Night { time: F32, pixel: F32, lamplight: Lamplight }
 
 // How much moonlight falls on a surface that faces this way, where z is up.
 pub fn moon_on(normal: Vec3) -> F32 { saturate(normal.dot(toward_moon) / toward_moon.z) }
 
-pub fn Night.shade(self, color: Rgb, moon: F32) -> Rgb { color * (skylight + moonlight * moon) }
+// `lamps` is the lamplight that reaches the surface. Beside that, the eye hardly sees the moon's.
+pub fn shade(color: Rgb, moon: F32, lamps: Rgb) -> Rgb {
+  color * ((skylight + moonlight * moon) / (1 + lamps.r * 2.5) + lamps)
+}
 
 // How much of a pixel a shape covers, when the pixel is this many meters inside its edge.
 pub fn Night.coverage(self, inside: F32) -> F32 { saturate(inside / @pixel + 0.5) }
@@ -29,8 +34,10 @@ pub fn Night.coverage(self, inside: F32) -> F32 { saturate(inside / @pixel + 0.5
 // A pattern of this size fades out as it nears the size of a pixel, where it would only shimmer.
 pub fn Night.detail(self, meters: F32) -> F32 { smoothstep(1, 3, meters / @pixel) }
 
-// The last touches to a pixel: the country fades into mist, and bright lights ease toward white.
-pub fn develop(color: Rgb, at: Vec2) -> Rgb {
+// The last touches to a pixel: lanterns glow in the air, the country fades into mist, and bright
+// lights ease toward white.
+pub fn Night.develop(self, color: Rgb, at: Vec2) -> Rgb {
+  hazy = color + @lamplight.at(at) * 0.13
   remoteness = ((at - town_middle) / town_reach).length()
-  color.mix(mist, smoothstep(0.75, 1.75, remoteness)).map(amount => 1 - exp(amount * -1.25))
+  hazy.mix(mist, smoothstep(0.75, 1.75, remoteness)).map(amount => 1 - exp(amount * -1.25))
 }

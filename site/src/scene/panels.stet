@@ -4,7 +4,7 @@ import shading {
   Quad, Rgb, Rgba, Vec2, abs, floor, fract, mix, noise, rgb, saturate, smoothstep, vec2,
 }
 import ./firs
-import ./night { Night, snow }
+import ./night { Night, shade, snow }
 import ./quads { Spot }
 
 pub type PanelKind = wall | roof | fir
@@ -54,7 +54,7 @@ pub fn Panel.color_at(self, spot: Spot, night: Night) -> Rgba {
   match @kind {
     :wall => @wall_at(at, night).with_alpha(coverage * @under_gable(at, night))
     :roof => @roof_at(at, night).with_alpha(coverage)
-    :fir => firs.color_at(at / @size, @size.y, @seed, night)
+    :fir => firs.color_at(at / @size, self, night)
   }
 }
 
@@ -75,7 +75,8 @@ fn Panel.wall_at(self, at: Vec2, night: Night) -> Rgb {
   beams = 1 - box(cell.map(fract) * bay - bay / 2, bay / 2 - vec2(0.07, 0.08), night)
   plaster = @color.mix(timber, beams * night.detail(0.4) * 0.7)
   surface = plaster.mix(dark_glass, window).mix(timber, door)
-  night.shade(surface.mix(snow, night.coverage(noise(vec2(at.x, @seed * 99)) * 0.45 - at.y)), @moon)
+  drift = night.coverage(noise(vec2(at.x, @seed * 99)) * 0.45 - at.y)
+  shade(surface.mix(snow, drift), @moon, night.lamplight.at(@foot) * (3 / (1 + max(at.y, 0) * 0.2)))
 }
 
 fn box(at: Vec2, half_size: Vec2, night: Night) -> F32 {
@@ -89,5 +90,5 @@ fn Panel.roof_at(self, at: Vec2, night: Night) -> Rgb {
   depth = min(at.y - 0.1 - lumps * 0.45, @size.x / 2 - abs(at.x) - 0.05 - lumps * 0.15)
   surface =
     @color.mix(snow * mix(1.05, 1.25, smoothstep(0, @size.y, at.y + lumps)), night.coverage(depth))
-  night.shade(surface, @moon)
+  shade(surface, @moon, night.lamplight.at(@foot) * (0.6 / (1 + max(at.y, 0) * 0.5)))
 }

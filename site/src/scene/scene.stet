@@ -2,22 +2,30 @@
 import browser
 import graphics { Frame }
 import shading { Camera2d, black, transparent }
+import ../procession/procession { Procession }
 import ../town/evening { Evening }
+import ./carolers { Carolers }
 import ./ground { Ground }
-import ./night { Night, develop }
+import ./lamplight { Lamplight }
+import ./night { Night }
 import ./scenery { Scenery }
 
-pub type Scene { ground: Ground, scenery: Scenery, time: F32 = 0 }
+// `time` is in seconds, and keeps the river and the flames moving even when the clock is stopped.
+pub type Scene { ground: Ground, scenery: Scenery, carolers: Carolers, time: F32 = 0 }
 
-pub fn Scene.new(evening: Evening) -> Scene {
-  Scene { ground: Ground(evening.town), scenery: Scenery(evening) }
+pub fn Scene.new(evening: Evening, procession: Procession) -> Scene {
+  Scene { ground: Ground(evening.town), scenery: Scenery(evening), carolers: Carolers(procession) }
 }
 
-pub fn Scene.step(edit self, seconds: F32) { @time += seconds }
+pub fn Scene.step(edit self, seconds: F32, clock: F32) {
+  @time += seconds
+  @carolers.move(clock, @time)
+}
 
 pub fn Scene.draw(self, canvas: HTMLCanvasElement, view: Camera2d) {
   var frame = Frame(canvas)
-  night = Night { time: @time, pixel: view.size.y / F32(frame.height) }
+  lamplight = Lamplight.gather(edit frame, (edit pass) => @carolers.shine(edit pass))
+  night = Night { time: @time, pixel: view.size.y / F32(frame.height), lamplight }
 
   marks = frame.render_to_texture(frame.width, frame.height, transparent, (edit pass) => {
     pass.camera = view
@@ -28,11 +36,12 @@ pub fn Scene.draw(self, canvas: HTMLCanvasElement, view: Camera2d) {
   picture = frame.render_to_texture(frame.width, frame.height, transparent, (edit pass) => {
     pass.camera = view
     @ground.draw(edit pass, marks, night)
+    @carolers.draw(edit pass, night)
     @scenery.draw(edit pass, night)
   })
 
   frame.render_to_screen(black, (edit pass) => {
     pass.camera = view
-    pass.fill(pixel => develop(pixel.sample(picture, pixel.uv).rgb(), pixel.position_2d()))
+    pass.fill(pixel => night.develop(pixel.sample(picture, pixel.uv).rgb(), pixel.position_2d()))
   })
 }
