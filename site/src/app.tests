@@ -24,7 +24,7 @@ fn open_town() -> BrowserTab {
 
 fn look(tab: BrowserTab) {
   tab.set_gpu_drawing(true)
-  wait(500ms)
+  wait(250ms)
   tab.set_gpu_drawing(false)
 }
 
@@ -49,6 +49,8 @@ fn color_at(tab: BrowserTab, place: Vec2, camera: Camera = Camera {}) -> TestCol
 fn is_snow(color: TestColor) -> Bool { color.b > 110 and color.b > color.r + 30 }
 
 fn is_bright(color: TestColor) -> Bool { color.r > 200 and color.r > color.b }
+
+fn is_trodden(color: TestColor) -> Bool { color.g > 140 and color.b > 170 }
 
 fn is_dark(color: TestColor) -> Bool { color.b < 85 and color.r < 60 }
 
@@ -81,6 +83,20 @@ test "lanterns fill the square round its fir, and stream along the routes" {
   expect trunks.size > 0 and trunks.all(leg => is_bright(color_at(tab, leg.curve.point(0.5))))
   far = legs.filter(leg => leg.singers > 500 and leg.start > 280)
   expect far.size > 0 and not far.any(leg => is_bright(color_at(tab, leg.curve.point(0.5))))
+}
+
+test "footprints are left on the streets that were walked, and on no others" {
+  set_time_limit(3m)
+  (tab, evening) = (open_town(), first_evening())
+  wait(100s)
+  look(tab)
+  trunks = Procession.of(evening).legs.filter(leg => leg.singers > 3000 and leg.start < 80)
+  expect trunks.all(leg => is_trodden(color_at(tab, leg.curve.point(0.7))))
+
+  for index, street in evening.town.streets[..60] {
+    if [street.a, street.b].any(corner => evening.routes.street_into(corner) == index) { continue }
+    expect not is_trodden(color_at(tab, evening.town.middle_of(street)))
+  }
 }
 
 test "a pinch zooms in on the place between the fingers" {

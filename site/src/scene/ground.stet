@@ -8,6 +8,9 @@ import ./night { Night, shade, snow }
 import ./quads
 
 const deep_water = rgb(0.002, 0.007, 0.022)
+const slush = rgb(0.42, 0.42, 0.55)
+const moon_gleam = rgb(0.42, 0.62, 0.92)
+const afterglow = rgb(0.2, 0.065, 0.02)
 const ice = rgb(0.36, 0.56, 0.68)
 
 // What lies on the snow at one pixel, each from 0 to 1. These are drawn into a texture first, where
@@ -70,7 +73,12 @@ fn snow_at(at: Vec2, marks: Marks, night: Night) -> Rgb {
 
   // The sweeping has left a low ridge along each side.
   ridge = paved * (1 - paved) * 4
-  shade(snow * (1 - paved * 0.2 + ridge * 0.12), moon, night.lamplight.at(at))
+  surface = (snow * (1 - paved * 0.2 + ridge * 0.12)).mix(slush, marks.trodden)
+
+  // Trodden snow is glazed. It holds the lanterns' warmth for a while, and then catches the moon.
+  lamps = night.lamplight.at(at)
+  gleam = moon_gleam * max(marks.trodden - marks.warmth, 0) + afterglow * marks.warmth
+  shade(surface, moon, lamps) + gleam
 }
 
 fn drift_height(at: Vec2) -> F32 {

@@ -9,16 +9,30 @@ import ./ground { Ground }
 import ./lamplight { Lamplight }
 import ./night { Night }
 import ./scenery { Scenery }
+import ./trail { Trail }
 
 // `time` is in seconds, and keeps the river and the flames moving even when the clock is stopped.
-pub type Scene { ground: Ground, scenery: Scenery, carolers: Carolers, time: F32 = 0 }
+pub type Scene {
+  ground: Ground,
+  scenery: Scenery,
+  carolers: Carolers,
+  trail: Trail,
+  clock: F32 = 0,
+  time: F32 = 0,
+}
 
 pub fn Scene.new(evening: Evening, procession: Procession) -> Scene {
-  Scene { ground: Ground(evening.town), scenery: Scenery(evening), carolers: Carolers(procession) }
+  Scene {
+    ground: Ground(evening.town),
+    scenery: Scenery(evening),
+    carolers: Carolers(procession),
+    trail: Trail(procession),
+  }
 }
 
 pub fn Scene.step(edit self, seconds: F32, clock: F32) {
   @time += seconds
+  @clock = clock
   @carolers.move(clock, @time)
 }
 
@@ -31,6 +45,7 @@ pub fn Scene.draw(self, canvas: HTMLCanvasElement, view: Camera2d) {
     pass.camera = view
     @ground.mark_streets(edit pass)
     @scenery.mark_shadows(edit pass)
+    @trail.mark(edit pass, @clock, night)
   })
 
   picture = frame.render_to_texture(frame.width, frame.height, transparent, (edit pass) => {
