@@ -4,6 +4,7 @@ import ./camera { Camera }
 import ./procession/procession { Procession }
 import ./scene/night { up }
 import ./town/evening { Evening }
+import ./town/houses { House }
 
 with test_tabs
 
@@ -54,13 +55,23 @@ fn is_trodden(color: TestColor) -> Bool { color.g > 140 and color.b > 170 }
 
 fn is_dark(color: TestColor) -> Bool { color.b < 85 and color.r < 60 }
 
-test "a dark river runs between snowy banks" {
+// Looks along the ground floor on each side of the door.
+fn has_lit_window(tab: BrowserTab, house: House, camera: Camera) -> Bool {
+  List
+    .filled_by(8, k => house.facing.perpendicular() * (0.9 + F32(k) * 0.25))
+    .any(offset => is_bright(color_at(tab, house.door() + offset + up * 1.2, camera)))
+}
+
+test "a dark river runs between snowy banks, and under snowy bridges" {
   set_time_limit(3m)
-  (tab, land) = (open_town(), first_evening().town.land)
+  (tab, town) = (open_town(), first_evening().town)
   look(tab)
-  for x in [F32(-240), 250] {
-    expect is_dark(color_at(tab, land.river_at(x)))
-    expect is_snow(color_at(tab, land.river_at(x) + land.downstream(x).perpendicular() * 18))
+  for gate in [town.gates[0], town.gates[4]] {
+    bridge = town.middle_of(town.streets[gate.street])
+    (river, across) =
+      (town.land.river_at(bridge.x - 20), town.land.downstream(bridge.x - 20).perpendicular())
+    expect is_snow(color_at(tab, bridge))
+    expect is_dark(color_at(tab, river)) and is_snow(color_at(tab, river + across * 20))
   }
 }
 
@@ -97,6 +108,24 @@ test "footprints are left on the streets that were walked, and on no others" {
     if [street.a, street.b].any(corner => evening.routes.street_into(corner) == index) { continue }
     expect not is_trodden(color_at(tab, evening.town.middle_of(street)))
   }
+}
+
+test "a house's windows light up once its singers are home, and an empty one's stay dark" {
+  set_time_limit(3m)
+  (tab, evening) = (open_town(), first_evening())
+  fronts = List
+    .filled_by(evening.houses.size, k => k)
+    .filter(k => evening.houses[k].facing.y > 0.95)
+    .sorted_by(k => (evening.houses[k].at - vec2(200, 100)).length().to_int_clamped())
+  out = evening.houses[fronts.filter(k => evening.households[k] > 0)[0]]
+  asleep = evening.houses[fronts.filter(k => evening.households[k] == 0)[0]]
+  wait(1s)
+  camera = close_in(tab, out.at.mix(asleep.at, 0.5))
+  look(tab)
+  expect not has_lit_window(tab, out, camera)
+  wait(220s)
+  look(tab)
+  expect has_lit_window(tab, out, camera) and not has_lit_window(tab, asleep, camera)
 }
 
 test "a pinch zooms in on the place between the fingers" {

@@ -51,8 +51,8 @@ pub data Legs { all: List<Leg> = [], to_door: List<u32?> }
 
 type Goal = corner(Size) | door(Size)
 
-// A way on from a corner.
-data Turning { goal: Goal, to: Vec2, meters: F32, singers: F32, width: F32 }
+// A way on from a corner. The longer its curve's `handle` is, the further that swings out.
+data Turning { goal: Goal, to: Vec2, meters: F32, singers: F32, width: F32, handle: F32 }
 
 pub fn Legs.of(evening: Evening) -> Legs {
   var legs = Legs { to_door: List.filled(evening.houses.size, none) }
@@ -63,7 +63,7 @@ pub fn Legs.of(evening: Evening) -> Legs {
       parent: 0,
       curve: Curve {
         from: Vec2.zero(),
-        leaving: outward * 12,
+        leaving: outward * turning.handle,
         nearing: turning.to,
         to: turning.to,
       },
@@ -90,10 +90,13 @@ fn turnings_by_corner(evening: Evening) -> List<List<Turning>> {
 
     // A crowd spreads out as it grows, but has to squeeze through an alley.
     width = min(person_width * (singers.pow(1.0 / 3.0) - 1), town.half_width_of(index) * 1.6)
+    meters = F32(street.meters)
+    handle = if town.gate_on(index) is none { min(meters * 0.3, 7.5) } else { 4 }
     turnings[street.other_end(corner)].push(Turning {
       goal: :corner(corner),
       to,
-      meters: F32(street.meters),
+      meters,
+      handle,
       singers,
       width,
     })
@@ -109,6 +112,7 @@ fn turnings_by_corner(evening: Evening) -> List<List<Turning>> {
       meters,
       singers,
       width: 0,
+      handle: meters * 0.3,
     })
   }
 
@@ -135,11 +139,9 @@ fn Legs.add(edit self, leg: Leg, goal: Goal, turnings: [List<Turning>], evening:
   }
 }
 
-// The longer a curve's handles are, the further it swings out of its street.
-fn handle_length(meters: F32) -> F32 { min(meters * 0.3, 7.5) }
-
 fn Leg.aimed(self, heading: Vec2) -> Leg {
-  Leg { ..self, curve: Curve { ..@curve, nearing: @curve.to - heading * handle_length(@meters) } }
+  handle = (@curve.leaving - @curve.from).length()
+  Leg { ..self, curve: Curve { ..@curve, nearing: @curve.to - heading * handle } }
 }
 
 // The crowd leans into a corner, toward the way that most of it is going.
@@ -163,7 +165,7 @@ fn from_left_to_right(turnings: [Turning], corner: Vec2, heading: Vec2) -> List<
 // A branch starts in its own singers' lanes, and heading the same way, so they never have to jump.
 fn Leg.branch(self, parent: u32, turning: Turning, first_rank: F32) -> Leg {
   from = @point(1, @lane_of(first_rank + turning.singers / 2))
-  leaving = from + @curve.heading(1) * handle_length(turning.meters)
+  leaving = from + @curve.heading(1) * turning.handle
   Leg {
     parent,
     curve: Curve { from, leaving, nearing: turning.to, to: turning.to },

@@ -14,10 +14,10 @@ const plasters: [Rgb; _] = [
 ]
 
 const tiles = rgb(0.16, 0.07, 0.06)
-const eaves: F32 = 0.35
+const bricks = rgb(0.45, 0.13, 0.08)
 
 // A box under a pitched roof. `along` and `across` reach from its middle to its walls, and the
-// ridge runs along it.
+// ridge runs along it. Its walls start `base` meters above the ground.
 pub data Building {
   at: Vec2,
   along: Vec2,
@@ -26,7 +26,9 @@ pub data Building {
   rise: F32,
   color: Rgb,
   seed: F32,
-  door: Vec2,
+  door: Vec2 = Vec2.zero(),
+  base: F32 = 0,
+  house: u32? = none,
 }
 
 // Narrow houses turn their gables to the street.
@@ -48,10 +50,25 @@ pub fn Building.of(house: House, index: Size) -> Building {
     color: plasters[index % plasters.size],
     seed,
     door: house.facing,
+    house: u32(index),
   }
 }
 
 pub fn Building.top(self) -> F32 { @height + @rise }
+
+// A chimney is a very small building, which stands on the ridge.
+pub fn Building.chimney(self) -> Building {
+  Building {
+    at: @at + @along * (@seed - 0.5),
+    along: @along.normalize_or_zero() * 0.45,
+    across: @across.normalize_or_zero() * 0.35,
+    base: @top() - 0.35,
+    height: 1.5,
+    rise: 0.1,
+    color: bricks,
+    seed: @seed,
+  }
+}
 
 // The panels that can be seen from the south, from back to front.
 pub fn Building.panels(self) -> List<Panel> {
@@ -68,19 +85,25 @@ fn Building.wall(self, outward: Vec2, sideways: Vec2, gable: F32) -> Panel {
   (foot, normal, height) = (@at + outward, outward.normalize_or_zero(), @height + gable)
   Panel {
     kind: :wall,
-    quad: Quad { center: foot + up * (height / 2), across: sideways, down: up * (-height / 2) },
+    quad: Quad {
+      center: foot + up * (@base + height / 2),
+      across: sideways,
+      down: up * (-height / 2),
+    },
     foot: foot + normal * 2,
     size: vec2(sideways.length() * 2, height),
     color: @color,
     moon: 0.3 + moon_on(Vec3.of(normal, 0)),
     seed: @seed + gable,
     gable,
+    house: @house,
     has_door: normal.dot(@door) > 0.9,
   }
 }
 
 fn Building.roof(self, outward: Vec2) -> Panel {
-  ridge = @at + up * @top()
+  ridge = @at + up * (@base + @top())
+  eaves = outward.length() * 0.12
   slope = (outward - up * @rise) * (1 + eaves / outward.length())
   across = @along * (1 + eaves / @along.length())
   normal = Vec3.of(outward.normalize_or_zero() * @rise, outward.length()).normalize_or_zero()

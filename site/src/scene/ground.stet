@@ -64,7 +64,7 @@ pub fn Ground.draw(self, edit pass: RenderPass, marks: graphics.Texture, night: 
   })
 }
 
-fn snow_at(at: Vec2, marks: Marks, night: Night) -> Rgb {
+pub fn snow_at(at: Vec2, marks: Marks, night: Night) -> Rgb {
   paved = max(marks.street, smoothstep(square_radius + 1, square_radius - 1, at.length()))
 
   // Drifts are lit on the side that faces the moon, and streets have been swept flat.

@@ -15,7 +15,7 @@ const golden_angle: F32 = 2.4
 
 pub type Lamplight { map: Texture }
 
-// `shine` adds each light to the map, which is then softened into a halo.
+// `shine` adds each light to the map, which is then softened. Only a crowd has much of a halo.
 pub fn Lamplight.gather(edit frame: Frame, shine: fn(edit RenderPass)) -> Lamplight {
   direct = frame.render_to_texture(columns, rows, transparent, (edit pass) => {
     pass.camera = area
@@ -26,7 +26,8 @@ pub fn Lamplight.gather(edit frame: Frame, shine: fn(edit RenderPass)) -> Lampli
     var halo = black
     for k in 0..halo_samples {
       offset = direction(F32(k) * golden_angle) * (halo_meters * F32(k + 1) / F32(halo_samples))
-      halo += compress(direct.sample(pixel.uv + offset / area.size).rgb())
+      nearby = direct.sample(pixel.uv + offset / area.size).rgb()
+      halo += nearby / sqrt(0.8 + nearby.r * 1.4)
     }
 
     compress(direct.sample(pixel.uv).rgb()) * 0.5 + halo * (0.75 / F32(halo_samples))

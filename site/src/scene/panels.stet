@@ -4,7 +4,7 @@ import shading {
   Quad, Rgb, Rgba, Vec2, abs, floor, fract, mix, noise, rgb, saturate, smoothstep, vec2,
 }
 import ./firs
-import ./night { Night, shade, snow }
+import ./night { Night, candlelight, shade, snow }
 import ./quads { Spot }
 
 pub type PanelKind = wall | roof | fir
@@ -21,6 +21,7 @@ pub data Panel {
   seed: F32,
   gable: F32 = 0,
   has_door: Bool = false,
+  house: u32? = none,
 }
 
 pub const storey_height: F32 = 2.6
@@ -30,8 +31,12 @@ const dark_glass = rgb(0.03, 0.04, 0.08)
 
 // The quad is a pixel larger all round, which leaves room to smooth its edges.
 pub fn Panel.outline(self, night: Night) -> Quad {
-  margin = @spans().map(span => 1 + night.pixel / span)
+  margin = @margin(night)
   Quad { ..@quad, across: @quad.across * margin.x, down: @quad.down * margin.y }
+}
+
+fn Panel.margin(self, night: Night) -> Vec2 {
+  @spans().map(span => 1 + min(night.pixel / span, 0.6))
 }
 
 pub fn Panel.is_edge_on(self) -> Bool { min(@spans().x, @spans().y) < 0.1 }
@@ -42,17 +47,17 @@ fn Panel.spans(self) -> Vec2 {
   vec2(area / @quad.down.length(), area / @quad.across.length())
 }
 
-pub fn Panel.color_at(self, spot: Spot, night: Night) -> Rgba {
+// `warmth` is the share of the windows that are lit.
+pub fn Panel.color_at(self, spot: Spot, warmth: F32, night: Night) -> Rgba {
   // `local` runs from -1 to 1 across the panel, and `at` is in meters from the middle of its foot.
-  spans = @spans()
-  local = spot.local * spans.map(span => 1 + night.pixel / span)
+  local = spot.local * @margin(night)
   at = vec2(local.x, 1 - local.y) * @size / 2
-  inside = (vec2(1, 1) - local.abs()) * spans
+  inside = (vec2(1, 1) - local.abs()) * @spans()
 
   // Panels overlap their neighbors a little, or the ground would show through the seams.
   coverage = night.coverage(min(inside.x, inside.y) + night.pixel * 0.25)
   match @kind {
-    :wall => @wall_at(at, night).with_alpha(coverage * @under_gable(at, night))
+    :wall => @wall_at(at, warmth, night).with_alpha(coverage * @under_gable(at, night))
     :roof => @roof_at(at, night).with_alpha(coverage)
     :fir => firs.color_at(at / @size, self, night)
   }
@@ -62,7 +67,7 @@ fn Panel.under_gable(self, at: Vec2, night: Night) -> F32 {
   night.coverage((@size.y - @gable * abs(at.x) * 2 / @size.x - at.y) * 0.5 + night.pixel * 0.25)
 }
 
-fn Panel.wall_at(self, at: Vec2, night: Night) -> Rgb {
+fn Panel.wall_at(self, at: Vec2, warmth: F32, night: Night) -> Rgb {
   // The wall is divided into bays, each with a window, apart from the one that has the door.
   bay = vec2(@size.x / max(floor(@size.x / 2.1), 1), storey_height)
   cell = vec2(at.x + @size.x / 2, at.y) / bay
@@ -76,7 +81,13 @@ fn Panel.wall_at(self, at: Vec2, night: Night) -> Rgb {
   plaster = @color.mix(timber, beams * night.detail(0.4) * 0.7)
   surface = plaster.mix(dark_glass, window).mix(timber, door)
   drift = night.coverage(noise(vec2(at.x, @seed * 99)) * 0.45 - at.y)
-  shade(surface.mix(snow, drift), @moon, night.lamplight.at(@foot) * (3 / (1 + max(at.y, 0) * 0.2)))
+  lamps = night.lamplight.at(@foot) * (2.2 / (1 + max(at.y, 0) * 0.2))
+
+  turn = 0.05 + noise(cell.map(floor) * 2 + vec2(floor(@seed * 99) * 2, 0)) * 1.05
+  bars = night.coverage(0.035 - min(abs(in_bay.x), abs(in_bay.y) * 0.6)) * night.detail(0.25)
+  glow =
+    max(window * (1 - door) * (1 - bars) * smoothstep(0, 0.05, warmth - turn), door * warmth * 0.6)
+  shade(surface.mix(snow, drift), @moon, lamps) + candlelight * (glow * 3)
 }
 
 fn box(at: Vec2, half_size: Vec2, night: Night) -> F32 {

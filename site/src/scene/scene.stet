@@ -4,8 +4,10 @@ import graphics { Frame }
 import shading { Camera2d, black, transparent }
 import ../procession/procession { Procession }
 import ../town/evening { Evening }
+import ./bridges { Bridges }
 import ./carolers { Carolers }
 import ./ground { Ground }
+import ./hearths { Hearths }
 import ./lamplight { Lamplight }
 import ./night { Night }
 import ./scenery { Scenery }
@@ -14,9 +16,11 @@ import ./trail { Trail }
 // `time` is in seconds, and keeps the river and the flames moving even when the clock is stopped.
 pub type Scene {
   ground: Ground,
+  bridges: Bridges,
   scenery: Scenery,
   carolers: Carolers,
   trail: Trail,
+  hearths: Hearths,
   clock: F32 = 0,
   time: F32 = 0,
 }
@@ -24,9 +28,11 @@ pub type Scene {
 pub fn Scene.new(evening: Evening, procession: Procession) -> Scene {
   Scene {
     ground: Ground(evening.town),
+    bridges: Bridges(evening.town),
     scenery: Scenery(evening),
     carolers: Carolers(procession),
     trail: Trail(procession),
+    hearths: Hearths(evening, procession),
   }
 }
 
@@ -34,11 +40,16 @@ pub fn Scene.step(edit self, seconds: F32, clock: F32) {
   @time += seconds
   @clock = clock
   @carolers.move(clock, @time)
+  @hearths.warm(clock)
 }
 
 pub fn Scene.draw(self, canvas: HTMLCanvasElement, view: Camera2d) {
   var frame = Frame(canvas)
-  lamplight = Lamplight.gather(edit frame, (edit pass) => @carolers.shine(edit pass))
+  lamplight = Lamplight.gather(edit frame, (edit pass) => {
+    @carolers.shine(edit pass)
+    @hearths.shine(edit pass)
+  })
+
   night = Night { time: @time, pixel: view.size.y / F32(frame.height), lamplight }
 
   marks = frame.render_to_texture(frame.width, frame.height, transparent, (edit pass) => {
@@ -51,8 +62,10 @@ pub fn Scene.draw(self, canvas: HTMLCanvasElement, view: Camera2d) {
   picture = frame.render_to_texture(frame.width, frame.height, transparent, (edit pass) => {
     pass.camera = view
     @ground.draw(edit pass, marks, night)
+    @bridges.draw(edit pass, marks, night)
     @carolers.draw(edit pass, night)
-    @scenery.draw(edit pass, night)
+    @scenery.draw(edit pass, @hearths, night)
+    @hearths.draw_smoke(edit pass, night)
   })
 
   frame.render_to_screen(black, (edit pass) => {

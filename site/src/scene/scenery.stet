@@ -6,6 +6,7 @@ import ../town/evening { Evening }
 import ./buildings { Building }
 import ./firs
 import ./ground { Marks }
+import ./hearths { Hearths }
 import ./night { Night, shadow_offset }
 import ./panels { Panel }
 import ./quads
@@ -20,7 +21,8 @@ pub fn Scenery.new(evening: Evening) -> Scenery {
     List.filled_by(evening.houses.size, index => Building.of(evening.houses[index], index))
   trees = firs.plant(evening) + [firs.fir(Vec2.zero(), 36, 0.5)]
 
-  var standing = buildings.map(building => (building.at.y, building.panels()))
+  var standing =
+    buildings.map(building => (building.at.y, building.panels() + building.chimney().panels()))
   for tree in trees { standing.push((tree.foot.y, [tree])) }
   standing.sort_by(((south, _)) => south.to_int_clamped())
 
@@ -57,12 +59,15 @@ pub fn Scenery.mark_shadows(self, edit pass: RenderPass) {
   )
 }
 
-pub fn Scenery.draw(self, edit pass: RenderPass, night: Night) {
+pub fn Scenery.draw(self, edit pass: RenderPass, hearths: Hearths, night: Night) {
   quads.draw(
     edit pass,
     @panels,
     :alpha,
     panel => panel.outline(night),
-    (spot, panel) => panel.color_at(spot, night),
+    (spot, panel) => {
+      warmth = if panel.house is some(house) { hearths.all.items()[house].warmth } else { 0 }
+      panel.color_at(spot, warmth, night)
+    },
   )
 }
