@@ -4,6 +4,9 @@ import gpu
 import graphics
 import shading { vec2 }
 import extra/gestures
+import widgets/toasts
+import widgets/tooltips
+import ./gates { GateButtons }
 import ./scene/scene { Scene }
 import ./state
 
@@ -27,7 +30,7 @@ task find_gpu {
 task play {
   run while @has_gpu == true and @screen is some(canvas)
 
-  var scene = Scene(state.evening, state.procession)
+  var scene = Scene(state.evening, state.procession), changes_shown = state.changes
   var last_frame = await Window.next_frame()
   loop {
     now = await Window.next_frame()
@@ -38,7 +41,11 @@ task play {
     graphics.resize_to_display(canvas)
     state.fit_window(vec2(F32(max(canvas.client_width, 1)), F32(max(canvas.client_height, 1))))
     state.advance(seconds)
-    scene.step(seconds, state.clock)
+    if replace(edit changes_shown, state.changes) != state.changes {
+      scene.change_routes(state.evening, state.procession)
+    }
+
+    scene.step(seconds, state.evening, state.clock)
     scene.draw(canvas, state.camera.view())
   }
 }
@@ -57,6 +64,9 @@ view Page() {
       on.pointerup={@pointers.lift(event)}
       on.pointercancel={@pointers.cancel(event)}
     ></canvas>
+    if @has_gpu == true { <GateButtons/> }
+    <tooltips.Tooltips/>
+    <toasts.ToastList/>
     if @has_gpu == false {
       <p class="no-gpu alert">"This page needs a browser that has WebGPU."</p>
     }

@@ -55,6 +55,14 @@ fn is_trodden(color: TestColor) -> Bool { color.g > 140 and color.b > 170 }
 
 fn is_dark(color: TestColor) -> Bool { color.b < 85 and color.r < 60 }
 
+fn is_red(color: TestColor) -> Bool { color.r > 150 and color.r > color.g + 30 }
+
+fn has_lanterns(tab: BrowserTab, bridge: (Vec2, Vec2)) -> Bool {
+  List
+    .filled_by(8, k => bridge.0.mix(bridge.1, 0.3 + F32(k) * 0.05))
+    .any(at => is_bright(color_at(tab, at)))
+}
+
 // Looks along the ground floor on each side of the door.
 fn has_lit_window(tab: BrowserTab, house: House, camera: Camera) -> Bool {
   List
@@ -126,6 +134,41 @@ test "a house's windows light up once its singers are home, and an empty one's s
   wait(220s)
   look(tab)
   expect has_lit_window(tab, out, camera) and not has_lit_window(tab, asleep, camera)
+}
+
+test "blocking a bridge bars it, and moves its lanterns to another" {
+  set_time_limit(3m)
+  (tab, town) = (open_town(), first_evening().town)
+  (goose, market) = (town.streets[town.gates[1].street], town.streets[town.gates[2].street])
+  wait(23s)
+  look(tab)
+  expect has_lanterns(tab, town.ends_of(market))
+  tab.click("Block Market Bridge")
+  wait(2s)
+  look(tab)
+  expect not has_lanterns(tab, town.ends_of(market)) and has_lanterns(tab, town.ends_of(goose))
+  bar = town.corners[market.a].mix(town.corners[market.b], 8 / F32(market.meters))
+  expect is_red(color_at(tab, bar + up * 1.3))
+}
+
+test "the last bridge can't be blocked, and carries everyone who lives over the river" {
+  set_time_limit(3m)
+  tab = open_town()
+  wait(1s)
+  for name in ["Mill", "Goose", "Market", "Chapel", "Ferry"] { tab.click("Block {name} Bridge") }
+  expect tab.is_visible("Ferry Bridge has to stay open, or some singers couldn't get home.")
+  expect tab.is_visible("Reopen Chapel Bridge") and tab.is_visible("Block Ferry Bridge")
+
+  evening = first_evening()
+  var northerners = 0
+  for index, house in evening.houses {
+    if evening.town.land.south_of_river(house.at) < 0 { northerners += evening.households[index] }
+  }
+
+  tip = tab.attribute("Block Ferry Bridge", "data-tip")
+  expect tip == "Block Ferry Bridge ({northerners.with_commas()} go this way)"
+  tab.click("Open Holly Alley")
+  expect tab.is_visible("Shut Holly Alley")
 }
 
 test "a pinch zooms in on the place between the fingers" {

@@ -4,6 +4,7 @@ import extra/gestures { Motion }
 import ./camera { Camera }
 import ./procession/procession { Procession }
 import ./town/evening { Evening }
+import ./town/town { Gate }
 
 const meters_a_second: F32 = 7
 
@@ -17,6 +18,16 @@ pub var evening = Evening(first_seed, first_stretch)
 pub live procession = Procession.of(@evening)
 pub var clock: F32 = first_clock
 pub var camera = Camera {}
+
+// This counts the changes to the routes, so that the scene can tell when to catch up.
+pub var changes = 0
+
+// Returns false if closing the gate would leave somebody with no way home.
+pub fn toggle(gate: Gate) -> Bool {
+  if not @evening.toggle(gate) { return false }
+  @changes += 1
+  true
+}
 
 // The evening is sped up, but less so as the camera comes closer.
 pub fn advance(seconds: F32) { @clock += seconds * meters_a_second / @camera.zoom.pow(0.55) }

@@ -6,7 +6,7 @@ import shading { Quad, Rgb, Rgba, Vec2, abs, black, fract, mix, rgb, sin, smooth
 import ../procession/legs { Leg }
 import ../procession/procession { Procession, Singer }
 import ../town/crowd { singer_count }
-import ./night { Night, candlelight, shade }
+import ./night { Night, candlelight, shade, up }
 import ./quads { Spot }
 
 // Each side of town has its own color of lantern, so a stream can be seen to sort itself out.
@@ -27,9 +27,27 @@ const coats: [Rgb; 4] = [
 const skin = rgb(0.8, 0.48, 0.33)
 
 // `presence` falls to 0 as a singer goes indoors, and `stride` swings from -1 to 1 as they walk.
-data Caroler { at: Vec2, light: Rgb = black, presence: F32 = 0, stride: F32 = 0, whim: F32 = 0 }
+// When the routes change, a lantern flies to its new place from `drift` away, and is `aloft` until
+// it's nearly there.
+data Caroler {
+  at: Vec2,
+  light: Rgb = black,
+  presence: F32 = 0,
+  stride: F32 = 0,
+  whim: F32 = 0,
+  drift: Vec2 = Vec2.zero(),
+  former_presence: F32 = 0,
+  aloft: F32 = 0,
+}
 
-pub type Carolers { all: gpu.Buffer<Caroler>, singers: gpu.Buffer<Singer>, legs: gpu.Buffer<Leg> }
+// `flown` goes from 0 to 1 in the course of a flight.
+pub type Carolers {
+  all: gpu.Buffer<Caroler>,
+  singers: gpu.Buffer<Singer>,
+  legs: gpu.Buffer<Leg>,
+  flown: F32 = 1,
+  flight_seconds: F32 = 1,
+}
 
 pub fn Carolers.new(procession: Procession) -> Carolers {
   Carolers {
@@ -39,18 +57,37 @@ pub fn Carolers.new(procession: Procession) -> Carolers {
   }
 }
 
-pub fn Carolers.move(edit self, clock: F32, time: F32) {
+pub fn Carolers.fly_to(edit self, procession: Procession, seconds: F32) {
+  (@singers, @legs) = (gpu.Buffer.of(procession.singers), gpu.Buffer.of(procession.legs))
+  (@flown, @flight_seconds) = (0, seconds)
+}
+
+pub fn Carolers.move(edit self, seconds: F32, clock: F32, time: F32) {
+  is_taking_off = @flown == 0
+  @flown = min(@flown + seconds / @flight_seconds, 1)
   @all.each((index, edit caroler) => {
     singer = @singers.items()[index]
-    walked = clock - singer.departure
-    caroler = Caroler {
-      at: singer.place(@legs.items(), clock),
-      light: glass_of(singer) * brightness(singer, walked, time),
-      presence: smoothstep(0, 0.8, singer.arrival - clock),
-      stride: sin(max(walked, 0) * 3 + singer.whim * 90),
-      whim: singer.whim,
+    (place, walked) = (singer.place(@legs.items(), clock), clock - singer.departure)
+    if is_taking_off {
+      (caroler.drift, caroler.former_presence) = (caroler.at - place, caroler.presence)
     }
+
+    caroler.whim = singer.whim
+    caroler.light = glass_of(singer) * brightness(singer, walked, time)
+    caroler.stride = sin(max(walked, 0) * 3 + singer.whim * 90)
+    caroler.fly(place, smoothstep(0, 0.8, singer.arrival - clock), @flown)
   })
+}
+
+// Lanterns take off at different moments, and swing wide like sparks. Once `flown` is 1, this puts
+// one exactly in its place.
+fn Caroler.fly(edit self, place: Vec2, presence: F32, flown: F32) {
+  delay = fract(@whim * 43) * 0.35
+  left = smoothstep(delay + 0.65, delay, flown)
+  swerve = @drift.perpendicular() * (0.2 + fract(@whim * 83) * 0.5) + up * (@drift.length() * 0.4)
+  @at = place + @drift * left + swerve * (left * (1 - left))
+  @aloft = smoothstep(3, 8, (@at - place).length())
+  @presence = max(presence * smoothstep(1, 0.9, left), @former_presence * smoothstep(0, 0.1, left))
 }
 
 fn glass_of(singer: Singer) -> Rgb {
@@ -83,7 +120,7 @@ pub fn Carolers.shine(self, edit pass: RenderPass) {
   )
 }
 
-pub fn Carolers.draw(self, edit pass: RenderPass, night: Night) {
+pub fn Carolers.draw_walking(self, edit pass: RenderPass, night: Night) {
   if night.detail(0.7) > 0 {
     quads.draw(
       edit pass,
@@ -98,13 +135,25 @@ pub fn Carolers.draw(self, edit pass: RenderPass, night: Night) {
     )
   }
 
-  // However far away the camera is, a lantern is never too small to see.
+  @draw_lanterns(edit pass, false, night)
+}
+
+pub fn Carolers.draw_flying(self, edit pass: RenderPass, night: Night) {
+  if @flown < 1 { @draw_lanterns(edit pass, true, night) }
+}
+
+// However far away the camera is, a lantern is never too small to see.
+fn Carolers.draw_lanterns(self, edit pass: RenderPass, are_aloft: Bool, night: Night) {
   radius = max(0.26, night.pixel * 1.35)
   quads.draw(
     edit pass,
     @all,
     :alpha,
-    caroler => if caroler.presence > 0 { Quad.square(caroler.lantern(), radius) } else { none },
+    caroler => if caroler.presence > 0 and (caroler.aloft > 0.5) == are_aloft {
+      Quad.square(caroler.lantern(), radius)
+    } else {
+      none
+    },
     (spot, caroler) => {
       flame = smoothstep(1, 0.15, spot.local.length())
       (caroler.light * (1 + flame * 2.4)).with_alpha(flame * caroler.presence)
@@ -124,6 +173,7 @@ fn Caroler.figure_at(self, spot: Spot, night: Night) -> Rgba {
   color = if head > 0 and at.y < 0.8 { skin } else if at.y > 0.6 { wool * 2.5 } else { wool }
   lit = shade(color, 1, black) + color * @light * smoothstep(-0.35, 0.25, at.x)
   lit.with_alpha(
-    night.coverage(max(max(coat, head), bobble) * @height()) * @presence * night.detail(0.7)
+    night.coverage(max(max(coat, head), bobble) * @height()) * @presence * (1 - @aloft)
+      * night.detail(0.7)
   )
 }

@@ -1,9 +1,10 @@
 // All that's on the GPU, and the order in which it's drawn.
 import browser
-import graphics { Frame }
-import shading { Camera2d, black, transparent }
+import graphics { Frame, RenderPass, Texture }
+import shading { Camera2d, black, smoothstep, transparent }
 import ../procession/procession { Procession }
 import ../town/evening { Evening }
+import ./barriers { Barriers }
 import ./bridges { Bridges }
 import ./carolers { Carolers }
 import ./ground { Ground }
@@ -14,32 +15,49 @@ import ./scenery { Scenery }
 import ./trail { Trail }
 
 // `time` is in seconds, and keeps the river and the flames moving even when the clock is stopped.
+// `former_trail` fades out after the routes change, which they last did `since_change` seconds ago.
 pub type Scene {
   ground: Ground,
   bridges: Bridges,
+  barriers: Barriers,
   scenery: Scenery,
   carolers: Carolers,
-  trail: Trail,
   hearths: Hearths,
+  trail: Trail,
+  former_trail: Trail? = none,
   clock: F32 = 0,
   time: F32 = 0,
+  since_change: F32 = 60,
 }
 
 pub fn Scene.new(evening: Evening, procession: Procession) -> Scene {
   Scene {
     ground: Ground(evening.town),
     bridges: Bridges(evening.town),
+    barriers: Barriers(evening),
     scenery: Scenery(evening),
     carolers: Carolers(procession),
-    trail: Trail(procession),
     hearths: Hearths(evening, procession),
+    trail: Trail(procession),
   }
 }
 
-pub fn Scene.step(edit self, seconds: F32, clock: F32) {
+// Shows the same moment of the evening, as it would be had the routes been these from the start.
+pub fn Scene.change_routes(edit self, evening: Evening, procession: Procession) {
+  @carolers.fly_to(procession, 1.6)
+  @hearths = Hearths(evening, procession)
+  @former_trail = replace(edit @trail, Trail(procession))
+  @since_change = 0
+}
+
+pub fn Scene.step(edit self, seconds: F32, evening: Evening, clock: F32) {
   @time += seconds
+  @since_change += seconds
   @clock = clock
-  @carolers.move(clock, @time)
+  if @since_change > 1 { @former_trail = none }
+
+  @barriers.swing(evening, seconds)
+  @carolers.move(seconds, clock, @time)
   @hearths.warm(clock)
 }
 
@@ -48,28 +66,46 @@ pub fn Scene.draw(self, canvas: HTMLCanvasElement, view: Camera2d) {
   lamplight = Lamplight.gather(edit frame, (edit pass) => {
     @carolers.shine(edit pass)
     @hearths.shine(edit pass)
+    @barriers.shine(edit pass)
   })
 
   night = Night { time: @time, pixel: view.size.y / F32(frame.height), lamplight }
-
   marks = frame.render_to_texture(frame.width, frame.height, transparent, (edit pass) => {
     pass.camera = view
-    @ground.mark_streets(edit pass)
-    @scenery.mark_shadows(edit pass)
-    @trail.mark(edit pass, @clock, night)
+    @mark_snow(edit pass, night)
   })
 
   picture = frame.render_to_texture(frame.width, frame.height, transparent, (edit pass) => {
     pass.camera = view
-    @ground.draw(edit pass, marks, night)
-    @bridges.draw(edit pass, marks, night)
-    @carolers.draw(edit pass, night)
-    @scenery.draw(edit pass, @hearths, night)
-    @hearths.draw_smoke(edit pass, night)
+    @draw_town(edit pass, marks, night)
   })
 
   frame.render_to_screen(black, (edit pass) => {
     pass.camera = view
     pass.fill(pixel => night.develop(pixel.sample(picture, pixel.uv).rgb(), pixel.position_2d()))
   })
+}
+
+fn Scene.mark_snow(self, edit pass: RenderPass, night: Night) {
+  @ground.mark_streets(edit pass)
+  @scenery.mark_shadows(edit pass)
+  @trail.mark(edit pass, @clock, smoothstep(-0.2, 0.5, @since_change), night)
+  if @former_trail is some(former) {
+    former.mark(edit pass, @clock, smoothstep(1, 0, @since_change), night)
+  }
+
+  // For a while after a change, the viewer is shown the rest of the new routes.
+  if @since_change < 8 {
+    @trail.mark_way_ahead(edit pass, smoothstep(8, 5, @since_change), night)
+  }
+}
+
+fn Scene.draw_town(self, edit pass: RenderPass, marks: Texture, night: Night) {
+  @ground.draw(edit pass, marks, night)
+  @bridges.draw(edit pass, marks, night)
+  @barriers.draw(edit pass, night)
+  @carolers.draw_walking(edit pass, night)
+  @scenery.draw(edit pass, @hearths, night)
+  @hearths.draw_smoke(edit pass, night)
+  @carolers.draw_flying(edit pass, night)
 }

@@ -2,9 +2,10 @@
 // far.
 import gpu
 import graphics { RenderPass }
-import shading { Quad, Vec2, abs, floor, fract, mix, noise, saturate, smoothstep, vec2 }
+import shading { Quad, Vec2, abs, floor, fract, mix, noise, saturate, sin, smoothstep, vec2 }
 import ../procession/legs { Leg, person_width }
 import ../procession/procession { Procession, Span }
+import ../town/land { distance_to_line }
 import ./ground { Marks }
 import ./night { Night }
 import ./quads
@@ -52,7 +53,7 @@ fn piece_of(leg: Leg, from: F32, to: F32, departures: Span) -> Piece {
   }
 }
 
-pub fn Trail.mark(self, edit pass: RenderPass, clock: F32, night: Night) {
+pub fn Trail.mark(self, edit pass: RenderPass, clock: F32, strength: F32, night: Night) {
   quads.draw(
     edit pass,
     @pieces,
@@ -66,7 +67,22 @@ pub fn Trail.mark(self, edit pass: RenderPass, clock: F32, night: Night) {
     } else {
       none
     },
-    (spot, piece) => piece.marks_at(spot.at, clock, night).texel(),
+    (spot, piece) => piece.marks_at(spot.at, clock, night).texel() * strength,
+  )
+}
+
+// A faint line along all of the routes, with pulses that run out from the square.
+pub fn Trail.mark_way_ahead(self, edit pass: RenderPass, strength: F32, night: Night) {
+  quads.draw(
+    edit pass,
+    @pieces,
+    :max,
+    piece => Quad.stroke(piece.from, piece.to, 1.5 + night.pixel),
+    (spot, piece) => {
+      inside = 0.2 + piece.end_width * 0.1 - distance_to_line(spot.at, piece.from, piece.to)
+      pulse = 0.4 + sin(piece.start * 0.12 - night.time * 5) * 0.15
+      Marks { trodden: night.coverage(inside) * pulse * strength }.texel()
+    },
   )
 }
 

@@ -41,6 +41,15 @@ pub fn Evening.new(seed: Int, stretch: Stretch) -> Evening {
 
 pub fn Evening.is_open(self, gate: Gate) -> Bool { @routes.streets[gate.street].is_open }
 
+pub fn Evening.singers_through(self, gate: Gate) -> Int {
+  street = @routes.streets[gate.street]
+  [street.a, street.b].sum(corner => if @routes.street_into(corner) == gate.street {
+    @routes.arriving[corner]
+  } else {
+    0
+  })
+}
+
 // Opens a closed gate, or closes an open one. It's refused if somebody couldn't then get home.
 pub fn Evening.toggle(edit self, gate: Gate) -> Bool {
   claim if not result { identical(self, old self) }

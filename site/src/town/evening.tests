@@ -4,17 +4,6 @@ fn gates_of(evening: Evening, kind: town.GateKind) -> List<Gate> {
   evening.town.gates.filter(gate => gate.kind == kind)
 }
 
-fn singers_through(evening: Evening, gate: Gate) -> Int {
-  street = evening.routes.streets[gate.street]
-  [street.a, street.b].sum(corner => {
-    if evening.routes.street_into(corner) == gate.street {
-      evening.routes.arriving[corner]
-    } else {
-      0
-    }
-  })
-}
-
 test "a modest detour saves a good deal of street" {
   routes = Evening(each(0..8), 25).routes
   expect routes.meters_used() * 100 < routes.unmerged_meters * 92
@@ -23,18 +12,18 @@ test "a modest detour saves a good deal of street" {
 test "a blocked bridge's singers cross by the others, and the last can't be blocked" {
   var evening = Evening(1, 25)
   bridges = gates_of(evening, :bridge)
-  northerners = bridges.sum(bridge => singers_through(evening, bridge))
+  northerners = bridges.sum(bridge => evening.singers_through(bridge))
   for bridge in bridges[..4] { expect evening.toggle(bridge) }
   expect not evening.toggle(bridges[4])
-  expect bridges.map(bridge => singers_through(evening, bridge)) == [0, 0, 0, 0, northerners]
+  expect bridges.map(bridge => evening.singers_through(bridge)) == [0, 0, 0, 0, northerners]
 }
 
 test "most alleys are taken once they're opened" {
   var evening = Evening(each(0..4), 25)
   alleys = gates_of(evening, :alley)
-  expect alleys.all(alley => singers_through(evening, alley) == 0)
+  expect alleys.all(alley => evening.singers_through(alley) == 0)
   for alley in alleys { expect evening.toggle(alley) }
-  expect alleys.count(alley => singers_through(evening, alley) > 0) > 6
+  expect alleys.count(alley => evening.singers_through(alley) > 0) > 6
 }
 
 test "another night brings out other households, who are routed to their own corners" {

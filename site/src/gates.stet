@@ -1,0 +1,53 @@
+// A button beside each bridge and alley, which follows it as the camera moves.
+import icons { Icon }
+import shading { vec2 }
+import widgets/toasts
+import ./state
+import ./town/town { Gate, GateKind }
+
+table verb(kind: GateKind, is_open: Bool) -> Str {
+  :bridge | true  => "Block"
+  :bridge | false => "Reopen"
+  :alley  | true  => "Shut"
+  :alley  | false => "Open"
+}
+
+table icon(kind: GateKind, is_open: Bool) -> icons.Drawing {
+  :bridge | true  => icons.traffic_cone
+  :bridge | false => icons.ban
+  :alley  | true  => icons.lock_open
+  :alley  | false => icons.lock
+}
+
+pub view GateButtons() {
+  <div class="gates" role="group" aria-label="Bridges and alleys">
+    for gate in state.evening.town.gates key gate.street { <GateButton gate={gate}/> }
+  </div>
+}
+
+view GateButton(gate: Gate) {
+  live is_open = state.evening.is_open(gate)
+  live label = "{verb(gate.kind, @is_open)} {gate.name}"
+  live traffic = state.evening.singers_through(gate)
+  live place = state.evening.town.middle_of(state.evening.town.streets[gate.street])
+  live pixel =
+    state.camera.pixel_of(@place + (if gate.kind == :bridge { vec2(9, 0) } else { vec2(0, -4) }))
+
+  fn toggle() {
+    if not state.toggle(gate) {
+      toasts.show("{gate.name} has to stay open, or some singers couldn't get home.")
+    }
+  }
+
+  <button
+    class="gate plain {gate.kind.name}"
+    class.open={@is_open}
+    style.left="{F64(@pixel.x).round_to(1)}px"
+    style.top="{F64(@pixel.y).round_to(1)}px"
+    aria-label={@label}
+    data-tip={if @is_open { "{@label} ({@traffic.with_commas()} go this way)" } else { @label }}
+    on.click={toggle()}
+  >
+    <Icon name={icon(gate.kind, @is_open)}/>
+  </button>
+}
