@@ -5,6 +5,29 @@ html, body { margin: 0; height: 100%; overflow: hidden; background: #1b2440; }
 canvas { position: fixed; inset: 0; width: 100%; height: 100%; touch-action: none; }
 .no-gpu { position: fixed; top: 45%; left: 50%; translate: -50%; }
 
+main { color: #dbe5fa; font-size: 14px; -webkit-user-select: none; user-select: none; }
+h1, .census dd, output { font-family: "Iowan Old Style", Palatino, Georgia, serif; font-weight: 400; color: #ffe2ad; }
+
+.title, .census { position: fixed; top: 18px; margin: 0; pointer-events: none; text-shadow: 0 1px 8px #060b1c, 0 0 18px #060b1c; }
+.title { left: 22px; }
+.title h1 { margin: 0; font-size: 28px; line-height: 1.2; letter-spacing: 0.01em; }
+.title p { margin: 2px 0 0; }
+.census { right: 22px; display: flex; gap: 12px; text-align: right; }
+.census div { min-width: 80px; }
+.census dt { font-size: 12px; color: inherit; }
+.census dd { margin: 0; font-size: 22px; line-height: 1.2; font-variant-numeric: lining-nums tabular-nums; }
+
+.panel {
+  position: fixed; bottom: 16px; z-index: 1; width: 300px; padding: 10px 14px; box-sizing: border-box;
+  border: 1px solid #a9bde622; border-radius: 12px; background: #0a1024cc;
+}
+.panel header { display: flex; justify-content: space-between; align-items: baseline; }
+.panel output { font-size: 18px; line-height: 1.2; }
+.panel input { display: block; width: 100%; margin: 2px 0; }
+.panel p { margin: 0; font-size: 12.5px; line-height: 1.45; color: #a9b8d8; }
+.panel b { font-weight: 500; color: #f1f5ff; white-space: nowrap; }
+.stretch { left: 16px; }
+
 .gates { position: fixed; inset: 0; overflow: clip; pointer-events: none; }
 .gate {
   position: absolute; display: grid; place-items: center; width: 26px; height: 26px; padding: 0;

@@ -6,6 +6,7 @@ import shading { vec2 }
 import extra/gestures
 import widgets/toasts
 import widgets/tooltips
+import ./controls { Census, StretchControl, Title }
 import ./gates { GateButtons }
 import ./scene/scene { Scene }
 import ./state
@@ -64,7 +65,12 @@ view Page() {
       on.pointerup={@pointers.lift(event)}
       on.pointercancel={@pointers.cancel(event)}
     ></canvas>
-    if @has_gpu == true { <GateButtons/> }
+    if @has_gpu == true {
+      <Title/>
+      <Census/>
+      <StretchControl/>
+      <GateButtons/>
+    }
     <tooltips.Tooltips/>
     <toasts.ToastList/>
     if @has_gpu == false {

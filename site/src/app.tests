@@ -1,5 +1,5 @@
 import shading { Vec2, vec2 }
-import test_tabs { BrowserTab, TestColor, css, open_blank_tab, open_tab, wait }
+import test_tabs { BrowserTab, TestColor, becomes_true, css, open_blank_tab, open_tab, wait }
 import ./camera { Camera }
 import ./procession/procession { Procession }
 import ./scene/night { up }
@@ -169,6 +169,44 @@ test "the last bridge can't be blocked, and carries everyone who lives over the 
   expect tip == "Block Ferry Bridge ({northerners.with_commas()} go this way)"
   tab.click("Open Holly Alley")
   expect tab.is_visible("Shut Holly Alley")
+}
+
+fn figures_at(stretch: Int) -> List<Text> {
+  routes = Evening(state.first_seed, stretch).routes
+  used = routes.meters_used()
+  [
+    "{used.with_commas()} m",
+    "{(routes.unmerged_meters - used).with_commas()} m",
+    "{routes.longest_detour()}%",
+  ]
+}
+
+test "the slider sets the stretch, and the figures follow it" {
+  set_time_limit(3m)
+  tab = open_town()
+  wait(1s)
+  expect tab.texts(css(".stretch output")) == ["25%"]
+    and tab.texts(css(".stretch b")) == figures_at(25)
+  tab.type("Extra walking accepted", "70")
+  expect tab.texts(css(".stretch output")) == ["70%"]
+    and tab.texts(css(".stretch b")) == figures_at(70)
+  tab.type("Extra walking accepted", "0")
+  expect tab.texts(css(".stretch b"))[2] == "0%"
+}
+
+fn census(tab: BrowserTab) -> List<Int> {
+  tab.texts(css(".census dd")).filter_map(figure => figure.replace(",", "").to_int())
+}
+
+test "the census follows the crowd from the square, through the streets, and home" {
+  set_time_limit(3m)
+  tab = open_town()
+  wait(1s)
+  expect tab.texts(css(".census dt")) == ["In the square", "Walking", "Home"]
+  expect census(tab).sum() == 20_000 and census(tab)[0] > census(tab)[1] > census(tab)[2]
+  wait(30s)
+  expect census(tab).sum() == 20_000 and census(tab)[1] > census(tab)[2] > census(tab)[0]
+  expect becomes_true(2m, () => census(tab) == [0, 0, 20_000])
 }
 
 test "a pinch zooms in on the place between the fingers" {

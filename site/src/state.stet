@@ -3,6 +3,7 @@ import shading { Vec2 }
 import extra/gestures { Motion }
 import ./camera { Camera }
 import ./procession/procession { Procession }
+import ./rules/routes { Stretch }
 import ./town/evening { Evening }
 import ./town/town { Gate }
 
@@ -21,6 +22,12 @@ pub var camera = Camera {}
 
 // This counts the changes to the routes, so that the scene can tell when to catch up.
 pub var changes = 0
+
+pub fn set_stretch(stretch: Stretch) {
+  if stretch == @evening.routes.stretch { return }
+  @evening.set_stretch(stretch)
+  @changes += 1
+}
 
 // Returns false if closing the gate would leave somebody with no way home.
 pub fn toggle(gate: Gate) -> Bool {
