@@ -2,7 +2,9 @@
 @palette { color: #f2a93b; gray: cool }
 
 html, body { margin: 0; height: 100%; overflow: hidden; background: #1b2440; }
-canvas { position: fixed; inset: 0; width: 100%; height: 100%; touch-action: none; }
+.touch-layer { position: fixed; inset: 0; pointer-events: none; }
+.touch-layer :is(canvas, button) { pointer-events: auto; touch-action: none; }
+canvas { display: block; width: 100%; height: 100%; cursor: grab; }
 .no-gpu { position: fixed; top: 45%; left: 50%; translate: -50%; }
 
 main { color: #dbe5fa; font-size: 14px; -webkit-user-select: none; user-select: none; }
@@ -27,12 +29,14 @@ h1, .census dd, output { font-family: "Iowan Old Style", Palatino, Georgia, seri
 .panel p { margin: 0; font-size: 12.5px; line-height: 1.45; color: #a9b8d8; }
 .panel b { font-weight: 500; color: #f1f5ff; white-space: nowrap; }
 .stretch { left: 16px; }
+.playback { right: 16px; display: flex; align-items: center; gap: 6px; padding: 4px 6px; }
+.playback button { flex: none; }
 
-.gates { position: fixed; inset: 0; overflow: clip; pointer-events: none; }
+.gates { position: absolute; inset: 0; overflow: clip; }
 .gate {
   position: absolute; display: grid; place-items: center; width: 26px; height: 26px; padding: 0;
   border: 1px solid #a9bde655; border-radius: 50%; background: #0b1226b0; color: #cfdcf7;
-  pointer-events: auto; cursor: pointer; transition: scale 0.15s, background 0.3s, color 0.3s;
+  cursor: pointer; transition: scale 0.15s, background 0.3s, color 0.3s;
 }
 .gate svg { width: 13px; height: 13px; }
 .gate:hover, .gate:focus-visible { scale: 1.2; border-color: #ffd58a; }

@@ -3,16 +3,15 @@ import browser
 import gpu
 import graphics
 import shading { vec2 }
-import extra/gestures
 import widgets/toasts
 import widgets/tooltips
-import ./controls { Census, StretchControl, Title }
+import ./controls { Census, PlaybackControl, StretchControl, Title }
 import ./gates { GateButtons }
 import ./scene/scene { Scene }
 import ./state
+import ./touch { TouchLayer }
 
 var screen: HTMLCanvasElement? = none
-var pointers = gestures.Pointers()
 var has_gpu: Bool? = none
 
 // A browser may take its GPU away, as after a long sleep, and then have none for a while.
@@ -30,8 +29,10 @@ task find_gpu {
 
 task play {
   run while @has_gpu == true and @screen is some(canvas)
+  restart on state.seed
 
-  var scene = Scene(state.evening, state.procession), changes_shown = state.changes
+  var scene = Scene(state.evening, state.procession)
+  var nights_shown = state.nights, changes_shown = state.changes
   var last_frame = await Window.next_frame()
   loop {
     now = await Window.next_frame()
@@ -46,35 +47,39 @@ task play {
       scene.change_routes(state.evening, state.procession)
     }
 
-    scene.step(seconds, state.evening, state.clock)
+    if replace(edit nights_shown, state.nights) != state.nights {
+      scene.begin_night(state.evening, state.procession)
+    }
+
+    scene.step(
+      seconds,
+      state.evening,
+      state.playback.clock,
+      state.playback.fresh_snow(state.procession.end),
+    )
     scene.draw(canvas, state.camera.view())
   }
 }
 
 view Page() {
-  <main
-    class="dark"
-    on.wheel.prevent={state.move_camera(gestures.wheel(event, always_zooms: true))}
-  >
-    <canvas
-      role="img"
-      aria-label="A snowy town at night, seen from above. Carolers with lanterns walk home from its square."
-      on.mount={@screen = element}
-      on.pointerdown={if event.button == 0 { @pointers.press(event) }}
-      on.pointermove={if @pointers.move(event) is some(motion) { state.move_camera(motion) }}
-      on.pointerup={@pointers.lift(event)}
-      on.pointercancel={@pointers.cancel(event)}
-    ></canvas>
+  <main class="dark">
+    <TouchLayer>
+      <canvas
+        role="img"
+        aria-label="A snowy town at night, seen from above. Carolers with lanterns walk home from its square."
+        on.mount={@screen = element}
+      ></canvas>
+    </TouchLayer>
     if @has_gpu == true {
       <Title/>
       <Census/>
       <StretchControl/>
-      <GateButtons/>
+      <PlaybackControl/>
+      <TouchLayer><GateButtons/></TouchLayer>
+    } else if @has_gpu == false {
+      <p class="no-gpu alert">"This page needs a browser that has WebGPU."</p>
     }
     <tooltips.Tooltips/>
     <toasts.ToastList/>
-    if @has_gpu == false {
-      <p class="no-gpu alert">"This page needs a browser that has WebGPU."</p>
-    }
   </main>
 }

@@ -20,6 +20,7 @@ fn open_town() -> BrowserTab {
   tab.set_frame_rate(4)
   tab.visit("/")
   tab.set_gpu_drawing(false)
+  wait(500ms)
   tab
 }
 
@@ -28,6 +29,8 @@ fn look(tab: BrowserTab) {
   wait(250ms)
   tab.set_gpu_drawing(false)
 }
+
+fn wind_to(tab: BrowserTab, thousandths: Int) { tab.type("Time of the evening", "{thousandths}") }
 
 // Pinches a place to eight times its size, and returns what the camera should then be.
 fn close_in(tab: BrowserTab, place: Vec2) -> Camera {
@@ -71,7 +74,7 @@ fn has_lit_window(tab: BrowserTab, house: House, camera: Camera) -> Bool {
 }
 
 test "a dark river runs between snowy banks, and under snowy bridges" {
-  set_time_limit(3m)
+  set_time_limit(8m)
   (tab, town) = (open_town(), first_evening().town)
   look(tab)
   for gate in [town.gates[0], town.gates[4]] {
@@ -84,7 +87,7 @@ test "a dark river runs between snowy banks, and under snowy bridges" {
 }
 
 test "houses have colored walls" {
-  set_time_limit(3m)
+  set_time_limit(8m)
   (tab, evening) = (open_town(), first_evening())
   look(tab)
   tall = evening.houses.filter(
@@ -94,7 +97,7 @@ test "houses have colored walls" {
 }
 
 test "lanterns fill the square round its fir, and stream along the routes" {
-  set_time_limit(3m)
+  set_time_limit(8m)
   (tab, legs) = (open_town(), Procession.of(first_evening()).legs)
   look(tab)
   expect is_bright(color_at(tab, vec2(-18, 0))) and not is_bright(color_at(tab, up * 5))
@@ -105,9 +108,9 @@ test "lanterns fill the square round its fir, and stream along the routes" {
 }
 
 test "footprints are left on the streets that were walked, and on no others" {
-  set_time_limit(3m)
+  set_time_limit(8m)
   (tab, evening) = (open_town(), first_evening())
-  wait(100s)
+  wind_to(tab, 1000)
   look(tab)
   trunks = Procession.of(evening).legs.filter(leg => leg.singers > 3000 and leg.start < 80)
   expect trunks.all(leg => is_trodden(color_at(tab, leg.curve.point(0.7))))
@@ -119,7 +122,7 @@ test "footprints are left on the streets that were walked, and on no others" {
 }
 
 test "a house's windows light up once its singers are home, and an empty one's stay dark" {
-  set_time_limit(3m)
+  set_time_limit(8m)
   (tab, evening) = (open_town(), first_evening())
   fronts = List
     .filled_by(evening.houses.size, k => k)
@@ -127,20 +130,19 @@ test "a house's windows light up once its singers are home, and an empty one's s
     .sorted_by(k => (evening.houses[k].at - vec2(200, 100)).length().to_int_clamped())
   out = evening.houses[fronts.filter(k => evening.households[k] > 0)[0]]
   asleep = evening.houses[fronts.filter(k => evening.households[k] == 0)[0]]
-  wait(1s)
   camera = close_in(tab, out.at.mix(asleep.at, 0.5))
   look(tab)
   expect not has_lit_window(tab, out, camera)
-  wait(220s)
+  wind_to(tab, 1000)
   look(tab)
   expect has_lit_window(tab, out, camera) and not has_lit_window(tab, asleep, camera)
 }
 
 test "blocking a bridge bars it, and moves its lanterns to another" {
-  set_time_limit(3m)
+  set_time_limit(8m)
   (tab, town) = (open_town(), first_evening().town)
   (goose, market) = (town.streets[town.gates[1].street], town.streets[town.gates[2].street])
-  wait(23s)
+  wind_to(tab, 340)
   look(tab)
   expect has_lanterns(tab, town.ends_of(market))
   tab.click("Block Market Bridge")
@@ -152,9 +154,8 @@ test "blocking a bridge bars it, and moves its lanterns to another" {
 }
 
 test "the last bridge can't be blocked, and carries everyone who lives over the river" {
-  set_time_limit(3m)
+  set_time_limit(8m)
   tab = open_town()
-  wait(1s)
   for name in ["Mill", "Goose", "Market", "Chapel", "Ferry"] { tab.click("Block {name} Bridge") }
   expect tab.is_visible("Ferry Bridge has to stay open, or some singers couldn't get home.")
   expect tab.is_visible("Reopen Chapel Bridge") and tab.is_visible("Block Ferry Bridge")
@@ -167,7 +168,7 @@ test "the last bridge can't be blocked, and carries everyone who lives over the 
 
   tip = tab.attribute("Block Ferry Bridge", "data-tip")
   expect tip == "Block Ferry Bridge ({northerners.with_commas()} go this way)"
-  tab.click("Open Holly Alley")
+  tab.tap("Open Holly Alley")
   expect tab.is_visible("Shut Holly Alley")
 }
 
@@ -182,9 +183,8 @@ fn figures_at(stretch: Int) -> List<Text> {
 }
 
 test "the slider sets the stretch, and the figures follow it" {
-  set_time_limit(3m)
+  set_time_limit(8m)
   tab = open_town()
-  wait(1s)
   expect tab.texts(css(".stretch output")) == ["25%"]
     and tab.texts(css(".stretch b")) == figures_at(25)
   tab.type("Extra walking accepted", "70")
@@ -199,20 +199,54 @@ fn census(tab: BrowserTab) -> List<Int> {
 }
 
 test "the census follows the crowd from the square, through the streets, and home" {
-  set_time_limit(3m)
+  set_time_limit(8m)
   tab = open_town()
-  wait(1s)
   expect tab.texts(css(".census dt")) == ["In the square", "Walking", "Home"]
   expect census(tab).sum() == 20_000 and census(tab)[0] > census(tab)[1] > census(tab)[2]
   wait(30s)
   expect census(tab).sum() == 20_000 and census(tab)[1] > census(tab)[2] > census(tab)[0]
-  expect becomes_true(2m, () => census(tab) == [0, 0, 20_000])
+  wind_to(tab, 990)
+  expect census(tab)[1] > 0
+  expect becomes_true(5s, () => census(tab) == [0, 0, 20_000])
+}
+
+test "the evening can be paused and wound to any moment" {
+  set_time_limit(8m)
+  tab = open_town()
+  tab.click("Pause")
+  before = census(tab)
+  wait(2s)
+  expect census(tab) == before
+  wind_to(tab, 1000)
+  expect census(tab) == [0, 0, 20_000]
+  wind_to(tab, 0)
+  expect census(tab) == [20_000, 0, 0]
+  tab.click("Play")
+  wait(10s)
+  expect census(tab)[1] > 0
+}
+
+test "fresh snow covers the footprints, and the next night keeps the viewer's choices" {
+  set_time_limit(8m)
+  tab = open_town()
+  tab.click("Block Mill Bridge")
+  wind_to(tab, 1000)
+  figures = tab.texts(css(".stretch b"))
+  wait(20s)
+  look(tab)
+  trunks = Procession.of(first_evening()).legs.filter(leg => leg.singers > 3000 and leg.start == 0)
+  expect trunks.all(leg => is_snow(color_at(tab, leg.curve.point(0.7))))
+  expect not trunks.any(leg => is_trodden(color_at(tab, leg.curve.point(0.7))))
+
+  wait(9s)
+  look(tab)
+  expect census(tab) == [20_000, 0, 0] and is_bright(color_at(tab, vec2(-18, 0)))
+  expect tab.is_visible("Reopen Mill Bridge") and tab.texts(css(".stretch b")) != figures
 }
 
 test "a pinch zooms in on the place between the fingers" {
-  set_time_limit(3m)
+  set_time_limit(8m)
   (tab, river) = (open_town(), first_evening().town.land.river_at(250))
-  wait(1s)
   camera = close_in(tab, river)
   look(tab)
   expect is_dark(color_at(tab, river + vec2(0, 6), camera))

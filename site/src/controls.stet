@@ -1,4 +1,5 @@
 // The words and controls in the corners of the window.
+import icons { Icon }
 import ./rules/merging { stretch_step }
 import ./state
 
@@ -10,7 +11,7 @@ pub view Title() {
 }
 
 pub view Census() {
-  live census = state.procession.census(state.clock)
+  live census = state.procession.census(state.playback.clock)
 
   <dl class="census">
     <div><dt>"In the square"</dt><dd>{@census.in_square.with_commas()}</dd></div>
@@ -34,5 +35,24 @@ pub view StretchControl() {
       "They use "<b>"{@used.with_commas()} m"</b>" of street, and save "<b>"{@saved.with_commas()} m"</b>" by keeping company. "
       "The longest detour is "<b>"{state.evening.routes.longest_detour()}%"</b>"."
     </p>
+  </section>
+}
+
+pub view PlaybackControl() {
+  live pause_label = if state.playback.is_paused { "Play" } else { "Pause" }
+
+  <section class="panel playback">
+    <button class="ghost icon" aria-label={@pause_label} data-tip={@pause_label} on.click={state.toggle_pause()}>
+      <Icon name={if state.playback.is_paused { icons.play } else { icons.pause }}/>
+    </button>
+    <input
+      type="range"
+      aria-label="Time of the evening"
+      min="0"
+      max="1000"
+      value={state.playback.progress(state.procession.end)}
+      on.input={state.seek(value)}
+    />
+    <button class="ghost small" on.click={state.visit_another_town()}>"New town"</button>
   </section>
 }

@@ -39,6 +39,8 @@ view GateButton(gate: Gate) {
     }
   }
 
+  // A finger that lands here can still pan or pinch. The two pointer handlers keep its click from
+  // going to the layer around the button.
   <button
     class="gate plain {gate.kind.name}"
     class.open={@is_open}
@@ -46,6 +48,8 @@ view GateButton(gate: Gate) {
     style.top="{F64(@pixel.y).round_to(1)}px"
     aria-label={@label}
     data-tip={if @is_open { "{@label} ({@traffic.with_commas()} go this way)" } else { @label }}
+    on.pointerdown={if not event.touch { event.stop_propagation() }}
+    on.pointermove={}
     on.click={toggle()}
   >
     <Icon name={icon(gate.kind, @is_open)}/>

@@ -1,43 +1,67 @@
 // What the page knows. It outlasts the scene, which is made again if the GPU is lost.
-import shading { Vec2 }
 import extra/gestures { Motion }
+import shading { Vec2 }
 import ./camera { Camera }
+import ./playback { Playback }
 import ./procession/procession { Procession }
 import ./rules/routes { Stretch }
 import ./town/evening { Evening }
 import ./town/town { Gate }
 
-const meters_a_second: F32 = 7
-
 pub const first_seed = 2
 pub const first_stretch = 25
 
-// The page opens with the procession already on its way.
-pub const first_clock: F32 = 170
+// These count the towns, the nights and the changes of route, so the scene knows when to catch up.
+pub var seed = first_seed
+pub var nights = 0
+pub var changes = 0
 
 pub var evening = Evening(first_seed, first_stretch)
-pub live procession = Procession.of(@evening)
-pub var clock: F32 = first_clock
+pub var playback = Playback {}
 pub var camera = Camera {}
 
-// This counts the changes to the routes, so that the scene can tell when to catch up.
-pub var changes = 0
+pub live procession = Procession.of(@evening)
+
+pub fn advance(seconds: F32) {
+  @playback.advance(seconds, @camera.pixels_per_meter())
+  if @playback.is_night_over(@procession.end) {
+    @evening.invite_new_singers()
+    @playback.begin_night()
+    @nights += 1
+  }
+}
+
+// ## The routes
 
 pub fn set_stretch(stretch: Stretch) {
   if stretch == @evening.routes.stretch { return }
   @evening.set_stretch(stretch)
-  @changes += 1
+  note_change()
 }
 
 // Returns false if closing the gate would leave somebody with no way home.
 pub fn toggle(gate: Gate) -> Bool {
   if not @evening.toggle(gate) { return false }
-  @changes += 1
+  note_change()
   true
 }
 
-// The evening is sped up, but less so as the camera comes closer.
-pub fn advance(seconds: F32) { @clock += seconds * meters_a_second / @camera.zoom.pow(0.55) }
+fn note_change() {
+  @changes += 1
+  @playback.linger(@procession.end)
+}
+
+pub fn visit_another_town() {
+  @seed = Random.below(1_000_000_000)
+  @evening = Evening(@seed, @evening.routes.stretch)
+  @playback = Playback { clock: 40 }
+}
+
+// ## The clock and the camera
+
+pub fn toggle_pause() { @playback.is_paused = not @playback.is_paused }
+
+pub fn seek(progress: Int) { @playback.seek(progress, @procession.end) }
 
 pub fn move_camera(motion: Motion) { @camera.follow(motion) }
 

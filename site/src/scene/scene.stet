@@ -1,7 +1,7 @@
 // All that's on the GPU, and the order in which it's drawn.
 import browser
 import graphics { Frame, RenderPass, Texture }
-import shading { Camera2d, black, smoothstep, transparent }
+import shading { Camera2d, black, mix, smoothstep, transparent }
 import ../procession/procession { Procession }
 import ../town/evening { Evening }
 import ./barriers { Barriers }
@@ -12,6 +12,7 @@ import ./hearths { Hearths }
 import ./lamplight { Lamplight }
 import ./night { Night }
 import ./scenery { Scenery }
+import ./snowfall { Snowfall }
 import ./trail { Trail }
 
 // `time` is in seconds, and keeps the river and the flames moving even when the clock is stopped.
@@ -23,9 +24,12 @@ pub type Scene {
   scenery: Scenery,
   carolers: Carolers,
   hearths: Hearths,
+  snowfall: Snowfall,
   trail: Trail,
   former_trail: Trail? = none,
   clock: F32 = 0,
+  fresh_snow: F32 = 0,
+  flurry: F32 = 0,
   time: F32 = 0,
   since_change: F32 = 60,
 }
@@ -38,6 +42,7 @@ pub fn Scene.new(evening: Evening, procession: Procession) -> Scene {
     scenery: Scenery(evening),
     carolers: Carolers(procession),
     hearths: Hearths(evening, procession),
+    snowfall: Snowfall(),
     trail: Trail(procession),
   }
 }
@@ -50,15 +55,23 @@ pub fn Scene.change_routes(edit self, evening: Evening, procession: Procession) 
   @since_change = 0
 }
 
-pub fn Scene.step(edit self, seconds: F32, evening: Evening, clock: F32) {
+// The lanterns rise from last night's doors, and gather in the square.
+pub fn Scene.begin_night(edit self, evening: Evening, procession: Procession) {
+  @carolers.fly_to(procession, 7)
+  @hearths = Hearths(evening, procession)
+  @trail = Trail(procession)
+}
+
+pub fn Scene.step(edit self, seconds: F32, evening: Evening, clock: F32, fresh_snow: F32) {
   @time += seconds
   @since_change += seconds
-  @clock = clock
+  (@clock, @fresh_snow) = (clock, fresh_snow)
+  @flurry = mix(@flurry, smoothstep(0, 0.1, fresh_snow), seconds * 0.5)
   if @since_change > 1 { @former_trail = none }
 
   @barriers.swing(evening, seconds)
   @carolers.move(seconds, clock, @time)
-  @hearths.warm(clock)
+  @hearths.warm(clock, fresh_snow)
 }
 
 pub fn Scene.draw(self, canvas: HTMLCanvasElement, view: Camera2d) {
@@ -89,7 +102,7 @@ pub fn Scene.draw(self, canvas: HTMLCanvasElement, view: Camera2d) {
 fn Scene.mark_snow(self, edit pass: RenderPass, night: Night) {
   @ground.mark_streets(edit pass)
   @scenery.mark_shadows(edit pass)
-  @trail.mark(edit pass, @clock, smoothstep(-0.2, 0.5, @since_change), night)
+  @trail.mark(edit pass, @clock, smoothstep(-0.2, 0.5, @since_change) * (1 - @fresh_snow), night)
   if @former_trail is some(former) {
     former.mark(edit pass, @clock, smoothstep(1, 0, @since_change), night)
   }
@@ -108,4 +121,5 @@ fn Scene.draw_town(self, edit pass: RenderPass, marks: Texture, night: Night) {
   @scenery.draw(edit pass, @hearths, night)
   @hearths.draw_smoke(edit pass, night)
   @carolers.draw_flying(edit pass, night)
+  @snowfall.draw(edit pass, @flurry, night)
 }
