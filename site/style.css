@@ -8,7 +8,7 @@ canvas { display: block; width: 100%; height: 100%; cursor: grab; }
 .no-gpu { position: fixed; top: 45%; left: 50%; translate: -50%; }
 
 main { color: #dbe5fa; font-size: 14px; -webkit-user-select: none; user-select: none; }
-h1, .census dd, output { font-family: "Iowan Old Style", Palatino, Georgia, serif; font-weight: 400; color: #ffe2ad; }
+h1, h2, .census dd, output { font-family: "Iowan Old Style", Palatino, Georgia, serif; font-weight: 400; color: #ffe2ad; }
 
 .title, .census { position: fixed; top: 18px; margin: 0; pointer-events: none; text-shadow: 0 1px 8px #060b1c, 0 0 18px #060b1c; }
 .title { left: 22px; }
@@ -29,8 +29,22 @@ h1, .census dd, output { font-family: "Iowan Old Style", Palatino, Georgia, seri
 .panel p { margin: 0; font-size: 12.5px; line-height: 1.45; color: #a9b8d8; }
 .panel b { font-weight: 500; color: #f1f5ff; white-space: nowrap; }
 .stretch { left: 16px; }
-.playback { right: 16px; display: flex; align-items: center; gap: 6px; padding: 4px 6px; }
-.playback button { flex: none; }
+.playback { right: 16px; display: grid; grid-template-columns: auto 1fr; align-items: center; gap: 4px 6px; padding-top: 4px; }
+.playback div { grid-column: 1 / -1; display: flex; gap: 8px; }
+.playback div button { flex: auto; }
+.panel button.small:not(.ghost) { border-color: #a9bde633; background: #a9bde614; color: inherit; }
+.panel button.small:not(.ghost):hover { background: #a9bde62b; }
+
+.companion { top: 84px; right: 16px; bottom: auto; width: 250px; }
+.companion header { align-items: center; margin-right: -6px; }
+.companion h2 { margin: 0; font-size: 18px; }
+.companion dl { margin: 6px 0 10px; font-size: 12.5px; }
+.companion dl div { display: flex; justify-content: space-between; }
+.companion dt, .companion dd { margin: 0; color: inherit; font: inherit; }
+.companion dt::before { content: ""; display: inline-block; width: 20px; margin-right: 8px; vertical-align: middle; }
+.companion .route::before { border-top: 2px solid #46efd6; }
+.companion .shortest::before { border-top: 3px dotted white; }
+.companion > button { width: 100%; }
 
 .gates { position: absolute; inset: 0; overflow: clip; }
 .gate {

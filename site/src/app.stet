@@ -5,8 +5,10 @@ import graphics
 import shading { vec2 }
 import widgets/toasts
 import widgets/tooltips
+import ./card { CompanionCard }
 import ./controls { Census, PlaybackControl, StretchControl, Title }
 import ./gates { GateButtons }
+import ./scene/guide
 import ./scene/scene { Scene }
 import ./state
 import ./touch { TouchLayer }
@@ -57,13 +59,22 @@ task play {
       state.playback.clock,
       state.playback.fresh_snow(state.procession.end),
     )
-    scene.draw(canvas, state.camera.view())
+    scene.draw(canvas, state.camera.view(), (edit pass, night) => {
+      companion = state.companion else return
+      guide.draw(
+        edit pass,
+        companion,
+        state.place_of(companion.singer),
+        1 / state.camera.pixels_per_meter(),
+        night,
+      )
+    })
   }
 }
 
 view Page() {
   <main class="dark">
-    <TouchLayer>
+    <TouchLayer on.tap={state.pick(value)}>
       <canvas
         role="img"
         aria-label="A snowy town at night, seen from above. Carolers with lanterns walk home from its square."
@@ -75,6 +86,7 @@ view Page() {
       <Census/>
       <StretchControl/>
       <PlaybackControl/>
+      if state.companion is some(companion) { <CompanionCard companion={companion}/> }
       <TouchLayer><GateButtons/></TouchLayer>
     } else if @has_gpu == false {
       <p class="no-gpu alert">"This page needs a browser that has WebGPU."</p>

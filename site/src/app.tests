@@ -244,6 +244,44 @@ test "fresh snow covers the footprints, and the next night keeps the viewer's ch
   expect tab.is_visible("Reopen Mill Bridge") and tab.texts(css(".stretch b")) != figures
 }
 
+fn is_guide(color: TestColor) -> Bool { color.g > 200 and color.r < 130 }
+
+test "touching a house shows who lives there and their way home, and the camera can walk along" {
+  set_time_limit(8m)
+  (tab, evening) = (open_town(), first_evening())
+  index = List
+      .filled_by(evening.houses.size, k => k)
+      .filter(k => evening.households[k] > 2)
+      .min_by(k => (evening.houses[k].at - vec2(-330, 60)).length().to_int_clamped())
+    else panic("nobody is out")
+  house = evening.houses[index]
+  pixel = Camera {}.pixel_of(house.at - vec2(0, 3))
+  tab.point_at(css("canvas"), F64(pixel.x), F64(pixel.y))
+  tab.pointer_down()
+  tab.pointer_up()
+  expect tab.is_visible("Lives with {evening.households[index] - 1} other singers")
+  ways = [evening.routes.ways[house.corner], evening.routes.shortest[house.corner]]
+  expect ways[0] != ways[1]
+  expect tab.texts(css(".companion dd")) == ways.map(way => "{way?.meters else 0} m")
+
+  wind_to(tab, 1000)
+  expect tab.is_visible("Home, by the fire")
+  look(tab)
+  expect is_guide(color_at(tab, house.door()))
+
+  // The evening goes back to their setting out, and the camera closes in on the crowd in the
+  // square.
+  tab.click("Walk along")
+  wait(4s)
+  look(tab)
+  expect tab.is_visible("Waiting in the square")
+  expect tab.color_at(css("canvas"), 480, 380).r > 120
+  expect tab.bounding_box("Block Mill Bridge").x < -500
+  tab.click("Say good night")
+  wait(8s)
+  expect tab.count(css(".companion")) == 0 and tab.bounding_box("Block Mill Bridge").x > 100
+}
+
 test "a pinch zooms in on the place between the fingers" {
   set_time_limit(8m)
   (tab, river) = (open_town(), first_evening().town.land.river_at(250))

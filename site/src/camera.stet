@@ -13,6 +13,9 @@ pub fn Camera.pixels_per_meter(self) -> F32 {
   min(fit.x, fit.y) * @zoom
 }
 
+// The zoom at which people are easy to make out, whatever the size of the window.
+pub fn Camera.close_up_zoom(self) -> F32 { (@zoom * 10 / @pixels_per_meter()).clamp(1, most_zoom) }
+
 pub fn Camera.view(self) -> Camera2d {
   size = @window / @pixels_per_meter()
   Camera2d { top_left: @center - size / 2, size }
@@ -34,8 +37,14 @@ pub fn Camera.follow(edit self, motion: Motion) {
   @look_at(@center + held - @place_under(pixel))
 }
 
+// Eases toward a place and a zoom, as a camera on a crane would.
+pub fn Camera.glide_toward(edit self, place: Vec2, zoom: F32, seconds: F32) {
+  @zoom *= (zoom / @zoom).pow(min(seconds * 0.9, 1))
+  @look_at(@center.mix(place, min(seconds * 2.2, 1)))
+}
+
 // The further out the camera is, the nearer it keeps to the middle of town.
-pub fn Camera.look_at(edit self, place: Vec2) {
+fn Camera.look_at(edit self, place: Vec2) {
   leeway = town_reach * (1.15 - 1 / @zoom)
   @center = place.max(town_middle - leeway).min(town_middle + leeway)
 }

@@ -6,7 +6,7 @@ import ./state
 pub view Title() {
   <header class="title">
     <h1>"Walk Everyone Home"</h1>
-    <p>"Block a bridge, open an alley, or ask for a longer detour."</p>
+    <p>"Block a bridge, open an alley, or touch a house to see who lives there."</p>
   </header>
 }
 
@@ -30,9 +30,21 @@ pub view StretchControl() {
       <label for="stretch">"Extra walking accepted"</label>
       <output for="stretch">"{@stretch}%"</output>
     </header>
-    <input id="stretch" type="range" min="0" max="100" step={stretch_step} value={@stretch} on.input={state.set_stretch(value)}/>
+    <input
+      id="stretch"
+      type="range"
+      min="0"
+      max="100"
+      step={stretch_step}
+      value={@stretch}
+      on.input={state.set_stretch(value)}
+    />
     <p>
-      "They use "<b>"{@used.with_commas()} m"</b>" of street, and save "<b>"{@saved.with_commas()} m"</b>" by keeping company. "
+      "They use "
+      <b>"{@used.with_commas()} m"</b>
+      " of street, and save "
+      <b>"{@saved.with_commas()} m"</b>
+      " by keeping company. "
       "The longest detour is "<b>"{state.evening.routes.longest_detour()}%"</b>"."
     </p>
   </section>
@@ -42,7 +54,12 @@ pub view PlaybackControl() {
   live pause_label = if state.playback.is_paused { "Play" } else { "Pause" }
 
   <section class="panel playback">
-    <button class="ghost icon" aria-label={@pause_label} data-tip={@pause_label} on.click={state.toggle_pause()}>
+    <button
+      class="ghost icon"
+      aria-label={@pause_label}
+      data-tip={@pause_label}
+      on.click={state.toggle_pause()}
+    >
       <Icon name={if state.playback.is_paused { icons.play } else { icons.pause }}/>
     </button>
     <input
@@ -53,6 +70,9 @@ pub view PlaybackControl() {
       value={state.playback.progress(state.procession.end)}
       on.input={state.seek(value)}
     />
-    <button class="ghost small" on.click={state.visit_another_town()}>"New town"</button>
+    <div>
+      <button class="small" on.click={state.walk_with_someone()}>"Walk with someone"</button>
+      <button class="small" on.click={state.visit_another_town()}>"New town"</button>
+    </div>
   </section>
 }

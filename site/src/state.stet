@@ -1,12 +1,17 @@
 // What the page knows. It outlasts the scene, which is made again if the GPU is lost.
-import extra/gestures { Motion }
 import shading { Vec2 }
+import extra/gestures { Motion }
 import ./camera { Camera }
 import ./playback { Playback }
-import ./procession/procession { Procession }
+import ./procession/companion { Companion, singer_near, singer_with_far_to_go }
+import ./procession/procession { Procession, Singer }
 import ./rules/routes { Stretch }
 import ./town/evening { Evening }
+import ./town/land { town_middle }
 import ./town/town { Gate }
+
+// What the camera does when the viewer isn't moving it.
+type Shot = still | walking_along | standing_back
 
 pub const first_seed = 2
 pub const first_stretch = 25
@@ -20,7 +25,12 @@ pub var evening = Evening(first_seed, first_stretch)
 pub var playback = Playback {}
 pub var camera = Camera {}
 
+var chosen_singer: Size? = none
+var shot = Shot.still
+
 pub live procession = Procession.of(@evening)
+pub live companion = @chosen_singer.map(index => Companion.of(index, @evening, @procession))
+pub live is_walking_along = @shot == :walking_along
 
 pub fn advance(seconds: F32) {
   @playback.advance(seconds, @camera.pixels_per_meter())
@@ -28,7 +38,10 @@ pub fn advance(seconds: F32) {
     @evening.invite_new_singers()
     @playback.begin_night()
     @nights += 1
+    part_company()
   }
+
+  steer_camera(seconds)
 }
 
 // ## The routes
@@ -55,7 +68,38 @@ pub fn visit_another_town() {
   @seed = Random.below(1_000_000_000)
   @evening = Evening(@seed, @evening.routes.stretch)
   @playback = Playback { clock: 40 }
+  part_company()
 }
+
+// ## The companion
+
+pub fn pick(pixel: Vec2) {
+  reach = max(24 / @camera.pixels_per_meter(), 6)
+  @chosen_singer =
+    singer_near(@camera.place_under(pixel), reach, @evening, @procession, @playback.clock)
+  if @chosen_singer is none { part_company() }
+}
+
+pub fn walk_with_someone() {
+  @chosen_singer = singer_with_far_to_go(@procession, Random.below(1_000_000_000))
+  walk_along()
+}
+
+// If the companion is already home, the evening goes back to when they set out.
+pub fn walk_along() {
+  singer = @companion?.singer else return
+  if @playback.clock > singer.arrival { @playback.clock = singer.departure }
+  @shot = :walking_along
+}
+
+pub fn stand_back() { @shot = :standing_back }
+
+pub fn part_company() {
+  @chosen_singer = none
+  if @is_walking_along { stand_back() }
+}
+
+pub fn place_of(singer: Singer) -> Vec2 { singer.place(@procession.legs, @playback.clock) }
 
 // ## The clock and the camera
 
@@ -63,7 +107,21 @@ pub fn toggle_pause() { @playback.is_paused = not @playback.is_paused }
 
 pub fn seek(progress: Int) { @playback.seek(progress, @procession.end) }
 
-pub fn move_camera(motion: Motion) { @camera.follow(motion) }
+pub fn move_camera(motion: Motion) {
+  @shot = :still
+  @camera.follow(motion)
+}
+
+fn steer_camera(seconds: F32) {
+  if @is_walking_along and @companion is some(companion) {
+    @camera.glide_toward(place_of(companion.singer), @camera.close_up_zoom(), seconds)
+
+    // After seeing them indoors, the camera draws back to show the whole town.
+    if @playback.clock > companion.singer.arrival + 12 { stand_back() }
+  } else if @shot == :standing_back {
+    @camera.glide_toward(@camera.center.mix(town_middle, 0.15 / @camera.zoom), 1, seconds)
+  }
+}
 
 pub fn fit_window(window: Vec2) {
   if window != @camera.window { @camera.window = window }

@@ -1,6 +1,6 @@
 // Drags, pinches and taps on the town.
-import extra/gestures
 import shading { Vec2, vec2 }
+import extra/gestures
 import ./state
 
 // The canvas and the gates' buttons share these, since a pinch may have a finger on each.

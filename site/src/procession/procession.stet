@@ -12,7 +12,15 @@ const column_meters: F32 = 330
 const straggle_meters: F32 = 100
 
 // `bearing` is the direction of home from the square, and `whim` is a random number from 0 to 1.
-pub data Singer { last_leg: u32, rank: F32, departure: F32, arrival: F32, bearing: F32, whim: F32 }
+pub data Singer {
+  house: u32,
+  last_leg: u32,
+  rank: F32,
+  departure: F32,
+  arrival: F32,
+  bearing: F32,
+  whim: F32,
+}
 
 // The times at which the first and the last of some singers do something.
 pub data Span { first: F32, last: F32 }
@@ -46,6 +54,7 @@ pub fn Procession.of(evening: Evening) -> Procession {
       departures[last_leg] = departures[last_leg].with(Span { first: departure, last: departure })
       homecomings[index] = homecomings[index].with(Span { first: arrival, last: arrival })
       singers.push(Singer {
+        house: u32(index),
         last_leg,
         rank: leg.first_rank + F32(place) + 0.5,
         departure,
@@ -91,14 +100,33 @@ pub fn Procession.census(self, clock: F32) -> Census {
   Census { in_square, walking: @singers.size - in_square - home, home }
 }
 
-// A singer who is home stays at the door.
-pub fn Singer.place(self, legs: [Leg], clock: F32) -> Vec2 {
-  walked = clock - @departure
+// `company` is how many others take the street that a singer is in.
+pub type Stage = in_square | walking(company: Int) | nearly_home | home
+
+pub fn Singer.stage(self, legs: [Leg], clock: F32) -> Stage {
+  if clock >= @arrival { return :home }
+  leg = @leg_at(legs, clock)
+  if leg.start == 0 { return :in_square }
+  if leg.start == legs[@last_leg].start {
+    :nearly_home
+  } else {
+    :walking(leg.singers.to_int_clamped() - 1)
+  }
+}
+
+fn Singer.leg_at(self, legs: [Leg], clock: F32) -> Leg {
   var leg = legs[@last_leg]
   for _ in 0..legs.size {
-    if leg.start <= max(walked, 0) { break }
+    if leg.start <= max(clock - @departure, 0) { break }
     leg = legs[leg.parent]
   }
+
+  leg
+}
+
+// A singer who is home stays at the door.
+pub fn Singer.place(self, legs: [Leg], clock: F32) -> Vec2 {
+  (leg, walked) = (@leg_at(legs, clock), clock - @departure)
 
   // People wander from their lanes, and the more so where there's more room.
   t = ((walked - leg.start) / leg.meters).clamp(0, 1)

@@ -32,7 +32,8 @@ pub fn Hearths.warm(edit self, clock: F32, fresh_snow: F32) {
   @all.each((_, edit hearth) => {
     span = hearth.homecoming
     share_home = saturate((clock - span.first) / (max(span.last - span.first, 0) + 1))
-    hearth.warmth = smoothstep(0, 2, clock - span.first) * (0.3 + share_home * 0.7) * (1 - fresh_snow)
+    hearth.warmth =
+      smoothstep(0, 2, clock - span.first) * (0.3 + share_home * 0.7) * (1 - fresh_snow)
   })
 }
 

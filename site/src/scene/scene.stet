@@ -74,7 +74,13 @@ pub fn Scene.step(edit self, seconds: F32, evening: Evening, clock: F32, fresh_s
   @hearths.warm(clock, fresh_snow)
 }
 
-pub fn Scene.draw(self, canvas: HTMLCanvasElement, view: Camera2d) {
+// `overlay` draws on top of the town.
+pub fn Scene.draw(
+  self,
+  canvas: HTMLCanvasElement,
+  view: Camera2d,
+  overlay: fn(edit RenderPass, Night),
+) {
   var frame = Frame(canvas)
   lamplight = Lamplight.gather(edit frame, (edit pass) => {
     @carolers.shine(edit pass)
@@ -91,6 +97,7 @@ pub fn Scene.draw(self, canvas: HTMLCanvasElement, view: Camera2d) {
   picture = frame.render_to_texture(frame.width, frame.height, transparent, (edit pass) => {
     pass.camera = view
     @draw_town(edit pass, marks, night)
+    overlay(edit pass, night)
   })
 
   frame.render_to_screen(black, (edit pass) => {

@@ -38,8 +38,10 @@ pub fn Snowfall.draw(self, edit pass: RenderPass, flurry: F32, night: Night) {
       none
     },
     (spot, flake) => {
-      opacity = smoothstep(1, 0.2, spot.local.length()) * smoothstep(0, 0.05, heaviness - flake.reluctance)
-      shade(white * 5, 1, night.lamplight.at(spot.at) * 0.5).with_alpha(opacity * mix(0.55, 0.3, flake.nearness))
+      opacity =
+        smoothstep(1, 0.2, spot.local.length()) * smoothstep(0, 0.05, heaviness - flake.reluctance)
+      shade(white * 5, 1, night.lamplight.at(spot.at) * 0.5)
+        .with_alpha(opacity * mix(0.55, 0.3, flake.nearness))
     },
   )
 }

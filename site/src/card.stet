@@ -1,0 +1,34 @@
+// The card that tells of the singer whom the viewer has picked.
+import icons { Icon }
+import ./procession/companion { Companion }
+import ./state
+
+pub view CompanionCard(companion: Companion) {
+  live whereabouts = match companion.singer.stage(state.procession.legs, state.playback.clock) {
+    :in_square => "Waiting in the square"
+    :walking(company) => "Sharing this street with {company.with_noun("other", "others")}"
+    :nearly_home => "Turning in at the door"
+    :home => "Home, by the fire"
+  }
+
+  <section class="panel companion" aria-label="Your companion">
+    <header>
+      <h2>{companion.name}</h2>
+      <button class="ghost icon small" aria-label="Say good night" on.click={state.part_company()}>
+        <Icon name={icons.x}/>
+      </button>
+    </header>
+    <p>"Lives with {companion.housemates.with_noun("other singer", "other singers")}"</p>
+    <p>{@whereabouts}</p>
+    <dl>
+      <div><dt class="route">"Route"</dt><dd>"{companion.meters.with_commas()} m"</dd></div>
+      <div>
+        <dt class="shortest">"Shortest way"</dt>
+        <dd>"{companion.shortest_meters.with_commas()} m"</dd>
+      </div>
+    </dl>
+    <button class="small" on.click={if state.is_walking_along { state.stand_back() } else { state.walk_along() }}>
+      if state.is_walking_along { "Stand back" } else { "Walk along" }
+    </button>
+  </section>
+}

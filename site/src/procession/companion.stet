@@ -1,0 +1,85 @@
+// One singer, picked out of the crowd for the viewer to walk with.
+import random
+import shading { Vec2, vec2 }
+import ../town/evening { Evening }
+import ./procession { Procession, Singer }
+
+const first_names: List<Text> = [
+  "Agnes", "Bram", "Clara", "Dov", "Edith", "Femi", "Greta", "Hugo", "Ines", "Jonas", "Kaisa",
+  "Lev", "Mabel", "Nils", "Odile", "Piet", "Rosa", "Sami", "Tilde", "Ulrich", "Vera", "Wim", "Yara",
+]
+
+const surnames: List<Text> = [
+  "Alder", "Baker", "Chandler", "Dunn", "Finch", "Glover", "Hale", "Ivers", "Lark", "Marsh",
+  "Noakes", "Orr", "Pike", "Reed", "Sparrow", "Thatcher", "Underhill", "Vane", "Winter",
+]
+
+// The lengths are in meters along the streets, from the square to the corner where they live.
+// `route` and `shortest_route` are those two ways as lines, from the door back to the square.
+pub data Companion {
+  name: Text,
+  singer: Singer,
+  housemates: Int,
+  meters: Int,
+  shortest_meters: Int,
+  route: List<Vec2>,
+  shortest_route: List<Vec2>,
+}
+
+pub fn Companion.of(index: Size, evening: Evening, procession: Procession) -> Companion {
+  singer = procession.singers[index]
+  corner = evening.houses[singer.house].corner
+  Companion {
+    name: "{first_names[index % first_names.size]} {surnames[Int(singer.house) % surnames.size]}",
+    singer,
+    housemates: evening.households[singer.house] - 1,
+    meters: evening.routes.ways[corner]?.meters else panic("every singer has a way home"),
+    shortest_meters: evening.routes.shortest[corner]?.meters
+      else panic("every singer has a way home"),
+    route: trace_route(singer, procession),
+    shortest_route: trace_shortest(corner, evening),
+  }
+}
+
+fn trace_route(singer: Singer, procession: Procession) -> List<Vec2> {
+  var points = List<Vec2>(), leg = procession.legs[singer.last_leg]
+  loop {
+    for k in reverse 1..=8 { points.push(leg.point(F32(k) / 8, leg.lane_of(singer.rank))) }
+    if leg.start == 0 { return points }
+    leg = procession.legs[leg.parent]
+  }
+}
+
+fn trace_shortest(home: Size, evening: Evening) -> List<Vec2> {
+  var points = List<Vec2>(), corner = home
+  loop {
+    points.push(evening.town.corners[corner])
+    corner = evening.routes.shortest[corner]?.last?.from else return points
+  }
+}
+
+// The singer who is nearest to a place, or whose house is, if either is within reach of it.
+pub fn singer_near(
+  place: Vec2,
+  reach: F32,
+  evening: Evening,
+  procession: Procession,
+  clock: F32,
+) -> Size? {
+  var nearest: Size? = none, least = reach
+  for index, singer in procession.singers {
+    to_house = (evening.houses[singer.house].at - vec2(0, 3) - place).length()
+    distance = min(to_house, (singer.place(procession.legs, clock) - place).length())
+    if distance < least { (nearest, least) = (index, distance) }
+  }
+
+  nearest
+}
+
+// Of a handful of singers, the one who will be out the longest.
+pub fn singer_with_far_to_go(procession: Procession, seed: Int) -> Size {
+  var rng = random.new(seed)
+  candidates = List.filled_by(12, _ => rng.below(procession.singers.size))
+  candidates.max_by(index => procession.singers[index].arrival.to_int_clamped())
+    else panic("there are twelve")
+}

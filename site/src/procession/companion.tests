@@ -1,0 +1,29 @@
+fn length_of(line: [Vec2]) -> F32 {
+  var total: F32 = 0
+  for k in 1..line.size { total += (line[k] - line[k - 1]).length() }
+  total
+}
+
+test "a companion's two lines lead to the square, and are about as long as their figures" {
+  evening = Evening(1, 60)
+  procession = Procession.of(evening)
+  for index in 0..20_000 by 500 {
+    companion = Companion.of(index, evening, procession)
+    expect companion.route[0] == evening.houses[companion.singer.house].door()
+    expect companion.shortest_route.last() == Vec2.zero()
+    expect (length_of(companion.shortest_route) - F32(companion.shortest_meters)).abs() < 5
+    expect 0.9 < length_of(companion.route[8..] + [Vec2.zero()]) / F32(companion.meters) < 1.15
+  }
+}
+
+test "a touch picks the singer or the house that's under it, and nobody in the forest" {
+  evening = Evening(1, 25)
+  procession = Procession.of(evening)
+  singer = procession.singers[7000]
+  clock = singer.departure + 60
+  expect singer_near(singer.place(procession.legs, clock), 5, evening, procession, clock) == 7000
+
+  on_house = singer_near(evening.houses[singer.house].at - vec2(0, 3), 5, evening, procession, 0)
+  expect on_house.map(index => procession.singers[index].house) == singer.house
+  expect singer_near(vec2(480, 280), 20, evening, procession, clock) is none
+}
