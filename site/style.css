@@ -2,49 +2,17 @@
 @palette { color: #f2a93b; gray: cool }
 
 html, body { margin: 0; height: 100%; overflow: hidden; background: #1b2440; }
+main { color: #dbe5fa; font-size: 14px; -webkit-user-select: none; user-select: none; }
+h1, h2, output, .census dd {
+  font-family: "Iowan Old Style", Palatino, Georgia, serif; font-weight: 400; color: #ffe2ad;
+}
+.no-gpu { position: fixed; top: 45%; left: 50%; translate: -50%; }
+.toasts { --toasts-inset: 84px auto auto 16px; }
+
+/* The town, and the buttons beside its bridges and alleys. */
 .touch-layer { position: fixed; inset: 0; pointer-events: none; }
 .touch-layer :is(canvas, button) { pointer-events: auto; touch-action: none; }
 canvas { display: block; width: 100%; height: 100%; cursor: grab; }
-.no-gpu { position: fixed; top: 45%; left: 50%; translate: -50%; }
-
-main { color: #dbe5fa; font-size: 14px; -webkit-user-select: none; user-select: none; }
-h1, h2, .census dd, output { font-family: "Iowan Old Style", Palatino, Georgia, serif; font-weight: 400; color: #ffe2ad; }
-
-.title, .census { position: fixed; top: 18px; margin: 0; pointer-events: none; text-shadow: 0 1px 8px #060b1c, 0 0 18px #060b1c; }
-.title { left: 22px; }
-.title h1 { margin: 0; font-size: 28px; line-height: 1.2; letter-spacing: 0.01em; }
-.title p { margin: 2px 0 0; }
-.census { right: 22px; display: flex; gap: 12px; text-align: right; }
-.census div { min-width: 80px; }
-.census dt { font-size: 12px; color: inherit; }
-.census dd { margin: 0; font-size: 22px; line-height: 1.2; font-variant-numeric: lining-nums tabular-nums; }
-
-.panel {
-  position: fixed; bottom: 16px; z-index: 1; width: 300px; padding: 10px 14px; box-sizing: border-box;
-  border: 1px solid #a9bde622; border-radius: 12px; background: #0a1024cc;
-}
-.panel header { display: flex; justify-content: space-between; align-items: baseline; }
-.panel output { font-size: 18px; line-height: 1.2; }
-.panel input { display: block; width: 100%; margin: 2px 0; }
-.panel p { margin: 0; font-size: 12.5px; line-height: 1.45; color: #a9b8d8; }
-.panel b { font-weight: 500; color: #f1f5ff; white-space: nowrap; }
-.stretch { left: 16px; }
-.playback { right: 16px; display: grid; grid-template-columns: auto 1fr; align-items: center; gap: 4px 6px; padding-top: 4px; }
-.playback div { grid-column: 1 / -1; display: flex; gap: 8px; }
-.playback div button { flex: auto; }
-.panel button.small:not(.ghost) { border-color: #a9bde633; background: #a9bde614; color: inherit; }
-.panel button.small:not(.ghost):hover { background: #a9bde62b; }
-
-.companion { top: 84px; right: 16px; bottom: auto; width: 250px; }
-.companion header { align-items: center; margin-right: -6px; }
-.companion h2 { margin: 0; font-size: 18px; }
-.companion dl { margin: 6px 0 10px; font-size: 12.5px; }
-.companion dl div { display: flex; justify-content: space-between; }
-.companion dt, .companion dd { margin: 0; color: inherit; font: inherit; }
-.companion dt::before { content: ""; display: inline-block; width: 20px; margin-right: 8px; vertical-align: middle; }
-.companion .route::before { border-top: 2px solid #46efd6; }
-.companion .shortest::before { border-top: 3px dotted white; }
-.companion > button { width: 100%; }
 
 .gates { position: absolute; inset: 0; overflow: clip; }
 .gate {
@@ -58,3 +26,69 @@ h1, h2, .census dd, output { font-family: "Iowan Old Style", Palatino, Georgia, 
 .gate.alley { translate: -50% -115%; }
 .gate.bridge:not(.open) { background: #b3261ed9; color: white; }
 .gate.alley.open { background: #f2b756e0; color: #2a1a05; }
+
+/* The words along the top. A shade keeps them readable when a bright crowd passes under them. */
+.title, .census { position: fixed; top: 18px; margin: 0; pointer-events: none; text-shadow: 0 1px 8px #060b1c; }
+.title { left: 22px; }
+.title::before {
+  content: ""; position: fixed; inset: 0 0 auto; z-index: -1; height: 150px;
+  background: linear-gradient(#060b1c99, #060b1c00);
+}
+.title h1 { margin: 0; font-size: 28px; line-height: 1.2; letter-spacing: 0.01em; }
+.title p { margin: 2px 0 0; }
+.census { right: 22px; display: flex; gap: 12px; text-align: right; }
+.census div { min-width: 80px; }
+.census dt { font-size: 12px; color: inherit; }
+.census dd { margin: 0; font-size: 22px; line-height: 1.2; font-variant-numeric: lining-nums tabular-nums; }
+
+/* The panels. */
+.dock { position: fixed; inset: auto 16px 16px; z-index: 1; display: flex; align-items: end; gap: 8px; pointer-events: none; }
+.zoom { position: relative; flex: auto; margin-bottom: -8px; pointer-events: auto; }
+.panel {
+  width: 300px; padding: 10px 14px; box-sizing: border-box; pointer-events: auto;
+  border: 1px solid #a9bde622; border-radius: 12px; background: #0a1024cc;
+}
+.panel header { display: flex; justify-content: space-between; align-items: baseline; }
+.panel output { font-size: 18px; line-height: 1.2; }
+.panel input { display: block; width: 100%; margin: 2px 0; }
+.panel p { margin: 0; font-size: 12.5px; line-height: 1.45; color: #a9b8d8; }
+.panel b { font-weight: 500; color: #f1f5ff; white-space: nowrap; }
+.panel button.small:not(.ghost) { border-color: #a9bde633; background: #a9bde614; color: inherit; }
+.panel button.small:not(.ghost):hover { background: #a9bde62b; }
+
+.playback { display: grid; grid-template-columns: auto 1fr; align-items: center; gap: 4px 6px; padding-top: 4px; }
+.playback div { grid-column: 1 / -1; display: flex; gap: 8px; }
+.playback div button { flex: auto; }
+
+.companion { position: fixed; top: 84px; right: 16px; z-index: 1; width: 250px; }
+.companion header { align-items: center; margin-right: -6px; }
+.companion h2 { margin: 0; font-size: 18px; }
+.companion dl { margin: 6px 0 10px; font-size: 12.5px; }
+.companion dl div { display: flex; justify-content: space-between; }
+.companion dt, .companion dd { margin: 0; color: inherit; font: inherit; }
+.companion dt::before { content: ""; display: inline-block; width: 20px; margin-right: 8px; vertical-align: middle; }
+.companion .route::before { border-top: 2px solid #46efd6; }
+.companion .shortest::before { border-top: 3px dotted white; }
+.companion > button { width: 100%; }
+
+/* Controls that are left alone fade away, and the touch that wakes them doesn't press one. */
+.gates, .dock, .title p { transition: opacity 0.3s; }
+.idle :is(.gates, .dock, .title p) { opacity: 0; transition-duration: 2.5s; }
+.idle :is(.gates, .dock) * { pointer-events: none; }
+.idle canvas { cursor: none; }
+
+@media (max-width: 700px) {
+  .title { top: 12px; left: 14px; right: 14px; }
+  .title h1 { font-size: 23px; }
+  .title p { font-size: 12px; }
+  .census { top: 66px; left: 14px; right: 14px; justify-content: space-between; text-align: left; }
+  .census div:last-child { text-align: right; }
+  .census dd { font-size: 19px; }
+  .dock { inset: auto 8px 8px; flex-direction: column; align-items: stretch; }
+  .panel { width: auto; }
+  .zoom { display: none; }
+  .companion { top: 114px; left: 8px; right: 8px; display: grid; grid-template-columns: 1fr auto; gap: 0 14px; }
+  .companion :is(header, p) { grid-column: 1 / -1; }
+  .companion dl { margin-bottom: 0; }
+  .companion > button { align-self: end; }
+}

@@ -6,8 +6,9 @@ import shading { vec2 }
 import widgets/toasts
 import widgets/tooltips
 import ./card { CompanionCard }
-import ./controls { Census, PlaybackControl, StretchControl, Title }
+import ./controls { Census, PlaybackControl, StretchControl, Title, ZoomControl }
 import ./gates { GateButtons }
+import ./keys
 import ./scene/guide
 import ./scene/scene { Scene }
 import ./state
@@ -72,8 +73,26 @@ task play {
   }
 }
 
+// The controls fade away when they've been left alone for a while, so the town can be watched.
+action stay_awake() {
+  restart if running
+
+  await sleep(12s)
+}
+
 view Page() {
-  <main class="dark">
+  <main
+    class="dark"
+    class.idle={not stay_awake.running}
+    on.mount={stay_awake()}
+    on.pointermove={stay_awake()}
+    on.focusin={stay_awake()}
+    on.pointerup={stay_awake()}
+    on.keydown={
+      stay_awake()
+      keys.press(event)
+    }
+  >
     <TouchLayer on.tap={state.pick(value)}>
       <canvas
         role="img"
@@ -84,8 +103,11 @@ view Page() {
     if @has_gpu == true {
       <Title/>
       <Census/>
-      <StretchControl/>
-      <PlaybackControl/>
+      <div class="dock">
+        <StretchControl/>
+        <ZoomControl/>
+        <PlaybackControl/>
+      </div>
       if state.companion is some(companion) { <CompanionCard companion={companion}/> }
       <TouchLayer><GateButtons/></TouchLayer>
     } else if @has_gpu == false {

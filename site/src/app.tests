@@ -291,6 +291,48 @@ test "a pinch zooms in on the place between the fingers" {
   expect is_snow(color_at(tab, river + vec2(0, 21), camera))
 }
 
+test "the controls fade when they're left alone, and the keys work" {
+  set_time_limit(8m)
+  tab = open_town()
+  wait(10s)
+  expect tab.count(css("main.idle")) == 0
+  wait(3s)
+  expect tab.count(css("main.idle")) == 1
+  tab.press("p")
+  expect tab.count(css("main.idle")) == 0 and tab.is_visible("Play")
+  tab.press("w")
+  expect tab.is_visible("Stand back")
+  tab.press("+")
+  expect tab.is_visible("Walk along")
+
+  figures = tab.texts(css(".stretch b"))
+  tab.press("n")
+  expect tab.texts(css(".stretch b")) != figures and tab.count(css(".companion")) == 0
+}
+
+test "on a phone, the panels fit the window and keep clear of each other" {
+  set_time_limit(8m)
+  tab = open_town()
+  tab.resize(390, 800)
+  tab.click("Walk with someone")
+  boxes = tab.bounding_boxes(css(".panel, .census, .title"))
+  expect boxes.size == 5
+  for k, box in boxes {
+    expect box.x >= 0 and box.x + box.width <= 390 and box.y + box.height <= 800
+    expect not boxes[..k].any(other => other.overlaps(box))
+  }
+}
+
+test "the evening carries on when a lost GPU comes back" {
+  set_time_limit(8m)
+  tab = open_town()
+  tab.click("Block Mill Bridge")
+  tab.lose_gpu()
+  wait(8s)
+  look(tab)
+  expect tab.is_visible("Reopen Mill Bridge") and is_bright(color_at(tab, vec2(-18, 0)))
+}
+
 test "a browser that has no GPU is told so" {
   tab = open_tab("/")
   wait(1s)

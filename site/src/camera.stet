@@ -16,6 +16,9 @@ pub fn Camera.pixels_per_meter(self) -> F32 {
 // The zoom at which people are easy to make out, whatever the size of the window.
 pub fn Camera.close_up_zoom(self) -> F32 { (@zoom * 10 / @pixels_per_meter()).clamp(1, most_zoom) }
 
+// In a tall window the whole town would be tiny, so the camera rests closer in.
+pub fn Camera.resting_zoom(self) -> F32 { (@window.y / @window.x).clamp(1, 2.2) }
+
 pub fn Camera.view(self) -> Camera2d {
   size = @window / @pixels_per_meter()
   Camera2d { top_left: @center - size / 2, size }

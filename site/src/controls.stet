@@ -1,12 +1,15 @@
 // The words and controls in the corners of the window.
+import extra/gestures { Motion }
+import extra/zoomable/buttons
 import icons { Icon }
+import ./camera { most_zoom }
 import ./rules/merging { stretch_step }
 import ./state
 
 pub view Title() {
   <header class="title">
     <h1>"Walk Everyone Home"</h1>
-    <p>"Block a bridge, open an alley, or touch a house to see who lives there."</p>
+    <p>"Block a bridge, open an alley, or pick a house."</p>
   </header>
 }
 
@@ -57,7 +60,7 @@ pub view PlaybackControl() {
     <button
       class="ghost icon"
       aria-label={@pause_label}
-      data-tip={@pause_label}
+      data-tip={@pause_label} data-tip-keys="P"
       on.click={state.toggle_pause()}
     >
       <Icon name={if state.playback.is_paused { icons.play } else { icons.pause }}/>
@@ -71,8 +74,19 @@ pub view PlaybackControl() {
       on.input={state.seek(value)}
     />
     <div>
-      <button class="small" on.click={state.walk_with_someone()}>"Walk with someone"</button>
-      <button class="small" on.click={state.visit_another_town()}>"New town"</button>
+      <button class="small" data-tip="Follow one singer home" data-tip-keys="W" on.click={state.walk_with_someone()}>"Walk with someone"</button>
+      <button class="small" data-tip="Lay out other streets" data-tip-keys="N" on.click={state.visit_another_town()}>"New town"</button>
     </div>
   </section>
+}
+
+pub view ZoomControl() {
+  fn zoom_by(scale: F64) {
+    middle = state.camera.window / 2
+    state.move_camera(Motion { x: F64(middle.x), y: F64(middle.y), scale })
+  }
+
+  <div class="zoom">
+    <buttons.Buttons can_zoom_in={state.camera.zoom < most_zoom} can_zoom_out={state.camera.zoom > 1} on.zoom={zoom_by(value)}/>
+  </div>
 }

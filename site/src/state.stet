@@ -26,7 +26,7 @@ pub var playback = Playback {}
 pub var camera = Camera {}
 
 var chosen_singer: Size? = none
-var shot = Shot.still
+var shot = Shot.standing_back
 
 pub live procession = Procession.of(@evening)
 pub live companion = @chosen_singer.map(index => Companion.of(index, @evening, @procession))
@@ -119,7 +119,7 @@ fn steer_camera(seconds: F32) {
     // After seeing them indoors, the camera draws back to show the whole town.
     if @playback.clock > companion.singer.arrival + 12 { stand_back() }
   } else if @shot == :standing_back {
-    @camera.glide_toward(@camera.center.mix(town_middle, 0.15 / @camera.zoom), 1, seconds)
+    @camera.glide_toward(@camera.center.mix(town_middle, 0.3 / @camera.zoom), @camera.resting_zoom(), seconds)
   }
 }
 
