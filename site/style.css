@@ -44,6 +44,7 @@ canvas { display: block; width: 100%; height: 100%; cursor: grab; }
 /* The panels. */
 .dock { position: fixed; inset: auto 16px 16px; z-index: 1; display: flex; align-items: end; gap: 8px; pointer-events: none; }
 .zoom { position: relative; flex: auto; margin-bottom: -8px; pointer-events: auto; }
+.zoom button { border: 1px solid #a9bde622; background: #0a1024cc; color: inherit; }
 .panel {
   width: 300px; padding: 10px 14px; box-sizing: border-box; pointer-events: auto;
   border: 1px solid #a9bde622; border-radius: 12px; background: #0a1024cc;

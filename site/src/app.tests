@@ -2,6 +2,7 @@ import shading { Vec2, vec2 }
 import test_tabs { BrowserTab, TestColor, becomes_true, css, open_blank_tab, open_tab, wait }
 import ./camera { Camera }
 import ./procession/procession { Procession }
+import ./scene/garland { fir_height }
 import ./scene/night { up }
 import ./town/evening { Evening }
 import ./town/houses { House }
@@ -100,7 +101,10 @@ test "lanterns fill the square round its fir, and stream along the routes" {
   set_time_limit(8m)
   (tab, legs) = (open_town(), Procession.of(first_evening()).legs)
   look(tab)
-  expect is_bright(color_at(tab, vec2(-18, 0))) and not is_bright(color_at(tab, up * 5))
+  expect is_bright(color_at(tab, vec2(-18, 0)))
+
+  // Its boughs are dark between the turns of the garland.
+  expect List.filled_by(8, k => up * F32(5 + k * 2)).count(at => color_at(tab, at).r < 170) >= 4
   trunks = legs.filter(leg => leg.singers > 3000 and 0 < leg.start < 80)
   expect trunks.size > 0 and trunks.all(leg => is_bright(color_at(tab, leg.curve.point(0.5))))
   far = legs.filter(leg => leg.singers > 500 and leg.start > 280)
@@ -280,6 +284,38 @@ test "touching a house shows who lives there and their way home, and the camera 
   tab.click("Say good night")
   wait(8s)
   expect tab.count(css(".companion")) == 0 and tab.bounding_box("Block Mill Bridge").x > 100
+}
+
+test "close up, each singer is a figure with a lantern, just where the procession puts them" {
+  set_time_limit(8m)
+  (tab, evening) = (open_town(), first_evening())
+  procession = Procession.of(evening)
+  places = procession.singers.map(singer => singer.place(procession.legs, procession.end * 0.4))
+  loner = places.first_where(at => {
+    at.x.abs() < 300
+      and at.length() > 150
+      and evening.houses.all(house => (house.at - at).length() > 9)
+      and places.count(other => (other - at).length() < 3) == 1
+  }) else panic("nobody is walking alone")
+
+  tab.click("Pause")
+  wind_to(tab, 400)
+  camera = close_in(tab, loner)
+  look(tab)
+  expect is_bright(color_at(tab, loner + vec2(0.34, -0.75), camera))
+  coat = color_at(tab, loner + vec2(-0.05, -0.3), camera)
+  expect coat.b + 30 < color_at(tab, loner + vec2(-1, -0.3), camera).b
+}
+
+test "late at night the star still shines, and snow falls thickly over the river" {
+  set_time_limit(8m)
+  (tab, land) = (open_town(), first_evening().town.land)
+  wind_to(tab, 1000)
+  wait(19s)
+  look(tab)
+  expect is_bright(color_at(tab, up * fir_height))
+  water = List.filled_by(120, k => land.river_at(F32(k) + 330))
+  expect 2 < water.count(at => color_at(tab, at).b > 100) < 40
 }
 
 test "a pinch zooms in on the place between the fingers" {

@@ -27,7 +27,10 @@ pub view CompanionCard(companion: Companion) {
         <dd>"{companion.shortest_meters.with_commas()} m"</dd>
       </div>
     </dl>
-    <button class="small" on.click={if state.is_walking_along { state.stand_back() } else { state.walk_along() }}>
+    <button
+      class="small"
+      on.click={if state.is_walking_along { state.stand_back() } else { state.walk_along() }}
+    >
       if state.is_walking_along { "Stand back" } else { "Walk along" }
     </button>
   </section>

@@ -1,7 +1,7 @@
 // The words and controls in the corners of the window.
+import icons { Icon }
 import extra/gestures { Motion }
 import extra/zoomable/buttons
-import icons { Icon }
 import ./camera { most_zoom }
 import ./rules/merging { stretch_step }
 import ./state
@@ -60,7 +60,8 @@ pub view PlaybackControl() {
     <button
       class="ghost icon"
       aria-label={@pause_label}
-      data-tip={@pause_label} data-tip-keys="P"
+      data-tip={@pause_label}
+      data-tip-keys="P"
       on.click={state.toggle_pause()}
     >
       <Icon name={if state.playback.is_paused { icons.play } else { icons.pause }}/>
@@ -74,8 +75,22 @@ pub view PlaybackControl() {
       on.input={state.seek(value)}
     />
     <div>
-      <button class="small" data-tip="Follow one singer home" data-tip-keys="W" on.click={state.walk_with_someone()}>"Walk with someone"</button>
-      <button class="small" data-tip="Lay out other streets" data-tip-keys="N" on.click={state.visit_another_town()}>"New town"</button>
+      <button
+        class="small"
+        data-tip="Follow one singer home"
+        data-tip-keys="W"
+        on.click={state.walk_with_someone()}
+      >
+        "Walk with someone"
+      </button>
+      <button
+        class="small"
+        data-tip="Lay out other streets"
+        data-tip-keys="N"
+        on.click={state.visit_another_town()}
+      >
+        "New town"
+      </button>
     </div>
   </section>
 }
@@ -87,6 +102,10 @@ pub view ZoomControl() {
   }
 
   <div class="zoom">
-    <buttons.Buttons can_zoom_in={state.camera.zoom < most_zoom} can_zoom_out={state.camera.zoom > 1} on.zoom={zoom_by(value)}/>
+    <buttons.Buttons
+      can_zoom_in={state.camera.zoom < most_zoom}
+      can_zoom_out={state.camera.zoom > 1}
+      on.zoom={zoom_by(value)}
+    />
   </div>
 }

@@ -119,7 +119,11 @@ fn steer_camera(seconds: F32) {
     // After seeing them indoors, the camera draws back to show the whole town.
     if @playback.clock > companion.singer.arrival + 12 { stand_back() }
   } else if @shot == :standing_back {
-    @camera.glide_toward(@camera.center.mix(town_middle, 0.3 / @camera.zoom), @camera.resting_zoom(), seconds)
+    @camera.glide_toward(
+      @camera.center.mix(town_middle, 0.3 / @camera.zoom),
+      @camera.resting_zoom(),
+      seconds,
+    )
   }
 }
 

@@ -143,7 +143,8 @@ pub fn Singer.place(self, legs: [Leg], clock: F32) -> Vec2 {
 // the side that's nearest home. As their turn comes, they edge round to their street.
 fn Singer.place_in_square(self, exit: Vec2, clock: F32) -> Vec2 {
   walked = clock - @departure
-  radius = sqrt(mix((square_radius - 3).powi(2), 81, @departure / column_meters))
+  jostle = sin(@whim * 7000).powi(3) * 2
+  radius = sqrt(mix((square_radius - 4).powi(2), 100, @departure / column_meters)) + jostle
   standing = @bearing + (@whim - 0.5) * 1.1 + sin(clock * 0.06 + radius * 0.25) * 0.04
   to_exit = modulo(exit.y.atan2(exit.x) - standing + pi, tau) - pi
   direction(standing + to_exit * smoothstep(-8, square_radius - 4, walked)) * max(radius, walked)

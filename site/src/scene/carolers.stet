@@ -115,7 +115,7 @@ pub fn Carolers.shine(self, edit pass: RenderPass) {
     :add,
     caroler => if caroler.presence > 0 { Quad.square(caroler.at, 5) } else { none },
     (spot, caroler) => caroler.light.with_alpha(
-      smoothstep(1, 0, spot.local.length()) * caroler.presence * 0.045
+      smoothstep(1, 0, spot.local.length()) * caroler.presence * 0.034
     ),
   )
 }
@@ -144,7 +144,7 @@ pub fn Carolers.draw_flying(self, edit pass: RenderPass, night: Night) {
 
 // However far away the camera is, a lantern is never too small to see.
 fn Carolers.draw_lanterns(self, edit pass: RenderPass, are_aloft: Bool, night: Night) {
-  radius = max(0.26, night.pixel * 1.35)
+  radius = max(0.3, night.pixel * 1.5)
   quads.draw(
     edit pass,
     @all,

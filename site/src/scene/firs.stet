@@ -55,6 +55,6 @@ pub fn color_at(at: Vec2, fir: Panel, night: Night) -> Rgba {
   shade(
     needles.mix(snow, laden * 0.8),
     0.6 - roundness * 0.5,
-    night.lamplight.at(fir.foot) * (1 - at.y),
+    night.lamplight.at(fir.foot) * (0.5 - at.y * 0.45),
   ).with_alpha(night.coverage(inside))
 }

@@ -65,7 +65,7 @@ pub fn Ground.draw(self, edit pass: RenderPass, marks: graphics.Texture, night: 
 }
 
 pub fn snow_at(at: Vec2, marks: Marks, night: Night) -> Rgb {
-  paved = max(marks.street, smoothstep(square_radius + 1, square_radius - 1, at.length()))
+  paved = max(marks.street, smoothstep(square_radius + 9, square_radius + 3, at.length()))
 
   // Drifts are lit on the side that faces the moon, and streets have been swept flat.
   slope = drift_height(at) - drift_height(at - vec2(1.2, 0.5))
@@ -78,7 +78,15 @@ pub fn snow_at(at: Vec2, marks: Marks, night: Night) -> Rgb {
   // Trodden snow is glazed. It holds the lanterns' warmth for a while, and then catches the moon.
   lamps = night.lamplight.at(at)
   gleam = moon_gleam * max(marks.trodden - marks.warmth, 0) + afterglow * marks.warmth
-  shade(surface, moon, lamps) + gleam
+  shade(surface * (1 + glitter(at, night)), moon, lamps) + gleam
+}
+
+// Close up, the snow has a grain, and here and there a crystal catches the light.
+fn glitter(at: Vec2, night: Night) -> F32 {
+  grain = noise(at.rotate(vec2(3.3, 2.1)))
+  crystal =
+    smoothstep(0.8, 0.95, grain * noise(at.rotate(vec2(2, -6.1)) + vec2(night.time * 0.2, 0)))
+  ((grain - 0.5) * 0.07 + crystal * 2.5) * night.detail(0.3)
 }
 
 fn drift_height(at: Vec2) -> F32 {

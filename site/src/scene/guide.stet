@@ -32,7 +32,9 @@ pub fn draw(edit pass: RenderPass, companion: Companion, at: Vec2, pen: F32, nig
     (from, to) = (companion.shortest_route[k - 1], companion.shortest_route[k])
     dots = ((to - from).length() / (pen * 9)).to_int_clamped(1, 100)
     for dot in 0..dots {
-      lines.push(circle(from.mix(to, F32(dot) / F32(dots)), 0, pen * 1.5, shortest_color.with_alpha(opacity)))
+      lines.push(
+        circle(from.mix(to, F32(dot) / F32(dots)), 0, pen * 1.5, shortest_color.with_alpha(opacity))
+      )
     }
   }
 

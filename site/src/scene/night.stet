@@ -1,5 +1,5 @@
 // The light that everything in the picture shares.
-import shading { Rgb, Vec2, Vec3, exp, rgb, saturate, smoothstep, vec2, vec3 }
+import shading { Rgb, Vec2, Vec3, exp, mix, rgb, saturate, smoothstep, vec2, vec3 }
 import ../town/land { town_middle, town_reach }
 import ./lamplight { Lamplight }
 
@@ -37,7 +37,7 @@ pub fn Night.detail(self, meters: F32) -> F32 { smoothstep(1, 3, meters / @pixel
 // The last touches to a pixel: lanterns glow in the air, the country fades into mist, and bright
 // lights ease toward white.
 pub fn Night.develop(self, color: Rgb, at: Vec2) -> Rgb {
-  hazy = color + @lamplight.at(at) * 0.13
+  hazy = color + @lamplight.at(at) * mix(0.13, 0.035, @detail(0.5))
   remoteness = ((at - town_middle) / town_reach).length()
   hazy.mix(mist, smoothstep(0.75, 1.75, remoteness)).map(amount => 1 - exp(amount * -1.25))
 }

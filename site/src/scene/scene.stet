@@ -7,6 +7,7 @@ import ../town/evening { Evening }
 import ./barriers { Barriers }
 import ./bridges { Bridges }
 import ./carolers { Carolers }
+import ./garland { Garland }
 import ./ground { Ground }
 import ./hearths { Hearths }
 import ./lamplight { Lamplight }
@@ -22,6 +23,7 @@ pub type Scene {
   bridges: Bridges,
   barriers: Barriers,
   scenery: Scenery,
+  garland: Garland,
   carolers: Carolers,
   hearths: Hearths,
   snowfall: Snowfall,
@@ -40,6 +42,7 @@ pub fn Scene.new(evening: Evening, procession: Procession) -> Scene {
     bridges: Bridges(evening.town),
     barriers: Barriers(evening),
     scenery: Scenery(evening),
+    garland: Garland(),
     carolers: Carolers(procession),
     hearths: Hearths(evening, procession),
     snowfall: Snowfall(),
@@ -86,6 +89,7 @@ pub fn Scene.draw(
     @carolers.shine(edit pass)
     @hearths.shine(edit pass)
     @barriers.shine(edit pass)
+    @garland.shine(edit pass)
   })
 
   night = Night { time: @time, pixel: view.size.y / F32(frame.height), lamplight }
@@ -126,6 +130,7 @@ fn Scene.draw_town(self, edit pass: RenderPass, marks: Texture, night: Night) {
   @barriers.draw(edit pass, night)
   @carolers.draw_walking(edit pass, night)
   @scenery.draw(edit pass, @hearths, night)
+  @garland.draw(edit pass, night)
   @hearths.draw_smoke(edit pass, night)
   @carolers.draw_flying(edit pass, night)
   @snowfall.draw(edit pass, @flurry, night)

@@ -1,25 +1,33 @@
 // All that stands in the town, and the shadows that it casts.
 import gpu
 import graphics { RenderPass }
-import shading { Quad, Vec2, mix, smoothstep }
+import shading { Quad, Vec2, smoothstep, vec2 }
 import ../town/evening { Evening }
 import ./buildings { Building }
 import ./firs
+import ./garland
 import ./ground { Marks }
 import ./hearths { Hearths }
 import ./night { Night, shadow_offset }
 import ./panels { Panel }
 import ./quads
 
-// A shadow is a soft stroke, whose radius changes from its foot to its tip.
-data Shadow { foot: Vec2, tip: Vec2, foot_radius: F32, tip_radius: F32 }
+// A shadow is a box with round corners, swept from its foot to its tip. A house's is nearly all
+// box, and a fir's is all corner. `heading` says how the box is turned.
+data Shadow {
+  foot: Vec2,
+  tip: Vec2,
+  heading: Vec2 = vec2(1, 0),
+  half_size: Vec2 = Vec2.zero(),
+  foot_radius: F32,
+}
 
 pub type Scenery { panels: gpu.Buffer<Panel>, shadows: gpu.Buffer<Shadow> }
 
 pub fn Scenery.new(evening: Evening) -> Scenery {
   buildings =
     List.filled_by(evening.houses.size, index => Building.of(evening.houses[index], index))
-  trees = firs.plant(evening) + [firs.fir(Vec2.zero(), 36, 0.5)]
+  trees = firs.plant(evening) + [firs.fir(Vec2.zero(), garland.fir_height, 0.5)]
 
   var standing =
     buildings.map(building => (building.at.y, building.panels() + building.chimney().panels()))
@@ -33,14 +41,18 @@ pub fn Scenery.new(evening: Evening) -> Scenery {
 }
 
 fn shadow_of_building(building: Building) -> Shadow {
-  radius = (building.along.length() + building.across.length()) * 0.58
-  tip = building.at + shadow_offset * (building.top() * 0.7)
-  Shadow { foot: building.at, tip, foot_radius: radius, tip_radius: radius * 0.8 }
+  Shadow {
+    foot: building.at,
+    tip: building.at + shadow_offset * (building.top() * 0.75),
+    heading: building.along.normalize_or_zero(),
+    half_size: vec2(building.along.length() - 0.4, building.across.length() - 0.4),
+    foot_radius: 0.9,
+  }
 }
 
 fn shadow_of_fir(fir: Panel) -> Shadow {
   tip = fir.foot + shadow_offset * (fir.size.y * 0.8)
-  Shadow { foot: fir.foot, tip, foot_radius: fir.size.x * 0.4, tip_radius: 0 }
+  Shadow { foot: fir.foot, tip, foot_radius: fir.size.x * 0.4 }
 }
 
 pub fn Scenery.mark_shadows(self, edit pass: RenderPass) {
@@ -48,15 +60,22 @@ pub fn Scenery.mark_shadows(self, edit pass: RenderPass) {
     edit pass,
     @shadows,
     :max,
-    shadow => Quad.stroke(shadow.foot, shadow.tip, shadow.foot_radius + 0.8),
-    (spot, shadow) => {
-      (offset, length) = (spot.at - shadow.foot, shadow.tip - shadow.foot)
-      along = (offset.dot(length) / length.length_squared()).clamp(0, 1)
-      inside =
-        mix(shadow.foot_radius, shadow.tip_radius, along) - (offset - length * along).length()
-      Marks { shadow: smoothstep(-0.8, 0.8, inside) * (1 - along * 0.25) }.texel()
-    },
+    shadow => Quad.stroke(
+      shadow.foot,
+      shadow.tip,
+      shadow.half_size.length() + shadow.foot_radius + 0.8,
+    ),
+    (spot, shadow) => Marks { shadow: shadow.darkness_at(spot.at) }.texel(),
   )
+}
+
+fn Shadow.darkness_at(self, at: Vec2) -> F32 {
+  sweep = @tip - @foot
+  along = ((at - @foot).dot(sweep) / sweep.length_squared()).clamp(0, 1)
+  offset = at - @foot - sweep * along
+  beyond_box = vec2(offset.dot(@heading), offset.cross(@heading)).abs() - @half_size
+  outside = beyond_box.max(Vec2.zero()).length() + min(max(beyond_box.x, beyond_box.y), 0)
+  smoothstep(0.8, -0.8, outside - @foot_radius * (1 - along)) * (1 - along * 0.25)
 }
 
 pub fn Scenery.draw(self, edit pass: RenderPass, hearths: Hearths, night: Night) {

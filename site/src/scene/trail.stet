@@ -103,11 +103,12 @@ fn Piece.marks_at(self, at: Vec2, clock: F32, night: Night) -> Marks {
   across = span.normalize_or_zero().cross(at - @from)
   prints = footprints(vec2(meters, across), width, night) * (if t == beyond { F32(1) } else { 0 })
   packed = smoothstep(0.1, 1.2, width / 2 - distance)
-  ruts = mix(noise(at * 0.8), noise(vec2(meters * 0.22, across * 1.3)), night.detail(1))
+  streaks = noise(vec2(mix(@start, @end, beyond) * 0.3, across * 1.3))
+  ruts = mix(noise(at * 0.8), streaks, night.detail(1) * 0.6)
   trodden = mix(
     band * (0.3 + ruts * 0.7),
     max(prints * 0.9, packed * (0.1 + ruts * 0.35)),
-    night.detail(0.3),
+    night.detail(0.4),
   ) * reached
 
   Marks { trodden, warmth: trodden * smoothstep(40, -25, departure - @departures.last) }
