@@ -1,6 +1,6 @@
 // The search for company. It looks for a branch that could hang from a neighbor by a link that's
 // shorter than the street that it has to itself. It only proposes: Routes decides.
-import ./routes { Routes, Stretch }
+import ./routes { Routes, Stretch, is_someone_cut_off }
 import ./streets { Street, are_within, square }
 
 pub const stretch_step = 5
@@ -12,6 +12,8 @@ pub fn plan(streets: [Street], residents: [Size], stretch: Stretch) -> Routes? {
   claim if result is some(routes) {
     routes.streets == streets and routes.residents == residents and routes.stretch == stretch
   }
+
+  claim if result is none { is_someone_cut_off(streets, residents) }
 
   var routes = try Routes(streets, residents, stretch)
   exits = open_exits(streets, residents.size)

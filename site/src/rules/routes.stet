@@ -50,6 +50,13 @@ spec fn trodden_meters(ways: [Way?], arriving: [Size], streets: [Street]) -> Int
   })
 }
 
+// Whether somebody lives at a corner that no walk leads to.
+pub spec fn is_someone_cut_off(streets: [Street], residents: [Size]) -> Bool {
+  any home, singers in residents {
+    singers > 0 and every walk: List<Int> { not is_walk(walk, streets, home) }
+  }
+}
+
 // Sends everyone by their shortest way. It's none if somebody has no way home.
 pub fn Routes.new(streets: [Street], residents: [Size], stretch: Stretch) -> Routes? {
   require residents.size > 0, are_within(streets, residents.size)
@@ -61,11 +68,7 @@ pub fn Routes.new(streets: [Street], residents: [Size], stretch: Stretch) -> Rou
       and routes.unmerged_meters == trodden_meters(routes.ways, routes.arriving, streets)
   }
 
-  claim if result is none {
-    any home, singers in residents {
-      singers > 0 and every walk: List<Int> { not is_walk(walk, streets, home) }
-    }
-  }
+  claim if result is none { is_someone_cut_off(streets, residents) }
 
   shortest = shortest_ways(residents.size, streets, List.filled_by(streets.size, index => index))
   prove every index in 0..streets.size { is_no_short_cut(streets[index], shortest) }

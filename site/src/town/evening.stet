@@ -4,8 +4,8 @@ import ./crowd { choose_households, residents_by_corner, singer_count }
 import ./houses { House, build_houses }
 import ../rules/merging { plan }
 import ./plots { Plots }
-import ../rules/routes { Routes, Stretch }
-import ../rules/streets { square }
+import ../rules/routes { Routes, Stretch, is_someone_cut_off }
+import ../rules/streets { Street, square }
 import ./town { Gate, Town }
 
 // `households` says how many singers live in each house. Which gates are open is kept in the
@@ -52,12 +52,17 @@ pub fn Evening.singers_through(self, gate: Gate) -> Int {
 
 // Opens a closed gate, or closes an open one. It's refused if somebody couldn't then get home.
 pub fn Evening.toggle(edit self, gate: Gate) -> Bool {
-  claim if not result { identical(self, old self) }
-  claim if result { @is_open(gate) != old @is_open(gate) }
-  claim every index, street in old @routes.streets {
-    index == gate.street or @routes.streets[index] == street
+  spec street = old @routes.streets[gate.street]
+  spec toggled = (old @routes.streets).with_item_at(gate.street, Street {
+    ..street,
+    is_open: not street.is_open,
+  })
+
+  claim if not result {
+    identical(self, old self) and is_someone_cut_off(toggled, @routes.residents)
   }
 
+  claim if result { @routes.streets == toggled }
   claim @routes.stretch == old @routes.stretch
 
   var streets = copy @routes.streets
