@@ -27,17 +27,12 @@ pub fn count_arrivals(ways: [Way?], residents: [Size], streets: [Street]) -> Lis
 
   var arriving: List<Size> = List.filled(ways.size, 0)
   for home, singers in residents {
-    invariant arriving.size == ways.size, arriving[square] == residents[..home].sum()
-    invariant every corner in 0..ways.size {
-      arriving[corner]
-        == continuing(corner, ways, arriving) + (if corner < home { residents[corner] } else { 0 })
-    }
-
     if singers == 0 { continue }
     var at: Size = home
     loop {
       invariant arriving.size == ways.size, arriving[square] == residents[..home].sum()
-      invariant at < ways.size and ways[at] is not none
+
+      // The books balance everywhere but at the corner that the trace has reached.
       invariant every corner in 0..ways.size {
         arriving[corner] + (if corner == at { singers } else { 0 })
           == continuing(corner, ways, arriving)

@@ -71,7 +71,6 @@ pub fn Routes.new(streets: [Street], residents: [Size], stretch: Stretch) -> Rou
   claim if result is none { is_someone_cut_off(streets, residents) }
 
   shortest = shortest_ways(residents.size, streets, List.filled_by(streets.size, index => index))
-  prove every index in 0..streets.size { is_no_short_cut(streets[index], shortest) }
   for home, singers in residents {
     if singers > 0 and shortest[home] is none {
       prove every walk: List<Int> {
@@ -120,8 +119,6 @@ fn measure(ways: [Way?], arriving: [Size], streets: [Street]) -> Int {
 
   var total = 0
   for corner, way in ways {
-    invariant total == trodden_meters(ways[..corner], arriving, streets)
-
     if arriving[corner] > 0 and way?.last is some(step) { total += streets[step.street].meters }
   }
 

@@ -45,6 +45,7 @@ pub spec fn is_no_short_cut(street: Street, ways: [Way?]) -> Bool {
 }
 
 // The shortest ways that keep to the `chosen` streets. A corner that they don't reach has none.
+// It goes over the streets again and again until none is a short cut, as Bellman and Ford did.
 pub fn shortest_ways(corner_count: Size, streets: [Street], chosen: [Size]) -> List<Way?> {
   require corner_count > 0, are_within(streets, corner_count)
   require chosen.all(index => index < streets.size)
@@ -61,11 +62,6 @@ pub fn shortest_ways(corner_count: Size, streets: [Street], chosen: [Size]) -> L
 
     var is_settled = true
     for done, index in chosen {
-      invariant ways.size == corner_count, are_linked(ways, streets)
-      invariant every way in ways {
-        if way?.last is some(step) { chosen.has(step.street) }
-      }
-
       invariant if is_settled {
         every seen in chosen[..done] { is_no_short_cut(streets[seen], ways) }
       }

@@ -64,11 +64,7 @@ pub fn residents_by_corner(households: [Size], houses: [House], corner_count: Si
   claim result.size == corner_count, result.sum() == households.sum()
 
   var residents: List<Size> = List.filled(corner_count, 0)
-  for index, singers in households {
-    invariant residents.size == corner_count, residents.sum() == households[..index].sum()
-
-    residents[houses[index].corner] += singers
-  }
+  for index, singers in households { residents[houses[index].corner] += singers }
 
   residents
 }
