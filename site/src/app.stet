@@ -54,23 +54,18 @@ task play {
       scene.begin_night(state.evening, state.procession)
     }
 
-    scene.step(
-      seconds,
-      state.evening,
-      state.playback.clock,
-      state.playback.fresh_snow(state.procession.end),
-    )
-    scene.draw(canvas, state.camera.view(), (edit pass, night) => {
-      companion = state.companion else return
-      guide.draw(
-        edit pass,
-        companion,
-        state.place_of(companion.singer),
-        1 / state.camera.pixels_per_meter(),
-        night,
-      )
-    })
+    fresh_snow = state.playback.fresh_snow(state.procession.end)
+    scene.step(seconds, state.evening, state.playback.clock, fresh_snow)
+    draw(scene, canvas)
   }
+}
+
+fn draw(scene: Scene, canvas: HTMLCanvasElement) {
+  pen = 1 / state.camera.pixels_per_meter()
+  scene.draw(canvas, state.camera.view(), (edit pass, night) => {
+    companion = state.companion else return
+    guide.draw(edit pass, companion, state.place_of(companion.singer), pen, night)
+  })
 }
 
 // The controls fade away when they've been left alone for a while, so the town can be watched.

@@ -1,6 +1,10 @@
 import shading { Vec2, vec2 }
-import test_tabs { BrowserTab, TestColor, becomes_true, css, open_blank_tab, open_tab, wait }
+import test_tabs { BrowserTab, becomes_true, css, open_tab, wait }
 import ./camera { Camera }
+import ./looking {
+  close_in, color_at, first_evening, is_bright, is_dark, is_guide, is_red, is_snow, is_trodden,
+  look, open_town, wind_to,
+}
 import ./procession/procession { Procession }
 import ./scene/garland { fir_height }
 import ./scene/night { up }
@@ -8,58 +12,6 @@ import ./town/evening { Evening }
 import ./town/houses { House }
 
 with test_tabs
-
-// The page's own town, so that a test knows where to look.
-fn first_evening() -> Evening { Evening(state.first_seed, state.first_stretch) }
-
-// The GPU is slow in a test, so it only draws when `look` asks it to.
-fn open_town() -> BrowserTab {
-  tab = open_blank_tab()
-  tab.add_gpu()
-  tab.add_touch_screen()
-  tab.resize(960, 600)
-  tab.set_frame_rate(4)
-  tab.visit("/")
-  tab.set_gpu_drawing(false)
-  wait(500ms)
-  tab
-}
-
-fn look(tab: BrowserTab) {
-  tab.set_gpu_drawing(true)
-  wait(250ms)
-  tab.set_gpu_drawing(false)
-}
-
-fn wind_to(tab: BrowserTab, thousandths: Int) { tab.type("Time of the evening", "{thousandths}") }
-
-// Pinches a place to eight times its size, and returns what the camera should then be.
-fn close_in(tab: BrowserTab, place: Vec2) -> Camera {
-  pixel = Camera {}.pixel_of(place)
-  (x, y) = (F64(pixel.x), F64(pixel.y))
-  tab.finger_down(css("canvas"), x - 10, y, finger: 1)
-  tab.finger_down(css("canvas"), x + 10, y, finger: 2)
-  tab.finger_move(css("canvas"), x - 80, y, finger: 1)
-  tab.finger_move(css("canvas"), x + 80, y, finger: 2)
-  tab.finger_up(finger: 1)
-  tab.finger_up(finger: 2)
-  Camera { zoom: 8, center: place + (Camera {}.center - place) / 8 }
-}
-
-fn color_at(tab: BrowserTab, place: Vec2, camera: Camera = Camera {}) -> TestColor {
-  pixel = camera.pixel_of(place)
-  tab.color_at(css("canvas"), F64(pixel.x), F64(pixel.y))
-}
-
-fn is_snow(color: TestColor) -> Bool { color.b > 110 and color.b > color.r + 30 }
-
-fn is_bright(color: TestColor) -> Bool { color.r > 200 and color.r > color.b }
-
-fn is_trodden(color: TestColor) -> Bool { color.g > 140 and color.b > 170 }
-
-fn is_dark(color: TestColor) -> Bool { color.b < 85 and color.r < 60 }
-
-fn is_red(color: TestColor) -> Bool { color.r > 150 and color.r > color.g + 30 }
 
 fn has_lanterns(tab: BrowserTab, bridge: (Vec2, Vec2)) -> Bool {
   List
@@ -117,7 +69,7 @@ test "footprints are left on the streets that were walked, and on no others" {
   wind_to(tab, 1000)
   look(tab)
   trunks = Procession.of(evening).legs.filter(leg => leg.singers > 3000 and leg.start < 80)
-  expect trunks.all(leg => is_trodden(color_at(tab, leg.curve.point(0.7))))
+  expect trunks.size > 0 and trunks.all(leg => is_trodden(color_at(tab, leg.curve.point(0.7))))
 
   for index, street in evening.town.streets[..60] {
     if [street.a, street.b].any(corner => evening.routes.street_into(corner) == index) { continue }
@@ -239,7 +191,7 @@ test "fresh snow covers the footprints, and the next night keeps the viewer's ch
   wait(20s)
   look(tab)
   trunks = Procession.of(first_evening()).legs.filter(leg => leg.singers > 3000 and leg.start == 0)
-  expect trunks.all(leg => is_snow(color_at(tab, leg.curve.point(0.7))))
+  expect trunks.size > 0 and trunks.all(leg => is_snow(color_at(tab, leg.curve.point(0.7))))
   expect not trunks.any(leg => is_trodden(color_at(tab, leg.curve.point(0.7))))
 
   wait(9s)
@@ -247,8 +199,6 @@ test "fresh snow covers the footprints, and the next night keeps the viewer's ch
   expect census(tab) == [20_000, 0, 0] and is_bright(color_at(tab, vec2(-18, 0)))
   expect tab.is_visible("Reopen Mill Bridge") and tab.texts(css(".stretch b")) != figures
 }
-
-fn is_guide(color: TestColor) -> Bool { color.g > 200 and color.r < 130 }
 
 test "touching a house shows who lives there and their way home, and the camera can walk along" {
   set_time_limit(8m)

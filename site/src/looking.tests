@@ -1,0 +1,64 @@
+// Helpers for the tests that open the page and look at its picture.
+import shading { Vec2 }
+import test_tabs { BrowserTab, TestColor, css, open_blank_tab, wait }
+import ./camera { Camera }
+import ./state
+import ./town/evening { Evening }
+
+// The page's own town, so that a test knows where to look.
+pub fn first_evening() -> Evening { Evening(state.first_seed, state.first_stretch) }
+
+// The GPU is slow in a test, so it only draws when `look` asks it to.
+pub fn open_town() -> BrowserTab {
+  tab = open_blank_tab()
+  tab.add_gpu()
+  tab.add_touch_screen()
+  tab.resize(960, 600)
+  tab.set_frame_rate(4)
+  tab.visit("/")
+  tab.set_gpu_drawing(false)
+  wait(500ms)
+  tab
+}
+
+pub fn look(tab: BrowserTab) {
+  tab.set_gpu_drawing(true)
+  wait(250ms)
+  tab.set_gpu_drawing(false)
+}
+
+pub fn wind_to(tab: BrowserTab, thousandths: Int) {
+  tab.type("Time of the evening", "{thousandths}")
+}
+
+// Pinches a place to eight times its size, and returns what the camera should then be.
+pub fn close_in(tab: BrowserTab, place: Vec2) -> Camera {
+  pixel = Camera {}.pixel_of(place)
+  (x, y) = (F64(pixel.x), F64(pixel.y))
+  tab.finger_down(css("canvas"), x - 10, y, finger: 1)
+  tab.finger_down(css("canvas"), x + 10, y, finger: 2)
+  tab.finger_move(css("canvas"), x - 80, y, finger: 1)
+  tab.finger_move(css("canvas"), x + 80, y, finger: 2)
+  tab.finger_up(finger: 1)
+  tab.finger_up(finger: 2)
+  Camera { zoom: 8, center: place + (Camera {}.center - place) / 8 }
+}
+
+pub fn color_at(tab: BrowserTab, place: Vec2, camera: Camera = Camera {}) -> TestColor {
+  pixel = camera.pixel_of(place)
+  tab.color_at(css("canvas"), F64(pixel.x), F64(pixel.y))
+}
+
+// ## What things look like
+
+pub fn is_snow(color: TestColor) -> Bool { color.b > 110 and color.b > color.r + 30 }
+
+pub fn is_bright(color: TestColor) -> Bool { color.r > 200 and color.r > color.b }
+
+pub fn is_trodden(color: TestColor) -> Bool { color.g > 140 and color.b > 170 }
+
+pub fn is_dark(color: TestColor) -> Bool { color.b < 85 and color.r < 60 }
+
+pub fn is_red(color: TestColor) -> Bool { color.r > 150 and color.r > color.g + 30 }
+
+pub fn is_guide(color: TestColor) -> Bool { color.g > 200 and color.r < 130 }
