@@ -53,6 +53,7 @@ These are **only tested:**
 - Each household is counted at its own corner.
 - The singers on the screen follow the routes. They move without jumps, cross the river only by open
   bridges, and end at their own doors. Their curves round the corners aren't the measured lengths.
+- The tree of footprints is thick at the square, and one person wide at a door.
 - The picture has the river, bridges, barriers, houses, lanterns, figures, footprints, lit windows,
   falling snow and a companion's door where they should be, and the page's figures are right.
 

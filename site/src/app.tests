@@ -5,6 +5,7 @@ import ./looking {
   close_in, color_at, first_evening, is_bright, is_dark, is_guide, is_red, is_snow, is_trodden,
   look, open_town, wind_to,
 }
+import ./procession/legs { Leg }
 import ./procession/procession { Procession }
 import ./scene/garland { fir_height }
 import ./scene/night { up }
@@ -74,6 +75,46 @@ test "footprints are left on the streets that were walked, and on no others" {
   for index, street in evening.town.streets[..60] {
     if [street.a, street.b].any(corner => evening.routes.street_into(corner) == index) { continue }
     expect not is_trodden(color_at(tab, evening.town.middle_of(street)))
+  }
+}
+
+// How many meters of trodden snow a line across the middle of a leg meets, within `reach` of it.
+fn trail_width(tab: BrowserTab, leg: Leg, reach: Int, camera: Camera) -> F32 {
+  (middle, across) = (leg.curve.point(0.6), leg.curve.heading(0.6).perpendicular())
+  places = List.filled_by(reach * 8, k => middle + across * (F32(k) / 4 - F32(reach)))
+  F32(places.count(at => color_at(tab, at, camera).g > 120)) / 4
+}
+
+test "the tree is thick at the square, and one person wide at a door" {
+  set_time_limit(8m)
+  (tab, legs) = (open_town(), Procession.of(first_evening()).legs)
+  trunk = legs.max_by(leg => leg.singers.to_int_clamped()) else panic("there are no legs")
+  twig = legs
+      .filter(leg => leg.width == 0 and leg.meters > 14 and leg.curve.heading(1).y < -0.5)
+      .min_by(leg => (leg.curve.to - trunk.curve.to).length().to_int_clamped())
+    else panic("no door is far from its corner")
+
+  wind_to(tab, 1000)
+  camera = close_in(tab, trunk.curve.point(0.6))
+  look(tab)
+  expect 7 < trail_width(tab, trunk, 8, camera) < 13
+  tab.click("Show all")
+  twig_camera = close_in(tab, twig.curve.point(0.6))
+  look(tab)
+  expect 0 < trail_width(tab, twig, 2, twig_camera) <= 0.75
+}
+
+test "a new town is drawn, with its river under its bridges' buttons" {
+  set_time_limit(8m)
+  tab = open_town()
+  before = tab.bounding_boxes(css(".gate.bridge"))
+  tab.click("New town")
+  wait(500ms)
+  look(tab)
+  buttons = tab.bounding_boxes(css(".gate.bridge"))
+  expect buttons.size == 5 and buttons != before
+  for box in buttons {
+    expect is_dark(tab.color_at(css("canvas"), box.x, box.y + box.height / 2))
   }
 }
 

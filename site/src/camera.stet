@@ -48,6 +48,6 @@ pub fn Camera.glide_toward(edit self, place: Vec2, zoom: F32, seconds: F32) {
 
 // The further out the camera is, the nearer it keeps to the middle of town.
 fn Camera.look_at(edit self, place: Vec2) {
-  leeway = town_reach * (1.15 - 1 / @zoom)
+  leeway = town_reach * (1.15 * (1 - 1 / @zoom))
   @center = place.max(town_middle - leeway).min(town_middle + leeway)
 }

@@ -12,3 +12,9 @@ test "the town can't be dragged or zoomed out of sight" {
   expect 1 <= camera.zoom <= most_zoom
   expect ((camera.center - town_middle) / town_reach).max_abs_component() < 1.1
 }
+
+test "zooming all the way out brings the town back to the middle" {
+  var camera = Camera { center: vec2(300, 100), zoom: 8 }
+  camera.follow(Motion { x: 480, y: 300, scale: 0 })
+  expect camera == Camera {}
+}
