@@ -135,7 +135,7 @@ test "a house's windows light up once its singers are home, and an empty one's s
   expect has_lit_window(tab, out, camera) and not has_lit_window(tab, asleep, camera)
 }
 
-test "blocking a bridge bars it, and moves its lanterns to another" {
+test "blocking a bridge bars it, and moves its lanterns and footprints to another" {
   set_time_limit(8m)
   (tab, town) = (open_town(), first_evening().town)
   (goose, market) = (town.streets[town.gates[1].street], town.streets[town.gates[2].street])
@@ -148,6 +148,11 @@ test "blocking a bridge bars it, and moves its lanterns to another" {
   expect not has_lanterns(tab, town.ends_of(market)) and has_lanterns(tab, town.ends_of(goose))
   bar = town.corners[market.a].mix(town.corners[market.b], 8 / F32(market.meters))
   expect is_red(color_at(tab, bar + up * 1.3))
+
+  wind_to(tab, 1000)
+  look(tab)
+  expect is_trodden(color_at(tab, town.middle_of(goose)))
+  expect not is_trodden(color_at(tab, town.middle_of(market)))
 }
 
 test "the last bridge can't be blocked, and carries everyone who lives over the river" {
@@ -239,6 +244,34 @@ test "fresh snow covers the footprints, and the next night keeps the viewer's ch
   look(tab)
   expect census(tab) == [20_000, 0, 0] and is_bright(color_at(tab, vec2(-18, 0)))
   expect tab.is_visible("Reopen Mill Bridge") and tab.texts(css(".stretch b")) != figures
+}
+
+fn places_at(evening: Evening, share_of_walk: F32) -> List<Vec2> {
+  procession = Procession.of(evening)
+  clock = procession.end * share_of_walk
+  procession.singers
+    .filter(singer => clock < singer.arrival)
+    .map(singer => singer.place(procession.legs, clock))
+}
+
+test "the second night's lanterns take the second night's routes" {
+  set_time_limit(8m)
+  var evening = first_evening()
+  evening.invite_new_singers()
+  (first, second) = (places_at(first_evening(), 0.4), places_at(evening, 0.4))
+  crowded_only_now = List
+    .filled_by(300, k => second[k * second.size / 300])
+    .filter(at => first.all(other => (other - at).length() > 15))
+    .filter(at => second.count(other => (other - at).length() < 3) > 25)
+
+  tab = open_town()
+  wind_to(tab, 1000)
+  wait(29s)
+  tab.press("p")
+  wind_to(tab, 400)
+  look(tab)
+  expect crowded_only_now.size > 3
+  expect crowded_only_now.count(at => is_bright(color_at(tab, at))) * 2 > crowded_only_now.size
 }
 
 test "touching a house shows who lives there and their way home, and the camera can walk along" {
