@@ -25,8 +25,8 @@ the start.
 
 ## The rules
 
-A walk is measured in whole meters along the streets, from the middle of the square to the corner
-nearest the singer's house. The few steps from there to the door are the same on any route, and
+A walk is measured in whole meters along the streets, from the middle of the square to the nearer
+corner of the singer's street. The few steps from there to the door are the same on any route, and
 aren't counted.
 
 These are **proved** of the routes, for any streets, any residents and any stretch:
@@ -57,8 +57,9 @@ These are **only tested:**
 - The picture has the river, bridges, barriers, houses, lanterns, figures, footprints, lit windows,
   falling snow and a companion's door where they should be, and the page's figures are right.
 
-Nothing checks the smoke, the shadows, the lanterns' flight or the lines that preview new routes. It
-has only been run on Chromium's software GPU, so its frame rate on a real one hasn't been measured.
+Nothing checks the forest, the smoke, the shadows, the lanterns' flight, or the lines that show a
+companion's ways and preview new routes. The page has only been run on Chromium's software GPU, so
+its frame rate on a real one hasn't been measured.
 
 ## The code
 
