@@ -146,13 +146,28 @@ test "blocking a bridge bars it, and moves its lanterns and footprints to anothe
   wait(2s)
   look(tab)
   expect not has_lanterns(tab, town.ends_of(market)) and has_lanterns(tab, town.ends_of(goose))
-  bar = town.corners[market.a].mix(town.corners[market.b], 8 / F32(market.meters))
+  bar = town.corners[market.a].mix(town.corners[market.b], 11 / F32(market.meters))
   expect is_red(color_at(tab, bar + up * 1.3))
 
   wind_to(tab, 1000)
   look(tab)
   expect is_trodden(color_at(tab, town.middle_of(goose)))
   expect not is_trodden(color_at(tab, town.middle_of(market)))
+}
+
+test "a shut alley has a bar across its middle, which swings aside when it's opened" {
+  set_time_limit(8m)
+  (tab, town) = (open_town(), first_evening().town)
+  middle = town.middle_of(town.streets[town.gates[5].street])
+  camera = close_in(tab, middle)
+  bar = List.filled_by(9, k => middle + up * 1.3 + vec2(F32(k / 3 - 1), F32(k % 3 - 1)) * 0.2)
+  look(tab)
+  expect bar.any(at => is_red(color_at(tab, at, camera)))
+  tab.tap("Open Candle Alley")
+  wind_to(tab, 0)
+  wait(2s)
+  look(tab)
+  expect not bar.any(at => is_red(color_at(tab, at, camera)))
 }
 
 test "the last bridge can't be blocked, and carries everyone who lives over the river" {

@@ -1,4 +1,4 @@
-// The bars across each end of a closed bridge or alley. They swing aside when it's opened.
+// The bars across a closed bridge or alley. They swing aside when it's opened.
 import gpu
 import graphics { RenderPass }
 import shading { Quad, Rgba, Vec2, direction, fract, mix, rgb, smoothstep, vec2 }
@@ -19,13 +19,9 @@ pub type Barriers { bars: List<Bar> }
 pub fn Barriers.new(evening: Evening) -> Barriers {
   var bars = List<Bar>()
   for index, gate in evening.town.gates {
-    (a, b) = evening.town.ends_of(evening.town.streets[gate.street])
-    half_width = if gate.kind == :bridge { 6.2 } else { evening.town.half_width_of(gate.street) }
-    for (end, other) in [(a, b), (b, a)] {
-      inward = (other - end).normalize_or_zero()
-      side = inward.perpendicular() * half_width
-      shut: F32 = if evening.is_open(gate) { 0 } else { 1 }
-      bars.push(Bar { gate: u32(index), hinge: end + inward * 8 - side, span: side * 2, shut })
+    shut: F32 = if evening.is_open(gate) { 0 } else { 1 }
+    for (hinge, tip) in evening.town.bars_across(evening.town.streets[gate.street], gate.kind) {
+      bars.push(Bar { gate: u32(index), hinge, span: tip - hinge, shut })
     }
   }
 

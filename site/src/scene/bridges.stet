@@ -3,12 +3,12 @@ import gpu
 import graphics { Fragment, RenderPass, Texture }
 import shading { Quad, Rgba, Vec2, abs, fract, rgb, smoothstep }
 import ../town/land { river_half_width }
-import ../town/town { Town }
+import ../town/town { Town, bridge_half_width }
 import ./ground { Marks, snow_at }
 import ./night { Night, shade, snow }
 
 const half_length: F32 = river_half_width + 3
-const half_width: F32 = 6.2
+const half_width: F32 = bridge_half_width
 const stone = rgb(0.3, 0.24, 0.24)
 
 // `heading` runs along the bridge, in such a way that its perpendicular points east.

@@ -1,5 +1,25 @@
 import ./town
 
+pub type GateNumber = Int where 0 <= it < 17
+pub type SliderStop = Int where 0 <= it <= 20
+
+// What can happen to an evening.
+pub type Change = toggle(GateNumber) | slide(SliderStop) | next_night
+pub type Changes = List<Change> where it.size <= 6
+
+pub fn evening_after(seed: Int, changes: [Change]) -> Evening {
+  var evening = Evening(seed, 25)
+  for change in changes {
+    match change {
+      :toggle(number) => _ = evening.toggle(copy evening.town.gates[number])
+      :slide(stop) => evening.set_stretch(stop * 5)
+      :next_night => evening.invite_new_singers()
+    }
+  }
+
+  evening
+}
+
 fn gates_of(evening: Evening, kind: town.GateKind) -> List<Gate> {
   evening.town.gates.filter(gate => gate.kind == kind)
 }

@@ -57,7 +57,8 @@ fn house_beside(town: Town, index: Size, along: F32, side: F32, edit rng: Rng) -
     width: between(edit rng, 5.5, 9),
     depth,
     storeys: (between(edit rng, 0.7, 2) + grandeur * 1.5).to_int_clamped(1, 3),
-    corner: if along * 2 < F32(street.meters) { street.a } else { street.b },
+    // This goes by the exact length, so that an alley's bar is never between a door and its corner.
+    corner: if along * 2 < (to - from).length() { street.a } else { street.b },
   }
 }
 

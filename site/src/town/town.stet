@@ -12,6 +12,12 @@ const square_exits = 7
 const quay_spacing: F32 = 32
 const longest_street: F32 = 62
 
+pub const bridge_half_width: F32 = 6.2
+const alley_half_width: F32 = 2.8
+
+// A thick crowd swings wide at a corner, but no farther than this from the middle of its street.
+pub const crowd_reach: F32 = 10
+
 const bridge_names: List<Text> = ["Mill", "Goose", "Market", "Chapel", "Ferry"]
 
 const alley_names: List<Text> = [
@@ -57,7 +63,7 @@ pub fn Town.gate_on(self, index: Size) -> read Gate? {
 
 // Streets widen toward the square, where the crowd is thickest.
 pub fn Town.half_width_of(self, index: Size) -> F32 {
-  if @gate_on(index)?.kind == :alley { return 2.8 }
+  if @gate_on(index)?.kind == :alley { return alley_half_width }
   3.4 + smoothstep(330, 40, @middle_of(@streets[index]).length()) * 2.2
 }
 
@@ -146,6 +152,26 @@ fn Town.has_way_within(self, meters: Int, from: Size, to: Size, exits: [List<Str
 
 // ## Gates
 
+// The two ends of each bar that closes a street. A bridge has one near each bank. An alley has just
+// one, in the middle, so that each of its houses can still be reached from the nearer corner.
+pub fn Town.bars_across(self, street: Street, kind: GateKind) -> List<(Vec2, Vec2)> {
+  (a, b) = @ends_of(street)
+  heading = (b - a).normalize_or_zero()
+  inset = heading * (crowd_reach + 1)
+  match kind {
+    :bridge => [
+      line_across(a + inset, heading, bridge_half_width),
+      line_across(b - inset, -heading, bridge_half_width),
+    ]
+    :alley => [line_across(@middle_of(street), heading, alley_half_width)]
+  }
+}
+
+fn line_across(at: Vec2, heading: Vec2, half_width: F32) -> (Vec2, Vec2) {
+  side = heading.perpendicular() * half_width
+  (at - side, at + side)
+}
+
 fn Town.build_bridges(edit self, crossings: [Street]) {
   for k, name in bridge_names {
     @gates.push(Gate { kind: :bridge, name: "{name} Bridge", street: @streets.size })
@@ -171,11 +197,15 @@ fn Town.total_walk(self, chosen: [Size]) -> Int {
 }
 
 // An alley stands clear of the square and the other gates, and has a way round by plain streets.
+// Its bar is out of reach of the crowd in any other street.
 fn Town.could_be_alley(self, index: Size) -> Bool {
   street = @streets[index]
   at = @middle_of(street)
   if at.length() < 110 or @land.remoteness(at) > 0.8 { return false }
   if @gates.any(gate => (@middle_of(@streets[gate.street]) - at).length() < 70) { return false }
+  for (hinge, tip) in @bars_across(street, :alley) {
+    if @is_near_another_street(hinge, index) or @is_near_another_street(tip, index) { return false }
+  }
 
   var exits = List.filled(@corners.size, List<Street>())
   for other_index, other in @streets {
@@ -185,4 +215,13 @@ fn Town.could_be_alley(self, index: Size) -> Bool {
   }
 
   @has_way_within(180, street.a, street.b, exits)
+}
+
+fn Town.is_near_another_street(self, at: Vec2, own: Size) -> Bool {
+  for index, street in @streets {
+    (from, to) = @ends_of(street)
+    if index != own and distance_to_line(at, from, to) < crowd_reach { return true }
+  }
+
+  false
 }

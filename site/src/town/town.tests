@@ -5,7 +5,7 @@ pub fn town_from(seed: Int) -> Town {
   Town(edit rng)
 }
 
-fn cross_each_other(one: (Vec2, Vec2), other: (Vec2, Vec2)) -> Bool {
+pub fn cross_each_other(one: (Vec2, Vec2), other: (Vec2, Vec2)) -> Bool {
   separates(one, other) and separates(other, one)
 }
 
