@@ -58,10 +58,21 @@ fn share_out(weights: [Size]) -> List<Size> {
   shares
 }
 
+// Whether each corner's residents are the singers of the houses that are reached from it.
+pub spec fn are_housed(residents: [Size], households: [Size], houses: [House]) -> Bool {
+  households.size == houses.size
+    and (every house in houses { house.corner < residents.size })
+    and every corner, singers in residents {
+      singers == range_list(0, houses.size)
+        .sum(index => if houses[index].corner == corner { households[index] } else { 0 })
+    }
+}
+
 // How many singers live at each corner.
 pub fn residents_by_corner(households: [Size], houses: [House], corner_count: Size) -> List<Size> {
   require households.size == houses.size
   claim result.size == corner_count, result.sum() == households.sum()
+  claim are_housed(result, households, houses)
 
   var residents: List<Size> = List.filled(corner_count, 0)
   for index, singers in households { residents[houses[index].corner] += singers }

@@ -1,6 +1,6 @@
 // A town, tonight's singers and their routes home, with all that the viewer can change about them.
 import random { Rng }
-import ./crowd { choose_households, residents_by_corner, singer_count }
+import ./crowd { are_housed, choose_households, residents_by_corner, singer_count }
 import ./houses { House, build_houses }
 import ../rules/merging { plan }
 import ./plots { Plots }
@@ -20,10 +20,22 @@ pub type Evening {
 }
   // The whole crowd leaves the square, and the whole crowd has a home to go to.
   claim @routes.arriving[square] == singer_count
-  claim @routes.residents.sum() == singer_count
+  claim @routes.residents.sum() == singer_count, @households.sum() == singer_count
+  // The routes are for the people in these houses, and along this town's streets.
+  claim @routes.residents.size == @town.corners.size
+  claim are_housed(@routes.residents, @households, @houses)
+  claim differ_only_at_gates(@routes.streets, @town)
+
+// Whether these are the town's streets, apart from which of its gates are open.
+spec fn differ_only_at_gates(streets: [Street], town: Town) -> Bool {
+  streets.size == town.streets.size and every index, street in streets {
+    street == Street { ..town.streets[index], is_open: street.is_open }
+      and (street == town.streets[index] or town.gates.any(gate => gate.street == index))
+  }
+}
 
 pub fn Evening.new(seed: Int, stretch: Stretch) -> Evening {
-  claim result.routes.stretch == stretch
+  claim result.routes.stretch == stretch, result.routes.streets == result.town.streets
 
   var rng = random.new(seed)
   loop {
@@ -52,6 +64,7 @@ pub fn Evening.singers_through(self, gate: Gate) -> Int {
 
 // Opens a closed gate, or closes an open one. It's refused if somebody couldn't then get home.
 pub fn Evening.toggle(edit self, gate: Gate) -> Bool {
+  require @town.gates.any(known => known.street == gate.street)
   spec street = old @routes.streets[gate.street]
   spec toggled = (old @routes.streets).with_item_at(gate.street, Street {
     ..street,
@@ -63,7 +76,8 @@ pub fn Evening.toggle(edit self, gate: Gate) -> Bool {
   }
 
   claim if result { @routes.streets == toggled }
-  claim @routes.stretch == old @routes.stretch
+  claim @routes.stretch == old @routes.stretch, @routes.residents == old @routes.residents
+  claim identical(self, Evening { ..old self, routes: @routes })
 
   var streets = copy @routes.streets
   streets[gate.street].is_open = not @is_open(gate)
@@ -73,6 +87,8 @@ pub fn Evening.toggle(edit self, gate: Gate) -> Bool {
 
 pub fn Evening.set_stretch(edit self, stretch: Stretch) {
   claim @routes.stretch == stretch, @routes.streets == old @routes.streets
+  claim @routes.residents == old @routes.residents
+  claim identical(self, Evening { ..old self, routes: @routes })
 
   @routes = plan(@routes.streets, @routes.residents, stretch)
     else panic("everyone could get home by these streets before")
@@ -81,6 +97,7 @@ pub fn Evening.set_stretch(edit self, stretch: Stretch) {
 // Other households come out to sing, unless the gates would strand one of them.
 pub fn Evening.invite_new_singers(edit self) {
   claim @routes.stretch == old @routes.stretch, @routes.streets == old @routes.streets
+  claim identical(self, Evening { ..old self, households: @households, routes: @routes, rng: @rng })
 
   households = choose_households(@town, @houses, edit @rng)
   residents = residents_by_corner(households, @houses, @town.corners.size)

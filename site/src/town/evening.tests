@@ -38,6 +38,17 @@ test "a blocked bridge's singers cross by the others, and the last can't be bloc
   expect bridges.map(bridge => evening.singers_through(bridge)) == [0, 0, 0, 0, northerners]
 }
 
+test "night follows night with only one bridge open, and it still can't be blocked" {
+  var evening = Evening(each(0..4), 25)
+  bridges = gates_of(evening, :bridge)
+  for bridge in bridges[1..] { expect evening.toggle(bridge) }
+  for _ in 0..3 {
+    before = copy evening.households
+    evening.invite_new_singers()
+    expect evening.households != before and not evening.toggle(bridges[0])
+  }
+}
+
 test "most alleys are taken once they're opened" {
   var evening = Evening(each(0..4), 25)
   alleys = gates_of(evening, :alley)
