@@ -7,8 +7,8 @@ import ./ways { Way, are_ways, is_no_short_cut, no_walk_is_shorter, shortest_way
 // How much extra walking people accept, as a percentage of their shortest way home.
 pub type Stretch = Int where 0 <= it <= 100
 
-// The lists other than `streets` have an item for each corner. `ways` is what's walked, and
-// `unmerged_meters` is the street that would be used if everyone took their `shortest` way.
+// The lists other than `streets` have an item for each corner. `ways` is what's walked. The two
+// `unmerged` fields are the head count and the street used if everyone took their `shortest` way.
 pub type Routes {
   pub readonly streets: List<Street>,
   pub readonly residents: List<Size>,
@@ -16,6 +16,7 @@ pub type Routes {
   pub readonly shortest: List<Way?>,
   pub readonly ways: List<Way?>,
   pub readonly arriving: List<Size>,
+  pub readonly unmerged_arriving: List<Size>,
   pub readonly unmerged_meters: Int,
 }
   claim @shortest.size == @residents.size, @ways.size == @residents.size
@@ -31,6 +32,8 @@ pub type Routes {
   // At every corner, the singers arriving equal those continuing plus those who live there.
   claim is_everyone_counted(@arriving, @ways, @residents)
   // Company never costs street.
+  claim is_everyone_counted(@unmerged_arriving, @shortest, @residents)
+  claim @unmerged_meters == trodden_meters(@shortest, @unmerged_arriving, @streets)
   claim trodden_meters(@ways, @arriving, @streets) <= @unmerged_meters
 
 spec fn is_within_stretch(way: Way?, shortest: Way?, stretch: Int) -> Bool {
@@ -85,7 +88,16 @@ pub fn Routes.new(streets: [Street], residents: [Size], stretch: Stretch) -> Rou
 
   arriving = count_arrivals(shortest, residents, streets)
   unmerged_meters = measure(shortest, arriving, streets)
-  Routes { streets, residents, stretch, shortest, ways: shortest, arriving, unmerged_meters }
+  Routes {
+    streets,
+    residents,
+    stretch,
+    shortest,
+    ways: shortest,
+    arriving,
+    unmerged_arriving: arriving,
+    unmerged_meters,
+  }
 }
 
 // The street by which singers come to a corner, if any do.
