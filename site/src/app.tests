@@ -305,7 +305,8 @@ test "touching a house shows who lives there and their way home, and the camera 
   expect tab.is_visible("Lives with {evening.households[index] - 1} other singers")
   ways = [evening.routes.ways[house.corner], evening.routes.shortest[house.corner]]
   expect ways[0] != ways[1]
-  expect tab.texts(css(".companion dd")) == ways.map(way => "{way?.meters else 0} m")
+  expect tab.texts(css(".companion dd"))
+    == ways.map(way => "{(way?.meters else 0) + house.path_meters} m")
 
   wind_to(tab, 1000)
   expect tab.is_visible("Home, by the fire")

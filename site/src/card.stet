@@ -21,10 +21,10 @@ pub view CompanionCard(companion: Companion) {
     <p>"Lives with {companion.housemates.with_noun("other singer", "other singers")}"</p>
     <p>{@whereabouts}</p>
     <dl>
-      <div><dt class="route">"Route"</dt><dd>"{companion.meters.with_commas()} m"</dd></div>
+      <div><dt class="route">"Route"</dt><dd>"{companion.journey.meters.with_commas()} m"</dd></div>
       <div>
         <dt class="shortest">"Shortest way"</dt>
-        <dd>"{companion.shortest_meters.with_commas()} m"</dd>
+        <dd>"{companion.journey.shortest_meters.with_commas()} m"</dd>
       </div>
     </dl>
     <button

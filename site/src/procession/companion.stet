@@ -1,7 +1,9 @@
 // One singer, picked out of the crowd for the viewer to walk with.
 import random
 import shading { Vec2, vec2 }
+import ../rules/journey { Journey }
 import ../town/evening { Evening }
+import ../town/houses { House }
 import ./procession { Procession, Singer }
 
 const first_names: List<Text> = [
@@ -14,30 +16,28 @@ const surnames: List<Text> = [
   "Noakes", "Orr", "Pike", "Reed", "Sparrow", "Thatcher", "Underhill", "Vane", "Winter",
 ]
 
-// The lengths are in meters along the streets, from the square to the corner where they live.
-// `route` and `shortest_route` are those two ways as lines, from the door back to the square.
+// `route` and `shortest_route` are the journey's two ways as lines, from the door back to the
+// square.
 pub data Companion {
   name: Text,
   singer: Singer,
   housemates: Int,
-  meters: Int,
-  shortest_meters: Int,
+  journey: Journey,
   route: List<Vec2>,
   shortest_route: List<Vec2>,
 }
 
 pub fn Companion.of(index: Size, evening: Evening, procession: Procession) -> Companion {
+  claim result.journey == evening.journey_to(procession.singers[index].house)
+
   singer = procession.singers[index]
-  corner = evening.houses[singer.house].corner
   Companion {
     name: "{first_names[index % first_names.size]} {surnames[Int(singer.house) % surnames.size]}",
     singer,
     housemates: evening.households[singer.house] - 1,
-    meters: evening.routes.ways[corner]?.meters else panic("every singer has a way home"),
-    shortest_meters: evening.routes.shortest[corner]?.meters
-      else panic("every singer has a way home"),
+    journey: evening.journey_to(singer.house),
     route: trace_route(singer, procession),
-    shortest_route: trace_shortest(corner, evening),
+    shortest_route: trace_shortest(evening.houses[singer.house], evening),
   }
 }
 
@@ -50,8 +50,8 @@ fn trace_route(singer: Singer, procession: Procession) -> List<Vec2> {
   }
 }
 
-fn trace_shortest(home: Size, evening: Evening) -> List<Vec2> {
-  var points = List<Vec2>(), corner = home
+fn trace_shortest(house: House, evening: Evening) -> List<Vec2> {
+  var points: List<Vec2> = [house.door()], corner = house.corner
   loop {
     points.push(evening.town.corners[corner])
     corner = evening.routes.shortest[corner]?.last?.from else return points

@@ -105,7 +105,7 @@ fn turnings_by_corner(evening: Evening) -> List<List<Turning>> {
   for index, house in evening.houses {
     singers = F32(evening.households[index])
     if singers == 0 { continue }
-    meters = (house.door() - town.corners[house.corner]).length()
+    meters = F32(house.path_meters)
     turnings[house.corner].push(Turning {
       goal: :door(index),
       to: house.door(),

@@ -6,7 +6,7 @@ const fork: List<Street> = [
   Street { a: 2, b: 3, meters: 5 },
 ]
 
-fn fork_routes(stretch: Stretch) -> Routes {
+pub fn fork_routes(stretch: Stretch) -> Routes {
   Routes(fork, [1, 7, 3, 0], stretch) else panic("the fork is connected")
 }
 

@@ -2,6 +2,7 @@
 import random { Rng }
 import ./crowd { are_housed, choose_households, residents_by_corner, singer_count }
 import ./houses { House, build_houses }
+import ../rules/journey { Journey }
 import ../rules/merging { plan }
 import ./plots { Plots }
 import ../rules/routes { Routes, Stretch, is_someone_cut_off }
@@ -49,6 +50,17 @@ pub fn Evening.new(seed: Int, stretch: Stretch) -> Evening {
     routes = plan(town.streets, residents, stretch) else continue
     return Evening { town, houses, plots, households, routes, rng }
   }
+}
+
+// How far a household walks, from the middle of the square to its door.
+pub fn Evening.journey_to(self, index: Size) -> Journey {
+  require index < @houses.size and @households[index] > 0
+  claim result == Journey.of(@routes, @houses[index].corner, @houses[index].path_meters)
+  claim result.meters * 100 <= result.shortest_meters * (100 + @routes.stretch)
+
+  house = @houses[index]
+  prove @routes.residents[house.corner] > 0
+  Journey.of(@routes, house.corner, house.path_meters)
 }
 
 pub fn Evening.is_open(self, gate: Gate) -> Bool { @routes.streets[gate.street].is_open }

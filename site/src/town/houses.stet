@@ -3,13 +3,22 @@ import random { Rng }
 import shading { Quad, Vec2, mix, smoothstep }
 import ./land { Land, between, river_half_width, square_radius }
 import ./plots { Plots, corners_of }
-import ../rules/streets { square }
+import ../rules/streets { Meters, square }
 import ./town { Town }
 
 pub type Storeys = Int where 1 <= it <= 3
 
 // `facing` points out of the front door, and `corner` is where its people leave the procession.
-pub data House { at: Vec2, facing: Vec2, width: F32, depth: F32, storeys: Storeys, corner: Size }
+// From there, it's `path_meters` to the door.
+pub data House {
+  at: Vec2,
+  facing: Vec2,
+  width: F32,
+  depth: F32,
+  storeys: Storeys,
+  corner: Size,
+  path_meters: Meters,
+}
 
 pub fn House.door(self) -> Vec2 { @at + @facing * (@depth / 2) }
 
@@ -51,14 +60,18 @@ fn house_beside(town: Town, index: Size, along: F32, side: F32, edit rng: Rng) -
   // The town is seen from the south, so a house on that side stands back, or it would hide the
   // street.
   setback = town.half_width_of(index) + 1.1 + max(-facing.y, 0) * mix(1, 2.4, grandeur)
+
+  // This goes by the exact length, so that an alley's bar is never between a door and its corner.
+  corner = if along * 2 < (to - from).length() { street.a } else { street.b }
+  path = curb - facing * setback - town.corners[corner]
   House {
     at: curb - facing * (setback + depth / 2),
     facing,
     width: between(edit rng, 5.5, 9),
     depth,
     storeys: (between(edit rng, 0.7, 2) + grandeur * 1.5).to_int_clamped(1, 3),
-    // This goes by the exact length, so that an alley's bar is never between a door and its corner.
-    corner: if along * 2 < (to - from).length() { street.a } else { street.b },
+    corner,
+    path_meters: path.length().round().to_int_clamped(1, 1000),
   }
 }
 

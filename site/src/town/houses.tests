@@ -21,10 +21,11 @@ test "no house stands in a street, or on another" {
   }
 }
 
-test "every door is a short way from its corner, and faces it" {
+test "every door is within 33 m of its corner, as far as its path says, and faces it" {
   (town, houses) = built_town(each(0..3))
   for house in houses {
     to_corner = town.corners[house.corner] - house.door()
     expect to_corner.length() < 33 and to_corner.dot(house.facing) > 0
+    expect (F32(house.path_meters) - to_corner.length()).abs() < 0.51
   }
 }
