@@ -1,3 +1,5 @@
+import ../town/evening { Changes, evening_after }
+
 test "at the end of every street, its singers are shared out among the legs that leave it" {
   evening = Evening(each(0..3), each(0, 60))
   legs = Legs.of(evening)
@@ -20,6 +22,38 @@ test "a house's last leg ends at its door, as far along as the routes say" {
     expect leg.curve.to == house.door() and leg.width == 0
     expect leg.start == F32(evening.routes.ways[house.corner]?.meters else 0)
   }
+}
+
+test "a house's legs are the streets of its route, each with that street's length and singers" (
+  seed: u32,
+  changes: Changes,
+) {
+  set_time_limit(8m)
+  evening = evening_after(seed, changes)
+  (legs, routes) = (Legs.of(evening), evening.routes)
+  for index, house in evening.houses {
+    if evening.households[index] == 0 { continue }
+    var leg = legs.all[legs.to_door[index] else panic("a household has no leg")]
+    expect leg.end() == F32(evening.journey_to(index).meters)
+    expect leg.singers == F32(evening.households[index])
+
+    var corner = house.corner
+    while routes.ways[corner]?.last is some(step) {
+      expect leg.start == legs.all[leg.parent].end()
+      leg = legs.all[leg.parent]
+      expect leg.curve.to == evening.town.corners[corner]
+      expect leg.meters == F32(routes.streets[step.street].meters)
+      expect leg.singers == F32(routes.arriving[corner])
+      corner = step.from
+    }
+
+    expect leg.start == 0
+  }
+
+  // There are no other legs, which would leave footprints where nobody went.
+  expect legs.all.size
+    == routes.arriving[1..].count(singers => singers > 0)
+      + evening.households.count(singers => singers > 0)
 }
 
 test "a lane runs on from one leg to the next without a jump" {

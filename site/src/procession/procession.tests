@@ -1,4 +1,7 @@
-import ../town/land { river_half_width }
+import ../town/evening { Changes, evening_after }
+import ../town/houses { House }
+import ../town/land { distance_to_line, river_half_width }
+import ../town/town { crowd_reach }
 
 test "the whole crowd starts in the square, and each singer ends at their own door" {
   evening = Evening(each(0..3), 25)
@@ -35,6 +38,48 @@ test "nobody jumps, and nobody crosses the river but by an open bridge" {
 
       before = at
     }
+  }
+}
+
+// The straight line that a house's measured route is on, for each of its meters.
+fn lines_home(house: House, evening: Evening) -> List<(Vec2, Vec2)> {
+  (corners, routes) = (evening.town.corners, evening.routes)
+  var corner = house.corner
+  var lines = List.filled(house.path_meters, (corners[corner], house.door()))
+  while routes.ways[corner]?.last is some(step) {
+    lines.grow_by(routes.streets[step.street].meters, (corners[step.from], corners[corner]))
+    corner = step.from
+  }
+
+  lines.reversed()
+}
+
+// A curve is longer on its outside than on its inside, so no lane has quite the measured length.
+test "past the square, a drawn singer keeps to the measured route, and walks about as far" (
+  seed: u32,
+  changes: Changes,
+) {
+  set_time_limit(8m)
+  evening = evening_after(seed, changes)
+  procession = Procession.of(evening)
+  edge_of_square = square_radius.to_int_clamped()
+  for k in 0..singer_count by 37 {
+    singer = procession.singers[k]
+    lines = lines_home(evening.houses[singer.house], evening)
+    measured = F32(evening.journey_to(singer.house).meters)
+    expect (singer.arrival - singer.departure - measured).abs() < 0.01
+
+    var before = singer.place(procession.legs, singer.departure + square_radius)
+    var drawn = square_radius, farthest: F32 = 0
+    for meter in edge_of_square..lines.size {
+      at = singer.place(procession.legs, singer.departure + F32(meter + 1))
+      farthest = max(farthest, distance_to_line(at, lines[meter].0, lines[meter].1))
+      drawn += (at - before).length()
+      before = at
+    }
+
+    expect farthest < crowd_reach
+    expect (drawn - measured).abs() < measured * 0.04 + 15
   }
 }
 

@@ -34,6 +34,14 @@ test "only bridges cross the river, and no street crosses another" {
   }
 }
 
+test "a street is as long as the line between its corners, to the nearest meter" {
+  town = town_from(each(0..5))
+  for street in town.streets {
+    (from, to) = town.ends_of(street)
+    expect (F32(street.meters) - (to - from).length()).abs() <= 0.5
+  }
+}
+
 test "a town has five open bridges and twelve shut alleys" {
   town = town_from(each(0..20))
   expect town.gates.count(gate => gate.kind == :bridge and town.streets[gate.street].is_open) == 5
