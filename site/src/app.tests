@@ -9,7 +9,7 @@ import ./procession/legs { Leg }
 import ./procession/procession { Procession }
 import ./scene/garland { fir_height }
 import ./scene/night { up }
-import ./town/evening { Evening }
+import ./town/evening { Evening, plain_figures }
 import ./town/houses { House }
 
 with test_tabs
@@ -190,12 +190,11 @@ test "the last bridge can't be blocked, and carries everyone who lives over the 
 }
 
 fn figures_at(stretch: Int) -> List<Text> {
-  routes = Evening(state.first_seed, stretch).routes
-  used = routes.meters_used()
+  figures = plain_figures(Evening(state.first_seed, stretch))
   [
-    "{used.with_commas()} m",
-    "{(routes.unmerged_meters - used).with_commas()} m",
-    "{routes.longest_detour()}%",
+    "{figures.used.with_commas()} m",
+    "{(figures.unmerged - figures.used).with_commas()} m",
+    "{figures.longest_detour}%",
   ]
 }
 
@@ -207,6 +206,9 @@ test "the slider sets the stretch, and the figures follow it" {
   tab.type("Extra walking accepted", "70")
   expect tab.texts(css(".stretch output")) == ["70%"]
     and tab.texts(css(".stretch b")) == figures_at(70)
+
+  // Nobody happens to need all of that stretch.
+  expect tab.texts(css(".stretch b"))[2] == "64%"
   tab.type("Extra walking accepted", "0")
   expect tab.texts(css(".stretch b"))[2] == "0%"
 }

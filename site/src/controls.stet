@@ -48,7 +48,7 @@ pub view StretchControl() {
       " of street, and save "
       <b>"{@saved.with_commas()} m"</b>
       " by keeping company. "
-      "The longest detour is "<b>"{state.evening.routes.longest_detour()}%"</b>"."
+      "The longest detour is "<b>"{state.evening.longest_detour()}%"</b>"."
     </p>
   </section>
 }

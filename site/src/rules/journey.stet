@@ -3,7 +3,18 @@ import ./routes { Routes }
 import ./streets { Meters, is_walk, length_of }
 import ./ways { no_walk_is_shorter, walk_to }
 
-pub data Journey { meters: Int, shortest_meters: Int }
+pub data Journey { meters: Int, shortest_meters: Int } where 0 < shortest_meters <= meters
+
+pub spec fn Journey.is_within(self, stretch: Int) -> Bool {
+  @meters * 100 <= @shortest_meters * (100 + stretch)
+}
+
+// How much longer it is than the shortest way, as a percentage that's rounded up.
+pub fn Journey.detour(self) -> Int {
+  claim result >= 0, @is_within(result), not @is_within(result - 1)
+
+  ((@meters - @shortest_meters) * 100).ceil_div(@shortest_meters)
+}
 
 // The journey of somebody whose door is `path` meters on from a corner.
 pub fn Journey.of(routes: Routes, corner: Size, path: Meters) -> Journey {
@@ -22,7 +33,7 @@ pub fn Journey.of(routes: Routes, corner: Size, path: Meters) -> Journey {
     }
   }
 
-  claim result.meters * 100 <= result.shortest_meters * (100 + routes.stretch)
+  claim result.is_within(routes.stretch)
 
   (some(way), some(least)) =
     (routes.ways[corner], routes.shortest[corner]) else panic("every singer has a way home")

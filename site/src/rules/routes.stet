@@ -105,20 +105,6 @@ pub fn Routes.street_into(self, corner: Size) -> Size? {
   if @arriving[corner] > 0 { @ways[corner]?.last?.street } else { none }
 }
 
-// The most that anyone walks beyond their shortest way, as a percentage that's rounded up.
-pub fn Routes.longest_detour(self) -> Int {
-  claim 0 <= result <= @stretch
-
-  var longest = 0
-  for home, singers in @residents {
-    (some(way), some(least)) = (@ways[home], @shortest[home]) else continue
-    if singers == 0 or least.meters == 0 { continue }
-    longest = max(longest, ((way.meters - least.meters) * 100).ceil_div(least.meters))
-  }
-
-  longest
-}
-
 pub fn Routes.meters_used(self) -> Int {
   claim result == trodden_meters(@ways, @arriving, @streets)
 

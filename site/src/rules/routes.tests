@@ -21,7 +21,7 @@ test "a detour of exactly the stretch is accepted" {
   expect routes.try_merge([0, 2])
   expect routes.arriving == [11, 10, 3, 0]
   expect routes.meters_used() == 120 and routes.unmerged_meters == 200
-  expect routes.longest_detour() == 20
+  expect routes.ways[2]?.meters == 120
 }
 
 test "a longer detour is refused" {

@@ -56,11 +56,35 @@ pub fn Evening.new(seed: Int, stretch: Stretch) -> Evening {
 pub fn Evening.journey_to(self, index: Size) -> Journey {
   require index < @houses.size and @households[index] > 0
   claim result == Journey.of(@routes, @houses[index].corner, @houses[index].path_meters)
-  claim result.meters * 100 <= result.shortest_meters * (100 + @routes.stretch)
+  claim result.is_within(@routes.stretch)
 
   house = @houses[index]
   prove @routes.residents[house.corner] > 0
   Journey.of(@routes, house.corner, house.path_meters)
+}
+
+// The most that anyone walks beyond their shortest way, as a percentage that's rounded up.
+pub fn Evening.longest_detour(self) -> Int {
+  claim 0 <= result <= @routes.stretch
+
+  // Nobody's detour is longer, and somebody's is that long.
+  claim every index, singers in @households {
+    singers == 0 or @journey_to(index).detour() <= result
+  }
+
+  claim result == 0
+    or any index, singers in @households { singers > 0 and @journey_to(index).detour() == result }
+
+  var longest = 0
+  for index, singers in @households {
+    invariant longest == 0 or any seen in 0..index {
+      @households[seen] > 0 and @journey_to(seen).detour() == longest
+    }
+
+    if singers > 0 { longest = max(longest, @journey_to(index).detour()) }
+  }
+
+  longest
 }
 
 pub fn Evening.is_open(self, gate: Gate) -> Bool { @routes.streets[gate.street].is_open }

@@ -1,3 +1,5 @@
+import graph
+import ../rules/ways { Way }
 import ./town
 
 pub type GateNumber = Int where 0 <= it < 17
@@ -22,6 +24,53 @@ pub fn evening_after(seed: Int, changes: [Change]) -> Evening {
 
 fn gates_of(evening: Evening, kind: town.GateKind) -> List<Gate> {
   evening.town.gates.filter(gate => gate.kind == kind)
+}
+
+pub data Figures { used: Int, unmerged: Int, longest_detour: Int }
+
+// Works out the page's figures the plain way, by following each household home. The lengths of the
+// shortest ways come from the graph library.
+pub fn plain_figures(evening: Evening) -> Figures {
+  routes = evening.routes
+  open = routes.streets.filter(street => street.is_open)
+  network = graph.Network.undirected(routes.ways.size, open.map(street => (street.a, street.b)))
+    else panic("a corner is out of range")
+  paths = network.shortest_paths([square], open.map(street => u32(street.meters)))
+
+  var used = Set<Size>(), unmerged = Set<Size>(), longest_detour = 0
+  for index, house in evening.houses {
+    if evening.households[index] == 0 { continue }
+    route = streets_to(house.corner, routes.ways)
+    for street in route { used.add(street) }
+    for street in streets_to(house.corner, routes.shortest) { unmerged.add(street) }
+
+    walked = route.sum(street => routes.streets[street].meters) + house.path_meters
+    least = (paths.cost(house.corner) else panic("somebody is cut off")) + house.path_meters
+    while walked * 100 > least * (100 + longest_detour) { longest_detour += 1 }
+  }
+
+  Figures { used: meters_in(used, routes), unmerged: meters_in(unmerged, routes), longest_detour }
+}
+
+fn streets_to(corner: Size, ways: [Way?]) -> List<Size> {
+  step = ways[corner]?.last else return []
+  streets_to(step.from, ways) + [step.street]
+}
+
+fn meters_in(streets: Set<Size>, routes: Routes) -> Int {
+  var total = 0
+  for index in streets { total += routes.streets[index].meters }
+  total
+}
+
+test "the figures agree with following each household home" (seed: u32, changes: Changes) {
+  set_time_limit(8m)
+  evening = evening_after(seed, changes)
+  expect plain_figures(evening) == Figures {
+    used: evening.routes.meters_used(),
+    unmerged: evening.routes.unmerged_meters,
+    longest_detour: evening.longest_detour(),
+  }
 }
 
 test "a modest detour saves a good deal of street" {
