@@ -35,8 +35,7 @@ pub fn Journey.of(routes: Routes, corner: Size, path: Meters) -> Journey {
 
   claim result.is_within(routes.stretch)
 
-  (some(way), some(least)) =
-    (routes.ways[corner], routes.shortest[corner]) else panic("every singer has a way home")
+  (some(way), some(least)) = (routes.ways[corner], routes.shortest[corner]) else never
   prove every walk: List<Int> {
     if is_walk(walk, routes.streets, corner) { least.meters <= length_of(walk, routes.streets) }
   } by {

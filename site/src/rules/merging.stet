@@ -14,17 +14,64 @@ pub fn plan(streets: [Street], residents: [Size], stretch: Stretch) -> Routes? {
   }
 
   claim if result is none { is_someone_cut_off(streets, residents) }
+  claim identical(result, built_up(streets, residents, stretch))
 
-  var routes = try Routes(streets, residents, stretch)
-  exits = open_exits(streets, residents.size)
-
-  // Small detours are tried first, so that a greedy merge doesn't use up everyone's patience. It
-  // also means that each step up in the stretch starts from the routes of the step below.
-  for step in 0..=stretch.ceil_div(stretch_step) {
-    while merge_where_possible(edit routes, exits, min(step * stretch_step, stretch)) {}
+  // Small detours are tried first, so that a greedy merge doesn't use up everyone's patience.
+  below = if stretch == 0 {
+    Routes(streets, residents, 0)
+  } else {
+    plan(streets, residents, step_below(stretch))
   }
 
+  merged(below, stretch)
+}
+
+fn step_below(stretch: Stretch) -> Stretch { max(stretch - 1, 0) / stretch_step * stretch_step }
+
+// What `plan` returns, in a form that a proof can follow from one step to the next.
+pub spec fn built_up(streets: [Street], residents: [Size], stretch: Stretch) -> Routes? {
+  require residents.size > 0, are_within(streets, residents.size)
+  decreases stretch
+
+  if stretch == 0 { return merged(Routes(streets, residents, 0), 0) }
+  merged(built_up(streets, residents, step_below(stretch)), stretch)
+}
+
+// Allows the stretch, and merges until the search finds nothing more.
+fn merged(take below: Routes?, stretch: Stretch) -> Routes? {
+  claim (result is none) == (below is none)
+  claim if result is some(after) and below is some(before) {
+    after.streets == before.streets
+      and after.residents == before.residents
+      and after.stretch == max(stretch, before.stretch)
+      and after.street_used() <= before.street_used()
+  }
+
+  var routes = try below
+  routes.allow(max(stretch, routes.stretch))
+  exits = open_exits(routes.streets, routes.residents.size)
+  while merge_where_possible(edit routes, exits) {}
   routes
+}
+
+// Moving the slider up, from any of its stops, never makes the procession use more street.
+pub proof fn more_stretch_never_uses_more_street(
+  streets: [Street],
+  residents: [Size],
+  less: Stretch,
+  more: Stretch,
+) {
+  require residents.size > 0, are_within(streets, residents.size)
+  require less <= more, less % stretch_step == 0
+  decreases more
+  claim if built_up(streets, residents, more) is some(after) {
+    built_up(streets, residents, less) is some(before)
+      and after.street_used() <= before.street_used()
+  }
+
+  if less < more {
+    more_stretch_never_uses_more_street(streets, residents, less, step_below(more))
+  }
 }
 
 // The open streets at each corner.
@@ -41,17 +88,17 @@ fn open_exits(streets: [Street], corner_count: Size) -> List<List<Size>> {
 }
 
 // Visits each corner once, and returns whether anything was merged.
-fn merge_where_possible(edit routes: Routes, exits: [List<Size>], stretch: Int) -> Bool {
+fn merge_where_possible(edit routes: Routes, exits: [List<Size>]) -> Bool {
   claim routes.streets == old routes.streets, routes.residents == old routes.residents
-  claim routes.stretch == old routes.stretch
+  claim routes.stretch == old routes.stretch, routes.street_used() <= old routes.street_used()
 
-  var tree = Tree.of(routes, stretch), has_merged = false
+  var tree = Tree.of(routes), has_merged = false
   for corner in 0..exits.size {
     if routes.arriving[corner] == 0 { continue }
     merges = links_from(corner, routes, exits).filter_map(link => tree.best_merge(link))
     best = merges.max_by(merge => merge.saving) else continue
     if routes.try_merge(best.streets(routes)) {
-      tree = Tree.of(routes, stretch)
+      tree = Tree.of(routes)
       has_merged = true
     }
   }
@@ -116,10 +163,10 @@ data Fork {
 
 type Tree { forks: List<Fork> }
 
-fn Tree.of(routes: Routes, stretch: Int) -> Tree {
+fn Tree.of(routes: Routes) -> Tree {
   var forks = List.filled_by(routes.ways.size, corner => {
     meters = routes.ways[corner]?.meters else 0
-    longest = (routes.shortest[corner]?.meters else 0) * (100 + stretch) / 100
+    longest = (routes.shortest[corner]?.meters else 0) * (100 + routes.stretch) / 100
     Fork {
       parent: routes.ways[corner]?.last?.from else square,
       meters,

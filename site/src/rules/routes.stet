@@ -105,6 +105,9 @@ pub fn Routes.street_into(self, corner: Size) -> Size? {
   if @arriving[corner] > 0 { @ways[corner]?.last?.street } else { none }
 }
 
+// What `meters_used` returns, for claims to name.
+pub spec fn Routes.street_used(self) -> Int { trodden_meters(@ways, @arriving, @streets) }
+
 pub fn Routes.meters_used(self) -> Int {
   claim result == trodden_meters(@ways, @arriving, @streets)
 
@@ -121,6 +124,14 @@ fn measure(ways: [Way?], arriving: [Size], streets: [Street]) -> Int {
   }
 
   total
+}
+
+// Routes that are within one stretch are within any greater one.
+pub fn Routes.allow(edit self, stretch: Stretch) {
+  require stretch >= @stretch
+  claim identical(self, Routes { ..old self, stretch })
+
+  @stretch = stretch
 }
 
 // Moves the procession on to the `proposed` streets, if that's fair to everyone and uses less

@@ -3,7 +3,7 @@ import random { Rng }
 import ./crowd { are_housed, choose_households, residents_by_corner, singer_count }
 import ./houses { House, build_houses }
 import ../rules/journey { Journey }
-import ../rules/merging { plan }
+import ../rules/merging { built_up, more_stretch_never_uses_more_street, plan, stretch_step }
 import ./plots { Plots }
 import ../rules/routes { Routes, Stretch, is_someone_cut_off }
 import ../rules/streets { Street, square }
@@ -26,6 +26,8 @@ pub type Evening {
   claim @routes.residents.size == @town.corners.size
   claim are_housed(@routes.residents, @households, @houses)
   claim differ_only_at_gates(@routes.streets, @town)
+  // They're what they would have been had the town been this way from the start.
+  claim identical(some(@routes), built_up(@routes.streets, @routes.residents, @routes.stretch))
 
 // Whether these are the town's streets, apart from which of its gates are open.
 spec fn differ_only_at_gates(streets: [Street], town: Town) -> Bool {
@@ -125,6 +127,15 @@ pub fn Evening.set_stretch(edit self, stretch: Stretch) {
   claim @routes.stretch == stretch, @routes.streets == old @routes.streets
   claim @routes.residents == old @routes.residents
   claim identical(self, Evening { ..old self, routes: @routes })
+  claim if old @routes.stretch <= stretch and old @routes.stretch % stretch_step == 0 {
+    @routes.street_used() <= old @routes.street_used()
+  }
+
+  if @routes.stretch <= stretch and @routes.stretch % stretch_step == 0 {
+    proof more_stretch_never_uses_more_street(
+      @routes.streets, @routes.residents, @routes.stretch, stretch,
+    )
+  }
 
   @routes = plan(@routes.streets, @routes.residents, stretch)
     else panic("everyone could get home by these streets before")

@@ -78,6 +78,17 @@ test "a modest detour saves a good deal of street" {
   expect routes.meters_used() * 100 < routes.unmerged_meters * 92
 }
 
+test "in a town, each stop of the slider uses no more street than the one below" {
+  var evening = evening_after(each(0..8), each([], [:toggle(2), :toggle(5), :next_night]))
+  var used = List<Int>()
+  for stop in 0..=20 {
+    evening.set_stretch(stop * 5)
+    used.push(evening.routes.meters_used())
+  }
+
+  expect used == used.sorted().reversed() and used[0] > used[1] > used[5] > used[20]
+}
+
 test "a blocked bridge's singers cross by the others, and the last can't be blocked" {
   var evening = Evening(1, 25)
   bridges = gates_of(evening, :bridge)
