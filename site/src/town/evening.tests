@@ -73,9 +73,20 @@ test "the figures agree with following each household home" (seed: u32, changes:
   }
 }
 
-test "a modest detour saves a good deal of street" {
-  routes = Evening(each(0..8), 25).routes
-  expect routes.meters_used() * 100 < routes.unmerged_meters * 92
+// The percentage of street that the search saves in towns 0 to 7, rounded down. A search that does
+// better should raise these.
+const savings_by_stretch: [(Stretch, [Int; 8]); 4] = [
+  (5, [5, 6, 5, 6, 7, 8, 9, 5]),
+  (25, [15, 16, 14, 15, 17, 20, 15, 15]),
+  (50, [19, 18, 16, 19, 21, 24, 19, 19]),
+  (100, [20, 20, 19, 21, 22, 25, 22, 21]),
+]
+
+test "a modest detour saves a good deal of street, and no less than it has before" {
+  (stretch, savings) = savings_by_stretch[each(0..4)]
+  seed = each(0..8)
+  figures = plain_figures(Evening(seed, stretch))
+  expect (figures.unmerged - figures.used) * 100 / figures.unmerged >= savings[seed]
 }
 
 test "in a town, each stop of the slider uses no more street than the one below" {
