@@ -271,15 +271,35 @@ fn places_at(evening: Evening, share_of_walk: F32) -> List<Vec2> {
     .map(singer => singer.place(procession.legs, clock))
 }
 
+// Places where the second crowd is thick, and the first is nowhere near.
+fn crowded_only_in(second: [Vec2], first: [Vec2]) -> List<Vec2> {
+  List
+    .filled_by(300, k => second[k * second.size / 300])
+    .filter(at => first.all(other => (other - at).length() > 15))
+    .filter(at => second.count(other => (other - at).length() < 3) > 25)
+}
+
+test "moving the slider moves the lanterns to the routes for that stretch" {
+  set_time_limit(8m)
+  (first, second) = (places_at(first_evening(), 0.4), places_at(Evening(state.first_seed, 0), 0.4))
+  crowded_only_now = crowded_only_in(second, first)
+
+  tab = open_town()
+  tab.click("Pause")
+  tab.type("Extra walking accepted", "0")
+  wind_to(tab, 400)
+  wait(2s)
+  look(tab)
+  expect crowded_only_now.size > 3
+  expect crowded_only_now.count(at => is_bright(color_at(tab, at))) * 2 > crowded_only_now.size
+}
+
 test "the second night's lanterns take the second night's routes" {
   set_time_limit(8m)
   var evening = first_evening()
   evening.invite_new_singers()
   (first, second) = (places_at(first_evening(), 0.4), places_at(evening, 0.4))
-  crowded_only_now = List
-    .filled_by(300, k => second[k * second.size / 300])
-    .filter(at => first.all(other => (other - at).length() > 15))
-    .filter(at => second.count(other => (other - at).length() < 3) > 25)
+  crowded_only_now = crowded_only_in(second, first)
 
   tab = open_town()
   wind_to(tab, 1000)
