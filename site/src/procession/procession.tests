@@ -83,6 +83,35 @@ test "past the square, a drawn singer keeps to the measured route, and walks abo
   }
 }
 
+test "a singer's company is everyone else who takes the street that they're in" {
+  evening = Evening(1, 25)
+  (procession, routes) = (Procession.of(evening), evening.routes)
+  for k in 0..singer_count by 100 {
+    singer = procession.singers[k]
+    expect singer.stage(procession.legs, singer.arrival) == :home
+    expect singer.stage(procession.legs, singer.arrival - 1) == :nearly_home
+
+    var corner = evening.houses[singer.house].corner
+    while routes.ways[corner] is some(way) and way.last is some(step) {
+      stage = singer.stage(procession.legs, singer.departure + F32(way.meters) - 1)
+      expect stage
+        == if step.from == 0 { :in_square } else { :walking(routes.arriving[corner] - 1) }
+      corner = step.from
+    }
+  }
+}
+
+test "the census agrees with what each singer is doing" {
+  procession = Procession.of(Evening(1, 25))
+  clock = procession.end * F32(each(1..10)) / 10
+  stages = procession.singers.map(singer => singer.stage(procession.legs, clock))
+  expect procession.census(clock) == Census {
+    in_square: stages.count(stage => stage == :in_square),
+    walking: stages.count(stage => stage is :walking(_) | :nearly_home),
+    home: stages.count(stage => stage == :home),
+  }
+}
+
 test "a change of routes doesn't change when anyone leaves" {
   var evening = Evening(1, 0)
   before = Procession.of(evening).singers.map(singer => singer.departure)
