@@ -42,6 +42,19 @@ test "a street is as long as the line between its corners, to the nearest meter"
   }
 }
 
+test "every bar is out of reach of the crowd in the other streets" {
+  town = town_from(each(0..20))
+  for gate in town.gates {
+    for (hinge, tip) in town.bars_across(town.streets[gate.street], gate.kind) {
+      for index, street in town.streets {
+        if index == gate.street { continue }
+        (from, to) = town.ends_of(street)
+        expect [hinge, tip].all(end => distance_to_line(end, from, to) >= crowd_reach)
+      }
+    }
+  }
+}
+
 test "a town has five open bridges and twelve shut alleys" {
   town = town_from(each(0..20))
   expect town.gates.count(gate => gate.kind == :bridge and town.streets[gate.street].is_open) == 5
