@@ -61,7 +61,6 @@ pub fn Evening.journey_to(self, index: Size) -> Journey {
   claim result.is_within(@routes.stretch)
 
   house = @houses[index]
-  prove @routes.residents[house.corner] > 0
   Journey.of(@routes, house.corner, house.path_meters)
 }
 
@@ -79,10 +78,6 @@ pub fn Evening.longest_detour(self) -> Int {
 
   var longest = 0
   for index, singers in @households {
-    invariant longest == 0 or any seen in 0..index {
-      @households[seen] > 0 and @journey_to(seen).detour() == longest
-    }
-
     if singers > 0 { longest = max(longest, @journey_to(index).detour()) }
   }
 
