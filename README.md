@@ -9,6 +9,16 @@ at its tips. Then fresh snow covers it, the lanterns gather again, and other hou
     stet prove
     stet test    # takes a few minutes, since the tests' GPU is drawn in software
 
+## An open question
+
+**Should a shortest way home be allowed to come from either end of the street?** The spec has people
+living at corners, so each house here belongs to the nearer corner of its street, whatever the
+viewer changes, and every way to its door goes by that corner. A singer may therefore pass their own
+door and turn back to it. Judged against a way in from either end, 1,132 singers in the first town,
+as it opens, would exceed the stretch of 25%, by up to 30 m. At a stretch of 0, 9,218 would, by up to
+51 m. To mend that, a household's corner would have to change with the gates, or each door would
+have to be a corner of the routes, which would be about four times as many to plan.
+
 ## What you can do
 
 - **Block a bridge or open an alley,** by the button beside it.
@@ -25,41 +35,69 @@ the start.
 
 ## The rules
 
-A walk is measured in whole meters along the streets, from the middle of the square to the nearer
-corner of the singer's street. The few steps from there to the door are the same on any route, and
-aren't counted.
+A walk is measured in whole meters: along the streets from the middle of the square to the house's
+corner, and then straight to its door. That last path is the same on any route, and is up to 26 m
+long in the first town. It counts toward a singer's walk, but not toward the street used.
+
+A shut alley has one bar, in its middle, and its houses are reached from their own ends. A blocked
+bridge has a bar near each bank.
 
 These are **proved** of the routes, for any streets, any residents and any stretch:
 
 - **At every corner, the singers arriving equal those continuing plus those who live there.** All
   20,000 leave the square.
-- **Nobody walks farther than the allowed stretch over their shortest way.** Every route is a real
-  walk along open streets, and it's compared with every other walk to that corner.
+- **Nobody walks farther than the allowed stretch over their shortest way,** either to their corner
+  or on to their door. Every route is a real walk along open streets, and it's compared with every
+  other walk by that corner.
 - **Routes are merged only when that reduces the total street used.** A merge that's refused changes
-  nothing, and the total is never more than it was with everyone on a shortest way.
+  nothing, and the total is never more than it is with everyone on a shortest way.
+- **More stretch never uses more street,** going up from any stop of the slider.
 - **Nobody is stranded.** A bridge or an alley refuses to close only if somebody would have no way
   home. Otherwise that one street changes, and no other.
+- **The routes are for this town and these people.** A corner's residents are the singers of its
+  houses, and the streets are the town's own, apart from which gates are open. A change of gate or
+  stretch leaves every household and resident as they were, and a new night leaves the town, the
+  gates and the stretch.
+- **The routes don't depend on the order of the viewer's changes,** but only on the streets, the
+  residents and the stretch that those lead to.
+- **The figures are exact:** the street used, what it would be without merging, and a companion's
+  two lengths. The longest detour is one that somebody really walks, rounded up, and nobody's is
+  longer.
 
-The search for merges isn't proved. It makes proposals, and `Routes`, which nothing else can write
-to, measures each one and keeps it only if it obeys the rules. The proofs don't say that planning
-ends, or that it finds any merge at all.
+Where the proofs stop:
+
+- They end at whole numbers. The town's geometry, the drawn singers and the page are only tested.
+- The search for merges makes proposals. `Routes`, which nothing else can write to, **checks each one
+  as it runs,** and keeps it only if it obeys the rules. That check is proved, but not that the search
+  finds any merge at all.
+- They're about calls that return, and don't say that planning ends or never panics. That a toggled
+  gate is the town's own, and that a new stretch strands nobody, are **checked at run time.**
 
 These are **only tested:**
 
-- The search does well, though it needn't find the best tree. At a stretch of 25% it saves more than
-  8% of the street in each town that's tried. On small grids, no swap of one street for another is
-  left that would help, and more stretch never uses more street.
+- The search does well, though it needn't find the best tree. In eight towns, at four stretches, it
+  has to save the whole percentage that it does today, which is 14 to 20% of the street at a stretch
+  of 25%. On small grids, no swap of one street for another is left that would help.
 - A town's streets don't cross, any one bridge reaches every corner, and no house stands in a street.
-- Each household is counted at its own corner.
-- The singers on the screen follow the routes. They move without jumps, cross the river only by open
-  bridges, and end at their own doors. Their curves round the corners aren't the measured lengths.
+  Each street, and each path to a door, is as long as it's measured to be.
+- A new night brings out other households.
+- **No drawn singer walks through a closed bar.** All 20,000 are followed home, in generated towns
+  and after generated changes.
+- **The drawn singers follow the measured routes.** Each leg has its street's length and head count.
+  In a sample of the singers, each keeps within 10 m of the middle of their street, moves without
+  jumps, and crosses the river only by open bridges. All end at their own doors.
+- Lanes curve, so the stretch isn't exact for the drawn walk. Past the square, its length is within
+  4% plus 15 m of the measured one. Inside the square, people edge round the fir to their street,
+  which can take 200 m, and that counts as the 42 m from the middle to the edge.
 - The tree of footprints is thick at the square, and one person wide at a door.
-- The picture has the river, bridges, barriers, houses, lanterns, figures, footprints, lit windows,
-  falling snow and a companion's door where they should be, and the page's figures are right.
+- The picture has the river, bridges, bars, houses, lanterns, figures, footprints, lit windows,
+  falling snow and a companion's door where they should be. Its lanterns follow a change of bridge,
+  stretch or night, and the page shows the right figures.
 
-Nothing checks the forest, the smoke, the shadows, the lanterns' flight, or the lines that show a
-companion's ways and preview new routes. The page has only been run on Chromium's software GPU, so
-its frame rate on a real one hasn't been measured.
+Nothing checks the forest, the smoke, the shadows, a lantern's flight between its two ends, whether
+a singer clips a house or a fir, or how the lines are drawn that show a companion's ways and preview
+new routes. The page has only been run on Chromium's software GPU, so its frame rate on a real one
+hasn't been measured.
 
 ## The code
 
@@ -67,7 +105,7 @@ It's all in site/src.
 
 | | |
 |-|-|
-| rules/ | Streets, shortest ways, the head count and `Routes`, in whole numbers, and the search for merges |
+| rules/ | Streets, shortest ways, the head count, `Routes` and the journey to a door, in whole numbers, and the search for merges |
 | town/ | Lays out a town from a seed and chooses who is out. `Evening` has all that the viewer can change |
 | procession/ | Turns routes into curves, lanes and departures, so that a singer's place follows from the clock |
 | scene/ | Draws it all from flat quads. Start with scene.stet |
