@@ -54,13 +54,24 @@ fn lines_home(house: House, evening: Evening) -> List<(Vec2, Vec2)> {
   lines.reversed()
 }
 
-// A curve is longer on its outside than on its inside, so no lane has quite the measured length.
-test "past the square, a drawn singer keeps to the measured route, and walks about as far" (
-  seed: u32,
-  changes: Changes,
-) {
-  set_time_limit(8m)
-  evening = evening_after(seed, changes)
+// What a singer's lane adds to their walk. On the outside of a bend, that's the lane's distance
+// from the middle of the crowd times the angle turned, and on the inside it saves as much.
+fn meters_added_by_lane(singer: Singer, legs: [Leg]) -> F32 {
+  var leg = legs[singer.last_leg], added: F32 = 0
+  while leg.start > 0 {
+    for k in 0..20 {
+      (from, to) = (F32(k) / 20, F32(k + 1) / 20)
+      turned = leg.curve.heading(from).cross(leg.curve.heading(to))
+      added -= leg.lane_of(singer.rank) * leg.width_at((from + to) / 2) * turned
+    }
+
+    leg = legs[leg.parent]
+  }
+
+  added
+}
+
+fn expect_singers_on_their_routes(evening: Evening) {
   procession = Procession.of(evening)
   edge_of_square = square_radius.to_int_clamped()
   for k in 0..singer_count by 37 {
@@ -79,8 +90,21 @@ test "past the square, a drawn singer keeps to the measured route, and walks abo
     }
 
     expect farthest < crowd_reach
-    expect (drawn - measured).abs() < measured * 0.04 + 15
+    expected = measured + meters_added_by_lane(singer, procession.legs)
+    expect (drawn - expected).abs() < measured * 0.04 + 15
   }
+}
+
+test "past the square, a drawn singer keeps to the measured route, and walks about as far" (
+  seed: u32,
+  changes: Changes,
+) {
+  set_time_limit(8m)
+  expect_singers_on_their_routes(evening_after(seed, changes))
+}
+
+test "so does one on the outside of a wide crowd, at one bend after another" {
+  expect_singers_on_their_routes(Evening(14, 90))
 }
 
 test "a singer's company is everyone else who takes the street that they're in" {
