@@ -41,6 +41,28 @@ test "nobody jumps, and nobody crosses the river but by an open bridge" {
   }
 }
 
+// The lengths of a singer's steps, one for each meter of the clock, from standing still to the edge
+// of the square.
+fn steps_in_square(singer: Singer, legs: [Leg]) -> List<F32> {
+  places = List.filled_by(53, k => singer.place(legs, singer.departure + F32(k - 10)))
+  List.filled_by(52, k => (places[k + 1] - places[k]).length())
+}
+
+// With only Ferry Bridge open, many have to leave by the side of the square that's away from home.
+test "nobody leaps across the square, or takes the long way round it" {
+  evening = evening_after(2, [:toggle(0), :toggle(1), :toggle(2), :toggle(3)])
+  procession = Procession.of(evening)
+  var longest_step: F32 = 0, longest_walk: F32 = 0
+  for singer in procession.singers {
+    steps = steps_in_square(singer, procession.legs)
+    longest_step = max(longest_step, steps.max() else 0)
+    longest_walk = max(longest_walk, steps.sum())
+  }
+
+  expect longest_step < 3
+  expect longest_walk < square_radius + 5
+}
+
 // The straight line that a house's measured route is on, for each of its meters.
 fn lines_home(house: House, evening: Evening) -> List<(Vec2, Vec2)> {
   (corners, routes) = (evening.town.corners, evening.routes)
