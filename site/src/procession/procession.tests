@@ -95,29 +95,33 @@ fn meters_added_by_lane(singer: Singer, legs: [Leg]) -> F32 {
 
 fn expect_singers_on_their_routes(evening: Evening) {
   procession = Procession.of(evening)
-  edge_of_square = square_radius.to_int_clamped()
   for k in 0..singer_count by 37 {
     singer = procession.singers[k]
     lines = lines_home(evening.houses[singer.house], evening)
     measured = F32(evening.journey_to(singer.house).meters)
     expect (singer.arrival - singer.departure - measured).abs() < 0.01
 
+    in_square = steps_in_square(singer, procession.legs)
+    expect in_square.sum() < square_radius + 5
+
     var before = singer.place(procession.legs, singer.departure + square_radius)
-    var drawn = square_radius, farthest: F32 = 0
-    for meter in edge_of_square..lines.size {
+    var drawn = square_radius, farthest: F32 = 0, longest_step = in_square.max() else 0
+    for meter in square_radius.to_int_clamped()..lines.size {
       at = singer.place(procession.legs, singer.departure + F32(meter + 1))
       farthest = max(farthest, distance_to_line(at, lines[meter].0, lines[meter].1))
+      longest_step = max(longest_step, (at - before).length())
       drawn += (at - before).length()
       before = at
     }
 
+    expect longest_step < 5
     expect farthest < crowd_reach
     expected = measured + meters_added_by_lane(singer, procession.legs)
     expect (drawn - expected).abs() < measured * 0.04 + 15
   }
 }
 
-test "past the square, a drawn singer keeps to the measured route, and walks about as far" (
+test "a drawn singer keeps to the measured route, never leaps, and walks about as far" (
   seed: u32,
   changes: Changes,
 ) {
