@@ -88,8 +88,8 @@ These are **only tested:**
   jumps, and crosses the river only by open bridges. All end at their own doors.
 - Lanes curve, so the stretch isn't exact for the drawn walk. Past the square, its length is within
   4% plus 15 m of the measured one, apart from what a lane on the outside of the bends adds, which
-  has been seen to reach about 20 m. Inside the square, people edge round the fir to their street,
-  which can take 200 m, and that counts as the 42 m from the middle to the edge.
+  has been seen to reach about 20 m. Inside the square, people stand near their street, and walk at
+  most 5 m more than the 42 m that's counted from the middle to the edge.
 - The tree of footprints is thick at the square, and one person wide at a door.
 - The picture has the river, bridges, bars, houses, lanterns, figures, footprints, lit windows,
   falling snow and a companion's door where they should be. Its lanterns follow a change of bridge,

@@ -1,7 +1,6 @@
 // When each singer sets out, and where that puts them at any moment. Everyone walks at one pace, so
 // the clock counts meters: a singer has walked as far as it has run since their departure.
-import math { pi, tau }
-import shading { Vec2, direction, mix, modulo, random, sin, smoothstep, sqrt }
+import shading { Vec2, direction, mix, random, sin, smoothstep, sqrt }
 import ../town/crowd { singer_count }
 import ../town/evening { Evening }
 import ../town/land { square_radius }
@@ -139,13 +138,14 @@ pub fn Singer.place(self, legs: [Leg], clock: F32) -> Vec2 {
     .mix(in_lane, smoothstep(square_radius - 16, square_radius, walked))
 }
 
-// The crowd stands in a ring round the fir, with the first to leave on the outside and everyone on
-// the side that's nearest home. As their turn comes, they edge round to their street.
+// The crowd stands in a ring round the fir, with the first to leave on the outside. Everyone is
+// within a radian of their street, which makes the walk to it about as long as it is from the
+// middle, and they lean toward the side that's nearest home.
 fn Singer.place_in_square(self, exit: Vec2, clock: F32) -> Vec2 {
-  walked = clock - @departure
+  (walked, exit_bearing) = (clock - @departure, exit.y.atan2(exit.x))
   jostle = sin(@whim * 7000).powi(3) * 2
   radius = sqrt(mix((square_radius - 4).powi(2), 100, @departure / column_meters)) + jostle
-  standing = @bearing + (@whim - 0.5) * 1.1 + sin(clock * 0.06 + radius * 0.25) * 0.04
-  to_exit = modulo(exit.y.atan2(exit.x) - standing + pi, tau) - pi
-  direction(standing + to_exit * smoothstep(-8, square_radius - 4, walked)) * max(radius, walked)
+  sway = sin(clock * 0.06 + radius * 0.25) * 0.04
+  aside = sin(@bearing - exit_bearing) * 0.3 + (@whim - 0.5) * 1.3 + sway
+  direction(exit_bearing + aside * smoothstep(square_radius - 4, -8, walked)) * max(radius, walked)
 }
