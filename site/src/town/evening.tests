@@ -1,5 +1,6 @@
 import graph
 import ../rules/ways { Way }
+import ./houses { address_of }
 import ./town
 
 pub type GateNumber = Int where 0 <= it < 17
@@ -24,6 +25,43 @@ pub fn evening_after(seed: Int, changes: [Change]) -> Evening {
 
 fn gates_of(evening: Evening, kind: town.GateKind) -> List<Gate> {
   evening.town.gates.filter(gate => gate.kind == kind)
+}
+
+// The shortest way to each house's door, coming in from whichever end of its street is better. This
+// goes by the town's own streets, and the graph library.
+fn shortest_ways_to_doors(evening: Evening) -> List<Int> {
+  var streets = copy evening.town.streets
+  for gate in evening.town.gates { streets[gate.street].is_open = evening.is_open(gate) }
+  open = streets.filter(street => street.is_open)
+  network = graph.Network.undirected(
+    evening.town.corners.size,
+    open.map(street => (street.a, street.b)),
+  ) else panic("a corner is out of range")
+  paths = network.shortest_paths([square], open.map(street => u32(street.meters)))
+
+  evening.houses.map(house => {
+    address = address_of(house, evening.town)
+    street = streets[address.street]
+    ends = [(street.a, address.along), (street.b, street.meters - address.along)]
+    ways = ends
+      .filter(((_, meters)) => street.is_open or meters * 2 <= street.meters)
+      .filter_map(((end, meters)) => (try paths.cost(end)) + meters + address.path)
+    ways.min() else panic("a house is cut off")
+  })
+}
+
+test "nobody in the first town exceeds the stretch over a way in from either end of their street" {
+  stretch = each(25, 0)
+  evening = Evening(2, stretch)
+  var too_far = 0
+  for index, shortest in shortest_ways_to_doors(evening) {
+    singers = evening.households[index]
+    if singers > 0 and evening.journey_to(index).meters * 100 > shortest * (100 + stretch) {
+      too_far += singers
+    }
+  }
+
+  expect too_far == 0
 }
 
 pub data Figures { used: Int, unmerged: Int, longest_detour: Int }

@@ -9,6 +9,26 @@ pub fn built_town(seed: Int) -> (Town, List<House>) {
   (town, houses)
 }
 
+// A door is `path` meters to the side of a street, and `along` meters from that street's first end.
+pub data Address { street: Size, along: Int, path: Int }
+
+// Finds the street that a house faces, just by looking at where they both are.
+pub fn address_of(house: House, town: Town) -> Address {
+  var found = List<Address>()
+  for index, street in town.streets {
+    (from, to) = town.ends_of(street)
+    heading = (to - from).normalize_or_zero()
+    (along, path) = ((house.door() - from).dot(heading), (from - house.door()).dot(house.facing))
+    if heading.dot(house.facing).abs() < 0.001 and 0 < along < (to - from).length() and path > 0 {
+      found.push(Address { street: index, along: rounded(along), path: rounded(path) })
+    }
+  }
+
+  found.min_by(address => address.path) else panic("the house faces no street")
+}
+
+fn rounded(meters: F32) -> Int { meters.round().to_int_clamped() }
+
 test "no house stands in a street, or on another" {
   (town, houses) = built_town(each(0..3))
   expect houses.size > 1000
