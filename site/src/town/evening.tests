@@ -64,6 +64,21 @@ test "nobody in the first town exceeds the stretch over a way in from either end
   expect too_far == 0
 }
 
+// Journey.of proves the stretch against `shortest_meters`, and `meters_used` counts all but the
+// paths. So those two have to mean what a viewer would take them to.
+test "a shortest way is the shortest to the door, and no street is passed off as a door's path" (
+  seed: u32,
+  changes: Changes,
+) {
+  set_time_limit(8m)
+  evening = evening_after(seed, changes)
+  for index, shortest in shortest_ways_to_doors(evening) {
+    if evening.households[index] == 0 { continue }
+    expect evening.journey_to(index).shortest_meters == shortest
+    expect evening.houses[index].path_meters == address_of(evening.houses[index], evening.town).path
+  }
+}
+
 pub data Figures { used: Int, unmerged: Int, longest_detour: Int }
 
 // Works out the page's figures the plain way, by following each household home. The lengths of the
