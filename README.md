@@ -9,16 +9,6 @@ at its tips. Then fresh snow covers it, the lanterns gather again, and other hou
     stet prove
     stet test    # takes a few minutes, since the tests' GPU is drawn in software
 
-## An open question
-
-**Should a shortest way home be allowed to come from either end of the street?** The spec has people
-living at corners, so each house here belongs to the nearer corner of its street, whatever the
-viewer changes, and every way to its door goes by that corner. A singer may therefore pass their own
-door and turn back to it. Judged against a way in from either end, 1,132 singers in the first town,
-as it opens, would exceed the stretch of 25%, by up to 30 m. At a stretch of 0, 9,218 would, by up to
-51 m. To mend that, a household's corner would have to change with the gates, or each door would
-have to be a corner of the routes, which would be about four times as many to plan.
-
 ## What you can do
 
 - **Block a bridge or open an alley,** by the button beside it.
@@ -35,9 +25,11 @@ the start.
 
 ## The rules
 
-A walk is measured in whole meters: along the streets from the middle of the square to the house's
-corner, and then straight to its door. That last path is the same on any route, and is up to 26 m
-long in the first town. It counts toward a singer's walk, but not toward the street used.
+A walk is measured in whole meters: from the middle of the square, along the middle of the streets to
+the house's doorstep, and then straight in to its door. A doorstep is the place in the street that's
+just in front of a door, and the routes treat it as one more corner, so it can be reached from either
+end. The last path is the same on any route, and is 4 to 9 m long. It counts toward a singer's walk,
+but not toward the street used.
 
 A shut alley has one bar, in its middle, and its houses are reached from their own ends. A blocked
 bridge has a bar near each bank.
@@ -46,18 +38,18 @@ These are **proved** of the routes, for any streets, any residents and any stret
 
 - **At every corner, the singers arriving equal those continuing plus those who live there.** All
   20,000 leave the square.
-- **Nobody walks farther than the allowed stretch over their shortest way,** either to their corner
-  or on to their door. Every route is a real walk along open streets, and it's compared with every
-  other walk by that corner.
+- **Nobody walks farther than the allowed stretch over their shortest way,** either to their
+  doorstep or on to their door. Every route is a real walk along open streets, and it's compared
+  with every other walk to that doorstep.
 - **Routes are merged only when that reduces the total street used.** A merge that's refused changes
   nothing, and the total is never more than it is with everyone on a shortest way.
 - **More stretch never uses more street,** going up from any stop of the slider.
 - **Nobody is stranded.** A bridge or an alley refuses to close only if somebody would have no way
   home. Otherwise that one street changes, and no other.
-- **The routes are for this town and these people.** A corner's residents are the singers of its
-  houses, and the streets are the town's own, apart from which gates are open. A change of gate or
-  stretch leaves every household and resident as they were, and a new night leaves the town, the
-  gates and the stretch.
+- **The routes are for this town and these people.** A corner's residents are the singers of the
+  houses whose doorstep it is, and the streets are the ones that were laid out, apart from which
+  gates are open. A change of gate or stretch leaves every household and resident as they were, and
+  a new night leaves the town, the gates and the stretch.
 - **The routes don't depend on the order of the viewer's changes,** but only on the streets, the
   residents and the stretch that those lead to.
 - **The figures are exact:** the street used, what it would be without merging, and a companion's
@@ -66,7 +58,8 @@ These are **proved** of the routes, for any streets, any residents and any stret
 
 Where the proofs stop:
 
-- They end at whole numbers. The town's geometry, the drawn singers and the page are only tested.
+- They end at whole numbers. The town's geometry, cutting its streets at the doorsteps, the drawn
+  singers and the page are only tested.
 - The search for merges makes proposals. `Routes`, which nothing else can write to, **checks each one
   as it runs,** and keeps it only if it obeys the rules. That check is proved, but not that the search
   finds any merge at all.
@@ -76,10 +69,12 @@ Where the proofs stop:
 These are **only tested:**
 
 - The search does well, though it needn't find the best tree. In eight towns, at four stretches, it
-  has to save the whole percentage that it does today, which is 14 to 20% of the street at a stretch
+  has to save the whole percentage that it does today, which is 16 to 21% of the street at a stretch
   of 25%. On small grids, no swap of one street for another is left that would help.
 - A town's streets don't cross, any one bridge reaches every corner, and no house stands in a street.
   Each street, and each path to a door, is as long as it's measured to be.
+- Each household's shortest way is the shortest to its door in the town as it's drawn, from either
+  end of its street.
 - A new night brings out other households.
 - **No drawn singer walks through a closed bar.** All 20,000 are followed home, in generated towns
   and after generated changes.
@@ -107,7 +102,7 @@ It's all in site/src.
 | | |
 |-|-|
 | rules/ | Streets, shortest ways, the head count, `Routes` and the journey to a door, in whole numbers, and the search for merges |
-| town/ | Lays out a town from a seed and chooses who is out. `Evening` has all that the viewer can change |
+| town/ | Lays out a town from a seed, cuts its streets at the doorsteps, and chooses who is out. `Evening` has all that the viewer can change |
 | procession/ | Turns routes into curves, lanes and departures, so that a singer's place follows from the clock |
 | scene/ | Draws it all from flat quads. Start with scene.stet |
 | the rest | The page: app.stet runs the frames, state.stet has the state, and the others are its controls |

@@ -64,16 +64,34 @@ test "lanterns fill the square round its fir, and stream along the routes" {
   expect far.size > 0 and not far.any(leg => is_bright(color_at(tab, leg.curve.point(0.5))))
 }
 
+// Any one place on a leg may be behind a roof or a snowflake, so this goes by most of five.
+fn is_leg_trodden(tab: BrowserTab, leg: Leg) -> Bool {
+  List
+      .filled_by(5, k => 0.5 + F32(k) / 10)
+      .count(t => is_trodden(color_at(tab, leg.curve.point(t))))
+    > 2
+}
+
+// Whether anybody walks any part of one of the town's streets.
+fn is_walked(street: Size, evening: Evening) -> Bool {
+  stops = evening.network.stops[street]
+  stops.any(stop => {
+    evening.routes.arriving[stop] > 0
+      and evening.routes.ways[stop]?.last is some(step)
+      and stops.has(step.from)
+  })
+}
+
 test "footprints are left on the streets that were walked, and on no others" {
   set_time_limit(8m)
   (tab, evening) = (open_town(), first_evening())
   wind_to(tab, 1000)
   look(tab)
   trunks = Procession.of(evening).legs.filter(leg => leg.singers > 3000 and leg.start < 80)
-  expect trunks.size > 0 and trunks.all(leg => is_trodden(color_at(tab, leg.curve.point(0.7))))
+  expect trunks.size > 0 and trunks.all(leg => is_leg_trodden(tab, leg))
 
   for index, street in evening.town.streets[..60] {
-    if [street.a, street.b].any(corner => evening.routes.street_into(corner) == index) { continue }
+    if is_walked(index, evening) { continue }
     expect not is_trodden(color_at(tab, evening.town.middle_of(street)))
   }
 }
@@ -90,9 +108,9 @@ test "the tree is thick at the square, and one person wide at a door" {
   (tab, legs) = (open_town(), Procession.of(first_evening()).legs)
   trunk = legs.max_by(leg => leg.singers.to_int_clamped()) else panic("there are no legs")
   twig = legs
-      .filter(leg => leg.width == 0 and leg.meters > 14 and leg.curve.heading(1).y < -0.5)
+      .filter(leg => leg.width == 0 and leg.meters > 6 and leg.curve.heading(1).y < -0.5)
       .min_by(leg => (leg.curve.to - trunk.curve.to).length().to_int_clamped())
-    else panic("no door is far from its corner")
+    else panic("no door is far from its street")
 
   wind_to(tab, 1000)
   camera = close_in(tab, trunk.curve.point(0.6))
@@ -208,7 +226,7 @@ test "the slider sets the stretch, and the figures follow it" {
     and tab.texts(css(".stretch b")) == figures_at(70)
 
   // Nobody happens to need all of that stretch.
-  expect tab.texts(css(".stretch b"))[2] == "64%"
+  expect tab.texts(css(".stretch b"))[2] == "69%"
   tab.type("Extra walking accepted", "0")
   expect tab.texts(css(".stretch b"))[2] == "0%"
 }
@@ -255,7 +273,7 @@ test "fresh snow covers the footprints, and the next night keeps the viewer's ch
   look(tab)
   trunks = Procession.of(first_evening()).legs.filter(leg => leg.singers > 3000 and leg.start == 0)
   expect trunks.size > 0 and trunks.all(leg => is_snow(color_at(tab, leg.curve.point(0.7))))
-  expect not trunks.any(leg => is_trodden(color_at(tab, leg.curve.point(0.7))))
+  expect not trunks.any(leg => is_leg_trodden(tab, leg))
 
   wait(9s)
   look(tab)
@@ -325,7 +343,8 @@ test "touching a house shows who lives there and their way home, and the camera 
   tab.pointer_down()
   tab.pointer_up()
   expect tab.is_visible("Lives with {evening.households[index] - 1} other singers")
-  ways = [evening.routes.ways[house.corner], evening.routes.shortest[house.corner]]
+  doorstep = evening.network.doorsteps[index]
+  ways = [evening.routes.ways[doorstep], evening.routes.shortest[doorstep]]
   expect ways[0] != ways[1]
   expect tab.texts(css(".companion dd"))
     == ways.map(way => "{(way?.meters else 0) + house.path_meters} m")

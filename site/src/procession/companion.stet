@@ -3,7 +3,6 @@ import random
 import shading { Vec2, vec2 }
 import ../rules/journey { Journey }
 import ../town/evening { Evening }
-import ../town/houses { House }
 import ./procession { Procession, Singer }
 
 const first_names: List<Text> = [
@@ -37,25 +36,33 @@ pub fn Companion.of(index: Size, evening: Evening, procession: Procession) -> Co
     housemates: evening.households[singer.house] - 1,
     journey: evening.journey_to(singer.house),
     route: trace_route(singer, procession),
-    shortest_route: trace_shortest(evening.houses[singer.house], evening),
+    shortest_route: trace_shortest(singer.house, evening),
   }
 }
 
 fn trace_route(singer: Singer, procession: Procession) -> List<Vec2> {
-  var points = List<Vec2>(), leg = procession.legs[singer.last_leg]
+  var points = List<Vec2>(), leg = procession.legs[singer.last_leg], until: F32 = 1
   loop {
-    for k in reverse 1..=8 { points.push(leg.point(F32(k) / 8, leg.lane_of(singer.rank))) }
+    for k in reverse 1..=8 {
+      points.push(leg.point(until * F32(k) / 8, leg.lane_of(singer.rank)))
+    }
+
     if leg.start == 0 { return points }
-    leg = procession.legs[leg.parent]
+    parent = procession.legs[leg.parent]
+    (leg, until) = (parent, parent.share_at(leg.start))
   }
 }
 
-fn trace_shortest(house: House, evening: Evening) -> List<Vec2> {
-  var points: List<Vec2> = [house.door()], corner = house.corner
-  loop {
-    points.push(evening.town.corners[corner])
-    corner = evening.routes.shortest[corner]?.last?.from else return points
+// Other people's doorsteps are left out, since the line doesn't bend there.
+fn trace_shortest(house: Size, evening: Evening) -> List<Vec2> {
+  var corner = evening.network.doorsteps[house]
+  var points: List<Vec2> = [evening.houses[house].door(), evening.network.corners[corner]]
+  while evening.routes.shortest[corner]?.last is some(step) {
+    corner = step.from
+    if evening.town.corners.get(corner) is some(at) { points.push(at) }
   }
+
+  points
 }
 
 // The singer who is nearest to a place, or whose house is, if either is within reach of it.

@@ -20,16 +20,18 @@ pub fn Curve.heading(self, t: F32) -> Vec2 {
   (@leaving - @from).mix(middle, t).mix(middle.mix(@to - @nearing, t), t).normalize_or_zero()
 }
 
-// A street of the route, or the path from a corner to a door. It begins `start` meters from the
-// square, as a strip of its parent that's `start_width` wide, and is walked by the singers whose
-// ranks begin at `first_rank`. A leg that leaves the square has no parent, and a `start` of 0.
-// Widths are measured between the outermost lanes, so a single file's is 0.
+// A street of the route, as far as anyone walks it, or the path from a street to a door. It begins
+// `start` meters from the square, which is partway along its parent if it's a path. There it's a
+// strip of the parent that's `start_width` wide, in a crowd that's `start_room` wide. It's walked
+// by the singers whose ranks begin at `first_rank`. A leg that leaves the square has no parent, and
+// a `start` of 0. Widths are measured between the outermost lanes, so a single file's is 0.
 pub data Leg {
   parent: u32,
   curve: Curve,
   start: F32,
   meters: F32,
   start_width: F32,
+  start_room: F32,
   width: F32,
   first_rank: F32,
   singers: F32,
@@ -37,7 +39,12 @@ pub data Leg {
 
 pub fn Leg.end(self) -> F32 { @start + @meters }
 
+// How far along the leg somebody is, from 0 to 1, when they're this many meters from the square.
+pub fn Leg.share_at(self, walked: F32) -> F32 { ((walked - @start) / @meters).clamp(0, 1) }
+
 pub fn Leg.width_at(self, t: F32) -> F32 { mix(@start_width, @width, smoothstep(0, 0.6, t)) }
+
+pub fn Leg.room_at(self, t: F32) -> F32 { mix(@start_room, @width, smoothstep(0, 0.6, t)) }
 
 // `lane` runs from -0.5 to 0.5 across the leg, and `t` from 0 to 1 along it.
 pub fn Leg.point(self, t: F32, lane: F32) -> Vec2 {
@@ -51,8 +58,20 @@ pub data Legs { all: List<Leg> = [], to_door: List<u32?> }
 
 type Goal = corner(Size) | door(Size)
 
-// A way on from a corner. The longer its curve's `handle` is, the further that swings out.
-data Turning { goal: Goal, to: Vec2, meters: F32, singers: F32, width: F32, handle: F32 }
+// A house that's out, and how far its door is along a leg.
+data Door { house: Size, along: F32, is_on_left: Bool }
+
+// A way to turn off, with the doors that it passes. The longer its curve's `handle` is, the further
+// that swings out.
+data Turning {
+  goal: Goal,
+  to: Vec2,
+  meters: F32,
+  singers: F32,
+  width: F32,
+  handle: F32,
+  doors: List<Door> = [],
+}
 
 pub fn Legs.of(evening: Evening) -> Legs {
   var legs = Legs { to_door: List.filled(evening.houses.size, none) }
@@ -70,59 +89,90 @@ pub fn Legs.of(evening: Evening) -> Legs {
       start: 0,
       meters: turning.meters,
       start_width: turning.width,
+      start_room: turning.width,
       width: turning.width,
       first_rank: 0,
       singers: turning.singers,
     }
 
-    legs.add(leg, turning.goal, turnings, evening)
+    legs.add(leg, turning, turnings, evening)
   }
 
   legs
 }
 
 fn turnings_by_corner(evening: Evening) -> List<List<Turning>> {
-  (town, routes) = (evening.town, evening.routes)
-  var turnings = List.filled(town.corners.size, List<Turning>())
-  for corner, to in town.corners {
-    index = routes.street_into(corner) else continue
-    (street, singers) = (routes.streets[index], F32(routes.arriving[corner]))
-
-    // A crowd spreads out as it grows, but has to squeeze through an alley.
-    width = min(person_width * (singers.pow(1.0 / 3.0) - 1), town.half_width_of(index) * 1.6)
-    meters = F32(street.meters)
-    handle = if town.gate_on(index) is none { min(meters * 0.3, 7.5) } else { 4 }
-    turnings[street.other_end(corner)].push(Turning {
-      goal: :corner(corner),
-      to,
-      meters,
-      handle,
-      singers,
-      width,
-    })
+  network = evening.network
+  var houses_out = List.filled(network.corners.size, List<Size>())
+  for house, doorstep in network.doorsteps {
+    if evening.households[house] > 0 { houses_out[doorstep].push(house) }
   }
 
-  for index, house in evening.houses {
-    singers = F32(evening.households[index])
-    if singers == 0 { continue }
-    meters = F32(house.path_meters)
-    turnings[house.corner].push(Turning {
-      goal: :door(index),
-      to: house.door(),
-      meters,
-      singers,
-      width: 0,
-      handle: meters * 0.3,
-    })
+  var turnings = List.filled(network.corners.size, List<Turning>())
+  for street, stops in network.stops {
+    for way in [stops, stops.reversed()] {
+      if turning_into(street, way, houses_out, evening) is some(turning) {
+        turnings[way[0]].push(turning)
+      }
+    }
   }
 
   turnings
 }
 
+// Follows the routes into one of the town's streets, past its `stops`, for as far as they go.
+fn turning_into(
+  street: Size,
+  stops: [Size],
+  houses_out: [List<Size>],
+  evening: Evening,
+) -> Turning? {
+  (town, routes, corners) = (evening.town, evening.routes, evening.network.corners)
+  var last = stops[0], meters: F32 = 0, doors = List<Door>()
+  for stop in stops[1..] {
+    piece = routes.streets[routes.street_into(stop) else break]
+    if not piece.joins(last, stop) { break }
+    meters += F32(piece.meters)
+    for house in houses_out[stop] {
+      is_on_left =
+        (corners[stop] - corners[last]).perpendicular().dot(evening.houses[house].facing) > 0
+      doors.push(Door { house, along: meters, is_on_left })
+    }
+
+    last = stop
+  }
+
+  if last == stops[0] { return none }
+
+  // A crowd spreads out as it grows, but has to squeeze through an alley.
+  spread = person_width * (F32(routes.arriving[last]).pow(1.0 / 3.0) - 1)
+  Turning {
+    goal: :corner(last),
+    to: corners[last],
+    meters,
+    singers: F32(routes.arriving[stops[1]]),
+    width: min(spread, town.half_width_of(street) * 1.6),
+    handle: min(meters * 0.3, if town.gate_on(street) is none { 7.5 } else { 4 }),
+    doors,
+  }
+}
+
+fn Door.turning(self, evening: Evening) -> Turning {
+  house = evening.houses[@house]
+  Turning {
+    goal: :door(@house),
+    to: house.door(),
+    meters: F32(house.path_meters),
+    singers: F32(evening.households[@house]),
+    width: 0,
+    handle: F32(house.path_meters) * 0.3,
+  }
+}
+
 // Adds a leg, with all that branches from it. Its curve is finished here, by aiming its end.
-fn Legs.add(edit self, leg: Leg, goal: Goal, turnings: [List<Turning>], evening: Evening) {
+fn Legs.add(edit self, leg: Leg, taken: Turning, turnings: [List<Turning>], evening: Evening) {
   index = u32(@all.size)
-  match goal {
+  match taken.goal {
     :door(house) => {
       @to_door[house] = index
       @all.push(leg.aimed(-evening.houses[house].facing))
@@ -130,9 +180,24 @@ fn Legs.add(edit self, leg: Leg, goal: Goal, turnings: [List<Turning>], evening:
     :corner(corner) => {
       heading = heading_past(leg, turnings[corner])
       @all.push(leg.aimed(heading))
-      var rank = leg.first_rank
+
+      // Those who reach their doors first have the outermost lanes.
+      var branches = List<(F32, Turning)>()
+      for door in taken.doors {
+        if door.is_on_left { branches.push((door.along, door.turning(evening))) }
+      }
+
       for turning in from_left_to_right(turnings[corner], leg.curve.to, heading) {
-        @add(@all[index].branch(index, turning, rank), turning.goal, turnings, evening)
+        branches.push((leg.meters, turning))
+      }
+
+      for door in reverse taken.doors {
+        if not door.is_on_left { branches.push((door.along, door.turning(evening))) }
+      }
+
+      var rank = leg.first_rank
+      for (along, turning) in branches {
+        @add(@all[index].branch(index, along, turning, rank), turning, turnings, evening)
         rank += turning.singers
       }
     }
@@ -163,15 +228,17 @@ fn from_left_to_right(turnings: [Turning], corner: Vec2, heading: Vec2) -> List<
 }
 
 // A branch starts in its own singers' lanes, and heading the same way, so they never have to jump.
-fn Leg.branch(self, parent: u32, turning: Turning, first_rank: F32) -> Leg {
-  from = @point(1, @lane_of(first_rank + turning.singers / 2))
-  leaving = from + @curve.heading(1) * turning.handle
+fn Leg.branch(self, parent: u32, along: F32, turning: Turning, first_rank: F32) -> Leg {
+  t = along / @meters
+  from = @point(t, @lane_of(first_rank + turning.singers / 2))
+  leaving = from + @curve.heading(t) * turning.handle
   Leg {
     parent,
     curve: Curve { from, leaving, nearing: turning.to, to: turning.to },
-    start: @end(),
+    start: @start + along,
     meters: turning.meters,
-    start_width: @width * turning.singers / @singers,
+    start_width: @width_at(t) * turning.singers / @singers,
+    start_room: @room_at(t),
     width: turning.width,
     first_rank,
     singers: turning.singers,

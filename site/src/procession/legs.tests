@@ -1,6 +1,6 @@
 import ../town/evening { Changes, evening_after }
 
-test "at the end of every street, its singers are shared out among the legs that leave it" {
+test "along every street, its singers are shared out among the legs that leave it" {
   evening = Evening(each(0..3), each(0, 60))
   legs = Legs.of(evening)
   var leaving = List.filled(legs.all.size, F32(0))
@@ -20,7 +20,7 @@ test "a house's last leg ends at its door, as far along as the routes say" {
     expect (legs.to_door[index] is none) == (evening.households[index] == 0)
     leg = legs.all[legs.to_door[index] else continue]
     expect leg.curve.to == house.door() and leg.width == 0
-    expect leg.start == F32(evening.routes.ways[house.corner]?.meters else 0)
+    expect leg.start == F32(evening.routes.ways[evening.network.doorsteps[index]]?.meters else 0)
   }
 }
 
@@ -37,29 +37,51 @@ test "a house's legs are the streets of its route, each with that street's lengt
     expect leg.end() == F32(evening.journey_to(index).meters)
     expect leg.singers == F32(evening.households[index])
 
-    var corner = house.corner
-    while routes.ways[corner]?.last is some(step) {
-      expect leg.start == legs.all[leg.parent].end()
-      leg = legs.all[leg.parent]
-      expect leg.curve.to == evening.town.corners[corner]
-      expect leg.meters == F32(routes.streets[step.street].meters)
-      expect leg.singers == F32(routes.arriving[corner])
+    // A leg takes in every piece of a street, up to one that starts at one of the town's corners.
+    var corner = evening.network.doorsteps[index]
+    leg = legs.all[leg.parent]
+    while routes.ways[corner] is some(way) and way.last is some(step) {
+      expect leg.start < F32(way.meters) <= leg.end()
+      if evening.town.corners.get(corner) is some(at) {
+        expect leg.curve.to == at and leg.end() == F32(way.meters)
+      }
+
+      if step.from < evening.town.corners.size {
+        expect leg.start == F32(way.meters - routes.streets[step.street].meters)
+        expect leg.singers == F32(routes.arriving[corner])
+        leg = legs.all[leg.parent]
+      }
+
       corner = step.from
     }
-
-    expect leg.start == 0
   }
 
-  // There are no other legs, which would leave footprints where nobody went.
-  expect legs.all.size
-    == routes.arriving[1..].count(singers => singers > 0)
-      + evening.households.count(singers => singers > 0)
+  // The legs go nowhere else, which would leave footprints where nobody went.
+  paths = legs.to_door.filter_map(index => legs.all[try index].meters)
+  expect legs.all.sum(leg => leg.meters) == F32(routes.meters_used()) + paths.sum()
+}
+
+test "people turn off in front of their door, from the side of the crowd that it's on" {
+  evening = Evening(each(0..3), 25)
+  legs = Legs.of(evening)
+  for index, house in evening.houses {
+    path = legs.all[legs.to_door[index] else continue]
+    street = legs.all[path.parent]
+    expect (path.curve.from - house.door()).cross(house.facing).abs() < 6
+
+    // Those who go on farther are all on the side that's away from the door.
+    across = (street.curve.to - street.curve.from).perpendicular()
+    for other in legs.all.filter(leg => leg.parent == path.parent and leg.start > path.start) {
+      expect (other.first_rank - path.first_rank) * across.dot(house.facing) > 0
+    }
+  }
 }
 
 test "a lane runs on from one leg to the next without a jump" {
   legs = Legs.of(Evening(1, 25)).all
   for leg in legs.filter(leg => leg.start > 0) {
     (parent, rank) = (legs[leg.parent], leg.first_rank + 0.5)
-    expect (leg.point(0, leg.lane_of(rank)) - parent.point(1, parent.lane_of(rank))).length() < 0.01
+    before = parent.point(parent.share_at(leg.start), parent.lane_of(rank))
+    expect (leg.point(0, leg.lane_of(rank)) - before).length() < 0.01
   }
 }

@@ -30,12 +30,15 @@ fn Span.with(self, other: Span) -> Span {
   Span { first: min(@first, other.first), last: max(@last, other.last) }
 }
 
-// `departures` says when the singers on each leg set out, and `homecomings` when each house's are
-// back. Everyone is home at `end`.
+// A part of a leg that nobody leaves before its end, and when the singers who walk it set out.
+// `from` and `to` are in meters from the square.
+pub data Section { leg: Size, from: F32, to: F32, departures: Span }
+
+// `homecomings` says when each house's singers are back. Everyone is home at `end`.
 pub type Procession {
   pub readonly legs: List<Leg>,
   pub readonly singers: List<Singer>,
-  pub readonly departures: List<Span>,
+  pub readonly sections: List<Section>,
   pub readonly homecomings: List<Span>,
   pub readonly end: F32,
 }
@@ -48,7 +51,7 @@ pub fn Procession.of(evening: Evening) -> Procession {
     last_leg = legs.to_door[index] else continue
     leg = legs.all[last_leg]
     for place in 0..evening.households[index] {
-      departure = slots[house.corner] + random(singers.size * 3) * straggle_meters
+      departure = slots[house.nearer_corner] + random(singers.size * 3) * straggle_meters
       arrival = departure + leg.end()
       departures[last_leg] = departures[last_leg].with(Span { first: departure, last: departure })
       homecomings[index] = homecomings[index].with(Span { first: arrival, last: arrival })
@@ -64,15 +67,30 @@ pub fn Procession.of(evening: Evening) -> Procession {
     }
   }
 
-  for index, leg in reverse legs.all {
-    if leg.start > 0 {
-      departures[leg.parent] = departures[leg.parent].with(departures[index])
-    }
-  }
-
   var end: F32 = 0
   for span in homecomings { end = max(end, span.last) }
-  Procession { legs: legs.all, singers, departures, homecomings, end }
+  sections = sections_of(legs.all, departures)
+  Procession { legs: legs.all, singers, sections, homecomings, end }
+}
+
+// Works back from the doors, where `departures` says when each last leg's singers set out.
+fn sections_of(legs: [Leg], departures: [Span]) -> List<Section> {
+  var sections = List<Section>(), branches = List.filled(legs.size, List<(F32, Span)>())
+  for index, leg in reverse legs {
+    var to = leg.end(), passing = departures[index]
+    for (from, leaving) in branches[index].sorted_by(((start, _)) => -start.to_int_clamped()) {
+      if from < to {
+        sections.push(Section { leg: index, from, to, departures: passing })
+      }
+
+      (to, passing) = (from, passing.with(leaving))
+    }
+
+    sections.push(Section { leg: index, from: leg.start, to, departures: passing })
+    if leg.start > 0 { branches[leg.parent].push((leg.start, passing)) }
+  }
+
+  sections
 }
 
 // Neighbors leave together, and those with far to go tend to leave first. This doesn't depend on
@@ -82,10 +100,13 @@ fn departure_slots(evening: Evening) -> List<F32> {
   order = List
     .filled_by(corners.size, corner => corner)
     .sorted_by(corner => (random(corner) * 1100 - corners[corner].length()).to_int_clamped())
+  var neighbors = List.filled(corners.size, 0)
+  for index, house in evening.houses { neighbors[house.nearer_corner] += evening.households[index] }
+
   var slots = List.filled(corners.size, F32(0)), ahead = 0
   for corner in order {
     slots[corner] = (column_meters - straggle_meters) * F32(ahead) / F32(singer_count)
-    ahead += evening.routes.residents[corner]
+    ahead += neighbors[corner]
   }
 
   slots
@@ -128,8 +149,8 @@ pub fn Singer.place(self, legs: [Leg], clock: F32) -> Vec2 {
   (leg, walked) = (@leg_at(legs, clock), clock - @departure)
 
   // People wander from their lanes, and the more so where there's more room.
-  t = ((walked - leg.start) / leg.meters).clamp(0, 1)
-  room = mix(legs[leg.parent].width, leg.width, smoothstep(0, 0.6, t))
+  t = leg.share_at(walked)
+  room = leg.room_at(t)
   wander = leg.curve.heading(t).perpendicular() * (sin(@whim * 900 + walked * 0.07) * room * 0.14)
   in_lane = leg.point(t, leg.lane_of(@rank)) + wander
   if leg.start > 0 { return in_lane }

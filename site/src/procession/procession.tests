@@ -1,5 +1,4 @@
 import ../town/evening { Changes, evening_after }
-import ../town/houses { House }
 import ../town/land { distance_to_line, river_half_width }
 import ../town/town { crowd_reach }
 
@@ -64,9 +63,9 @@ test "nobody leaps across the square, or takes the long way round it" {
 }
 
 // The straight line that a house's measured route is on, for each of its meters.
-fn lines_home(house: House, evening: Evening) -> List<(Vec2, Vec2)> {
-  (corners, routes) = (evening.town.corners, evening.routes)
-  var corner = house.corner
+fn lines_home(index: Size, evening: Evening) -> List<(Vec2, Vec2)> {
+  (corners, routes, house) = (evening.network.corners, evening.routes, evening.houses[index])
+  var corner = evening.network.doorsteps[index]
   var lines = List.filled(house.path_meters, (corners[corner], house.door()))
   while routes.ways[corner]?.last is some(step) {
     lines.grow_by(routes.streets[step.street].meters, (corners[step.from], corners[corner]))
@@ -79,15 +78,15 @@ fn lines_home(house: House, evening: Evening) -> List<(Vec2, Vec2)> {
 // What a singer's lane adds to their walk. On the outside of a bend, that's the lane's distance
 // from the middle of the crowd times the angle turned, and on the inside it saves as much.
 fn meters_added_by_lane(singer: Singer, legs: [Leg]) -> F32 {
-  var leg = legs[singer.last_leg], added: F32 = 0
+  var leg = legs[singer.last_leg], added: F32 = 0, until: F32 = 1
   while leg.start > 0 {
     for k in 0..20 {
-      (from, to) = (F32(k) / 20, F32(k + 1) / 20)
+      (from, to) = (until * F32(k) / 20, until * F32(k + 1) / 20)
       turned = leg.curve.heading(from).cross(leg.curve.heading(to))
       added -= leg.lane_of(singer.rank) * leg.width_at((from + to) / 2) * turned
     }
 
-    leg = legs[leg.parent]
+    (leg, until) = (legs[leg.parent], legs[leg.parent].share_at(leg.start))
   }
 
   added
@@ -97,7 +96,7 @@ fn expect_singers_on_their_routes(evening: Evening) {
   procession = Procession.of(evening)
   for k in 0..singer_count by 37 {
     singer = procession.singers[k]
-    lines = lines_home(evening.houses[singer.house], evening)
+    lines = lines_home(singer.house, evening)
     measured = F32(evening.journey_to(singer.house).meters)
     expect (singer.arrival - singer.departure - measured).abs() < 0.01
 
@@ -141,13 +140,41 @@ test "a singer's company is everyone else who takes the street that they're in" 
     expect singer.stage(procession.legs, singer.arrival) == :home
     expect singer.stage(procession.legs, singer.arrival - 1) == :nearly_home
 
-    var corner = evening.houses[singer.house].corner
+    var corner = evening.network.doorsteps[singer.house]
     while routes.ways[corner] is some(way) and way.last is some(step) {
-      stage = singer.stage(procession.legs, singer.departure + F32(way.meters) - 1)
-      expect stage
-        == if step.from == 0 { :in_square } else { :walking(routes.arriving[corner] - 1) }
+      if step.from < evening.town.corners.size {
+        stage = singer.stage(procession.legs, singer.departure + F32(way.meters) - 1)
+        expect stage
+          == if step.from == 0 { :in_square } else { :walking(routes.arriving[corner] - 1) }
+      }
+
       corner = step.from
     }
+  }
+}
+
+test "the sections cover the legs, and each knows when the singers who pass along it set out" {
+  procession = Procession.of(Evening(1, 25))
+  legs = procession.legs
+  expect procession.sections.sum(section => section.to - section.from)
+    == legs.sum(leg => leg.meters)
+
+  // For each leg, how far from the square each of its singers leaves it, and when they set out.
+  var leaving = List.filled(legs.size, List<(F32, F32)>())
+  for singer in procession.singers {
+    var index = singer.last_leg, until = legs[singer.last_leg].end()
+    while until > 0 {
+      leaving[index].push((until, singer.departure))
+      (index, until) = (legs[index].parent, legs[index].start)
+    }
+  }
+
+  for section in procession.sections {
+    passing = leaving[section.leg].filter(((until, _)) => until > section.from)
+    departures = passing.map(((_, departure)) => departure)
+    expect passing.all(((until, _)) => until >= section.to > section.from)
+    expect departures.min() == section.departures.first
+    expect departures.max() == section.departures.last
   }
 }
 

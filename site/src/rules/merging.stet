@@ -4,7 +4,7 @@ import ./routes { Routes, Stretch, is_someone_cut_off }
 import ./streets { Street, are_within, square }
 
 pub const stretch_step = 5
-const most_streets_in_link = 5
+const most_junctions_in_link = 4
 
 // The routes for a town, or none if somebody has no way home.
 pub fn plan(streets: [Street], residents: [Size], stretch: Stretch) -> Routes? {
@@ -97,7 +97,7 @@ fn merge_where_possible(edit routes: Routes, exits: [List<Size>]) -> Bool {
     if routes.arriving[corner] == 0 { continue }
     merges = links_from(corner, routes, exits).filter_map(link => tree.best_merge(link))
     best = merges.max_by(merge => merge.saving) else continue
-    if routes.try_merge(best.streets(routes)) {
+    if routes.try_merge(best.streets(routes, exits)) {
       tree = Tree.of(routes)
       has_merged = true
     }
@@ -106,8 +106,9 @@ fn merge_where_possible(edit routes: Routes, exits: [List<Size>]) -> Bool {
   has_merged
 }
 
-// A way between two corners of the procession, by streets that nobody walks yet.
-data Link { start: Size, end: Size, streets: List<Size> = [], meters: Int = 0 }
+// A way between two corners of the procession, by streets that nobody walks yet. `junctions` counts
+// the corners on it where there's a choice of ways.
+data Link { start: Size, end: Size, streets: List<Size> = [], meters: Int = 0, junctions: Int = 0 }
 
 fn links_from(start: Size, routes: Routes, exits: [List<Size>]) -> List<Link> {
   var links = List<Link>(), unfinished: List<Link> = [Link { start, end: start }]
@@ -115,16 +116,18 @@ fn links_from(start: Size, routes: Routes, exits: [List<Size>]) -> List<Link> {
     for index in exits[link.end] {
       if link.streets.has(index) or is_walked(index, routes) { continue }
       street = routes.streets[index]
+      end = street.other_end(link.end)
       longer = Link {
         start,
-        end: street.other_end(link.end),
+        end,
         streets: link.streets + [index],
         meters: link.meters + street.meters,
+        junctions: link.junctions + (if exits[end].size > 2 { 1 } else { 0 }),
       }
 
-      if routes.arriving[longer.end] > 0 {
+      if routes.arriving[end] > 0 {
         links.push(longer)
-      } else if longer.streets.size < most_streets_in_link {
+      } else if longer.junctions <= most_junctions_in_link {
         unfinished.push(longer)
       }
     }
@@ -141,10 +144,22 @@ fn is_walked(index: Size, routes: Routes) -> Bool {
 // The procession takes the link, and gives up the street that leads into the corner `cut`.
 data Merge { link: Link, cut: Size, saving: Int }
 
-fn Merge.streets(self, routes: Routes) -> List<Size> {
-  var streets = @link.streets.reversed()
+// They're listed outward from the square, so that their ways are found in a single pass.
+fn Merge.streets(self, routes: Routes, exits: [List<Size>]) -> List<Size> {
+  var is_unlisted = List.filled(routes.streets.size, false)
+  for index in @link.streets { is_unlisted[index] = true }
   for corner in 0..routes.ways.size {
-    if corner != @cut and routes.street_into(corner) is some(index) { streets.push(index) }
+    if corner != @cut and routes.street_into(corner) is some(index) { is_unlisted[index] = true }
+  }
+
+  var streets = List<Size>(), reached: List<Size> = [square]
+  while reached.pop() is some(corner) {
+    for index in exits[corner] {
+      if replace(edit is_unlisted[index], false) {
+        streets.push(index)
+        reached.push(routes.streets[index].other_end(corner))
+      }
+    }
   }
 
   streets

@@ -28,11 +28,14 @@ pub type Trail { pieces: gpu.Buffer<Piece> }
 
 pub fn Trail.new(procession: Procession) -> Trail {
   var pieces = List<Piece>()
-  for index, leg in procession.legs {
-    count = (leg.meters / 3).to_int_clamped(6, 14)
+  for section in procession.sections {
+    leg = procession.legs[section.leg]
+    (from, to) = (leg.share_at(section.from), leg.share_at(section.to))
+    count = ((to - from) * (leg.meters / 3).clamp(6, 14)).ceil().to_int_clamped(1, 14)
+    share = (to - from) / F32(count)
     for k in 0..count {
       pieces.push(
-        piece_of(leg, F32(k) / F32(count), F32(k + 1) / F32(count), procession.departures[index])
+        piece_of(leg, from + share * F32(k), from + share * F32(k + 1), section.departures)
       )
     }
   }

@@ -21,7 +21,7 @@ pub fn choose_households(town: Town, houses: [House], edit rng: Rng) -> List<Siz
   for house in houses {
     closeness = smoothstep(1.02, 0.6, town.land.remoteness(house.at))
     room = 40 + F32(house.storeys) * closeness * between(edit rng, 200, 600)
-    weights.push(if is_out[house.corner] { room.to_int_clamped(1, 10_000) } else { 0 })
+    weights.push(if is_out[house.nearer_corner] { room.to_int_clamped(1, 10_000) } else { 0 })
   }
 
   if weights.sum() == 0 { weights[0] = 1 }
@@ -58,24 +58,28 @@ fn share_out(weights: [Size]) -> List<Size> {
   shares
 }
 
-// Whether each corner's residents are the singers of the houses that are reached from it.
-pub spec fn are_housed(residents: [Size], households: [Size], houses: [House]) -> Bool {
-  households.size == houses.size
-    and (every house in houses { house.corner < residents.size })
+// Whether each corner's residents are the singers of the houses whose doorstep it is.
+pub spec fn are_housed(residents: [Size], households: [Size], doorsteps: [Size]) -> Bool {
+  households.size == doorsteps.size
+    and (every doorstep in doorsteps { doorstep < residents.size })
     and every corner, singers in residents {
-      singers == range_list(0, houses.size)
-        .sum(index => if houses[index].corner == corner { households[index] } else { 0 })
+      singers == range_list(0, doorsteps.size)
+        .sum(index => if doorsteps[index] == corner { households[index] } else { 0 })
     }
 }
 
 // How many singers live at each corner.
-pub fn residents_by_corner(households: [Size], houses: [House], corner_count: Size) -> List<Size> {
-  require households.size == houses.size
+pub fn residents_by_corner(
+  households: [Size],
+  doorsteps: [Size],
+  corner_count: Size,
+) -> List<Size> {
+  require households.size == doorsteps.size
   claim result.size == corner_count, result.sum() == households.sum()
-  claim are_housed(result, households, houses)
+  claim are_housed(result, households, doorsteps)
 
   var residents: List<Size> = List.filled(corner_count, 0)
-  for index, singers in households { residents[houses[index].corner] += singers }
+  for index, singers in households { residents[doorsteps[index]] += singers }
 
   residents
 }

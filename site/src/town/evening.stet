@@ -4,6 +4,7 @@ import ./crowd { are_housed, choose_households, residents_by_corner, singer_coun
 import ./houses { House, build_houses }
 import ../rules/journey { Journey }
 import ../rules/merging { built_up, more_stretch_never_uses_more_street, plan, stretch_step }
+import ./network { Network }
 import ./plots { Plots }
 import ../rules/routes { Routes, Stretch, is_someone_cut_off }
 import ../rules/streets { Street, square }
@@ -15,6 +16,7 @@ pub type Evening {
   pub readonly town: Town,
   pub readonly houses: List<House>,
   pub readonly plots: Plots,
+  pub readonly network: Network,
   pub readonly households: List<Size>,
   pub readonly routes: Routes,
   rng: Rng,
@@ -23,45 +25,45 @@ pub type Evening {
   claim @routes.arriving[square] == singer_count
   claim @routes.residents.sum() == singer_count, @households.sum() == singer_count
   // The routes are for the people in these houses, and along this town's streets.
-  claim @routes.residents.size == @town.corners.size
-  claim are_housed(@routes.residents, @households, @houses)
-  claim differ_only_at_gates(@routes.streets, @town)
+  claim @routes.residents.size == @network.corners.size, @households.size == @houses.size
+  claim are_housed(@routes.residents, @households, @network.doorsteps)
+  claim differ_only_at_gates(@routes.streets, @network.streets, @town.gates)
   // They're what they would have been had the town been this way from the start.
   claim identical(some(@routes), built_up(@routes.streets, @routes.residents, @routes.stretch))
 
-// Whether these are the town's streets, apart from which of its gates are open.
-spec fn differ_only_at_gates(streets: [Street], town: Town) -> Bool {
-  streets.size == town.streets.size and every index, street in streets {
-    street == Street { ..town.streets[index], is_open: street.is_open }
-      and (street == town.streets[index] or town.gates.any(gate => gate.street == index))
+// Whether these are the streets that were `built`, apart from which gates are open.
+spec fn differ_only_at_gates(streets: [Street], built: [Street], gates: [Gate]) -> Bool {
+  streets.size == built.size and every index, street in streets {
+    street == Street { ..built[index], is_open: street.is_open }
+      and (street == built[index] or gates.any(gate => gate.street == index))
   }
 }
 
 pub fn Evening.new(seed: Int, stretch: Stretch) -> Evening {
-  claim result.routes.stretch == stretch, result.routes.streets == result.town.streets
+  claim result.routes.stretch == stretch, result.routes.streets == result.network.streets
 
   var rng = random.new(seed)
   loop {
     town = Town(edit rng)
     var plots = Plots(town)
     houses = build_houses(town, edit plots, edit rng)
+    network = Network.of(town, houses)
     households = choose_households(town, houses, edit rng)
-    residents = residents_by_corner(households, houses, town.corners.size)
+    residents = residents_by_corner(households, network.doorsteps, network.corners.size)
 
     // Should a town ever come out in pieces, the next one will do.
-    routes = plan(town.streets, residents, stretch) else continue
-    return Evening { town, houses, plots, households, routes, rng }
+    routes = plan(network.streets, residents, stretch) else continue
+    return Evening { town, houses, plots, network, households, routes, rng }
   }
 }
 
 // How far a household walks, from the middle of the square to its door.
 pub fn Evening.journey_to(self, index: Size) -> Journey {
   require index < @houses.size and @households[index] > 0
-  claim result == Journey.of(@routes, @houses[index].corner, @houses[index].path_meters)
+  claim result == Journey.of(@routes, @network.doorsteps[index], @houses[index].path_meters)
   claim result.is_within(@routes.stretch)
 
-  house = @houses[index]
-  Journey.of(@routes, house.corner, house.path_meters)
+  Journey.of(@routes, @network.doorsteps[index], @houses[index].path_meters)
 }
 
 // The most that anyone walks beyond their shortest way, as a percentage that's rounded up.
@@ -142,7 +144,7 @@ pub fn Evening.invite_new_singers(edit self) {
   claim identical(self, Evening { ..old self, households: @households, routes: @routes, rng: @rng })
 
   households = choose_households(@town, @houses, edit @rng)
-  residents = residents_by_corner(households, @houses, @town.corners.size)
+  residents = residents_by_corner(households, @network.doorsteps, @network.corners.size)
   @routes = plan(@routes.streets, residents, @routes.stretch) else return
   @households = households
 }

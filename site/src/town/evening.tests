@@ -93,12 +93,13 @@ pub fn plain_figures(evening: Evening) -> Figures {
   var used = Set<Size>(), unmerged = Set<Size>(), longest_detour = 0
   for index, house in evening.houses {
     if evening.households[index] == 0 { continue }
-    route = streets_to(house.corner, routes.ways)
+    doorstep = evening.network.doorsteps[index]
+    route = streets_to(doorstep, routes.ways)
     for street in route { used.add(street) }
-    for street in streets_to(house.corner, routes.shortest) { unmerged.add(street) }
+    for street in streets_to(doorstep, routes.shortest) { unmerged.add(street) }
 
     walked = route.sum(street => routes.streets[street].meters) + house.path_meters
-    least = (paths.cost(house.corner) else panic("somebody is cut off")) + house.path_meters
+    least = (paths.cost(doorstep) else panic("somebody is cut off")) + house.path_meters
     while walked * 100 > least * (100 + longest_detour) { longest_detour += 1 }
   }
 
@@ -129,10 +130,10 @@ test "the figures agree with following each household home" (seed: u32, changes:
 // The percentage of street that the search saves in towns 0 to 7, rounded down. A search that does
 // better should raise these.
 const savings_by_stretch: [(Stretch, [Int; 8]); 4] = [
-  (5, [5, 6, 5, 6, 7, 8, 9, 5]),
-  (25, [15, 16, 14, 15, 17, 20, 15, 15]),
-  (50, [19, 18, 16, 19, 21, 24, 19, 19]),
-  (100, [20, 20, 19, 21, 22, 25, 22, 21]),
+  (5, [6, 10, 7, 9, 8, 8, 8, 8]),
+  (25, [16, 21, 17, 18, 21, 21, 18, 19]),
+  (50, [20, 25, 21, 24, 25, 24, 22, 24]),
+  (100, [22, 27, 23, 25, 27, 26, 24, 25]),
 ]
 
 test "a modest detour saves a good deal of street, and no less than it has before" {
@@ -181,12 +182,15 @@ test "most alleys are taken once they're opened" {
   expect alleys.count(alley => evening.singers_through(alley) > 0) > 6
 }
 
-test "another night brings out other households, who are routed to their own corners" {
+test "another night brings out other households, who are routed to their own doorsteps" {
   var evening = Evening(1, 25)
   before = copy evening.households
   evening.invite_new_singers()
   expect evening.households != before
-  var expected = List.filled(evening.town.corners.size, 0)
-  for index, house in evening.houses { expected[house.corner] += evening.households[index] }
+  var expected = List.filled(evening.network.corners.size, 0)
+  for index, doorstep in evening.network.doorsteps {
+    expected[doorstep] += evening.households[index]
+  }
+
   for corner, singers in evening.routes.residents { expect singers == expected[corner] }
 }

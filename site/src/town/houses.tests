@@ -41,11 +41,10 @@ test "no house stands in a street, or on another" {
   }
 }
 
-test "every door is within 33 m of its corner, as far as its path says, and faces it" {
+test "every door faces its street, just where its house says that it does" {
   (town, houses) = built_town(each(0..3))
   for house in houses {
-    to_corner = town.corners[house.corner] - house.door()
-    expect to_corner.length() < 33 and to_corner.dot(house.facing) > 0
-    expect (F32(house.path_meters) - to_corner.length()).abs() < 0.51
+    expect address_of(house, town)
+      == Address { street: house.street, along: house.along, path: house.path_meters }
   }
 }

@@ -1,0 +1,62 @@
+// The town's streets as the routes see them, cut into pieces at every doorstep. A doorstep is the
+// place in the middle of a street that's just in front of a door. To the rules it's one more
+// corner, so a way home can come in from either end of the street, and stops at the door.
+import shading { Vec2 }
+import ./houses { House }
+import ../rules/streets { Street }
+import ./town { Town }
+
+// The town's corners keep their numbers. A street's number goes to the piece that has its middle,
+// and so its gate. `stops` has the corners along each of the town's streets, from one end to the
+// other, and `doorsteps` has each house's corner.
+pub data Network {
+  corners: List<Vec2>,
+  streets: List<Street>,
+  stops: List<List<Size>> = [],
+  doorsteps: List<Size>,
+}
+
+pub fn Network.of(town: Town, houses: [House]) -> Network {
+  claim result.doorsteps.size == houses.size
+
+  var network = Network {
+    corners: town.corners,
+    streets: town.streets,
+    doorsteps: List.filled(houses.size, 0),
+  }
+
+  var addresses = List.filled(town.streets.size, List<(Int, Size)>())
+  for index, house in houses { addresses[house.street].push((house.along, index)) }
+  for index in 0..town.streets.size { network.cut(index, addresses[index].sorted()) }
+  network
+}
+
+// `addresses` says how far along the street each of its houses is, nearest first.
+fn Network.cut(edit self, index: Size, addresses: [(Int, Size)]) {
+  claim @doorsteps.size == old @doorsteps.size
+
+  street = copy @streets[index]
+  (from, heading) =
+    (@corners[street.a], (@corners[street.b] - @corners[street.a]).normalize_or_zero())
+  var stops: List<(Int, Size)> = [(0, street.a)]
+  for (along, house) in addresses {
+    // Houses that face each other share a doorstep.
+    if stops.last()?.0 != along {
+      stops.push((along, @corners.size))
+      @corners.push(from + heading * F32(along))
+    }
+
+    @doorsteps[house] = @corners.size - 1
+  }
+
+  stops.push((street.meters, street.b))
+  @stops.push(stops.map(((_, corner)) => corner))
+  for k in 1..stops.size {
+    ((start, a), (end, b)) = (stops[k - 1], stops[k])
+    if start * 2 < street.meters <= end * 2 {
+      @streets[index] = Street { a, b, meters: end - start, is_open: street.is_open }
+    } else {
+      @streets.push(Street { a, b, meters: end - start })
+    }
+  }
+}
