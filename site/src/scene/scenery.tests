@@ -1,0 +1,58 @@
+import ../procession/procession { Procession, Singer }
+import ../town/land { distance_to_line, river_half_width }
+import ../town/town { bridge_half_width }
+
+// The ground that the houses and the firs' trunks stand on, filed under each cell that it's near.
+fn obstacles_by_cell(evening: Evening) -> Map<(Int, Int), List<Quad>> {
+  var cells = Map<(Int, Int), List<Quad>>()
+  trunks = firs.plant(evening).map(fir => Quad.square(fir.foot, 0.3))
+  for obstacle in evening.houses.map(house => house.plot()) + trunks {
+    (column, row) = cell_of(obstacle.center)
+    for k in 0..9 {
+      cells.get_or_insert((column + k % 3 - 1, row + k / 3 - 1), []).push(obstacle)
+    }
+  }
+
+  cells
+}
+
+fn cell_of(at: Vec2) -> (Int, Int) {
+  ((at.x / 8).floor().to_int_clamped(), (at.y / 8).floor().to_int_clamped())
+}
+
+// Somebody who stands at a door is on its house's edge, and not inside it.
+fn is_inside(at: Vec2, obstacle: Quad) -> Bool {
+  [obstacle.across, obstacle.down].all(
+    half => (at - obstacle.center).dot(half).abs() / half.length() < half.length() - 0.01
+  )
+}
+
+fn is_on_water(at: Vec2, evening: Evening) -> Bool {
+  evening.town.land.south_of_river(at).abs() < river_half_width
+    and not evening.town.gates.any(gate => {
+      (a, b) = evening.town.ends_of(evening.town.streets[gate.street])
+      gate.kind == :bridge and distance_to_line(at, a, b) < bridge_half_width
+    })
+}
+
+// How many of the `chosen` singers ever set foot in a house, in a fir or on the river.
+fn trespassers(evening: Evening, chosen: fn(Singer, Procession) -> Bool) -> Int {
+  (procession, obstacles) = (Procession.of(evening), obstacles_by_cell(evening))
+  procession.singers.count(singer => {
+    if not chosen(singer, procession) { return false }
+    for meter in 0..evening.journey_to(singer.house).meters {
+      at = singer.place(procession.legs, singer.departure + F32(meter))
+      if is_on_water(at, evening) { return true }
+      if obstacles.get(cell_of(at)) is some(near) and near.any(one => is_inside(at, one)) {
+        return true
+      }
+    }
+
+    false
+  })
+}
+
+test "nobody in the first town walks through a house or off a bridge, when the crowd is thickest" {
+  set_time_limit(8m)
+  expect trespassers(Evening(2, 100), (_, _) => true) == 0
+}
