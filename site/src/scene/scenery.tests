@@ -1,4 +1,5 @@
 import ../procession/procession { Procession, Singer }
+import ../town/evening { Changes, evening_after }
 import ../town/land { distance_to_line, river_half_width }
 import ../town/town { bridge_half_width }
 
@@ -55,4 +56,18 @@ fn trespassers(evening: Evening, chosen: fn(Singer, Procession) -> Bool) -> Int 
 test "nobody in the first town walks through a house or off a bridge, when the crowd is thickest" {
   set_time_limit(8m)
   expect trespassers(Evening(2, 100), (_, _) => true) == 0
+}
+
+// A household walks side by side, so the edges of every crowd are the first or the last of one.
+fn is_at_edge_of_household(singer: Singer, procession: Procession) -> Bool {
+  path = procession.legs[singer.last_leg]
+  singer.rank < path.first_rank + 1 or singer.rank > path.first_rank + path.singers - 1
+}
+
+test "nobody walks through a house or a fir, or on the river, whatever the viewer does" (
+  seed: u32,
+  changes: Changes,
+) {
+  set_time_limit(8m)
+  expect trespassers(evening_after(seed, changes), is_at_edge_of_household) == 0
 }
