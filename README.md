@@ -28,7 +28,7 @@ the start.
 A walk is measured in whole meters: from the middle of the square, along the middle of the streets to
 the house's doorstep, and then straight in to its door. A doorstep is the place in the street that's
 just in front of a door, and the routes treat it as one more corner, so it can be reached from either
-end. The last path is the same on any route, and is 4 to 9 m long. It counts toward a singer's walk,
+end. The last path is the same on any route, and is 4 to 10 m long. It counts toward a singer's walk,
 but not toward the street used.
 
 A shut alley has one bar, in its middle, and its houses are reached from their own ends. A blocked
@@ -69,7 +69,7 @@ Where the proofs stop:
 These are **only tested:**
 
 - The search does well, though it needn't find the best tree. In eight towns, at four stretches, it
-  has to save the whole percentage that it does today, which is 16 to 21% of the street at a stretch
+  has to save the whole percentage that it does today, which is 16 to 23% of the street at a stretch
   of 25%. On small grids, no swap of one street for another is left that would help.
 - A town's streets don't cross, any one bridge reaches every corner, and no house stands in a street.
   Each street, and each path to a door, is as long as it's measured to be.
@@ -78,6 +78,8 @@ These are **only tested:**
 - A new night brings out other households.
 - **No drawn singer walks through a closed bar.** All 20,000 are followed home, in generated towns
   and after generated changes.
+- **No drawn singer walks through a house or a fir, or on the river.** The outermost singers of
+  every household are followed in the same way.
 - **The drawn singers follow the measured routes.** Each leg has its street's length and head count.
   In a sample of the singers, each keeps within 10 m of the middle of their street, moves without
   jumps, and crosses the river only by open bridges. All end at their own doors.
@@ -90,10 +92,9 @@ These are **only tested:**
   falling snow and a companion's door where they should be. Its lanterns follow a change of bridge,
   stretch or night, and the page shows the right figures.
 
-Nothing checks the forest, the smoke, the shadows, a lantern's flight between its two ends, whether
-a singer clips a house or a fir, or how the lines are drawn that show a companion's ways and preview
-new routes. The page has only been run on Chromium's software GPU, so its frame rate on a real one
-hasn't been measured.
+Nothing checks the forest, the smoke, the shadows, a lantern's flight between its two ends, or how
+the lines are drawn that show a companion's ways and preview new routes. The page has only been run
+on Chromium's software GPU, so its frame rate on a real one hasn't been measured.
 
 ## The code
 

@@ -97,10 +97,16 @@ test "footprints are left on the streets that were walked, and on no others" {
 }
 
 // How many meters of trodden snow a line across the middle of a leg meets, within `reach` of it.
+// One line can slip between a single file's footprints, so this takes the most of three.
 fn trail_width(tab: BrowserTab, leg: Leg, reach: Int, camera: Camera) -> F32 {
-  (middle, across) = (leg.curve.point(0.6), leg.curve.heading(0.6).perpendicular())
-  places = List.filled_by(reach * 8, k => middle + across * (F32(k) / 4 - F32(reach)))
-  F32(places.count(at => color_at(tab, at, camera).g > 120)) / 4
+  var widest: F32 = 0
+  for t in [F32(0.6), 0.65, 0.7] {
+    (middle, across) = (leg.curve.point(t), leg.curve.heading(t).perpendicular())
+    places = List.filled_by(reach * 8, k => middle + across * (F32(k) / 4 - F32(reach)))
+    widest = max(widest, F32(places.count(at => color_at(tab, at, camera).g > 120)) / 4)
+  }
+
+  widest
 }
 
 test "the tree is thick at the square, and one person wide at a door" {
@@ -226,7 +232,7 @@ test "the slider sets the stretch, and the figures follow it" {
     and tab.texts(css(".stretch b")) == figures_at(70)
 
   // Nobody happens to need all of that stretch.
-  expect tab.texts(css(".stretch b"))[2] == "69%"
+  expect tab.texts(css(".stretch b"))[2] == "57%"
   tab.type("Extra walking accepted", "0")
   expect tab.texts(css(".stretch b"))[2] == "0%"
 }

@@ -4,8 +4,13 @@
 import shading { Vec2, mix, smoothstep }
 import ../rules/streets { square }
 import ../town/evening { Evening }
+import ../town/land { distance_to_line }
+import ../town/town { Town }
 
 pub const person_width: F32 = 0.55
+
+// People wander from their lanes by up to this share of the crowd's width.
+pub const wandering: F32 = 0.1
 
 // A cubic Bézier curve.
 pub data Curve { from: Vec2, leaving: Vec2, nearing: Vec2, to: Vec2 }
@@ -44,7 +49,7 @@ pub fn Leg.share_at(self, walked: F32) -> F32 { ((walked - @start) / @meters).cl
 
 pub fn Leg.width_at(self, t: F32) -> F32 { mix(@start_width, @width, smoothstep(0, 0.6, t)) }
 
-pub fn Leg.room_at(self, t: F32) -> F32 { mix(@start_room, @width, smoothstep(0, 0.6, t)) }
+pub fn Leg.room_at(self, t: F32) -> F32 { mix(@start_room, @width, smoothstep(0, 0.3, t)) }
 
 // `lane` runs from -0.5 to 0.5 across the leg, and `t` from 0 to 1 along it.
 pub fn Leg.point(self, t: F32, lane: F32) -> Vec2 {
@@ -56,7 +61,8 @@ pub fn Leg.lane_of(self, rank: F32) -> F32 { (rank - @first_rank) / @singers - 0
 // A parent always comes before its children. `to_door` has the last leg of each house that's out.
 pub data Legs { all: List<Leg> = [], to_door: List<u32?> }
 
-type Goal = corner(Size) | door(Size)
+// The way to a corner is by one of the town's streets.
+type Goal = corner(Size, street: Size) | door(Size)
 
 // A house that's out, and how far its door is along a leg.
 data Door { house: Size, along: F32, is_on_left: Bool }
@@ -147,11 +153,11 @@ fn turning_into(
   // A crowd spreads out as it grows, but has to squeeze through an alley.
   spread = person_width * (F32(routes.arriving[last]).pow(1.0 / 3.0) - 1)
   Turning {
-    goal: :corner(last),
+    goal: :corner(last, street),
     to: corners[last],
     meters,
     singers: F32(routes.arriving[stops[1]]),
-    width: min(spread, town.half_width_of(street) * 1.6),
+    width: min(spread, town.half_width_of(street) * 1.3),
     handle: min(meters * 0.3, if town.gate_on(street) is none { 7.5 } else { 4 }),
     doors,
   }
@@ -177,9 +183,9 @@ fn Legs.add(edit self, leg: Leg, taken: Turning, turnings: [List<Turning>], even
       @to_door[house] = index
       @all.push(leg.aimed(-evening.houses[house].facing))
     }
-    :corner(corner) => {
+    :corner(corner, street) => {
       heading = heading_past(leg, turnings[corner])
-      @all.push(leg.aimed(heading))
+      @all.push(leg.aimed(heading).kept_in(street, evening.town))
 
       // Those who reach their doors first have the outermost lanes.
       var branches = List<(F32, Turning)>()
@@ -207,6 +213,31 @@ fn Legs.add(edit self, leg: Leg, taken: Turning, turnings: [List<Turning>], even
 fn Leg.aimed(self, heading: Vec2) -> Leg {
   handle = (@curve.leaving - @curve.from).length()
   Leg { ..self, curve: Curve { ..@curve, nearing: @curve.to - heading * handle } }
+}
+
+// A crowd swings wide at a bend, so where there's no room for that, it turns more tightly.
+fn Leg.kept_in(self, street: Size, town: Town) -> Leg {
+  (a, b) = town.ends_of(town.streets[street])
+  var leg = self
+  for _ in 0..5 {
+    if leg.reach_from(a, b) < town.half_width_of(street) { break }
+    leg.curve.leaving = leg.curve.from.mix(leg.curve.leaving, 0.75)
+    leg.curve.nearing = leg.curve.to.mix(leg.curve.nearing, 0.75)
+  }
+
+  leg
+}
+
+// The farthest that anyone strays from a line, between the leg's two ends.
+fn Leg.reach_from(self, a: Vec2, b: Vec2) -> F32 {
+  var reach: F32 = 0
+  for k in 1..10 {
+    t = F32(k) / 10
+    spread = @width_at(t) / 2 + @room_at(t) * wandering
+    reach = max(reach, distance_to_line(@curve.point(t), a, b) + spread)
+  }
+
+  reach
 }
 
 // The crowd leans into a corner, toward the way that most of it is going.

@@ -4,7 +4,7 @@ import shading { Vec2, direction, mix, random, sin, smoothstep, sqrt }
 import ../town/crowd { singer_count }
 import ../town/evening { Evening }
 import ../town/land { square_radius }
-import ./legs { Leg, Legs }
+import ./legs { Leg, Legs, wandering }
 
 // The last singer leaves about this far behind the first.
 const column_meters: F32 = 330
@@ -150,8 +150,8 @@ pub fn Singer.place(self, legs: [Leg], clock: F32) -> Vec2 {
 
   // People wander from their lanes, and the more so where there's more room.
   t = leg.share_at(walked)
-  room = leg.room_at(t)
-  wander = leg.curve.heading(t).perpendicular() * (sin(@whim * 900 + walked * 0.07) * room * 0.14)
+  leeway = leg.room_at(t) * wandering
+  wander = leg.curve.heading(t).perpendicular() * (sin(@whim * 900 + walked * 0.07) * leeway)
   in_lane = leg.point(t, leg.lane_of(@rank)) + wander
   if leg.start > 0 { return in_lane }
 

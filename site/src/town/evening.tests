@@ -130,10 +130,10 @@ test "the figures agree with following each household home" (seed: u32, changes:
 // The percentage of street that the search saves in towns 0 to 7, rounded down. A search that does
 // better should raise these.
 const savings_by_stretch: [(Stretch, [Int; 8]); 4] = [
-  (5, [6, 10, 7, 9, 8, 8, 8, 8]),
-  (25, [16, 21, 17, 18, 21, 21, 18, 19]),
-  (50, [20, 25, 21, 24, 25, 24, 22, 24]),
-  (100, [22, 27, 23, 25, 27, 26, 24, 25]),
+  (5, [7, 8, 7, 7, 12, 7, 6, 7]),
+  (25, [16, 21, 19, 18, 23, 20, 19, 20]),
+  (50, [20, 24, 24, 22, 26, 23, 22, 23]),
+  (100, [22, 24, 26, 24, 28, 24, 24, 26]),
 ]
 
 test "a modest detour saves a good deal of street, and no less than it has before" {

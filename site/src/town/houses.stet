@@ -66,7 +66,7 @@ fn house_beside(town: Town, index: Size, along: Meters, side: F32, edit rng: Rng
 
   // The town is seen from the south, so a house on that side stands back, or it would hide the
   // street.
-  setback = (town.half_width_of(index) + 1.1 + max(-facing.y, 0) * mix(1, 2.4, grandeur)).round()
+  setback = (town.half_width_of(index) + 1.1 + max(-facing.y, 0) * mix(1, 2.4, grandeur)).ceil()
   House {
     at: curb - facing * (setback + depth / 2),
     facing,

@@ -8,13 +8,16 @@ const columns = 1040
 const rows = 660
 const top_left = town_middle - vec2(520, 330)
 
+// This much is left free on each side of a street, for the edge of a crowd.
+const verge: F32 = 0.6
+
 pub type Plots { is_taken: List<Bool> }
 
 pub fn Plots.new(town: Town) -> Plots {
   var plots = Plots { is_taken: List.filled(columns * rows, false) }
   for index, street in town.streets {
     (from, to) = town.ends_of(street)
-    radius = town.half_width_of(index)
+    radius = town.half_width_of(index) + verge
     for at in points_in(Quad.stroke(from, to, radius)) {
       if distance_to_line(at, from, to) < radius { plots.mark(at) }
     }
