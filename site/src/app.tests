@@ -1,5 +1,5 @@
 import shading { Vec2, vec2 }
-import test_tabs { BrowserTab, becomes_true, css, open_tab, wait }
+import test_tabs { BoundingBox, BrowserTab, becomes_true, css, open_tab, wait }
 import ./camera { Camera }
 import ./looking {
   close_in, color_at, first_evening, is_bright, is_dark, is_guide, is_red, is_snow, is_trodden,
@@ -431,6 +431,21 @@ test "the controls fade when they're left alone, and the keys work" {
   figures = tab.texts(css(".stretch b"))
   tab.press("n")
   expect tab.texts(css(".stretch b")) != figures and tab.count(css(".companion")) == 0
+}
+
+test "the touch that wakes the controls doesn't press the hidden button under it" {
+  set_time_limit(8m)
+  tab = open_town()
+  (button, figures) = (tab.bounding_box("New town"), tab.texts(css(".stretch b")))
+  wait(16s)
+  touch_town_at(tab, button)
+  expect tab.count(css("main.idle")) == 0 and tab.texts(css(".stretch b")) == figures
+}
+
+fn touch_town_at(tab: BrowserTab, box: BoundingBox) {
+  tab.finger_down(css("canvas"), box.x + box.width / 2, box.y + box.height / 2)
+  tab.finger_up()
+  wait(250ms)
 }
 
 test "on a phone, the panels fit the window and keep clear of each other" {
