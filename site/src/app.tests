@@ -442,8 +442,35 @@ test "the touch that wakes the controls doesn't press the hidden button under it
   expect tab.count(css("main.idle")) == 0 and tab.texts(css(".stretch b")) == figures
 }
 
+test "a touch on the town presses nothing, whichever control then comes up under the finger" {
+  set_time_limit(8m)
+  tab = open_town()
+  tab.click("Pause")
+  targets = [
+    "Block Mill Bridge",
+    "Zoom in",
+    "Extra walking accepted",
+    "Time of the evening",
+    "Play",
+  ]
+  figures = tab.texts(css(".stretch, .census"))
+  for box in targets.map(target => tab.bounding_box(target)) {
+    wait(13s)
+    touch_town_at(tab, box)
+    expect tab.count(css("[aria-label^=Block], [aria-label=Play]")) == 6
+    expect tab.texts(css(".stretch, .census")) == figures and tab.is_disabled("Zoom out")
+  }
+
+  // A companion's card can come up over the house that was touched, as at this end of its button.
+  tab.press("w")
+  button = tab.bounding_box("Stand back")
+  tab.click("Say good night")
+  touch_town_at(tab, BoundingBox { ..button, x: button.x + 160 })
+  expect tab.is_visible("Walk along")
+}
+
 fn touch_town_at(tab: BrowserTab, box: BoundingBox) {
-  tab.finger_down(css("canvas"), box.x + box.width / 2, box.y + box.height / 2)
+  tab.finger_down(css("canvas"), box.x + 12, box.y + box.height / 2)
   tab.finger_up()
   wait(250ms)
 }
