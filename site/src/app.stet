@@ -89,10 +89,12 @@ view Page() {
     }
   >
     <TouchLayer on.tap={state.pick(value)}>
+      // A touch on the town mustn't end in a click, which would go to whatever it had brought up.
       <canvas
         role="img"
         aria-label="A snowy town at night, seen from above. Carolers with lanterns walk home from its square."
         on.mount={@screen = element}
+        on.touchend.prevent={}
       ></canvas>
     </TouchLayer>
     if @has_gpu == true {
