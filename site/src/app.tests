@@ -433,6 +433,14 @@ test "the controls fade when they're left alone, and the keys work" {
   expect tab.texts(css(".stretch b")) != figures and tab.count(css(".companion")) == 0
 }
 
+test "the keys still zoom after a button has been pressed" {
+  set_time_limit(8m)
+  tab = open_town()
+  tab.click("Block Mill Bridge")
+  tab.press("+")
+  expect tab.is_enabled("Zoom out")
+}
+
 test "the touch that wakes the controls doesn't press the hidden button under it" {
   set_time_limit(8m)
   tab = open_town()
