@@ -441,6 +441,28 @@ test "the keys still zoom after a button has been pressed" {
   expect tab.is_enabled("Zoom out")
 }
 
+test "every key works from every control, except that a slider keeps its arrows" {
+  set_time_limit(8m)
+  tab = open_town()
+  tab.press("p")
+  buttons: List<Text> = ["Block Mill Bridge", "Open Candle Alley", "Zoom in", "Play", "New town"]
+  sliders: List<Text> = ["Extra walking accepted", "Time of the evening"]
+  for control in buttons + sliders {
+    tab.press_in(control, "+")
+    expect tab.is_enabled("Zoom out")
+
+    (box, values) = (tab.bounding_box("Block Market Bridge"), sliders.map(name => tab.value(name)))
+    tab.press("right")
+    expect (tab.bounding_box("Block Market Bridge") == box) == sliders.has(control)
+    expect (sliders.map(name => tab.value(name)) != values) == sliders.has(control)
+
+    tab.press("w")
+    expect tab.is_visible("Stand back")
+    tab.press("0")
+    expect tab.is_disabled("Zoom out") and tab.is_visible("Walk along")
+  }
+}
+
 test "the touch that wakes the controls doesn't press the hidden button under it" {
   set_time_limit(8m)
   tab = open_town()
