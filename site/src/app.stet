@@ -83,6 +83,7 @@ view Page() {
     on.pointermove={stay_awake()}
     on.focusin={stay_awake()}
     on.pointerup={stay_awake()}
+    on.input={stay_awake()}
     on.keydown={
       stay_awake()
       keys.press(event)

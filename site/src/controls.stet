@@ -3,6 +3,7 @@ import icons { Icon }
 import extra/gestures { Motion }
 import extra/zoomable/buttons
 import ./camera { most_zoom }
+import ./keys
 import ./rules/merging { stretch_step }
 import ./state
 
@@ -41,6 +42,7 @@ pub view StretchControl() {
       step={stretch_step}
       value={@stretch}
       on.input={state.set_stretch(value)}
+      on.keydown={keys.keep_arrows(event)}
     />
     <p>
       "They use "
@@ -73,6 +75,7 @@ pub view PlaybackControl() {
       max="1000"
       value={state.playback.progress(state.procession.end)}
       on.input={state.seek(value)}
+      on.keydown={keys.keep_arrows(event)}
     />
     <div>
       <button

@@ -14,9 +14,17 @@ const commands: List<Command<Action>> = [
 
 var listener = shortcuts.Listener()
 
+// A slider calls this, so that its arrows don't move the camera too.
+pub fn keep_arrows(event: KeyEvent) {
+  if event.key.starts_with("Arrow") { event.stop_propagation() }
+}
+
 pub fn press(event: KeyEvent) {
-  window = state.camera.window
-  if gestures.key(event, F64(window.x), F64(window.y)) is some(motion) { state.move_camera(motion) }
+  // The town fills the window, so its keys work whichever control has the focus.
+  (window, on_town) = (state.camera.window, KeyEvent { ..event, target_is_self: true })
+  if gestures.key(on_town, F64(window.x), F64(window.y)) is some(motion) {
+    state.move_camera(motion)
+  }
 
   action = @listener.press(event, commands) else return
   match action {
