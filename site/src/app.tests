@@ -463,6 +463,14 @@ test "every key works from every control, except that a slider keeps its arrows"
   }
 }
 
+test "holding P pauses the evening, and leaves it paused" {
+  set_time_limit(8m)
+  tab = open_town()
+  tab.key_down("p")
+  tab.key_repeat("p")
+  expect tab.is_visible("Play")
+}
+
 test "the touch that wakes the controls doesn't press the hidden button under it" {
   set_time_limit(8m)
   tab = open_town()
