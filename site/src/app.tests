@@ -471,6 +471,23 @@ test "holding P pauses the evening, and leaves it paused" {
   expect tab.is_visible("Play")
 }
 
+test "a held shortcut acts once, but a held camera key goes on" {
+  set_time_limit(8m)
+  tab = open_town()
+  for key in ["n", "w", "p", "escape"] {
+    tab.key_down(key)
+    after_one = tab.screen()
+    tab.key_repeat(key)
+    expect tab.screen() == after_one
+    tab.key_up(key)
+  }
+
+  tab.key_down("+")
+  box = tab.bounding_box("Block Market Bridge")
+  tab.key_repeat("+")
+  expect tab.bounding_box("Block Market Bridge") != box
+}
+
 test "the touch that wakes the controls doesn't press the hidden button under it" {
   set_time_limit(8m)
   tab = open_town()
