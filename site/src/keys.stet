@@ -27,6 +27,7 @@ pub fn press(event: KeyEvent) {
   }
 
   action = @listener.press(event, commands) else return
+  if event.repeat { return }
   match action {
     :pause => state.toggle_pause()
     :walk => state.walk_with_someone()
