@@ -488,6 +488,16 @@ test "a held shortcut acts once, but a held camera key goes on" {
   expect tab.bounding_box("Block Market Bridge") != box
 }
 
+test "turning the wheel wakes the controls" {
+  set_time_limit(8m)
+  tab = open_town()
+  tab.scroll_by(css("canvas"), 0, -100)
+  wait(13s)
+  expect tab.count(css("main.idle")) == 1
+  tab.scroll_by(css("canvas"), 0, -100)
+  expect tab.count(css("main.idle")) == 0
+}
+
 test "the touch that wakes the controls doesn't press the hidden button under it" {
   set_time_limit(8m)
   tab = open_town()
