@@ -488,13 +488,23 @@ test "a held shortcut acts once, but a held camera key goes on" {
   expect tab.bounding_box("Block Market Bridge") != box
 }
 
-test "turning the wheel wakes the controls" {
+test "whatever the viewer does wakes the controls" {
   set_time_limit(8m)
   tab = open_town()
-  tab.scroll_by(css("canvas"), 0, -100)
+  tab.hover(css("canvas"))
+  expect_to_wake(tab, () => tab.scroll_by(css("canvas"), 0, -100))
+  expect_to_wake(tab, () => tab.point_at(css("canvas"), 20, 200))
+  expect_to_wake(tab, () => tab.pointer_down())
+  expect_to_wake(tab, () => tab.pointer_up())
+  expect_to_wake(tab, () => tab.press("-"))
+  expect_to_wake(tab, () => tab.focus("Extra walking accepted"))
+  expect_to_wake(tab, () => tab.press("right"))
+}
+
+fn expect_to_wake(tab: BrowserTab, act: fn()) {
   wait(13s)
   expect tab.count(css("main.idle")) == 1
-  tab.scroll_by(css("canvas"), 0, -100)
+  act()
   expect tab.count(css("main.idle")) == 0
 }
 
