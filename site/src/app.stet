@@ -82,7 +82,9 @@ view Page() {
     on.mount={stay_awake()}
     on.pointermove={stay_awake()}
     on.focusin={stay_awake()}
+    on.pointerdown={stay_awake()}
     on.pointerup={stay_awake()}
+    on.wheel={stay_awake()}
     on.input={stay_awake()}
     on.keydown={
       stay_awake()
