@@ -563,6 +563,14 @@ test "on a phone, the panels fit the window and keep clear of each other" {
   }
 }
 
+test "on a phone that's on its side, a companion's card leaves the slider clear" {
+  set_time_limit(8m)
+  tab = open_town()
+  tab.resize(667, 375)
+  tab.click("Walk with someone")
+  expect not tab.bounding_box(css(".companion")).overlaps(tab.bounding_box(css(".stretch")))
+}
+
 test "the evening carries on when a lost GPU comes back" {
   set_time_limit(8m)
   tab = open_town()
