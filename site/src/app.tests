@@ -550,16 +550,24 @@ fn touch_town_at(tab: BrowserTab, box: BoundingBox) {
   wait(250ms)
 }
 
-test "on a phone, the panels fit the window and keep clear of each other" {
+const windows = [
+  (390, 800), (320, 568), (568, 320), (667, 375), (740, 360), (844, 390), (710, 900), (768, 1024),
+  (900, 320), (1280, 720),
+]
+
+test "in windows of every shape, the panels fit and keep clear of each other" {
   set_time_limit(8m)
   tab = open_town()
-  tab.resize(390, 800)
   tab.click("Walk with someone")
-  boxes = tab.bounding_boxes(css(".panel, .census, .title"))
-  expect boxes.size == 5
-  for k, box in boxes {
-    expect box.x >= 0 and box.x + box.width <= 390 and box.y + box.height <= 800
-    expect not boxes[..k].any(other => other.overlaps(box))
+  for (width, height) in windows {
+    tab.resize(width, height)
+    expect tab.bounding_boxes(css(".panel, .census, .title")).size == 5
+    boxes = tab.bounding_boxes(css(".panel, .census, .title, .zoom button"))
+    for k, box in boxes {
+      expect box.x >= 0 and box.x + box.width <= F64(width)
+      expect box.y >= 0 and box.y + box.height <= F64(height)
+      expect not boxes[..k].any(other => other.overlaps(box))
+    }
   }
 }
 
