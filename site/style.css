@@ -42,7 +42,7 @@ canvas { display: block; width: 100%; height: 100%; cursor: grab; }
 .census dd { margin: 0; font-size: 22px; line-height: 1.2; font-variant-numeric: lining-nums tabular-nums; }
 
 /* The panels. */
-.dock { position: fixed; inset: auto 16px 16px; z-index: 1; display: flex; align-items: end; gap: 8px; pointer-events: none; }
+.dock { position: fixed; inset: auto 16px 16px; z-index: 1; display: flex; align-items: end; justify-content: space-between; gap: 8px; pointer-events: none; }
 .zoom { position: relative; flex: auto; margin-bottom: -8px; pointer-events: auto; }
 .zoom button { border: 1px solid #a9bde622; background: #0a1024cc; color: inherit; }
 .panel {
@@ -78,18 +78,32 @@ canvas { display: block; width: 100%; height: 100%; cursor: grab; }
 .idle :is(.gates, .dock) * { pointer-events: none; }
 .idle canvas { cursor: none; }
 
-@media (max-width: 700px) {
-  .title { top: 12px; left: 14px; right: 14px; }
+@media (max-width: 760px) {
+  .zoom { display: none; }
+}
+
+/* A small window, whichever way up it is. */
+@media (max-width: 700px), (max-height: 480px) {
+  .title { top: 12px; left: 14px; }
   .title h1 { font-size: 23px; }
   .title p { font-size: 12px; }
-  .census { top: 66px; left: 14px; right: 14px; justify-content: space-between; text-align: left; }
-  .census div:last-child { text-align: right; }
   .census dd { font-size: 19px; }
-  .dock { inset: auto 8px 8px; flex-direction: column; align-items: stretch; }
-  .panel { width: auto; }
-  .zoom { display: none; }
-  .companion { top: 114px; left: 8px; right: 8px; display: grid; grid-template-columns: 1fr auto; gap: 0 14px; }
+  .dock { inset: auto 8px 8px; }
+  .companion { right: 8px; display: grid; grid-template-columns: 1fr auto; gap: 0 14px; }
   .companion :is(header, p) { grid-column: 1 / -1; }
   .companion dl { margin-bottom: 0; }
   .companion > button { align-self: end; }
+}
+
+@media (max-width: 700px) and (orientation: portrait) {
+  .census { top: 66px; left: 14px; right: 14px; justify-content: space-between; text-align: left; }
+  .census div:last-child { text-align: right; }
+  .dock { flex-direction: column; align-items: stretch; }
+  .panel { width: auto; }
+  .companion { top: 114px; left: 8px; }
+}
+
+@media (max-width: 700px) and (orientation: landscape), (max-height: 480px) and (orientation: landscape) {
+  .census { top: 12px; right: 14px; }
+  .companion { top: 58px; width: min(300px, 50% - 12px); }
 }
