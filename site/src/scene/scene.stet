@@ -1,7 +1,7 @@
 // All that's on the GPU, and the order in which it's drawn.
 import browser
 import graphics { Frame, RenderPass, Texture }
-import shading { Camera2d, black, mix, smoothstep, transparent }
+import shading { Camera2d, black, mix, modulo, smoothstep, transparent }
 import ../procession/procession { Procession }
 import ../town/evening { Evening }
 import ./barriers { Barriers }
@@ -15,6 +15,10 @@ import ./night { Night }
 import ./scenery { Scenery }
 import ./snowfall { Snowfall }
 import ./trail { Trail }
+
+// The time starts again each hour, since an F32 that grew for ever would get too coarse to count a
+// frame. The snowflakes and the ripples are then shuffled.
+const longest_time: F32 = 3600
 
 // `time` is in seconds, and keeps the river and the flames moving even when the clock is stopped.
 // `former_trail` fades out after the routes change, which they last did `since_change` seconds ago.
@@ -66,7 +70,7 @@ pub fn Scene.begin_night(edit self, evening: Evening, procession: Procession) {
 }
 
 pub fn Scene.step(edit self, seconds: F32, evening: Evening, clock: F32, fresh_snow: F32) {
-  @time += seconds
+  @time = modulo(@time + seconds, longest_time)
   @since_change += seconds
   (@clock, @fresh_snow) = (clock, fresh_snow)
   @flurry = mix(@flurry, smoothstep(0, 0.1, fresh_snow), seconds * 0.5)
