@@ -463,6 +463,35 @@ test "every key works from every control, except that a slider keeps its arrows"
   }
 }
 
+test "with just the keys, the viewer can go to a house and pick it" {
+  set_time_limit(8m)
+  (tab, evening) = (open_town(), first_evening())
+  tab.press("p")
+  wind_to(tab, 1000)
+  tab.focus("Play")
+  for key in ["+", "+", "+", "left", "left", "down"] { tab.press(key) }
+
+  // Two bridges' buttons show where the camera has got to.
+  (mill, ferry) = (evening.town.gates[0], evening.town.gates[4])
+  places = [mill, ferry].map(gate => evening.town.middle_of(evening.town.streets[gate.street]))
+  boxes = [mill, ferry].map(gate => tab.bounding_box("Block {gate.name}"))
+  meters_a_pixel = (places[1].x - places[0].x) / F32(boxes[1].x - boxes[0].x)
+  anchor = vec2(F32(boxes[0].x - 3), F32(boxes[0].y + boxes[0].height / 2))
+  middle = places[0] + vec2(9, 0) + (vec2(480, 300) - anchor) * meters_a_pixel
+
+  tab.press("h")
+  expect tab.count(css(".companion")) == 1
+  shown = tab.texts(css(".companion dd"))
+  nearby = List
+    .filled_by(evening.houses.size, k => k)
+    .filter(k => evening.households[k] > 0)
+    .sorted_by(k => (evening.houses[k].at - middle).length().to_int_clamped())
+  expect nearby[..3].any(k => {
+    journey = evening.journey_to(k)
+    shown == ["{journey.meters} m", "{journey.shortest_meters} m"]
+  })
+}
+
 test "holding P pauses the evening, and leaves it paused" {
   set_time_limit(8m)
   tab = open_town()
