@@ -14,7 +14,8 @@ at its tips. Then fresh snow covers it, the lanterns gather again, and other hou
 - **Block a bridge or open an alley,** by the button beside it.
 - **Set how much extra walking people accept,** from 0 to 100%, and see how much street that saves.
 - **Pick a house or a singer** to compare their route with their shortest way, and walk along with
-  them. W picks someone for you, and Escape lets them go.
+  them. H picks whoever is nearest the middle of the window, W picks someone for you, and Escape
+  lets them go.
 - Drag, pinch, scroll, or use the arrows, + and -, to look closer. Time slows down close up.
 - Pause (P), wind the evening to any moment, or lay out a new town (N).
 - Or do nothing. The controls fade away, and night follows night.

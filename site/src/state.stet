@@ -73,8 +73,13 @@ pub fn visit_another_town() {
 
 // ## The companion
 
-pub fn pick(pixel: Vec2) {
-  reach = max(24 / @camera.pixels_per_meter(), 6)
+pub fn pick(pixel: Vec2) { pick_within(24, pixel) }
+
+// The keys move the camera in long steps, so this reaches across the whole window.
+pub fn pick_in_middle() { pick_within(@camera.window.length() / 2, @camera.window / 2) }
+
+fn pick_within(pixels: F32, pixel: Vec2) {
+  reach = max(pixels / @camera.pixels_per_meter(), 6)
   @chosen_singer =
     singer_near(@camera.place_under(pixel), reach, @evening, @procession, @playback.clock)
   if @chosen_singer is none { part_company() }
