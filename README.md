@@ -43,7 +43,7 @@ These are **proved** of the routes, for any streets, any residents and any stret
   doorstep or on to their door. Every route is a real walk along open streets, and it's compared
   with every other walk to that doorstep.
 - **Routes are merged only when that reduces the total street used.** A merge that's refused changes
-  nothing, and the total is never more than it is with everyone on a shortest way.
+  nothing. The total is less than it is with everyone on a shortest way, unless everyone is on one.
 - **More stretch never uses more street,** going up from any stop of the slider.
 - **Nobody is stranded.** A bridge or an alley refuses to close only if somebody would have no way
   home. Otherwise that one street changes, and no other.

@@ -45,6 +45,7 @@ fn merged(take below: Routes?, stretch: Stretch) -> Routes? {
       and after.residents == before.residents
       and after.stretch == max(stretch, before.stretch)
       and after.street_used() <= before.street_used()
+      and (after.ways == before.ways or after.street_used() < before.street_used())
   }
 
   var routes = try below
@@ -91,6 +92,7 @@ fn open_exits(streets: [Street], corner_count: Size) -> List<List<Size>> {
 fn merge_where_possible(edit routes: Routes, exits: [List<Size>]) -> Bool {
   claim routes.streets == old routes.streets, routes.residents == old routes.residents
   claim routes.stretch == old routes.stretch, routes.street_used() <= old routes.street_used()
+  claim routes.ways == old routes.ways or routes.street_used() < old routes.street_used()
 
   var tree = Tree.of(routes), has_merged = false
   for corner in 0..exits.size {

@@ -35,6 +35,8 @@ pub type Routes {
   claim is_everyone_counted(@unmerged_arriving, @shortest, @residents)
   claim @unmerged_meters == trodden_meters(@shortest, @unmerged_arriving, @streets)
   claim trodden_meters(@ways, @arriving, @streets) <= @unmerged_meters
+  // Nobody is taken off their shortest way for nothing.
+  claim @ways == @shortest or trodden_meters(@ways, @arriving, @streets) < @unmerged_meters
 
 spec fn is_within_stretch(way: Way?, shortest: Way?, stretch: Int) -> Bool {
   way is some(walked)

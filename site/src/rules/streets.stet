@@ -13,6 +13,8 @@ pub fn Street.joins(self, one: Int, other: Int) -> Bool {
 }
 
 pub fn Street.other_end(self, corner: Int) -> Size {
+  claim if corner == @a or corner == @b { @joins(corner, result) }
+
   if corner == @a { @b } else { @a }
 }
 
