@@ -9,6 +9,14 @@ at its tips. Then fresh snow covers it, the lanterns gather again, and other hou
     stet prove
     stet test    # takes a few minutes, since the tests' GPU is drawn in software
 
+## An open question
+
+**Does the stretch have to hold for a singer's own lane?** It's measured along the middle of the
+street, so somebody on the outside of a wide crowd's bends walks a little farther. In 200 towns that
+was at most 13 m more than their measured walk. At a stretch of 0, it took about one singer in 1,200
+past their shortest way, and at 25% almost nobody. To rule it out, the routes would have to keep
+some stretch in hand, and a stretch of 0 would need a single file.
+
 ## What you can do
 
 - **Block a bridge or open an alley,** by the button beside it.
@@ -26,11 +34,11 @@ the start.
 
 ## The rules
 
-A walk is measured in whole meters: from the middle of the square, along the middle of the streets to
-the house's doorstep, and then straight in to its door. A doorstep is the place in the street that's
-just in front of a door, and the routes treat it as one more corner, so it can be reached from either
-end. The last path is the same on any route, and is 4 to 10 m long. It counts toward a singer's walk,
-but not toward the street used.
+A walk is measured in whole meters: from the middle of the square, along the middle of the streets
+to the house's doorstep, and then straight in to its door. A doorstep is the place in the street
+that's just in front of a door. The routes treat it as one more corner, so it can be reached from
+either end. The last path is the same on any route, and is 4 to 10 m long. It counts toward a
+singer's walk, but not toward the street used.
 
 A shut alley has one bar, in its middle, and its houses are reached from their own ends. A blocked
 bridge has a bar near each bank.
@@ -85,17 +93,19 @@ These are **only tested:**
   In a sample of the singers, each keeps within 10 m of the middle of their street, moves without
   jumps, and crosses the river only by open bridges. All end at their own doors.
 - Lanes curve, so the stretch isn't exact for the drawn walk. Past the square, its length is within
-  4% plus 15 m of the measured one, apart from what a lane on the outside of the bends adds, which
-  has been seen to reach about 20 m. Inside the square, people stand near their street, and walk at
-  most 5 m more than the 42 m that's counted from the middle to the edge.
+  4% plus 15 m of the measured one, apart from what a lane on the outside of the bends adds. Inside
+  the square, people stand near their street, and walk at most 5 m more than the 42 m that's counted
+  from the middle to the edge.
 - The tree of footprints is thick at the square, and one person wide at a door.
 - The picture has the river, bridges, bars, houses, lanterns, figures, footprints, lit windows,
   falling snow and a companion's door where they should be. Its lanterns follow a change of bridge,
   stretch or night, and the page shows the right figures.
+- The keys work from any control, a touch on the town presses no hidden control, and the panels keep
+  clear of each other in windows from 320 pixels up. The scene's time keeps its pace for a year.
 
-Nothing checks the forest, the smoke, the shadows, a lantern's flight between its two ends, or how
-the lines are drawn that show a companion's ways and preview new routes. The page has only been run
-on Chromium's software GPU, so its frame rate on a real one hasn't been measured.
+Nothing checks how the forest looks, the smoke, the shadows, a lantern's flight between its two
+ends, or how the lines are drawn that show a companion's ways and preview new routes. The page has
+only been run on Chromium's software GPU, so its frame rate on a real one hasn't been measured.
 
 ## The code
 
