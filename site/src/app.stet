@@ -75,6 +75,8 @@ action stay_awake() {
   await sleep(12s)
 }
 
+// This has no on.pointerdown, since with on.pointermove that would take every pointer from the
+// town.
 view Page() {
   <main
     class="dark"
@@ -82,7 +84,6 @@ view Page() {
     on.mount={stay_awake()}
     on.pointermove={stay_awake()}
     on.focusin={stay_awake()}
-    on.pointerdown={stay_awake()}
     on.pointerup={stay_awake()}
     on.wheel={stay_awake()}
     on.input={stay_awake()}

@@ -523,7 +523,7 @@ test "whatever the viewer does wakes the controls" {
   tab.hover(css("canvas"))
   expect_to_wake(tab, () => tab.scroll_by(css("canvas"), 0, -100))
   expect_to_wake(tab, () => tab.point_at(css("canvas"), 20, 200))
-  expect_to_wake(tab, () => tab.pointer_down())
+  tab.pointer_down()
   expect_to_wake(tab, () => tab.pointer_up())
   expect_to_wake(tab, () => tab.press("-"))
   expect_to_wake(tab, () => tab.focus("Extra walking accepted"))
