@@ -9,17 +9,13 @@ at its tips. Then fresh snow covers it, the lanterns gather again, and other hou
     stet prove
     stet test    # takes a few minutes, since the tests' GPU is drawn in software
 
-## An open question
-
-**Does the stretch have to hold for a singer's own lane?** It's measured along the middle of the
-street, so somebody on the outside of a wide crowd's bends walks a little farther. In 200 towns that
-was at most 13 m more than their measured walk. At a stretch of 0, it took about one singer in 1,200
-past their shortest way, and at 25% almost nobody. To rule it out, the routes would have to keep
-some stretch in hand, and a stretch of 0 would need a single file.
-
 ## What you can do
 
 - **Block a bridge or open an alley,** by the button beside it.
+- **Close any other street with a snowdrift.** Snowdrifts takes up the tool, and a click or a tap
+  then lays a drift, or clears the one that's there. That button, Escape or the controls' fading
+  puts it away. With or without it, D does the same to the street nearest the middle of the window.
+  While there are drifts, a button counts them and clears them all.
 - **Set how much extra walking people accept,** from 0 to 100%, and see how much street that saves.
 - **Pick a house or a singer** to compare their route with their shortest way, and walk along with
   them. H picks whoever is nearest the middle of the window, W picks someone for you, and Escape
@@ -40,8 +36,27 @@ that's just in front of a door. The routes treat it as one more corner, so it ca
 either end. The last path is the same on any route, and is 4 to 10 m long. It counts toward a
 singer's walk, but not toward the street used.
 
+The stretch is measured along the middle of the street, and needn't hold for a singer's own lane.
+Somebody on the outside of a wide crowd's bends walks a little farther.
+
 A shut alley has one bar, in its middle, and its houses are reached from their own ends. A blocked
 bridge has a bar near each bank.
+
+A street holds one drift, always in the same place: across its middle, or as near that as keeps it
+clear of every doorstep and of the crowds in other streets. Nobody passes it, and the street's
+houses are reached from their own sides. At most one street in fifty has no such room. Bridges,
+alleys and the square take no drifts. Drifts stay through changes of stretch and from night to
+night, and a new town has none.
+
+A drift is refused if it has no room. A drift, a bridge or an alley is refused if closing it would
+leave some house with no way from the square, even one where nobody is out tonight, and the page
+says how many. A corner with no house may be cut off.
+
+After each change of drifts, bridge or alley, a report says how many singers go another way, which
+means that their route differs anywhere. Unless that's nobody, it also says how much farther or
+less far they walk on average, to the nearest meter with halves away from zero, and how much more
+or less street is used. The next report replaces it, and a change of stretch, night or town removes
+it. Neither a report nor a refusal covers the place that it speaks of.
 
 These are **proved** of the routes, for any streets, any residents and any stretch:
 
