@@ -9,7 +9,7 @@ import ./procession/legs { Leg }
 import ./procession/procession { Procession }
 import ./scene/garland { fir_height }
 import ./scene/night { up }
-import ./town/evening { Evening, plain_figures }
+import ./town/evening { Evening, houses_over_river, plain_figures }
 import ./town/houses { House }
 
 with test_tabs
@@ -196,12 +196,12 @@ test "a shut alley has a bar across its middle, which swings aside when it's ope
 
 test "the last bridge can't be blocked, and carries everyone who lives over the river" {
   set_time_limit(8m)
-  tab = open_town()
+  (tab, evening) = (open_town(), first_evening())
   for name in ["Mill", "Goose", "Market", "Chapel", "Ferry"] { tab.click("Block {name} Bridge") }
-  expect tab.is_visible("Ferry Bridge has to stay open, or some singers couldn't get home.")
+  houses = houses_over_river(evening)
+  expect tab.is_visible("Ferry Bridge has to stay open, or {houses} houses would be cut off.")
   expect tab.is_visible("Reopen Chapel Bridge") and tab.is_visible("Block Ferry Bridge")
 
-  evening = first_evening()
   var northerners = 0
   for index, house in evening.houses {
     if evening.town.land.south_of_river(house.at) < 0 { northerners += evening.households[index] }

@@ -34,8 +34,9 @@ view GateButton(gate: Gate) {
     state.camera.pixel_of(@place + (if gate.kind == :bridge { vec2(9, 0) } else { vec2(0, -4) }))
 
   fn toggle() {
-    if not state.toggle(gate) {
-      toasts.show("{gate.name} has to stay open, or some singers couldn't get home.")
+    state.toggle(gate) catch :cuts_off(houses) {
+      cut_off = houses.with_noun("house", "houses")
+      toasts.show("{gate.name} has to stay open, or {cut_off} would be cut off.")
     }
   }
 

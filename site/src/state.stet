@@ -52,11 +52,9 @@ pub fn set_stretch(stretch: Stretch) {
   note_change()
 }
 
-// Returns false if closing the gate would leave somebody with no way home.
-pub fn toggle(gate: Gate) -> Bool {
-  if not @evening.toggle(gate) { return false }
+pub fn toggle(gate: Gate) {
+  @evening.toggle(gate)
   note_change()
-  true
 }
 
 fn note_change() {

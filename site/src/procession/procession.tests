@@ -21,7 +21,7 @@ test "the whole crowd starts in the square, and each singer ends at their own do
 
 test "nobody jumps, and nobody crosses the river but by an open bridge" {
   var evening = Evening(1, 40)
-  for gate in evening.town.gates[1..4].map(gate => gate) { expect evening.toggle(gate) }
+  for gate in evening.town.gates[1..4].map(gate => gate) { evening.toggle(gate) }
   (town, procession) = (evening.town, Procession.of(evening))
   bridges = [town.gates[0], town.gates[4]].map(gate => town.middle_of(town.streets[gate.street]))
   for k in 0..singer_count by 50 {

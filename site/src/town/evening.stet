@@ -6,9 +6,13 @@ import ../rules/journey { Journey }
 import ../rules/merging { built_up, more_stretch_never_uses_more_street, plan, stretch_step }
 import ./network { Network }
 import ./plots { Plots }
-import ../rules/routes { Routes, Stretch, is_someone_cut_off }
+import ../rules/reach { count_cut_off, is_reachable }
+import ../rules/routes { Routes, Stretch }
 import ../rules/streets { Street, square }
 import ./town { Gate, Town }
+
+// Why a street can't be closed.
+pub type Refusal = cuts_off(houses: Size)
 
 // `households` says how many singers live in each house. Which gates are open is kept in the
 // routes' streets.
@@ -28,7 +32,9 @@ pub type Evening {
   claim @routes.residents.size == @network.corners.size, @households.size == @houses.size
   claim are_housed(@routes.residents, @households, @network.doorsteps)
   claim differ_only_at_gates(@routes.streets, @network.streets, @town.gates)
-  // They're what they would have been had the town been this way from the start.
+  // Every house can be reached from the square, whether or not anybody from it is out.
+  claim every doorstep in @network.doorsteps { is_reachable(doorstep, @routes.streets) }
+  // The routes are what they would have been had the town been this way from the start.
   claim identical(some(@routes), built_up(@routes.streets, @routes.residents, @routes.stretch))
 
 // Whether these are the streets that were `built`, apart from which gates are open.
@@ -52,7 +58,8 @@ pub fn Evening.new(seed: Int, stretch: Stretch) -> Evening {
     residents = residents_by_corner(households, network.doorsteps, network.corners.size)
 
     // Should a town ever come out in pieces, the next one will do.
-    routes = plan(network.streets, residents, stretch) else continue
+    if count_cut_off(network.doorsteps, network.corners.size, network.streets) > 0 { continue }
+    routes = plan(network.streets, residents, stretch) else never
     return Evening { town, houses, plots, network, households, routes, rng }
   }
 }
@@ -97,8 +104,13 @@ pub fn Evening.singers_through(self, gate: Gate) -> Int {
   })
 }
 
-// Opens a closed gate, or closes an open one. It's refused if somebody couldn't then get home.
-pub fn Evening.toggle(edit self, gate: Gate) -> Bool {
+// How many houses would have no way from the square, if the streets were these.
+spec fn Evening.houses_cut_off(self, streets: [Street]) -> Int {
+  @network.doorsteps.count(doorstep => not is_reachable(doorstep, streets))
+}
+
+// Opens a closed gate, or closes an open one.
+pub fn Evening.toggle(edit self, gate: Gate) {
   require @town.gates.any(known => known.street == gate.street)
   spec street = old @routes.streets[gate.street]
   spec toggled = (old @routes.streets).with_item_at(gate.street, Street {
@@ -106,18 +118,17 @@ pub fn Evening.toggle(edit self, gate: Gate) -> Bool {
     is_open: not street.is_open,
   })
 
-  claim if not result {
-    identical(self, old self) and is_someone_cut_off(toggled, @routes.residents)
-  }
-
-  claim if result { @routes.streets == toggled }
+  claim fails == (old @houses_cut_off(toggled) > 0)
+  claim if fails :cuts_off(houses) { houses == old @houses_cut_off(toggled) }
+  claim if fails { identical(self, old self) } else { @routes.streets == toggled }
   claim @routes.stretch == old @routes.stretch, @routes.residents == old @routes.residents
   claim identical(self, Evening { ..old self, routes: @routes })
 
   var streets = copy @routes.streets
   streets[gate.street].is_open = not @is_open(gate)
-  @routes = plan(streets, @routes.residents, @routes.stretch) else return false
-  true
+  houses = count_cut_off(@network.doorsteps, @network.corners.size, streets)
+  if houses > 0 { fail Refusal.cuts_off(houses) }
+  @routes = plan(streets, @routes.residents, @routes.stretch) else never
 }
 
 pub fn Evening.set_stretch(edit self, stretch: Stretch) {
@@ -134,17 +145,16 @@ pub fn Evening.set_stretch(edit self, stretch: Stretch) {
     )
   }
 
-  @routes = plan(@routes.streets, @routes.residents, stretch)
-    else panic("everyone could get home by these streets before")
+  @routes = plan(@routes.streets, @routes.residents, stretch) else never
 }
 
-// Other households come out to sing, unless the gates would strand one of them.
+// Other households come out to sing.
 pub fn Evening.invite_new_singers(edit self) {
   claim @routes.stretch == old @routes.stretch, @routes.streets == old @routes.streets
   claim identical(self, Evening { ..old self, households: @households, routes: @routes, rng: @rng })
 
   households = choose_households(@town, @houses, edit @rng)
   residents = residents_by_corner(households, @network.doorsteps, @network.corners.size)
-  @routes = plan(@routes.streets, residents, @routes.stretch) else return
+  @routes = plan(@routes.streets, residents, @routes.stretch) else never
   @households = households
 }

@@ -14,7 +14,7 @@ pub fn evening_after(seed: Int, changes: [Change]) -> Evening {
   var evening = Evening(seed, 25)
   for change in changes {
     match change {
-      :toggle(number) => _ = evening.toggle(copy evening.town.gates[number])
+      :toggle(number) => evening.toggle(copy evening.town.gates[number]) catch _ {}
       :slide(stop) => evening.set_stretch(stop * 5)
       :next_night => evening.invite_new_singers()
     }
@@ -154,23 +154,29 @@ test "in a town, each stop of the slider uses no more street than the one below"
   expect used == used.sorted().reversed() and used[0] > used[1] > used[5] > used[20]
 }
 
+pub fn houses_over_river(evening: Evening) -> Int {
+  evening.houses.count(house => evening.town.land.south_of_river(house.at) < 0)
+}
+
 test "a blocked bridge's singers cross by the others, and the last can't be blocked" {
   var evening = Evening(1, 25)
   bridges = gates_of(evening, :bridge)
   northerners = bridges.sum(bridge => evening.singers_through(bridge))
-  for bridge in bridges[..4] { expect evening.toggle(bridge) }
-  expect not evening.toggle(bridges[4])
+  for bridge in bridges[..4] { evening.toggle(bridge) }
+  expect evening.toggle(bridges[4]) fails :cuts_off(houses) and houses == houses_over_river(evening)
   expect bridges.map(bridge => evening.singers_through(bridge)) == [0, 0, 0, 0, northerners]
 }
 
 test "night follows night with only one bridge open, and it still can't be blocked" {
   var evening = Evening(each(0..4), 25)
   bridges = gates_of(evening, :bridge)
-  for bridge in bridges[1..] { expect evening.toggle(bridge) }
+  for bridge in bridges[1..] { evening.toggle(bridge) }
   for _ in 0..3 {
     before = copy evening.households
     evening.invite_new_singers()
-    expect evening.households != before and not evening.toggle(bridges[0])
+    expect evening.households != before
+    expect evening.toggle(bridges[0]) fails :cuts_off(houses)
+      and houses == houses_over_river(evening)
   }
 }
 
@@ -178,7 +184,7 @@ test "most alleys are taken once they're opened" {
   var evening = Evening(each(0..4), 25)
   alleys = gates_of(evening, :alley)
   expect alleys.all(alley => evening.singers_through(alley) == 0)
-  for alley in alleys { expect evening.toggle(alley) }
+  for alley in alleys { evening.toggle(alley) }
   expect alleys.count(alley => evening.singers_through(alley) > 0) > 6
 }
 
