@@ -4,15 +4,20 @@
 import shading { Vec2 }
 import ./houses { House }
 import ../rules/streets { Street }
+import ./sites { Site, find_site }
 import ./town { Town }
+
+// Where a street's drift lies when it has one, and the piece of the street that it closes.
+pub data Drift { site: Site, piece: Size }
 
 // The town's corners keep their numbers. A street's number goes to the piece that has its middle,
 // and so its gate. `stops` has the corners along each of the town's streets, from one end to the
-// other, and `doorsteps` has each house's corner.
+// other, `drifts` has the drift that each has room for, and `doorsteps` has each house's corner.
 pub data Network {
   corners: List<Vec2>,
   streets: List<Street>,
   stops: List<List<Size>> = [],
+  drifts: List<Drift?> = [],
   doorsteps: List<Size>,
 }
 
@@ -27,12 +32,16 @@ pub fn Network.of(town: Town, houses: [House]) -> Network {
 
   var addresses = List.filled(town.streets.size, List<(Int, Size)>())
   for index, house in houses { addresses[house.street].push((house.along, index)) }
-  for index in 0..town.streets.size { network.cut(index, addresses[index].sorted()) }
+  for index in 0..town.streets.size {
+    site = find_site(index, addresses[index].map(((along, _)) => along), town)
+    network.cut(index, addresses[index].sorted(), site)
+  }
+
   network
 }
 
 // `addresses` says how far along the street each of its houses is, nearest first.
-fn Network.cut(edit self, index: Size, addresses: [(Int, Size)]) {
+fn Network.cut(edit self, index: Size, addresses: [(Int, Size)], site: Site?) {
   claim @doorsteps.size == old @doorsteps.size
 
   street = copy @streets[index]
@@ -51,12 +60,20 @@ fn Network.cut(edit self, index: Size, addresses: [(Int, Size)]) {
 
   stops.push((street.meters, street.b))
   @stops.push(stops.map(((_, corner)) => corner))
+  var drift: Drift? = none
   for k in 1..stops.size {
     ((start, a), (end, b)) = (stops[k - 1], stops[k])
-    if start * 2 < street.meters <= end * 2 {
+    has_middle = start * 2 < street.meters <= end * 2
+    if site is some(found) and F32(start) < found.along < F32(end) {
+      drift = Drift { site: found, piece: if has_middle { index } else { @streets.size } }
+    }
+
+    if has_middle {
       @streets[index] = Street { a, b, meters: end - start, is_open: street.is_open }
     } else {
       @streets.push(Street { a, b, meters: end - start })
     }
   }
+
+  @drifts.push(drift)
 }
