@@ -150,19 +150,22 @@ fn turning_into(
 
   if last == stops[0] { return none }
 
-  // A crowd spreads out as it grows, but has to squeeze through an alley.
+  // A crowd spreads out as it grows, but has to squeeze through an alley, and comes up to a drift
+  // in single file.
   spread = person_width * (F32(routes.arriving[last]).pow(1.0 / 3.0) - 1)
+  room = if evening.has_drift(street) { 0 } else { town.half_width_of(street) * 1.3 }
   Turning {
     goal: :corner(last, street),
     to: corners[last],
     meters,
     singers: F32(routes.arriving[stops[1]]),
-    width: min(spread, town.half_width_of(street) * 1.3),
+    width: min(spread, room),
     handle: min(meters * 0.3, if town.gate_on(street) is none { 7.5 } else { 4 }),
     doors,
   }
 }
 
+// A drift may lie just past the door, so in its street people turn in sharply.
 fn Door.turning(self, evening: Evening) -> Turning {
   house = evening.houses[@house]
   Turning {
@@ -171,7 +174,7 @@ fn Door.turning(self, evening: Evening) -> Turning {
     meters: F32(house.path_meters),
     singers: F32(evening.households[@house]),
     width: 0,
-    handle: F32(house.path_meters) * 0.3,
+    handle: if evening.has_drift(house.street) { 1 } else { F32(house.path_meters) * 0.3 },
   }
 }
 

@@ -1,4 +1,4 @@
-import ../town/evening { Changes, evening_after }
+import ../town/evening { Change, Changes, evening_after }
 import ../town/land { distance_to_line, river_half_width }
 import ../town/town { crowd_reach }
 
@@ -76,14 +76,17 @@ fn lines_home(index: Size, evening: Evening) -> List<(Vec2, Vec2)> {
 }
 
 // What a singer's lane adds to their walk. On the outside of a bend, that's the lane's distance
-// from the middle of the crowd times the angle turned, and on the inside it saves as much.
+// from the middle of the crowd times the angle turned, and on the inside it saves as much. But if
+// the bend is tighter than that distance, the lane doubles back, and those steps count too.
 fn meters_added_by_lane(singer: Singer, legs: [Leg]) -> F32 {
   var leg = legs[singer.last_leg], added: F32 = 0, until: F32 = 1
   while leg.start > 0 {
     for k in 0..20 {
       (from, to) = (until * F32(k) / 20, until * F32(k + 1) / 20)
       turned = leg.curve.heading(from).cross(leg.curve.heading(to))
-      added -= leg.lane_of(singer.rank) * leg.width_at((from + to) / 2) * turned
+      saved = leg.lane_of(singer.rank) * leg.width_at((from + to) / 2) * turned
+      along_middle = (leg.curve.point(to) - leg.curve.point(from)).length()
+      added += (along_middle - saved).abs() - along_middle
     }
 
     (leg, until) = (legs[leg.parent], legs[leg.parent].share_at(leg.start))
@@ -130,6 +133,12 @@ test "a drawn singer keeps to the measured route, never leaps, and walks about a
 
 test "so does one on the outside of a wide crowd, at one bend after another" {
   expect_singers_on_their_routes(Evening(14, 90))
+}
+
+test "so does one on the inside, when drifts send the whole crowd round sharp bends" {
+  set_time_limit(8m)
+  changes: List<Change> = [:toggle(0), :toggle(2), :toggle(3), :toggle(4), :maze(138)]
+  expect_singers_on_their_routes(evening_after(1142, changes))
 }
 
 test "a singer's company is everyone else who takes the street that they're in" {

@@ -1,13 +1,17 @@
 import ../procession/procession { Procession, Singer }
-import ../town/evening { Changes, evening_after }
+import ../town/evening { Changes, evening_after, snowed_in_evening }
 import ../town/land { distance_to_line, river_half_width }
+import ../town/sites { drift_radius }
 import ../town/town { bridge_half_width }
 
-// The ground that the houses and the firs' trunks stand on, filed under each cell that it's near.
+// The ground that the houses, the firs' trunks and the drifts stand on, filed under each cell that
+// it's near.
 fn obstacles_by_cell(evening: Evening) -> Map<(Int, Int), List<Quad>> {
   var cells = Map<(Int, Int), List<Quad>>()
   trunks = firs.plant(evening).map(fir => Quad.square(fir.foot, 0.3))
-  for obstacle in evening.houses.map(house => house.plot()) + trunks {
+  sites = evening.drifted_streets().filter_map(street => evening.network.drifts[street]?.site)
+  drifts = sites.map(site => Quad.stroke(site.from, site.to, drift_radius))
+  for obstacle in evening.houses.map(house => house.plot()) + trunks + drifts {
     (column, row) = cell_of(obstacle.center)
     for k in 0..9 {
       cells.get_or_insert((column + k % 3 - 1, row + k / 3 - 1), []).push(obstacle)
@@ -36,7 +40,7 @@ fn is_on_water(at: Vec2, evening: Evening) -> Bool {
     })
 }
 
-// How many of the `chosen` singers ever set foot in a house, in a fir or on the river.
+// How many of the `chosen` singers ever set foot in a house, a fir or a drift, or on the river.
 fn trespassers(evening: Evening, chosen: fn(Singer, Procession) -> Bool) -> Int {
   (procession, obstacles) = (Procession.of(evening), obstacles_by_cell(evening))
   procession.singers.count(singer => {
@@ -58,13 +62,25 @@ test "nobody in the first town walks through a house or off a bridge, when the c
   expect trespassers(Evening(2, 100), (_, _) => true) == 0
 }
 
+test "with a drift tried in every street, all 20,000 keep out of them, and reach their doors" {
+  set_time_limit(8m)
+  evening = snowed_in_evening()
+  expect trespassers(evening, (_, _) => true) == 0
+  procession = Procession.of(evening)
+  expect procession.singers.size == 20_000
+  for singer in procession.singers {
+    door = evening.houses[singer.house].door()
+    expect (singer.place(procession.legs, procession.end) - door).length() < 0.01
+  }
+}
+
 // A household walks side by side, so the edges of every crowd are the first or the last of one.
 fn is_at_edge_of_household(singer: Singer, procession: Procession) -> Bool {
   path = procession.legs[singer.last_leg]
   singer.rank < path.first_rank + 1 or singer.rank > path.first_rank + path.singers - 1
 }
 
-test "nobody walks through a house or a fir, or on the river, whatever the viewer does" (
+test "nobody walks through a house, a fir or a drift, or on the river, whatever the viewer does" (
   seed: u32,
   changes: Changes,
 ) {

@@ -12,10 +12,10 @@ import ../rules/streets { Street, square }
 import ./town { Gate, Town }
 
 // Why a street can't be closed.
-pub type Refusal = cuts_off(houses: Size)
+pub type Refusal = no_room | cuts_off(houses: Size)
 
-// `households` says how many singers live in each house. Which gates are open is kept in the
-// routes' streets.
+// `households` says how many singers live in each house. Which gates are open, and which drifts
+// lie, is kept in the routes' streets.
 pub type Evening {
   pub readonly town: Town,
   pub readonly houses: List<House>,
@@ -31,17 +31,19 @@ pub type Evening {
   // The routes are for the people in these houses, and along this town's streets.
   claim @routes.residents.size == @network.corners.size, @households.size == @houses.size
   claim are_housed(@routes.residents, @households, @network.doorsteps)
-  claim differ_only_at_gates(@routes.streets, @network.streets, @town.gates)
+  claim differ_only_at_closings(@routes.streets, @network, @town.gates)
   // Every house can be reached from the square, whether or not anybody from it is out.
   claim every doorstep in @network.doorsteps { is_reachable(doorstep, @routes.streets) }
   // The routes are what they would have been had the town been this way from the start.
   claim identical(some(@routes), built_up(@routes.streets, @routes.residents, @routes.stretch))
 
-// Whether these are the streets that were `built`, apart from which gates are open.
-spec fn differ_only_at_gates(streets: [Street], built: [Street], gates: [Gate]) -> Bool {
-  streets.size == built.size and every index, street in streets {
-    street == Street { ..built[index], is_open: street.is_open }
-      and (street == built[index] or gates.any(gate => gate.street == index))
+// Whether these are the streets that were built, apart from the gates and the drifts.
+spec fn differ_only_at_closings(streets: [Street], network: Network, gates: [Gate]) -> Bool {
+  streets.size == network.streets.size and every index, street in streets {
+    street == Street { ..network.streets[index], is_open: street.is_open }
+      and (street == network.streets[index]
+        or gates.any(gate => gate.street == index)
+        or network.is_drift_piece(index))
   }
 }
 
@@ -109,15 +111,36 @@ spec fn Evening.houses_cut_off(self, streets: [Street]) -> Int {
   @network.doorsteps.count(doorstep => not is_reachable(doorstep, streets))
 }
 
+// The streets as they would be with one piece opened, or closed if it's open.
+spec fn Evening.toggled(self, piece: Size) -> [Street] {
+  street = @routes.streets[piece]
+  @routes.streets.with_item_at(piece, Street { ..street, is_open: not street.is_open })
+}
+
 // Opens a closed gate, or closes an open one.
 pub fn Evening.toggle(edit self, gate: Gate) {
   require @town.gates.any(known => known.street == gate.street)
-  spec street = old @routes.streets[gate.street]
-  spec toggled = (old @routes.streets).with_item_at(gate.street, Street {
-    ..street,
-    is_open: not street.is_open,
-  })
 
+  @toggle_piece(gate.street)
+}
+
+pub fn Evening.has_drift(self, street: Size) -> Bool {
+  @network.drifts[street] is some(drift) and not @routes.streets[drift.piece].is_open
+}
+
+// The town's streets that have a drift in them.
+pub fn Evening.drifted_streets(self) -> List<Size> {
+  List.filled_by(@network.drifts.size, street => Size(street)).filter(street => @has_drift(street))
+}
+
+// Lays a drift in one of the town's streets, or clears the one that's there.
+pub fn Evening.toggle_drift(edit self, street: Size) {
+  drift = @network.drifts[street] else fail Refusal.no_room
+  @toggle_piece(drift.piece)
+}
+
+fn Evening.toggle_piece(edit self, piece: Size) {
+  spec toggled = old @toggled(piece)
   claim fails == (old @houses_cut_off(toggled) > 0)
   claim if fails :cuts_off(houses) { houses == old @houses_cut_off(toggled) }
   claim if fails { identical(self, old self) } else { @routes.streets == toggled }
@@ -125,9 +148,18 @@ pub fn Evening.toggle(edit self, gate: Gate) {
   claim identical(self, Evening { ..old self, routes: @routes })
 
   var streets = copy @routes.streets
-  streets[gate.street].is_open = not @is_open(gate)
+  streets[piece].is_open = not streets[piece].is_open
   houses = count_cut_off(@network.doorsteps, @network.corners.size, streets)
   if houses > 0 { fail Refusal.cuts_off(houses) }
+  @routes = plan(streets, @routes.residents, @routes.stretch) else never
+}
+
+pub fn Evening.clear_drifts(edit self) {
+  var streets = copy @routes.streets
+  for drift in @network.drifts {
+    if drift?.piece is some(piece) { streets[piece].is_open = true }
+  }
+
   @routes = plan(streets, @routes.residents, @routes.stretch) else never
 }
 

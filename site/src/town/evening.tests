@@ -1,4 +1,6 @@
 import graph
+import random
+import shading { vec2 }
 import ../rules/ways { Way }
 import ./houses { address_of }
 import ./town
@@ -7,20 +9,100 @@ pub type GateNumber = Int where 0 <= it < 17
 pub type SliderStop = Int where 0 <= it <= 20
 
 // What can happen to an evening.
-pub type Change = toggle(GateNumber) | slide(SliderStop) | next_night
+pub type Change =
+  | toggle(GateNumber)
+  | slide(SliderStop)
+  | next_night
+  | drift(u16)
+  | blizzard(seed: u8)
+  | maze(seed: u8)
+  | clear_drifts
+
 pub type Changes = List<Change> where it.size <= 6
 
 pub fn evening_after(seed: Int, changes: [Change]) -> Evening {
   var evening = Evening(seed, 25)
-  for change in changes {
-    match change {
-      :toggle(number) => evening.toggle(copy evening.town.gates[number]) catch _ {}
-      :slide(stop) => evening.set_stretch(stop * 5)
-      :next_night => evening.invite_new_singers()
-    }
+  for change in changes { make(change, edit evening) }
+  evening
+}
+
+// A change that's refused is passed over.
+pub fn make(change: Change, edit evening: Evening) {
+  match change {
+    :toggle(number) => evening.toggle(copy evening.town.gates[number]) catch _ {}
+    :slide(stop) => evening.set_stretch(stop * 5)
+    :next_night => evening.invite_new_singers()
+    :drift(number) => evening.toggle_drift(number % evening.town.streets.size) catch _ {}
+    :blizzard(seed) => snow_in(edit evening, blizzard(seed, evening))
+    :maze(seed) => snow_in(edit evening, maze(seed, evening))
+    :clear_drifts => evening.clear_drifts()
+  }
+}
+
+// Tries a drift in a half, three quarters or all of the streets.
+fn blizzard(seed: Int, evening: Evening) -> List<Size> {
+  var rng = random.new(seed), streets = all_streets(evening)
+  rng.shuffle(edit streets)
+  streets[..streets.size * (4 - seed % 3) / 4]
+}
+
+// Spares only a way that wanders from one of the square's exits for as long as it can, so that the
+// whole crowd goes down narrow streets and round sharp bends, for many kilometers.
+fn maze(seed: Int, evening: Evening) -> List<Size> {
+  var rng = random.new(seed), streets = all_streets(evening), spared = Set<Size>()
+  rng.shuffle(edit streets)
+  var seen = Set.of([0, 1, 2, 3, 4, 5, 6, 7]), trail: List<Size> = [1 + seed % 7]
+  while trail.pop() is some(corner) {
+    index = streets.first_where(index => {
+      street = evening.town.streets[index]
+      street.is_open
+        and (street.a == corner or street.b == corner)
+        and not seen.has(street.other_end(corner))
+    }) else continue
+
+    next = evening.town.streets[index].other_end(corner)
+    trail.extend([corner, next])
+    _ = seen.add(next)
+    _ = spared.add(index)
   }
 
-  evening
+  streets.filter(index => not spared.has(index))
+}
+
+fn all_streets(evening: Evening) -> List<Size> {
+  List.filled_by(evening.town.streets.size, index => index)
+}
+
+// Lays drifts in these streets, and takes back those that divide the town. It plans only once,
+// which is much quicker than laying them one by one.
+fn snow_in(edit evening: Evening, chosen: [Size]) {
+  var streets = copy evening.routes.streets
+  pieces = chosen.filter_map(index => evening.network.drifts[index]?.piece)
+  for piece in pieces { streets[piece].is_open = false }
+  var parts = List.filled_by(evening.network.corners.size, corner => Size(corner))
+  for street in streets {
+    if street.is_open { _ = join(edit parts, street) }
+  }
+
+  for piece in pieces { streets[piece].is_open = join(edit parts, streets[piece]) }
+  evening.routes = plan(streets, evening.routes.residents, evening.routes.stretch)
+    else panic("somebody is cut off")
+}
+
+// Returns whether the street's ends were in different parts of the town.
+fn join(edit parts: List<Size>, street: Street) -> Bool {
+  var a = street.a, b = street.b
+  while parts[a] != a { a = parts[a] }
+  while parts[b] != b { b = parts[b] }
+  parts[max(a, b)] = min(a, b)
+  a != b
+}
+
+// The street whose middle is so far east and north of the middle of the square.
+pub fn street_at(east: F32, north: F32, evening: Evening) -> Size {
+  town = evening.town
+  town.streets.find_where(street => (town.middle_of(street) - vec2(east, -north)).length() < 1)
+    else panic("no street has its middle there")
 }
 
 fn gates_of(evening: Evening, kind: town.GateKind) -> List<Gate> {
@@ -28,11 +110,11 @@ fn gates_of(evening: Evening, kind: town.GateKind) -> List<Gate> {
 }
 
 // The shortest way to each house's door, coming in from whichever end of its street is better. This
-// goes by the town's own streets, and the graph library.
-fn shortest_ways_to_doors(evening: Evening) -> List<Int> {
-  var streets = copy evening.town.streets
-  for gate in evening.town.gates { streets[gate.street].is_open = evening.is_open(gate) }
-  open = streets.filter(street => street.is_open)
+// goes by the town's own streets, and the graph library. `closings` says how far along each street
+// its bar or drift is, if it has one.
+fn ways_to_doors(closings: [F32?], evening: Evening) -> List<Int?> {
+  streets = evening.town.streets
+  open = List.filled_by(streets.size, k => k).filter(k => closings[k] is none).map(k => streets[k])
   network = graph.Network.undirected(
     evening.town.corners.size,
     open.map(street => (street.a, street.b)),
@@ -43,11 +125,31 @@ fn shortest_ways_to_doors(evening: Evening) -> List<Int> {
     address = address_of(house, evening.town)
     street = streets[address.street]
     ends = [(street.a, address.along), (street.b, street.meters - address.along)]
-    ways = ends
-      .filter(((_, meters)) => street.is_open or meters * 2 <= street.meters)
-      .filter_map(((end, meters)) => (try paths.cost(end)) + meters + address.path)
-    ways.min() else panic("a house is cut off")
+    sides = match closings[address.street] {
+      some(along) => if F32(address.along) < along { ends[..1] } else { ends[1..] }
+      none => ends[..]
+    }
+
+    sides.filter_map(((end, meters)) => (try paths.cost(end)) + meters + address.path).min()
   })
+}
+
+fn closings_of(evening: Evening) -> List<F32?> {
+  var closings: List<F32?> = List.filled(evening.town.streets.size, none)
+  for street in evening.drifted_streets() {
+    closings[street] = evening.network.drifts[street]?.site.along
+  }
+
+  for gate in evening.town.gates {
+    middle = F32(evening.town.streets[gate.street].meters) / 2
+    if not evening.is_open(gate) { closings[gate.street] = middle }
+  }
+
+  closings
+}
+
+fn shortest_ways_to_doors(evening: Evening) -> List<Int> {
+  ways_to_doors(closings_of(evening), evening).map(way => way else panic("a house is cut off"))
 }
 
 test "nobody in the first town exceeds the stretch over a way in from either end of their street" {
@@ -199,4 +301,78 @@ test "another night brings out other households, who are routed to their own doo
   }
 
   for corner, singers in evening.routes.residents { expect singers == expected[corner] }
+}
+
+test "a drift is refused just when it has no room or cuts off houses, and says how many" (
+  seed: u32,
+  changes: Changes,
+  number: u16,
+) {
+  set_time_limit(8m)
+  before = evening_after(seed, changes)
+  street = number % before.town.streets.size
+  var evening = copy before, closings = closings_of(before)
+  drift = before.network.drifts[street] else {
+    expect evening.toggle_drift(street) fails :no_room
+    expect evening.routes == before.routes
+    return
+  }
+
+  closings[street] = if closings[street] is none { drift.site.along } else { none }
+  cut_off = ways_to_doors(closings, before).count(way => way is none)
+  if cut_off > 0 {
+    expect evening.toggle_drift(street) fails :cuts_off(houses) and houses == cut_off
+    expect evening.routes == before.routes
+  } else {
+    evening.toggle_drift(street)
+    expect closings_of(evening) == closings
+  }
+}
+
+test "two drifts give the same routes in either order, and clearing them restores the first" {
+  first = Evening(2, 25)
+  (west, east) = (street_at(-48, 30, first), street_at(135, 49, first))
+  var one = copy first, other = copy first
+  for street in [west, east] { one.toggle_drift(street) }
+  for street in [east, west] { other.toggle_drift(street) }
+  expect one.routes == other.routes and one.drifted_streets() == [east, west]
+  expect one.routes.meters_used() == 9753 and one.routes.unmerged_meters == 9753 + 2425
+  one.clear_drifts()
+  expect one.routes == first.routes
+}
+
+test "a drift is refused in a dead end, even though nobody from there is out" {
+  var evening = Evening(2, 25)
+  street = street_at(152, 279, evening)
+  for index, house in evening.houses {
+    expect house.street != street or evening.households[index] == 0
+  }
+
+  expect evening.toggle_drift(street) fails :cuts_off(3)
+}
+
+// Tries a drift in every street of the first town in turn.
+pub fn snowed_in_evening() -> Evening {
+  var evening = Evening(2, 0)
+  for street in 0..evening.town.streets.size {
+    evening.toggle_drift(street) catch _ {}
+  }
+
+  evening.set_stretch(25)
+  evening
+}
+
+test "with a drift tried in every street, each house has one way home, night after night" {
+  set_time_limit(8m)
+  var evening = snowed_in_evening()
+  (drifts, households) = (evening.drifted_streets(), copy evening.households)
+  for stop in 0..=20 {
+    evening.set_stretch(stop * 5)
+    expect evening.routes.meters_used() == evening.routes.unmerged_meters
+    expect evening.longest_detour() == 0
+  }
+
+  evening.invite_new_singers()
+  expect evening.households != households and evening.drifted_streets() == drifts
+  expect Evening(3, 25).drifted_streets().is_empty()
 }

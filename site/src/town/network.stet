@@ -21,6 +21,10 @@ pub data Network {
   doorsteps: List<Size>,
 }
 
+pub spec fn Network.is_drift_piece(self, piece: Int) -> Bool {
+  @drifts.any(drift => drift?.piece == piece)
+}
+
 pub fn Network.of(town: Town, houses: [House]) -> Network {
   claim result.doorsteps.size == houses.size
 

@@ -5,7 +5,7 @@ import ../rules/streets { square }
 import ./town { Town }
 
 // A drift covers the ground that's this near to its site's line.
-pub const drift_radius: F32 = 0.8
+pub const drift_radius: F32 = 1.25
 
 // That line keeps this far from every doorstep, and from the edge of every other street, which
 // leaves room for those who swing wide as they turn.
