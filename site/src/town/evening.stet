@@ -7,6 +7,7 @@ import ../rules/merging { built_up, more_stretch_never_uses_more_street, plan, s
 import ./network { Network }
 import ./plots { Plots }
 import ../rules/reach { count_cut_off, is_reachable }
+import ../rules/report { Report }
 import ../rules/routes { Routes, Stretch }
 import ../rules/streets { Street, square }
 import ./town { Gate, Town }
@@ -118,7 +119,7 @@ spec fn Evening.toggled(self, piece: Size) -> [Street] {
 }
 
 // Opens a closed gate, or closes an open one.
-pub fn Evening.toggle(edit self, gate: Gate) {
+pub fn Evening.toggle(edit self, gate: Gate) -> ignorable Report {
   require @town.gates.any(known => known.street == gate.street)
 
   @toggle_piece(gate.street)
@@ -134,12 +135,12 @@ pub fn Evening.drifted_streets(self) -> List<Size> {
 }
 
 // Lays a drift in one of the town's streets, or clears the one that's there.
-pub fn Evening.toggle_drift(edit self, street: Size) {
+pub fn Evening.toggle_drift(edit self, street: Size) -> ignorable Report {
   drift = @network.drifts[street] else fail Refusal.no_room
   @toggle_piece(drift.piece)
 }
 
-fn Evening.toggle_piece(edit self, piece: Size) {
+fn Evening.toggle_piece(edit self, piece: Size) -> Report {
   spec toggled = old @toggled(piece)
   claim fails == (old @houses_cut_off(toggled) > 0)
   claim if fails :cuts_off(houses) { houses == old @houses_cut_off(toggled) }
@@ -151,16 +152,23 @@ fn Evening.toggle_piece(edit self, piece: Size) {
   streets[piece].is_open = not streets[piece].is_open
   houses = count_cut_off(@network.doorsteps, @network.corners.size, streets)
   if houses > 0 { fail Refusal.cuts_off(houses) }
-  @routes = plan(streets, @routes.residents, @routes.stretch) else never
+  @reroute(streets)
 }
 
-pub fn Evening.clear_drifts(edit self) {
+pub fn Evening.clear_drifts(edit self) -> ignorable Report {
   var streets = copy @routes.streets
   for drift in @network.drifts {
     if drift?.piece is some(piece) { streets[piece].is_open = true }
   }
 
-  @routes = plan(streets, @routes.residents, @routes.stretch) else never
+  @reroute(streets)
+}
+
+fn Evening.reroute(edit self, streets: [Street]) -> Report {
+  routes = plan(streets, @routes.residents, @routes.stretch) else never
+  report = Report.between(@routes, routes)
+  @routes = routes
+  report
 }
 
 pub fn Evening.set_stretch(edit self, stretch: Stretch) {

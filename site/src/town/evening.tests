@@ -105,6 +105,10 @@ pub fn street_at(east: F32, north: F32, evening: Evening) -> Size {
     else panic("no street has its middle there")
 }
 
+fn gate_named(name: Str, evening: Evening) -> Gate {
+  evening.town.gates.first_where(gate => gate.name == name) else panic("there's no such gate")
+}
+
 fn gates_of(evening: Evening, kind: town.GateKind) -> List<Gate> {
   evening.town.gates.filter(gate => gate.kind == kind)
 }
@@ -329,6 +333,71 @@ test "a drift is refused just when it has no room or cuts off houses, and says h
   }
 }
 
+// Works out a report the plain way, by following each household home before and after.
+fn plain_report(before: Evening, after: Evening) -> Report {
+  var singers = 0, meters = 0
+  for index, doorstep in before.network.doorsteps {
+    household = before.households[index]
+    if household == 0 { continue }
+    if streets_to(doorstep, before.routes.ways) != streets_to(doorstep, after.routes.ways) {
+      singers += household
+      meters += household * (after.journey_to(index).meters - before.journey_to(index).meters)
+    }
+  }
+
+  farther = (F64(meters) / F64(max(singers, 1))).round().to_int_clamped()
+  Report { singers, farther, street: plain_figures(after).used - plain_figures(before).used }
+}
+
+test "a report agrees with following each household home" (
+  seed: u32,
+  changes: Changes,
+  number: GateNumber,
+) {
+  set_time_limit(8m)
+  before = evening_after(seed, changes)
+  var cleared = copy before
+  report = cleared.clear_drifts()
+  expect report == plain_report(before, cleared) and cleared.drifted_streets().is_empty()
+  expect before.town.gates.all(gate => cleared.is_open(gate) == before.is_open(gate))
+
+  var toggled = copy cleared
+  gate_report = toggled.toggle(before.town.gates[number]) catch :cuts_off(_) { return }
+  expect gate_report == plain_report(cleared, toggled)
+}
+
+test "a drift near the square sends thousands round, and clearing it restores every route" {
+  var evening = Evening(2, 25)
+  (first, street) = (copy evening.routes, street_at(-48, 30, evening))
+  expect first.meters_used() == 9801
+  expect evening.toggle_drift(street) == Report { singers: 4566, farther: 23, street: -73 }
+  expect evening.routes.meters_used() == 9728
+  expect evening.toggle_drift(street) == Report { singers: 4566, farther: -23, street: 73 }
+  expect evening.routes == first
+}
+
+test "a drift where nobody walks changes no route, and a blocked bridge is reported too" {
+  var evening = Evening(2, 25)
+  street = street_at(312, 242, evening)
+  expect evening.toggle_drift(street).singers == 0 and evening.has_drift(street)
+  expect evening.toggle_drift(street).singers == 0
+  goose = gate_named("Goose Bridge", evening)
+  expect evening.toggle(goose) == Report { singers: 1142, farther: 111, street: 7 }
+}
+
+test "an open alley makes way for a drift, and then can't be shut until that's cleared" {
+  var evening = Evening(2, 25)
+  (street, alley) = (street_at(-340, 97, evening), gate_named("Mitten Alley", evening))
+  expect evening.toggle_drift(street) fails :cuts_off(3)
+  expect evening.toggle(alley) == Report { singers: 180, farther: -64, street: -48 }
+  expect evening.toggle_drift(street) == Report { singers: 128, farther: 38, street: 30 }
+  expect evening.toggle(alley) fails :cuts_off(3)
+  expect evening.routes.meters_used() == 9783
+  evening.toggle_drift(street)
+  evening.toggle(alley)
+  expect not evening.is_open(alley)
+}
+
 test "two drifts give the same routes in either order, and clearing them restores the first" {
   first = Evening(2, 25)
   (west, east) = (street_at(-48, 30, first), street_at(135, 49, first))
@@ -337,7 +406,7 @@ test "two drifts give the same routes in either order, and clearing them restore
   for street in [east, west] { other.toggle_drift(street) }
   expect one.routes == other.routes and one.drifted_streets() == [east, west]
   expect one.routes.meters_used() == 9753 and one.routes.unmerged_meters == 9753 + 2425
-  one.clear_drifts()
+  expect one.clear_drifts() == Report { singers: 8383, farther: -22, street: 48 }
   expect one.routes == first.routes
 }
 
