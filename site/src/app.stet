@@ -62,7 +62,7 @@ task play {
 
 fn draw(scene: Scene, canvas: HTMLCanvasElement) {
   pen = 1 / state.camera.pixels_per_meter()
-  scene.draw(canvas, state.camera.view(), (edit pass, night) => {
+  scene.draw(canvas, state.camera.view(), pen, (edit pass, night) => {
     companion = state.companion else return
     guide.draw(edit pass, companion, state.place_of(companion.singer), pen, night)
   })

@@ -3,12 +3,13 @@ import extra/gestures
 import widgets/shortcuts { Command }
 import ./state
 
-type Action = pause | walk | pick | part_company | new_town
+type Action = pause | walk | pick | drift | part_company | new_town
 
 const commands: List<Command<Action>> = [
   Command { id: :pause, label: "Pause or play", keys: "p" },
   Command { id: :walk, label: "Walk with someone", keys: "w" },
   Command { id: :pick, label: "Pick whoever is here", keys: "h" },
+  Command { id: :drift, label: "Lay or clear a drift here", keys: "d" },
   Command { id: :part_company, label: "Say good night", keys: "escape" },
   Command { id: :new_town, label: "New town", keys: "n" },
 ]
@@ -33,6 +34,7 @@ pub fn press(event: KeyEvent) {
     :pause => state.toggle_pause()
     :walk => state.walk_with_someone()
     :pick => state.pick_in_middle()
+    :drift => state.drift_in_middle()
     :part_company => state.part_company()
     :new_town => state.visit_another_town()
   }

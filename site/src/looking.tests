@@ -57,6 +57,8 @@ pub fn is_bright(color: TestColor) -> Bool { color.r > 200 and color.r > color.b
 
 pub fn is_trodden(color: TestColor) -> Bool { color.g > 140 and color.b > 170 }
 
+pub fn is_white(color: TestColor) -> Bool { color.r > 170 and color.g > 170 and color.b > 170 }
+
 pub fn is_dark(color: TestColor) -> Bool { color.b < 85 and color.r < 60 }
 
 pub fn is_red(color: TestColor) -> Bool { color.r > 150 and color.r > color.g + 30 }

@@ -57,6 +57,13 @@ pub fn toggle(gate: Gate) {
   note_change()
 }
 
+pub fn toggle_drift(street: Size) {
+  @evening.toggle_drift(street) catch _ { return }
+  note_change()
+}
+
+pub fn drift_in_middle() { toggle_drift(@evening.town.street_nearest(@camera.center)) }
+
 fn note_change() {
   @changes += 1
   @playback.linger(@procession.end)

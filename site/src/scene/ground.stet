@@ -67,13 +67,18 @@ pub fn Ground.draw(self, edit pass: RenderPass, marks: graphics.Texture, night: 
 pub fn snow_at(at: Vec2, marks: Marks, night: Night) -> Rgb {
   paved = max(marks.street, smoothstep(square_radius + 9, square_radius + 3, at.length()))
 
-  // Drifts are lit on the side that faces the moon, and streets have been swept flat.
-  slope = drift_height(at) - drift_height(at - vec2(1.2, 0.5))
+  // Hummocks are lit on the side that faces the moon, and streets have been swept flat.
+  slope = hummock_height(at) - hummock_height(at - vec2(1.2, 0.5))
   moon = (1 + slope * mix(1.5, 0.3, paved)) * (1 - marks.shadow * 0.72)
 
-  // The sweeping has left a low ridge along each side.
+  // The sweeping has left a ridge along each side. Close up, it has a crisp edge, and the cobbles
+  // show through beside it.
   ridge = paved * (1 - paved) * 4
-  surface = (snow * (1 - paved * 0.2 + ridge * 0.12)).mix(slush, marks.trodden)
+  edge = smoothstep(0.5, 0.7, paved + (noise(at * 1.3) - 0.5) * 0.25 * ridge)
+  cobbles = mix(0.5, noise(at.rotate(vec2(1.5, 1.2))), night.detail(0.3))
+  close_up = mix(1 + ridge * 0.55, 0.42 + cobbles * 0.2 - ridge * 0.16, edge)
+  brightness = mix(1 - paved * 0.2 + ridge * 0.12, close_up, night.detail(0.8))
+  surface = (snow * brightness).mix(slush, marks.trodden)
 
   // Trodden snow is glazed. It holds the lanterns' warmth for a while, and then catches the moon.
   lamps = night.lamplight.at(at)
@@ -89,7 +94,7 @@ fn glitter(at: Vec2, night: Night) -> F32 {
   ((grain - 0.5) * 0.07 + crystal * 2.5) * night.detail(0.3)
 }
 
-fn drift_height(at: Vec2) -> F32 {
+fn hummock_height(at: Vec2) -> F32 {
   noise(at * vec2(0.03, 0.05)) * 1.4 + noise(at.rotate(vec2(0.12, 0.09))) * 0.3
 }
 

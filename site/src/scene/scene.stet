@@ -7,6 +7,7 @@ import ../town/evening { Evening }
 import ./barriers { Barriers }
 import ./bridges { Bridges }
 import ./carolers { Carolers }
+import ./drifts { Drifts }
 import ./garland { Garland }
 import ./ground { Ground }
 import ./hearths { Hearths }
@@ -26,6 +27,7 @@ pub type Scene {
   ground: Ground,
   bridges: Bridges,
   barriers: Barriers,
+  drifts: Drifts,
   scenery: Scenery,
   garland: Garland,
   carolers: Carolers,
@@ -45,6 +47,7 @@ pub fn Scene.new(evening: Evening, procession: Procession) -> Scene {
     ground: Ground(evening.town),
     bridges: Bridges(evening.town),
     barriers: Barriers(evening),
+    drifts: Drifts(evening),
     scenery: Scenery(evening),
     garland: Garland(),
     carolers: Carolers(procession),
@@ -57,6 +60,7 @@ pub fn Scene.new(evening: Evening, procession: Procession) -> Scene {
 // Shows the same moment of the evening, as it would be had the routes been these from the start.
 pub fn Scene.change_routes(edit self, evening: Evening, procession: Procession) {
   @carolers.fly_to(procession, 1.6)
+  @drifts = Drifts(evening)
   @hearths = Hearths(evening, procession)
   @former_trail = replace(edit @trail, Trail(procession))
   @since_change = 0
@@ -81,11 +85,12 @@ pub fn Scene.step(edit self, seconds: F32, evening: Evening, clock: F32, fresh_s
   @hearths.warm(clock, fresh_snow)
 }
 
-// `overlay` draws on top of the town.
+// `pen` is a CSS pixel, in meters, and `overlay` draws on top of the town.
 pub fn Scene.draw(
   self,
   canvas: HTMLCanvasElement,
   view: Camera2d,
+  pen: F32,
   overlay: fn(edit RenderPass, Night),
 ) {
   var frame = Frame(canvas)
@@ -106,6 +111,7 @@ pub fn Scene.draw(
     pass.camera = view
     @draw_town(edit pass, marks, night)
     overlay(edit pass, night)
+    @drifts.draw_flakes(edit pass, pen, night)
   })
 
   frame.render_to_screen(black, (edit pass) => {
@@ -117,6 +123,7 @@ pub fn Scene.draw(
 fn Scene.mark_snow(self, edit pass: RenderPass, night: Night) {
   @ground.mark_streets(edit pass)
   @scenery.mark_shadows(edit pass)
+  @drifts.mark_shadows(edit pass)
   @trail.mark(edit pass, @clock, smoothstep(-0.2, 0.5, @since_change) * (1 - @fresh_snow), night)
   if @former_trail is some(former) {
     former.mark(edit pass, @clock, smoothstep(1, 0, @since_change), night)
@@ -132,6 +139,7 @@ fn Scene.draw_town(self, edit pass: RenderPass, marks: Texture, night: Night) {
   @ground.draw(edit pass, marks, night)
   @bridges.draw(edit pass, marks, night)
   @barriers.draw(edit pass, night)
+  @drifts.draw(edit pass, night)
   @carolers.draw_walking(edit pass, night)
   @scenery.draw(edit pass, @hearths, night)
   @garland.draw(edit pass, night)

@@ -1,7 +1,6 @@
 import ../procession/procession { Procession, Singer }
 import ../town/evening { Changes, evening_after, snowed_in_evening }
 import ../town/land { distance_to_line, river_half_width }
-import ../town/sites { drift_radius }
 import ../town/town { bridge_half_width }
 
 // The ground that the houses, the firs' trunks and the drifts stand on, filed under each cell that
@@ -9,8 +8,7 @@ import ../town/town { bridge_half_width }
 fn obstacles_by_cell(evening: Evening) -> Map<(Int, Int), List<Quad>> {
   var cells = Map<(Int, Int), List<Quad>>()
   trunks = firs.plant(evening).map(fir => Quad.square(fir.foot, 0.3))
-  sites = evening.drifted_streets().filter_map(street => evening.network.drifts[street]?.site)
-  drifts = sites.map(site => Quad.stroke(site.from, site.to, drift_radius))
+  drifts = evening.drift_sites().map(site => site.plot())
   for obstacle in evening.houses.map(house => house.plot()) + trunks + drifts {
     (column, row) = cell_of(obstacle.center)
     for k in 0..9 {

@@ -9,6 +9,7 @@ import ./plots { Plots }
 import ../rules/reach { count_cut_off, is_reachable }
 import ../rules/report { Report }
 import ../rules/routes { Routes, Stretch }
+import ./sites { Site }
 import ../rules/streets { Street, square }
 import ./town { Gate, Town }
 
@@ -132,6 +133,10 @@ pub fn Evening.has_drift(self, street: Size) -> Bool {
 // The town's streets that have a drift in them.
 pub fn Evening.drifted_streets(self) -> List<Size> {
   List.filled_by(@network.drifts.size, street => Size(street)).filter(street => @has_drift(street))
+}
+
+pub fn Evening.drift_sites(self) -> List<Site> {
+  @drifted_streets().filter_map(street => @network.drifts[street]?.site)
 }
 
 // Lays a drift in one of the town's streets, or clears the one that's there.

@@ -1,20 +1,35 @@
 // Where each street has room for a snowdrift.
-import shading { Vec2 }
-import ./land { distance_to_line }
+import shading { Quad, Vec2 }
+import ./land { distance_to_line, square_radius }
 import ../rules/streets { square }
 import ./town { Town }
 
-// A drift covers the ground that's this near to its site's line.
-pub const drift_radius: F32 = 1.25
-
-// That line keeps this far from every doorstep, and from the edge of every other street, which
-// leaves room for those who swing wide as they turn.
+// The line of a drift's crest keeps this far from every doorstep, and from the edge of the square
+// and of every other street.
 const clearance: F32 = 2
 
+// The snow spreads from that line as far as there's room, but leaves a gap for those who swing wide
+// as they turn.
+const widest_spread: F32 = 3.2
+const gap: F32 = 0.75
+
+// It reaches this far past each side of the street.
+const overhang = clearance - gap
+
 // The line runs across a street, `along` meters from its first end.
-pub data Site { along: F32, from: Vec2, to: Vec2 }
+pub data Site { along: F32, from: Vec2, to: Vec2, spread: F32 }
 
 pub fn Site.middle(self) -> Vec2 { @from.mix(@to, 0.5) }
+
+// The ground that a drift here keeps within.
+pub fn Site.plot(self) -> Quad {
+  across = (@to - @from).normalize_or_zero()
+  Quad {
+    center: @middle(),
+    across: (@to - @from) / 2 + across * overhang,
+    down: across.perpendicular() * @spread,
+  }
+}
 
 // Bridges, alleys and the ways across the square don't.
 pub fn takes_drifts(index: Size, town: Town) -> Bool {
@@ -32,9 +47,12 @@ pub fn find_site(index: Size, doorsteps: [Int], town: Town) -> Site? {
   for half_meters in 0..street.meters {
     for way in [-1, 1] {
       along = F32(street.meters + way * half_meters) / 2
-      if doorsteps.any(doorstep => (F32(doorstep) - along).abs() < clearance) { continue }
-      site = Site { along, from: a + heading * along - side, to: a + heading * along + side }
-      if site.is_clear_of_other_streets(index, town) { return site }
+      (from, to) = (a + heading * along - side, a + heading * along + side)
+      var room = room_from_other_streets(from, to, index, town)
+      for doorstep in doorsteps { room = min(room, (F32(doorstep) - along).abs()) }
+      if room >= clearance {
+        return Site { along, from, to, spread: min(room - gap, widest_spread) }
+      }
     }
   }
 
@@ -42,17 +60,18 @@ pub fn find_site(index: Size, doorsteps: [Int], town: Town) -> Site? {
 }
 
 // Streets don't cross, so one that comes near the line does so at an end of one or the other.
-fn Site.is_clear_of_other_streets(self, own: Size, town: Town) -> Bool {
+fn room_from_other_streets(from: Vec2, to: Vec2, own: Size, town: Town) -> F32 {
+  var room = distance_to_line(Vec2.zero(), from, to) - square_radius
   for index, street in town.streets {
     (a, b) = town.ends_of(street)
-    if index == own or (a - @from).length_squared() > 100 * 100 { continue }
+    if index == own or (a - from).length_squared() > 100 * 100 { continue }
     distance = min(
-      min(distance_to_line(@from, a, b), distance_to_line(@to, a, b)),
-      min(distance_to_line(a, @from, @to), distance_to_line(b, @from, @to)),
+      min(distance_to_line(from, a, b), distance_to_line(to, a, b)),
+      min(distance_to_line(a, from, to), distance_to_line(b, from, to)),
     )
 
-    if distance < town.half_width_of(index) + clearance { return false }
+    room = min(room, distance - town.half_width_of(index))
   }
 
-  true
+  room
 }

@@ -32,10 +32,9 @@ test "a drift lies across the whole of its street, and crosses only the piece th
   }
 }
 
-// How far a line is from the nearest doorstep or the edge of another street, by trying points on
-// it.
+// How far a line is from the nearest doorstep, or the edge of the square or of another street.
 fn room_around(from: Vec2, to: Vec2, own: Size, town: Town, doorsteps: [Vec2]) -> F32 {
-  var room: F32 = 1000
+  var room = distance_to_line(Vec2.zero(), from, to) - square_radius
   for doorstep in doorsteps { room = min(room, distance_to_line(doorstep, from, to)) }
   for index, street in town.streets {
     (a, b) = town.ends_of(street)
@@ -57,7 +56,8 @@ test "a drift is clear of doorsteps and other streets, and nowhere nearer the mi
     if not takes_drifts(index, town) { continue }
     (site, middle) = (network.drifts[index]?.site, F32(street.meters) / 2)
     if site is some(found) {
-      expect room_around(found.from, found.to, index, town, doorsteps) > 1.99
+      expect room_around(found.from, found.to, index, town, doorsteps)
+        > max(found.spread + 0.74, 1.99)
     }
 
     (a, b) = town.ends_of(street)

@@ -67,6 +67,18 @@ pub fn Town.half_width_of(self, index: Size) -> F32 {
   3.4 + smoothstep(330, 40, @middle_of(@streets[index]).length()) * 2.2
 }
 
+// The street that's nearest a place, leaving out the ways across the square.
+pub fn Town.street_nearest(self, place: Vec2) -> Size {
+  var nearest: Size = 0, least: F32 = 1e9
+  for index, street in @streets {
+    (from, to) = @ends_of(street)
+    distance = distance_to_line(place, from, to)
+    if street.a != square and distance < least { (nearest, least) = (index, distance) }
+  }
+
+  nearest
+}
+
 fn Town.street_between(self, a: Size, b: Size) -> Street {
   Street { a, b, meters: (@corners[a] - @corners[b]).length().round().to_int_clamped(1, 1000) }
 }
