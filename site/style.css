@@ -13,6 +13,7 @@ h1, h2, output, .census dd {
 .touch-layer { position: fixed; inset: 0; pointer-events: none; }
 .touch-layer :is(canvas, button) { pointer-events: auto; touch-action: none; }
 canvas { display: block; width: 100%; height: 100%; cursor: grab; }
+canvas.laying { cursor: crosshair; }
 
 .gates { position: absolute; inset: 0; overflow: clip; }
 .gate {
@@ -44,7 +45,11 @@ canvas { display: block; width: 100%; height: 100%; cursor: grab; }
 /* The panels. */
 .dock { position: fixed; inset: auto 16px 16px; z-index: 1; display: flex; align-items: end; justify-content: space-between; gap: 8px; pointer-events: none; }
 .zoom { position: relative; flex: auto; margin-bottom: -8px; pointer-events: auto; }
-.zoom button { border: 1px solid #a9bde622; background: #0a1024cc; color: inherit; }
+.choices { display: grid; gap: 8px; }
+.drifts { display: flex; gap: 8px; justify-self: start; }
+.drifts button { pointer-events: auto; }
+.drifts button[aria-pressed=true] { background: #f2b756; color: #2a1a05; }
+.zoom button, .drifts button { border: 1px solid #a9bde622; background: #0a1024cc; color: inherit; }
 .panel {
   width: 300px; padding: 10px 14px; box-sizing: border-box; pointer-events: auto;
   border: 1px solid #a9bde622; border-radius: 12px; background: #0a1024cc;
@@ -65,7 +70,7 @@ canvas { display: block; width: 100%; height: 100%; cursor: grab; }
 .companion header { align-items: center; margin-right: -6px; }
 .companion h2 { margin: 0; font-size: 18px; }
 .companion dl { margin: 6px 0 10px; font-size: 12.5px; }
-.companion dl div { display: flex; justify-content: space-between; }
+.companion dl div { display: flex; justify-content: space-between; gap: 6px; white-space: nowrap; }
 .companion dt, .companion dd { margin: 0; color: inherit; font: inherit; }
 .companion dt::before { content: ""; display: inline-block; width: 20px; margin-right: 8px; vertical-align: middle; }
 .companion .route::before { border-top: 2px solid #46efd6; }

@@ -6,11 +6,12 @@ import shading { vec2 }
 import widgets/toasts
 import widgets/tooltips
 import ./card { CompanionCard }
-import ./controls { Census, PlaybackControl, StretchControl, Title, ZoomControl }
+import ./controls { Census, DriftControl, PlaybackControl, StretchControl, Title, ZoomControl }
 import ./gates { GateButtons }
 import ./keys
 import ./scene/guide
 import ./scene/scene { Scene }
+import ./scene/street_plan
 import ./state
 import ./touch { TouchLayer }
 
@@ -63,6 +64,10 @@ task play {
 fn draw(scene: Scene, canvas: HTMLCanvasElement) {
   pen = 1 / state.camera.pixels_per_meter()
   scene.draw(canvas, state.camera.view(), pen, (edit pass, night) => {
+    if state.has_tool {
+      street_plan.draw(edit pass, state.evening.town, state.marked_street, pen, night)
+    }
+
     companion = state.companion else return
     guide.draw(edit pass, companion, state.place_of(companion.singer), pen, night)
   })
@@ -73,6 +78,7 @@ action stay_awake() {
   restart if running
 
   await sleep(12s)
+  state.put_tool_away()
 }
 
 // This has no on.pointerdown, since with on.pointermove that would take every pointer from the
@@ -92,11 +98,12 @@ view Page() {
       keys.press(event)
     }
   >
-    <TouchLayer on.tap={state.pick(value)}>
+    <TouchLayer on.tap={state.tap(value)} on.point={state.point_at(value)}>
       // A touch on the town mustn't end in a click, which would go to whatever it had brought up.
       <canvas
         role="img"
         aria-label="A snowy town at night, seen from above. Carolers with lanterns walk home from its square."
+        class.laying={state.has_tool}
         on.mount={@screen = element}
         on.touchend.prevent={}
       ></canvas>
@@ -105,7 +112,10 @@ view Page() {
       <Title/>
       <Census/>
       <div class="dock">
-        <StretchControl/>
+        <div class="choices">
+          <DriftControl/>
+          <StretchControl/>
+        </div>
         <ZoomControl/>
         <PlaybackControl/>
       </div>

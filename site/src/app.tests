@@ -553,6 +553,7 @@ test "a touch on the town presses nothing, whichever control then comes up under
   targets = [
     "Block Mill Bridge",
     "Zoom in",
+    "Snowdrifts",
     "Extra walking accepted",
     "Time of the evening",
     "Play",
@@ -561,7 +562,7 @@ test "a touch on the town presses nothing, whichever control then comes up under
   for box in targets.map(target => tab.bounding_box(target)) {
     wait(13s)
     touch_town_at(tab, box)
-    expect tab.count(css("[aria-label^=Block], [aria-label=Play]")) == 6
+    expect tab.count(css("[aria-label^=Block], [aria-label=Play], [aria-pressed=false]")) == 7
     expect tab.texts(css(".stretch, .census")) == figures and tab.is_disabled("Zoom out")
   }
 
@@ -587,11 +588,12 @@ const windows = [
 test "in windows of every shape, the panels fit and keep clear of each other" {
   set_time_limit(8m)
   tab = open_town()
+  tab.press("d")
   tab.click("Walk with someone")
   for (width, height) in windows {
     tab.resize(width, height)
     expect tab.bounding_boxes(css(".panel, .census, .title")).size == 5
-    boxes = tab.bounding_boxes(css(".panel, .census, .title, .zoom button"))
+    boxes = tab.bounding_boxes(css(".panel, .census, .title, .zoom button, .drifts button"))
     for k, box in boxes {
       expect box.x >= 0 and box.x + box.width <= F64(width)
       expect box.y >= 0 and box.y + box.height <= F64(height)

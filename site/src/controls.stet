@@ -10,7 +10,11 @@ import ./state
 pub view Title() {
   <header class="title">
     <h1>"Walk Everyone Home"</h1>
-    <p>"Block a bridge, open an alley, or pick a house."</p>
+    if state.has_tool {
+      <p>"Pick a street to lay a drift, or to clear one."</p>
+    } else {
+      <p>"Block a bridge, open an alley, or pick a house."</p>
+    }
   </header>
 }
 
@@ -22,6 +26,25 @@ pub view Census() {
     <div><dt>"Walking"</dt><dd>{@census.walking.with_commas()}</dd></div>
     <div><dt>"Home"</dt><dd>{@census.home.with_commas()}</dd></div>
   </dl>
+}
+
+pub view DriftControl() {
+  <div class="drifts">
+    <button
+      class="small"
+      aria-pressed={state.has_tool}
+      data-tip="Close streets with snow"
+      on.click={state.toggle_tool()}
+    >
+      <Icon name={icons.snowflake}/>
+      "Snowdrifts"
+    </button>
+    if state.drift_count > 0 {
+      <button class="small" on.click={state.clear_drifts()}>
+        "Clear {state.drift_count.with_noun("drift", "drifts")}"
+      </button>
+    }
+  </div>
 }
 
 pub view StretchControl() {

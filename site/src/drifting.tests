@@ -2,7 +2,9 @@
 import shading { Vec2, vec2 }
 import test_tabs { BrowserTab, css, wait }
 import ./camera { Camera }
-import ./looking { close_in, color_at, first_evening, is_white, look, open_town, wind_to }
+import ./looking {
+  close_in, color_at, first_evening, is_trodden, is_white, look, open_town, wind_to,
+}
 import ./scene/night { up }
 import ./town/evening { Evening, street_at }
 import ./town/land { town_middle }
@@ -16,9 +18,37 @@ fn site_in(street: Size, evening: Evening) -> Site {
 
 fn street_used(tab: BrowserTab) -> Text { tab.texts(css(".stretch b"))[0] }
 
+// Clicks so far east and north of the middle of the square.
+fn click_at(tab: BrowserTab, east: F32, north: F32) {
+  point_at(tab, east, north)
+  tab.pointer_down()
+  tab.pointer_up()
+}
+
+fn point_at(tab: BrowserTab, east: F32, north: F32) {
+  pixel = Camera {}.pixel_of(vec2(east, -north))
+  tab.point_at(css("canvas"), F64(pixel.x), F64(pixel.y))
+}
+
+fn tap_at(tab: BrowserTab, east: F32, north: F32) {
+  pixel = Camera {}.pixel_of(vec2(east, -north))
+  tab.finger_down(css("canvas"), F64(pixel.x), F64(pixel.y))
+  tab.finger_up()
+}
+
+fn open_with_tool() -> BrowserTab {
+  tab = open_town()
+  tab.click("Snowdrifts")
+  tab
+}
+
+fn has_tool(tab: BrowserTab) -> Bool { tab.attribute("Snowdrifts", "aria-pressed") == "true" }
+
+fn has_no_drifts(tab: BrowserTab) -> Bool { tab.texts(css(".drifts button")) == ["Snowdrifts"] }
+
 // From far off, its snowflake is white in the middle, and dark beyond its arms.
 fn has_flake(tab: BrowserTab, site: Site) -> Bool {
-  flake = site.middle() - vec2(0, 12)
+  flake = site.middle()
   is_white(color_at(tab, flake)) and color_at(tab, flake + vec2(7.5, 0)).b < 130
 }
 
@@ -63,4 +93,117 @@ test "close up, an untrodden street is plainly darker than the snow on each side
     (street, bank) = (edge.mix(other, 0.2), edge.mix(other, -0.06))
     expect Int(color_at(tab, street, camera).b) * 5 < Int(color_at(tab, bank, camera).b) * 4
   }
+}
+
+test "a click lays a drift and picks no house, no footprints lead up to it, and a tap clears it" {
+  set_time_limit(8m)
+  (tab, evening) = (open_with_tool(), first_evening())
+  site = site_in(street_at(-48, 30, evening), evening)
+  click_at(tab, -48, 30)
+  expect street_used(tab) == "9,728 m" and tab.count(css(".companion")) == 0
+  tab.press("escape")
+  tab.press("p")
+  wind_to(tab, 1000)
+  wait(8s)
+  camera = close_in(tab, site.middle())
+  look(tab)
+  expect has_heap(tab, site, camera)
+  along = (site.to - site.from).normalize_or_zero().perpendicular()
+  beside = List.filled_by(40, k => {
+    site.from.mix(site.to, F32(k / 2 + 2) / 24) + along * (if k % 2 == 0 { F32(5) } else { -5 })
+  })
+
+  // A few may be snowflakes.
+  expect beside.count(at => is_trodden(color_at(tab, at, camera))) < 3
+
+  tab.press("0")
+  tab.click("Snowdrifts")
+  tap_at(tab, -48, 30)
+  expect street_used(tab) == "9,801 m" and has_no_drifts(tab)
+}
+
+test "a button counts the drifts and clears them, and they last until then or a new town" {
+  set_time_limit(8m)
+  tab = open_with_tool()
+  expect has_no_drifts(tab)
+  click_at(tab, 135, 49)
+  expect tab.is_visible("Clear 1 drift")
+  click_at(tab, -48, 30)
+  expect tab.texts(css(".stretch b"))[..2] == ["9,753 m", "2,425 m"]
+  tab.click("Clear 2 drifts")
+  expect has_no_drifts(tab) and street_used(tab) == "9,801 m"
+
+  click_at(tab, -48, 30)
+  tab.type("Extra walking accepted", "60")
+  figures = tab.texts(css(".stretch b"))
+  wind_to(tab, 1000)
+  wait(22s)
+  expect tab.texts(css(".stretch b")) != figures and tab.is_visible("Clear 1 drift")
+  tab.press("n")
+  expect has_no_drifts(tab)
+}
+
+test "dragging and pinching lay no drift, and nor does a tap once the controls have faded" {
+  set_time_limit(8m)
+  tab = open_with_tool()
+  point_at(tab, -68, 30)
+  tab.pointer_down()
+  point_at(tab, -48, 30)
+  tab.pointer_up()
+  _ = close_in(tab, vec2(-48, -30))
+  expect has_tool(tab) and has_no_drifts(tab) and tab.is_enabled("Zoom out")
+  tab.press("0")
+  wait(13s)
+  tap_at(tab, -48, 30)
+  expect not has_tool(tab) and has_no_drifts(tab)
+}
+
+test "its button or Escape puts the tool away, and a companion stays, with a card that follows" {
+  set_time_limit(8m)
+  (tab, before) = (open_town(), first_evening())
+  var after = copy before
+  after.toggle_drift(street_at(-48, 30, before))
+  index = List.filled_by(before.houses.size, k => k).first_where(k => {
+    before.households[k] > 0
+      and before.journey_to(k).shortest_meters != after.journey_to(k).shortest_meters
+      and before.houses[k].at.x < -300
+  }) else panic("nobody has farther to go")
+
+  click_at(tab, before.houses[index].at.x, 3 - before.houses[index].at.y)
+  tab.click("Snowdrifts")
+  click_at(tab, -48, 30)
+  journey = after.journey_to(index)
+  expect tab.texts(css(".companion dd")) == ["{journey.meters} m", "{journey.shortest_meters} m"]
+
+  tab.press("escape")
+  expect not has_tool(tab) and tab.count(css(".companion")) == 1
+  tab.press("escape")
+  expect tab.count(css(".companion")) == 0
+  tab.click("Snowdrifts")
+  tab.click("Snowdrifts")
+  click_at(tab, 135, 49)
+  expect not has_tool(tab) and tab.is_visible("Clear 1 drift")
+}
+
+test "with the tool in hand, the streets are traced, and the one under the pointer is marked" {
+  set_time_limit(8m)
+  (tab, evening) = (open_town(), first_evening())
+  town = evening.town
+  middles = [(312, 242), (152, 279), (-340, 97)].map(
+    ((east, north)) => town.middle_of(town.streets[street_at(F32(east), F32(north), evening)])
+  )
+  point_at(tab, -340, 97)
+  look(tab)
+  plain = middles.map(at => color_at(tab, at))
+  tab.click("Snowdrifts")
+  point_at(tab, -340, 97)
+  look(tab)
+  for k, at in middles {
+    color = color_at(tab, at)
+    expect Int(color.r) > Int(plain[k].r) + 40 and (color.g > color.b) == (k == 2)
+  }
+
+  tab.hover("New town")
+  look(tab)
+  expect color_at(tab, middles[2]).g < color_at(tab, middles[2]).b
 }

@@ -3,14 +3,14 @@ import extra/gestures
 import widgets/shortcuts { Command }
 import ./state
 
-type Action = pause | walk | pick | drift | part_company | new_town
+type Action = pause | walk | pick | drift | let_go | new_town
 
 const commands: List<Command<Action>> = [
   Command { id: :pause, label: "Pause or play", keys: "p" },
   Command { id: :walk, label: "Walk with someone", keys: "w" },
   Command { id: :pick, label: "Pick whoever is here", keys: "h" },
   Command { id: :drift, label: "Lay or clear a drift here", keys: "d" },
-  Command { id: :part_company, label: "Say good night", keys: "escape" },
+  Command { id: :let_go, label: "Put the tool away, or say good night", keys: "escape" },
   Command { id: :new_town, label: "New town", keys: "n" },
 ]
 
@@ -35,7 +35,7 @@ pub fn press(event: KeyEvent) {
     :walk => state.walk_with_someone()
     :pick => state.pick_in_middle()
     :drift => state.drift_in_middle()
-    :part_company => state.part_company()
+    :let_go => if state.has_tool { state.put_tool_away() } else { state.part_company() }
     :new_town => state.visit_another_town()
   }
 }

@@ -25,12 +25,25 @@ pub var evening = Evening(first_seed, first_stretch)
 pub var playback = Playback {}
 pub var camera = Camera {}
 
+// Whether the viewer has taken up the tool that lays drifts.
+pub var has_tool = false
+
+// The pixel of the town that the pointer is over.
+var pointer: Vec2? = none
+
 var chosen_singer: Size? = none
 var shot = Shot.standing_back
 
 pub live procession = Procession.of(@evening)
 pub live companion = @chosen_singer.map(index => Companion.of(index, @evening, @procession))
 pub live is_walking_along = @shot == :walking_along
+pub live drift_count = @evening.drifted_streets().size
+
+pub live marked_street = if @has_tool and @pointer is some(pixel) {
+  street_under(pixel)
+} else {
+  none
+}
 
 pub fn advance(seconds: F32) {
   @playback.advance(seconds, @camera.pixels_per_meter())
@@ -57,12 +70,15 @@ pub fn toggle(gate: Gate) {
   note_change()
 }
 
-pub fn toggle_drift(street: Size) {
+fn toggle_drift(street: Size) {
   @evening.toggle_drift(street) catch _ { return }
   note_change()
 }
 
-pub fn drift_in_middle() { toggle_drift(@evening.town.street_nearest(@camera.center)) }
+pub fn clear_drifts() {
+  @evening.clear_drifts()
+  note_change()
+}
 
 fn note_change() {
   @changes += 1
@@ -76,9 +92,30 @@ pub fn visit_another_town() {
   part_company()
 }
 
-// ## The companion
+// ## The tool
 
-pub fn pick(pixel: Vec2) { pick_within(24, pixel) }
+pub fn toggle_tool() { @has_tool = not @has_tool }
+
+pub fn put_tool_away() { @has_tool = false }
+
+pub fn point_at(pixel: Vec2?) { @pointer = pixel }
+
+pub fn tap(pixel: Vec2) {
+  if not @has_tool {
+    pick_within(24, pixel)
+  } else if street_under(pixel) is some(street) {
+    toggle_drift(street)
+  }
+}
+
+pub fn drift_in_middle() { toggle_drift(@evening.town.street_nearest(@camera.center)) }
+
+// From far off a street is narrow, so a near miss counts.
+fn street_under(pixel: Vec2) -> Size? {
+  @evening.town.street_within(12 / @camera.pixels_per_meter(), @camera.place_under(pixel))
+}
+
+// ## The companion
 
 // The keys move the camera in long steps, so this reaches across the whole window.
 pub fn pick_in_middle() { pick_within(@camera.window.length() / 2, @camera.window / 2) }

@@ -1,4 +1,4 @@
-// The snowdrifts. From far off a heap is only a speck, so a snowflake hangs over each.
+// The snowdrifts. From far off a heap is only a speck, so a snowflake marks each.
 import gpu
 import graphics { RenderPass }
 import math { tau }
@@ -95,12 +95,12 @@ fn heap_at(at: Vec2, plot: Quad, night: Night) -> Rgba {
 
 // `pen` is a CSS pixel, in meters, so the flakes are as large at any zoom. Close up, they fade.
 pub fn Drifts.draw_flakes(self, edit pass: RenderPass, pen: F32, night: Night) {
-  opacity = smoothstep(0.2, 0.35, pen)
+  opacity = smoothstep(0.25, 0.4, pen)
   quads.draw(
     edit pass,
     @plots,
     :alpha,
-    plot => Quad.square(plot.center - vec2(0, 2 + pen * 10), pen * 11),
+    plot => Quad.square(plot.center, pen * 11),
     (spot, _) => {
       var inside: F32 = -1
       for arm in 0..3 {

@@ -79,6 +79,14 @@ pub fn Town.street_nearest(self, place: Vec2) -> Size {
   nearest
 }
 
+// The nearest street, if its edge is within reach of a place that's outside the square.
+pub fn Town.street_within(self, reach: F32, place: Vec2) -> Size? {
+  nearest = @street_nearest(place)
+  (from, to) = @ends_of(@streets[nearest])
+  is_near = distance_to_line(place, from, to) < @half_width_of(nearest) + reach
+  if is_near and place.length() > square_radius { nearest } else { none }
+}
+
 fn Town.street_between(self, a: Size, b: Size) -> Street {
   Street { a, b, meters: (@corners[a] - @corners[b]).length().round().to_int_clamped(1, 1000) }
 }
