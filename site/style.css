@@ -7,7 +7,6 @@ h1, h2, output, .census dd {
   font-family: "Iowan Old Style", Palatino, Georgia, serif; font-weight: 400; color: #ffe2ad;
 }
 .no-gpu { position: fixed; top: 45%; left: 50%; translate: -50%; }
-.toasts { --toasts-inset: 84px auto auto 16px; }
 
 /* The town, and the buttons beside its bridges and alleys. */
 .touch-layer { position: fixed; inset: 0; pointer-events: none; }
@@ -45,7 +44,8 @@ canvas.laying { cursor: crosshair; }
 /* The panels. */
 .dock { position: fixed; inset: auto 16px 16px; z-index: 1; display: flex; align-items: end; justify-content: space-between; gap: 8px; pointer-events: none; }
 .zoom { position: relative; flex: auto; margin-bottom: -8px; pointer-events: auto; }
-.choices { display: grid; gap: 8px; }
+.choices { display: grid; gap: 8px; width: 300px; }
+.choices .panel { width: auto; }
 .drifts { display: flex; gap: 8px; justify-self: start; }
 .drifts button { pointer-events: auto; }
 .drifts button[aria-pressed=true] { background: #f2b756; color: #2a1a05; }
@@ -77,6 +77,14 @@ canvas.laying { cursor: crosshair; }
 .companion .shortest::before { border-top: 3px dotted white; }
 .companion > button { width: 100%; }
 
+/* A report or a refusal. The town can be touched through it. */
+.notice {
+  position: fixed; z-index: 2; width: min(300px, 100vw - 16px); margin: 0; padding: 5px 12px;
+  box-sizing: border-box; border: 1px solid #ffd58a55; border-radius: 10px; background: #0a1024e6;
+  font-size: 12.5px; line-height: 1.35; color: #f1f5ff; pointer-events: none;
+}
+.notice.refusal { border-color: #ff8f85; background: #3d1016e6; }
+
 /* Controls that are left alone fade away, and the touch that wakes them doesn't press one. */
 .gates, .dock, .title p { transition: opacity 0.3s; }
 .idle :is(.gates, .dock, .title p) { opacity: 0; transition-duration: 2.5s; }
@@ -94,7 +102,8 @@ canvas.laying { cursor: crosshair; }
   .title p { font-size: 12px; }
   .census dd { font-size: 19px; }
   .dock { inset: auto 8px 8px; }
-  .companion { right: 8px; display: grid; grid-template-columns: 1fr auto; gap: 0 14px; }
+  .companion { right: 8px; display: grid; grid-template-columns: 1fr auto; gap: 0 8px; }
+  .companion dt::before { width: 14px; margin-right: 6px; }
   .companion :is(header, p) { grid-column: 1 / -1; }
   .companion dl { margin-bottom: 0; }
   .companion > button { align-self: end; }
@@ -104,11 +113,12 @@ canvas.laying { cursor: crosshair; }
   .census { top: 66px; left: 14px; right: 14px; justify-content: space-between; text-align: left; }
   .census div:last-child { text-align: right; }
   .dock { flex-direction: column; align-items: stretch; }
-  .panel { width: auto; }
+  .panel, .choices { width: auto; }
   .companion { top: 114px; left: 8px; }
 }
 
 @media (max-width: 700px) and (orientation: landscape), (max-height: 480px) and (orientation: landscape) {
   .census { top: 12px; right: 14px; }
-  .companion { top: 58px; width: min(300px, 50% - 12px); }
+  .companion { top: 58px; }
+  .companion, .notice { width: min(300px, 50% - 12px); }
 }

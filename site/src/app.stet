@@ -3,12 +3,12 @@ import browser
 import gpu
 import graphics
 import shading { vec2 }
-import widgets/toasts
 import widgets/tooltips
 import ./card { CompanionCard }
 import ./controls { Census, DriftControl, PlaybackControl, StretchControl, Title, ZoomControl }
 import ./gates { GateButtons }
 import ./keys
+import ./notices { Notices }
 import ./scene/guide
 import ./scene/scene { Scene }
 import ./scene/street_plan
@@ -120,11 +120,11 @@ view Page() {
         <PlaybackControl/>
       </div>
       if state.companion is some(companion) { <CompanionCard companion={companion}/> }
+      <Notices/>
       <TouchLayer><GateButtons/></TouchLayer>
     } else if @has_gpu == false {
       <p class="no-gpu alert">"This page needs a browser that has WebGPU."</p>
     }
     <tooltips.Tooltips/>
-    <toasts.ToastList/>
   </main>
 }

@@ -592,6 +592,7 @@ test "in windows of every shape, the panels fit and keep clear of each other" {
   tab.click("Walk with someone")
   for (width, height) in windows {
     tab.resize(width, height)
+    wait(250ms)
     expect tab.bounding_boxes(css(".panel, .census, .title")).size == 5
     boxes = tab.bounding_boxes(css(".panel, .census, .title, .zoom button, .drifts button"))
     for k, box in boxes {
@@ -599,6 +600,12 @@ test "in windows of every shape, the panels fit and keep clear of each other" {
       expect box.y >= 0 and box.y + box.height <= F64(height)
       expect not boxes[..k].any(other => other.overlaps(box))
     }
+
+    playback = tab.bounding_box(css(".playback"))
+    expect tab.bounding_box("New town").x + tab.bounding_box("New town").width
+      < playback.x + playback.width
+    report = tab.bounding_box(css(".report"))
+    expect not tab.bounding_boxes(css(".panel, .dock button")).any(box => box.overlaps(report))
   }
 }
 

@@ -1,6 +1,6 @@
 // The page's snowdrifts. They start from the page as it opens.
 import shading { Vec2, vec2 }
-import test_tabs { BrowserTab, css, wait }
+import test_tabs { BoundingBox, BrowserTab, css, wait }
 import ./camera { Camera }
 import ./looking {
   close_in, color_at, first_evening, is_trodden, is_white, look, open_town, wind_to,
@@ -45,6 +45,14 @@ fn open_with_tool() -> BrowserTab {
 fn has_tool(tab: BrowserTab) -> Bool { tab.attribute("Snowdrifts", "aria-pressed") == "true" }
 
 fn has_no_drifts(tab: BrowserTab) -> Bool { tab.texts(css(".drifts button")) == ["Snowdrifts"] }
+
+fn report(tab: BrowserTab) -> Text { tab.texts(css("[role=status] .report")).join("|") }
+
+fn refusal(tab: BrowserTab) -> Text { tab.texts(css("[role=status] .refusal")).join("|") }
+
+fn sentence(singers: Str, farther: Str, street: Str) -> Text {
+  "{singers} singers go another way, {farther} on average, and {street} street is used."
+}
 
 // From far off, its snowflake is white in the middle, and dark beyond its arms.
 fn has_flake(tab: BrowserTab, site: Site) -> Bool {
@@ -101,6 +109,7 @@ test "a click lays a drift and picks no house, no footprints lead up to it, and 
   site = site_in(street_at(-48, 30, evening), evening)
   click_at(tab, -48, 30)
   expect street_used(tab) == "9,728 m" and tab.count(css(".companion")) == 0
+  expect report(tab) == sentence("4,566", "23 m farther", "73 m less")
   tab.press("escape")
   tab.press("p")
   wind_to(tab, 1000)
@@ -120,6 +129,7 @@ test "a click lays a drift and picks no house, no footprints lead up to it, and 
   tab.click("Snowdrifts")
   tap_at(tab, -48, 30)
   expect street_used(tab) == "9,801 m" and has_no_drifts(tab)
+  expect report(tab) == sentence("4,566", "23 m less far", "73 m more")
 }
 
 test "a button counts the drifts and clears them, and they last until then or a new town" {
@@ -132,6 +142,7 @@ test "a button counts the drifts and clears them, and they last until then or a 
   expect tab.texts(css(".stretch b"))[..2] == ["9,753 m", "2,425 m"]
   tab.click("Clear 2 drifts")
   expect has_no_drifts(tab) and street_used(tab) == "9,801 m"
+  expect report(tab) == sentence("8,383", "22 m less far", "48 m more")
 
   click_at(tab, -48, 30)
   tab.type("Extra walking accepted", "60")
@@ -206,4 +217,108 @@ test "with the tool in hand, the streets are traced, and the one under the point
   tab.hover("New town")
   look(tab)
   expect color_at(tab, middles[2]).g < color_at(tab, middles[2]).b
+}
+
+test "each report replaces the last, and a change of stretch, night or town removes it" {
+  set_time_limit(8m)
+  tab = open_with_tool()
+  click_at(tab, 312, 242)
+  expect report(tab) == "Nobody goes another way." and tab.is_visible("Clear 1 drift")
+  click_at(tab, 312, 242)
+  tab.click("Block Goose Bridge")
+  wait(14s)
+  expect report(tab) == sentence("1,142", "111 m farther", "7 m more")
+
+  tab.press("p")
+  tab.type("Extra walking accepted", "30")
+  expect report(tab) == ""
+  tab.click("Reopen Goose Bridge")
+  wind_to(tab, 1000)
+  expect report(tab) != ""
+  tab.press("p")
+  wait(22s)
+  expect report(tab) == ""
+  tab.press("d")
+  expect report(tab) != ""
+  tab.press("n")
+  expect report(tab) == ""
+}
+
+test "a refusal says how many houses would be cut off, and changes nothing, not even the report" {
+  set_time_limit(8m)
+  tab = open_with_tool()
+  for (east, north) in [(F32(152), F32(279)), (-340, 97)] {
+    click_at(tab, east, north)
+    expect refusal(tab) == "That street has to stay open, or 3 houses would be cut off."
+    expect has_no_drifts(tab) and report(tab) == ""
+    wait(6s)
+    expect refusal(tab) == ""
+  }
+
+  tab.click("Open Mitten Alley")
+  expect report(tab) == sentence("180", "64 m less far", "48 m less")
+  click_at(tab, -340, 97)
+  tab.click("Shut Mitten Alley")
+  expect refusal(tab) == "Mitten Alley has to stay open, or 3 houses would be cut off."
+  expect report(tab) == sentence("128", "38 m farther", "30 m more")
+  expect street_used(tab) == "9,783 m"
+  click_at(tab, -340, 97)
+  expect refusal(tab) == ""
+  tab.click("Shut Mitten Alley")
+  expect tab.is_visible("Open Mitten Alley") and street_used(tab) == "9,801 m"
+}
+
+test "a bridge, an alley, the square and the forest take no drift" {
+  set_time_limit(8m)
+  (tab, town) = (open_with_tool(), first_evening().town)
+  for (east, north) in [(F32(0), F32(0)), (0, 40), (-460, 200)] { click_at(tab, east, north) }
+  expect refusal(tab) == ""
+  for gate in [town.gates[0], town.gates[5]] {
+    middle = town.middle_of(town.streets[gate.street])
+    click_at(tab, middle.x, -middle.y)
+    expect refusal(tab) == "{gate.name} takes no drifts, but has a button of its own."
+  }
+
+  expect has_no_drifts(tab) and report(tab) == "" and tab.count(css(".companion")) == 0
+}
+
+// Drags the town until a gate's button is in the middle of a box. Each drag starts in a corner of
+// the window, where there's no panel.
+fn drag_into(tab: BrowserTab, button: Str, box: BoundingBox) {
+  window = tab.bounding_box(css("canvas"))
+  for _ in 0..4 {
+    from = tab.bounding_box(button)
+    dx = (box.x + box.width / 2 - from.x - 13).clamp(8 - window.width, window.width - 8)
+    dy = (box.y + box.height / 2 - from.y - 13).clamp(8 - window.height, window.height - 8)
+    (x, y) = (if dx < 0 { window.width - 4 } else { 4 }, if dy < 0 { window.height - 4 } else { 4 })
+    tab.point_at(css("canvas"), x, y)
+    tab.pointer_down()
+    tab.point_at(css("canvas"), x + dx, y + dy)
+    tab.pointer_up()
+    if tab.bounding_box(button).overlaps(box) { break }
+  }
+
+  wait(250ms)
+  expect tab.bounding_box(button).overlaps(box)
+}
+
+test "a report or a refusal moves aside when its place comes under it, on a phone too" {
+  set_time_limit(8m)
+  tab = open_town()
+  (width, height) = each((960, 600), (320, 568), (568, 320))
+  tab.resize(width, height)
+  for name in ["Mill", "Chapel", "Ferry", "Market"] { tab.press_in("Block {name} Bridge", "enter") }
+  for key in ["0", "+", "+", "+"] { tab.press(key) }
+  for (notice, button) in [
+    (".report", "Reopen Market Bridge"),
+    (".refusal", "Block Goose Bridge"),
+  ] {
+    for _ in 0..2 {
+      tab.press_in("Block Goose Bridge", "enter")
+      wait(250ms)
+      drag_into(tab, button, tab.bounding_box(css(notice)))
+      expect not tab.bounding_box(css(notice)).overlaps(tab.bounding_box(button))
+      expect not tab.bounding_box(css(".report")).overlaps(tab.bounding_box(css(".refusal")))
+    }
+  }
 }

@@ -1,7 +1,6 @@
 // A button beside each bridge and alley, which follows it as the camera moves.
 import icons { Icon }
 import shading { vec2 }
-import widgets/toasts
 import ./state
 import ./town/town { Gate, GateKind }
 
@@ -33,13 +32,6 @@ view GateButton(gate: Gate) {
   live pixel =
     state.camera.pixel_of(@place + (if gate.kind == :bridge { vec2(9, 0) } else { vec2(0, -4) }))
 
-  fn toggle() {
-    state.toggle(gate) catch :cuts_off(houses) {
-      cut_off = houses.with_noun("house", "houses")
-      toasts.show("{gate.name} has to stay open, or {cut_off} would be cut off.")
-    }
-  }
-
   // A finger that lands here can still pan or pinch. The two pointer handlers keep its click from
   // going to the layer around the button.
   <button
@@ -51,7 +43,7 @@ view GateButton(gate: Gate) {
     data-tip={if @is_open { "{@label} ({@traffic.with_commas()} go this way)" } else { @label }}
     on.pointerdown={if not event.touch { event.stop_propagation() }}
     on.pointermove={}
-    on.click={toggle()}
+    on.click={state.toggle(gate)}
   >
     <Icon name={icon(gate.kind, @is_open)}/>
   </button>

@@ -2,9 +2,11 @@
 import shading { Vec2 }
 import extra/gestures { Motion }
 import ./camera { Camera }
+import ./notice { Notice, describe_refusal, describe_report }
 import ./playback { Playback }
 import ./procession/companion { Companion, singer_near, singer_with_far_to_go }
 import ./procession/procession { Procession, Singer }
+import ./rules/report { Report }
 import ./rules/routes { Stretch }
 import ./town/evening { Evening }
 import ./town/land { town_middle }
@@ -24,6 +26,9 @@ pub var changes = 0
 pub var evening = Evening(first_seed, first_stretch)
 pub var playback = Playback {}
 pub var camera = Camera {}
+
+pub var report: Notice? = none
+pub var refusal: Notice? = none
 
 // Whether the viewer has taken up the tool that lays drifts.
 pub var has_tool = false
@@ -51,6 +56,7 @@ pub fn advance(seconds: F32) {
     @evening.invite_new_singers()
     @playback.begin_night()
     @nights += 1
+    remove_notices()
     part_company()
   }
 
@@ -66,22 +72,51 @@ pub fn set_stretch(stretch: Stretch) {
 }
 
 pub fn toggle(gate: Gate) {
-  @evening.toggle(gate)
-  note_change()
+  outcome = @evening.toggle(gate) catch reason {
+    refuse(describe_refusal(reason, gate.name), gate.street)
+    return
+  }
+
+  announce(outcome, [gate.street])
 }
 
 fn toggle_drift(street: Size) {
-  @evening.toggle_drift(street) catch _ { return }
-  note_change()
+  if @evening.town.gate_on(street) is some(gate) {
+    refuse("{gate.name} takes no drifts, but has a button of its own.", street)
+    return
+  }
+
+  outcome = @evening.toggle_drift(street) catch reason {
+    refuse(describe_refusal(reason, "That street"), street)
+    return
+  }
+
+  announce(outcome, [street])
 }
 
 pub fn clear_drifts() {
-  @evening.clear_drifts()
-  note_change()
+  streets = @evening.drifted_streets()
+  announce(@evening.clear_drifts(), streets)
 }
+
+fn announce(outcome: Report, streets: [Size]) {
+  note_change()
+  @report = Notice { text: describe_report(outcome), streets }
+}
+
+action refuse(text: Text, street: Size) {
+  restart if running
+
+  @refusal = Notice { text, streets: [street] }
+  await sleep(5s)
+  @refusal = none
+}
+
+fn remove_notices() { (@report, @refusal) = (none, none) }
 
 fn note_change() {
   @changes += 1
+  remove_notices()
   @playback.linger(@procession.end)
 }
 
@@ -89,6 +124,7 @@ pub fn visit_another_town() {
   @seed = Random.below(1_000_000_000)
   @evening = Evening(@seed, @evening.routes.stretch)
   @playback = Playback { clock: 40 }
+  remove_notices()
   part_company()
 }
 

@@ -26,12 +26,7 @@ pub fn draw(edit pass: RenderPass, town: Town, marked: Size?, pen: F32, night: N
   if marked is some(index) {
     (from, to) = town.ends_of(town.streets[index])
     half_width = max(town.half_width_of(index) - 1, pen * 3)
-    bands.push(Band {
-      from,
-      to,
-      half_width,
-      color: marked_color.with_alpha(opacity * 0.6),
-    })
+    bands.push(Band { from, to, half_width, color: marked_color.with_alpha(opacity * 0.6) })
   }
 
   quads.draw(

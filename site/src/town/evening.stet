@@ -1,5 +1,6 @@
 // A town, tonight's singers and their routes home, with all that the viewer can change about them.
 import random { Rng }
+import shading { Vec2 }
 import ./crowd { are_housed, choose_households, residents_by_corner, singer_count }
 import ./houses { House, build_houses }
 import ../rules/journey { Journey }
@@ -137,6 +138,12 @@ pub fn Evening.drifted_streets(self) -> List<Size> {
 
 pub fn Evening.drift_sites(self) -> List<Site> {
   @drifted_streets().filter_map(street => @network.drifts[street]?.site)
+}
+
+// Where one of the town's streets is closed, or would be.
+pub fn Evening.place_of(self, street: Size) -> Vec2 {
+  drift = @network.drifts[street] else return @town.middle_of(@town.streets[street])
+  drift.site.middle()
 }
 
 // Lays a drift in one of the town's streets, or clears the one that's there.
