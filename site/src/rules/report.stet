@@ -45,6 +45,9 @@ pub fn Report.between(before: Routes, after: Routes) -> Report {
 
   var singers = 0, meters = 0
   for home, residents in before.residents {
+    invariant singers == singers_rerouted(before, after, home)
+    invariant meters == meters_added(before, after, home)
+
     if residents == 0 { continue }
     if streets_to(home, before.ways, before.streets)
         == streets_to(home, after.ways, after.streets) {
@@ -73,6 +76,9 @@ fn streets_to(goal: Size, ways: [Way?], streets: [Street]) -> List<Int> {
 
   var at = goal, backward = List<Int>()
   while ways[at]?.last is some(step) {
+    invariant at < ways.size
+    invariant walk_to(goal, ways, streets) == walk_to(at, ways, streets) + backward.reversed()
+
     backward.push(step.street)
     at = step.from
   }

@@ -1,6 +1,7 @@
 // The branching route that takes everyone home. Other modules can propose changes to it, but can't
 // write its fields, so the rules here hold whatever they propose.
 import ./headcount { count_arrivals, is_everyone_counted }
+import ./reach { has_way_if_reachable, is_reachable }
 import ./streets { Street, are_within, is_walk, length_of }
 import ./ways { Way, are_ways, is_no_short_cut, no_walk_is_shorter, shortest_ways, walk_to }
 
@@ -57,9 +58,7 @@ spec fn trodden_meters(ways: [Way?], arriving: [Size], streets: [Street]) -> Int
 
 // Whether somebody lives at a corner that no walk leads to.
 pub spec fn is_someone_cut_off(streets: [Street], residents: [Size]) -> Bool {
-  any home, singers in residents {
-    singers > 0 and every walk: List<Int> { not is_walk(walk, streets, home) }
-  }
+  any home, singers in residents { singers > 0 and not is_reachable(home, streets) }
 }
 
 // Sends everyone by their shortest way. It's none if somebody has no way home.
@@ -78,12 +77,7 @@ pub fn Routes.new(streets: [Street], residents: [Size], stretch: Stretch) -> Rou
   shortest = shortest_ways(residents.size, streets, List.filled_by(streets.size, index => index))
   for home, singers in residents {
     if singers > 0 and shortest[home] is none {
-      prove every walk: List<Int> {
-        if is_walk(walk, streets, home) { false }
-      } by {
-        no_walk_is_shorter(shortest, streets, walk, home)
-      }
-
+      proof has_way_if_reachable(shortest, streets, home)
       return none
     }
   }

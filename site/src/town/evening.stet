@@ -7,9 +7,9 @@ import ../rules/journey { Journey }
 import ../rules/merging { built_up, more_stretch_never_uses_more_street, plan, stretch_step }
 import ./network { Network }
 import ./plots { Plots }
-import ../rules/reach { count_cut_off, is_reachable }
+import ../rules/reach { are_no_less_open, count_cut_off, is_reachable, opening_cuts_nothing_off }
 import ../rules/report { Report }
-import ../rules/routes { Routes, Stretch }
+import ../rules/routes { Routes, Stretch, is_someone_cut_off }
 import ./sites { Site }
 import ../rules/streets { Street, square }
 import ./town { Gate, Town }
@@ -120,9 +120,23 @@ spec fn Evening.toggled(self, piece: Size) -> [Street] {
   @routes.streets.with_item_at(piece, Street { ..street, is_open: not street.is_open })
 }
 
+// Whether only the streets have changed since `before`, and the report says just what came of it.
+spec fn Evening.is_rerouted(self, before: Evening, streets: [Street], report: Report) -> Bool {
+  @routes.streets == streets
+    and @routes.stretch == before.routes.stretch
+    and @routes.residents == before.routes.residents
+    and identical(self, Evening { ..before, routes: @routes })
+    and report.is_exact(before.routes, @routes)
+}
+
 // Opens a closed gate, or closes an open one.
 pub fn Evening.toggle(edit self, gate: Gate) -> ignorable Report {
   require @town.gates.any(known => known.street == gate.street)
+  spec toggled = old @toggled(gate.street)
+  spec cut_off = old @houses_cut_off(toggled)
+  claim fails == (cut_off > 0)
+  claim if fails :cuts_off(houses) { houses == cut_off } else { succeeds }
+  claim if fails { identical(self, old self) } else { @is_rerouted(old self, toggled, result) }
 
   @toggle_piece(gate.street)
 }
@@ -148,17 +162,23 @@ pub fn Evening.place_of(self, street: Size) -> Vec2 {
 
 // Lays a drift in one of the town's streets, or clears the one that's there.
 pub fn Evening.toggle_drift(edit self, street: Size) -> ignorable Report {
+  require street < @network.drifts.size
+  claim if fails { identical(self, old self) } else { @has_drift(street) != old @has_drift(street) }
+  claim if @network.drifts[street] is none { fails :no_room }
+  claim if @network.drifts[street] is some(drift) {
+    toggled = old @toggled(drift.piece)
+    cut_off = old @houses_cut_off(toggled)
+    fails == (cut_off > 0)
+      and (if fails :cuts_off(houses) { houses == cut_off } else { succeeds })
+      and (if succeeds { @is_rerouted(old self, toggled, result) })
+  }
+
   drift = @network.drifts[street] else fail Refusal.no_room
   @toggle_piece(drift.piece)
 }
 
 fn Evening.toggle_piece(edit self, piece: Size) -> Report {
-  spec toggled = old @toggled(piece)
-  claim fails == (old @houses_cut_off(toggled) > 0)
-  claim if fails :cuts_off(houses) { houses == old @houses_cut_off(toggled) }
-  claim if fails { identical(self, old self) } else { @routes.streets == toggled }
-  claim @routes.stretch == old @routes.stretch, @routes.residents == old @routes.residents
-  claim identical(self, Evening { ..old self, routes: @routes })
+  proved require @town.gates.any(gate => gate.street == piece) or @network.is_drift_piece(piece)
 
   var streets = copy @routes.streets
   streets[piece].is_open = not streets[piece].is_open
@@ -168,15 +188,34 @@ fn Evening.toggle_piece(edit self, piece: Size) -> Report {
 }
 
 pub fn Evening.clear_drifts(edit self) -> ignorable Report {
+  claim @is_rerouted(old self, @routes.streets, result)
+  claim every index, street in old @routes.streets {
+    @routes.streets[index].is_open == (street.is_open or @network.is_drift_piece(index))
+  }
+
   var streets = copy @routes.streets
-  for drift in @network.drifts {
+  for done, drift in @network.drifts {
+    invariant are_no_less_open(streets, @routes.streets)
+    invariant every index, street in @routes.streets {
+      streets[index].is_open
+        == (street.is_open or @network.drifts[..done].any(seen => seen?.piece == index))
+    }
+
     if drift?.piece is some(piece) { streets[piece].is_open = true }
+  }
+
+  prove every doorstep in @network.doorsteps { is_reachable(doorstep, streets) } by {
+    opening_cuts_nothing_off(@routes.streets, streets, doorstep)
   }
 
   @reroute(streets)
 }
 
 fn Evening.reroute(edit self, streets: [Street]) -> Report {
+  proved require differ_only_at_closings(streets, @network, @town.gates)
+  proved require every doorstep in @network.doorsteps { is_reachable(doorstep, streets) }
+  claim @is_rerouted(old self, streets, result)
+
   routes = plan(streets, @routes.residents, @routes.stretch) else never
   report = Report.between(@routes, routes)
   @routes = routes
@@ -198,6 +237,15 @@ pub fn Evening.set_stretch(edit self, stretch: Stretch) {
   }
 
   @routes = plan(@routes.streets, @routes.residents, stretch) else never
+}
+
+// Whatever is closed, and whichever households come out, each has a way home.
+pub proof fn any_households_can_come_out(evening: Evening, households: [Size], residents: [Size]) {
+  require residents.size == evening.network.corners.size
+  require are_housed(residents, households, evening.network.doorsteps)
+  claim not is_someone_cut_off(evening.routes.streets, residents)
+
+  prove every home, singers in residents { singers == 0 or evening.network.doorsteps.has(home) }
 }
 
 // Other households come out to sing.
