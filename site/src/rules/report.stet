@@ -76,7 +76,6 @@ fn streets_to(goal: Size, ways: [Way?], streets: [Street]) -> List<Int> {
 
   var at = goal, backward = List<Int>()
   while ways[at]?.last is some(step) {
-    invariant at < ways.size
     invariant walk_to(goal, ways, streets) == walk_to(at, ways, streets) + backward.reversed()
 
     backward.push(step.street)

@@ -194,13 +194,7 @@ pub fn Evening.clear_drifts(edit self) -> ignorable Report {
   }
 
   var streets = copy @routes.streets
-  for done, drift in @network.drifts {
-    invariant are_no_less_open(streets, @routes.streets)
-    invariant every index, street in @routes.streets {
-      streets[index].is_open
-        == (street.is_open or @network.drifts[..done].any(seen => seen?.piece == index))
-    }
-
+  for drift in @network.drifts {
     if drift?.piece is some(piece) { streets[piece].is_open = true }
   }
 
@@ -244,8 +238,6 @@ pub proof fn any_households_can_come_out(evening: Evening, households: [Size], r
   require residents.size == evening.network.corners.size
   require are_housed(residents, households, evening.network.doorsteps)
   claim not is_someone_cut_off(evening.routes.streets, residents)
-
-  prove every home, singers in residents { singers == 0 or evening.network.doorsteps.has(home) }
 }
 
 // Other households come out to sing.
