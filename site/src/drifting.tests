@@ -3,8 +3,9 @@ import shading { Vec2, vec2 }
 import test_tabs { BoundingBox, BrowserTab, css, wait }
 import ./camera { Camera }
 import ./looking {
-  close_in, color_at, first_evening, is_trodden, is_white, look, open_town, wind_to,
+  close_in, color_at, first_evening, is_bright, is_trodden, is_white, look, open_town, wind_to,
 }
+import ./procession/procession { Procession }
 import ./scene/night { up }
 import ./town/evening { Evening, street_at }
 import ./town/land { town_middle }
@@ -190,6 +191,11 @@ test "its button or Escape puts the tool away, and a companion stays, with a car
   expect not has_tool(tab) and tab.count(css(".companion")) == 1
   tab.press("escape")
   expect tab.count(css(".companion")) == 0
+  tab.press_in("Snowdrifts", "enter")
+  wait(1s)
+  expect has_tool(tab)
+  tab.press("escape")
+  expect not has_tool(tab)
   tab.click("Snowdrifts")
   tab.click("Snowdrifts")
   click_at(tab, 135, 49)
@@ -321,4 +327,41 @@ test "a report or a refusal moves aside when its place comes under it, on a phon
       expect not tab.bounding_box(css(".report")).overlaps(tab.bounding_box(css(".refusal")))
     }
   }
+}
+
+// The streets that are under a control are passed over.
+test "with a drift tried in street after street, the lanterns take their long ways home" {
+  set_time_limit(15m)
+  var evening = Evening(2, 0)
+  tab = open_with_tool()
+  tab.click("Pause")
+  tab.type("Extra walking accepted", "0")
+  controls = tab.bounding_boxes(css(".gate, .panel, .zoom button"))
+    + [BoundingBox { ..tab.bounding_box("Snowdrifts"), width: 260 }]
+  for street in 0..evening.town.streets.size {
+    place = evening.place_of(street)
+    pixel = Camera {}.pixel_of(place)
+    near = BoundingBox { x: F64(pixel.x) - 4, y: F64(pixel.y) - 4, width: 8, height: 8 }
+    if controls.any(box => box.overlaps(near)) { continue }
+    evening.toggle_drift(street) catch _ { continue }
+    click_at(tab, place.x, -place.y)
+  }
+
+  count = evening.drifted_streets().size
+  expect count > 120 and tab.is_visible("Clear {count} drifts")
+  expect street_used(tab) == "{evening.routes.meters_used().with_commas()} m"
+
+  tab.press("escape")
+  wind_to(tab, 500)
+  wait(2s)
+  look(tab)
+  procession = Procession.of(evening)
+  clock = procession.end * 0.5
+  places = procession.singers
+    .filter(singer => clock < singer.arrival)
+    .map(singer => singer.place(procession.legs, clock))
+  crowded = List
+    .filled_by(100, k => places[k * places.size / 100])
+    .filter(at => places.count(other => (other - at).length() < 3) > 25)
+  expect crowded.size > 3 and crowded.count(at => is_bright(color_at(tab, at))) * 2 > crowded.size
 }

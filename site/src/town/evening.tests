@@ -420,6 +420,13 @@ test "a drift is refused in a dead end, even though nobody from there is out" {
   expect evening.toggle_drift(street) fails :cuts_off(3)
 }
 
+test "a street whose doorsteps leave no room refuses a drift" {
+  var evening = Evening(21, 25)
+  expect evening.town.gate_on(69) is none
+  expect evening.toggle_drift(69) fails :no_room
+  expect evening.drifted_streets().is_empty()
+}
+
 // Tries a drift in every street of the first town in turn.
 pub fn snowed_in_evening() -> Evening {
   var evening = Evening(2, 0)

@@ -47,9 +47,11 @@ pub fn find_site(index: Size, doorsteps: [Int], town: Town) -> Site? {
   for half_meters in 0..street.meters {
     for way in [-1, 1] {
       along = F32(street.meters + way * half_meters) / 2
-      (from, to) = (a + heading * along - side, a + heading * along + side)
-      var room = room_from_other_streets(from, to, index, town)
+      var room: F32 = 100
       for doorstep in doorsteps { room = min(room, (F32(doorstep) - along).abs()) }
+      if room < clearance { continue }
+      (from, to) = (a + heading * along - side, a + heading * along + side)
+      room = min(room, room_from_other_streets(from, to, index, town))
       if room >= clearance {
         return Site { along, from, to, spread: min(room - gap, widest_spread) }
       }
