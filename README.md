@@ -15,11 +15,12 @@ at its tips. Then fresh snow covers it, the lanterns gather again, and other hou
 - **Close any other street with a snowdrift.** Snowdrifts takes up the tool, and a click or a tap
   then lays a drift, or clears the one that's there. That button, Escape or the controls' fading
   puts it away. With or without it, D does the same to the street nearest the middle of the window.
-  While there are drifts, a button counts them and clears them all.
+  While there are drifts, a button counts them and clears them all. From far off, a snowflake marks
+  each.
 - **Set how much extra walking people accept,** from 0 to 100%, and see how much street that saves.
 - **Pick a house or a singer** to compare their route with their shortest way, and walk along with
   them. H picks whoever is nearest the middle of the window, W picks someone for you, and Escape
-  lets them go.
+  lets them go, once the tool is put away.
 - Drag, pinch, scroll, or use the arrows, + and -, to look closer. Time slows down close up.
 - Pause (P), wind the evening to any moment, or lay out a new town (N).
 - Or do nothing. The controls fade away, and night follows night.
@@ -56,7 +57,11 @@ After each change of drifts, bridge or alley, a report says how many singers go 
 means that their route differs anywhere. Unless that's nobody, it also says how much farther or
 less far they walk on average, to the nearest meter with halves away from zero, and how much more
 or less street is used. The next report replaces it, and a change of stretch, night or town removes
-it. Neither a report nor a refusal covers the place that it speaks of.
+it. A refusal shows for five seconds, or until the next change, and leaves the report as it is.
+
+Neither covers the place that it speaks of, and each moves aside as the camera brings that near. If
+a small window has no other room, it lies over the title, or failing that a panel. When drifts are
+cleared from all over the window, their report covers as little of those places as it can.
 
 These are **proved** of the routes, for any streets, any residents and any stretch:
 
@@ -68,27 +73,31 @@ These are **proved** of the routes, for any streets, any residents and any stret
 - **Routes are merged only when that reduces the total street used.** A merge that's refused changes
   nothing. The total is less than it is with everyone on a shortest way, unless everyone is on one.
 - **More stretch never uses more street,** going up from any stop of the slider.
-- **Nobody is stranded.** A bridge or an alley refuses to close only if somebody would have no way
-  home. Otherwise that one street changes, and no other.
+- **Every house can always be reached from the square,** so whichever households come out, each has
+  a way home. A bridge, an alley or a drift that has room is refused just when some house would be
+  cut off. The refusal has the exact number, and changes nothing. Otherwise that one piece of street
+  changes, and no other. Clearing the drifts opens just the pieces where drifts lie.
 - **The routes are for this town and these people.** A corner's residents are the singers of the
-  houses whose doorstep it is, and the streets are the ones that were laid out, apart from which
-  gates are open. A change of gate or stretch leaves every household and resident as they were, and
-  a new night leaves the town, the gates and the stretch.
+  houses whose doorstep it is, and the streets are the ones that were laid out, apart from the gates
+  and the drifts. A change of gate, drift or stretch leaves every household and resident as they
+  were, and a new night leaves the town, the gates, the drifts and the stretch.
 - **The routes don't depend on the order of the viewer's changes,** but only on the streets, the
   residents and the stretch that those lead to.
 - **The figures are exact:** the street used, what it would be without merging, and a companion's
   two lengths. The longest detour is one that somebody really walks, rounded up, and nobody's is
   longer.
+- **So are a report's:** how many singers go another way, their rounded average, and the change in
+  the street used. Putting them into words is only tested.
 
 Where the proofs stop:
 
-- They end at whole numbers. The town's geometry, cutting its streets at the doorsteps, the drawn
-  singers and the page are only tested.
+- They end at whole numbers. The town's geometry, cutting its streets at the doorsteps, finding
+  where a drift lies and which piece it closes, the drawn singers and the page are only tested.
 - The search for merges makes proposals. `Routes`, which nothing else can write to, **checks each one
   as it runs,** and keeps it only if it obeys the rules. That check is proved, but not that the search
   finds any merge at all.
 - They're about calls that return, and don't say that planning ends or never panics. That a toggled
-  gate is the town's own, and that a new stretch strands nobody, are **checked at run time.**
+  gate or street is the town's own is **checked at run time.**
 
 These are **only tested:**
 
@@ -100,21 +109,27 @@ These are **only tested:**
 - Each household's shortest way is the shortest to its door in the town as it's drawn, from either
   end of its street.
 - A new night brings out other households.
+- A drift crosses the whole of its street, and only the piece that it closes. Its crest is 2 m from
+  every doorstep, the square and the edge of every other street, and no such place is nearer the
+  middle, to half a meter. At most one street in fifty has none.
 - **No drawn singer walks through a closed bar.** All 20,000 are followed home, in generated towns
   and after generated changes.
-- **No drawn singer walks through a house or a fir, or on the river.** The outermost singers of
-  every household are followed in the same way.
+- **No drawn singer walks through a house, a fir or a drift, or on the river.** The outermost
+  singers of every household are followed in the same way, through blizzards and mazes of drifts
+  too. All 20,000 are, in the first town with a drift tried in every street.
 - **The drawn singers follow the measured routes.** Each leg has its street's length and head count.
   In a sample of the singers, each keeps within 10 m of the middle of their street, moves without
   jumps, and crosses the river only by open bridges. All end at their own doors.
 - Lanes curve, so the stretch isn't exact for the drawn walk. Past the square, its length is within
-  4% plus 15 m of the measured one, apart from what a lane on the outside of the bends adds. Inside
+  4% plus 15 m of the measured one, apart from what their own lane adds at the bends. Inside
   the square, people stand near their street, and walk at most 5 m more than the 42 m that's counted
   from the middle to the edge.
 - The tree of footprints is thick at the square, and one person wide at a door.
-- The picture has the river, bridges, bars, houses, lanterns, figures, footprints, lit windows,
-  falling snow and a companion's door where they should be. Its lanterns follow a change of bridge,
-  stretch or night, and the page shows the right figures.
+- The picture has the river, streets, bridges, bars, drifts, houses, lanterns, figures, footprints,
+  lit windows, falling snow and a companion's door where they should be. Its lanterns follow a
+  change of bridge, drift, stretch or night, and the page shows the right figures.
+- The tool traces and marks the streets, and lays drifts only when it should. Reports and refusals
+  come and go as they should, and move aside from their places.
 - The keys work from any control, a touch on the town presses no hidden control, and the panels keep
   clear of each other in windows from 320 pixels up. The scene's time keeps its pace for a year.
 
@@ -128,12 +143,14 @@ It's all in site/src.
 
 | | |
 |-|-|
-| rules/ | Streets, shortest ways, the head count, `Routes` and the journey to a door, in whole numbers, and the search for merges |
-| town/ | Lays out a town from a seed, cuts its streets at the doorsteps, and chooses who is out. `Evening` has all that the viewer can change |
+| rules/ | Streets, shortest ways, what can be reached, the head count, `Routes`, the journey to a door and a change's report, in whole numbers, and the search for merges |
+| town/ | Lays out a town from a seed, cuts its streets at the doorsteps, finds where drifts can lie, and chooses who is out. `Evening` has all that the viewer can change |
 | procession/ | Turns routes into curves, lanes and departures, so that a singer's place follows from the clock |
 | scene/ | Draws it all from flat quads. Start with scene.stet |
-| the rest | The page: app.stet runs the frames, state.stet has the state, and the others are its controls |
+| the rest | The page: app.stet runs the frames, state.stet has the state, and the others are its controls and notices |
 
-The page uses Stet's look, icons, tooltips, toasts, shortcuts, gestures and zoom buttons. It leaves
+The page uses Stet's look, icons, tooltips, shortcuts, gestures and zoom buttons. It leaves
 out extra/zoomable's frame, which scales finished markup, where this canvas has to be drawn afresh
-for each position of the camera.
+for each position of the camera. It leaves out toasts, which stay in one corner whatever is under
+them, and widgets/floating, which would put a notice on top of the panels, or of the streets next
+to the change.
