@@ -76,7 +76,7 @@ pub fn snow_at(at: Vec2, marks: Marks, night: Night) -> Rgb {
   ridge = paved * (1 - paved) * 4
   edge = smoothstep(0.5, 0.7, paved + (noise(at * 1.3) - 0.5) * 0.25 * ridge)
   cobbles = mix(0.5, noise(at.rotate(vec2(1.5, 1.2))), night.detail(0.3))
-  close_up = mix(1 + ridge * 0.55, 0.42 + cobbles * 0.2 - ridge * 0.16, edge)
+  close_up = mix(1 + ridge * 0.2, 0.48 + cobbles * 0.2 - ridge * 0.24, edge)
   brightness = mix(1 - paved * 0.2 + ridge * 0.12, close_up, night.detail(0.8))
   surface = (snow * brightness).mix(slush, marks.trodden)
 
