@@ -11,7 +11,8 @@ at its tips. Then fresh snow covers it, the lanterns gather again, and other hou
 
 ## What you can do
 
-- **Block a bridge or open an alley,** by the button beside it.
+- **Block a bridge or open an alley,** by the button beside it. While any bridge is blocked or any
+  alley is open, a button near Snowdrifts counts those gates and puts them all back.
 - **Close any other street with a snowdrift.** Snowdrifts takes up the tool, and a click or a tap
   then lays a drift, or clears the one that's there. That button, Escape or the controls' fading
   puts it away. With or without it, D does the same to the street nearest the middle of the window.
@@ -53,6 +54,12 @@ A drift is refused if it has no room. A drift, a bridge or an alley is refused i
 leave some house with no way from the square, even one where nobody is out tonight, and the page
 says how many. A corner with no house may be cut off.
 
+Putting the gates back opens every bridge and shuts every alley, as a new town has them. It's one
+change, with one report, and leaves the drifts, the stretch, the singers and the tool as they are.
+But drifts can leave an open alley as some house's only way home. The whole press is then refused:
+no gate moves, and the page says how many houses would be cut off. That goes by how the gates would
+all end up, so an alley that's needed only while a bridge is blocked is no obstacle.
+
 After each change of drifts, bridge or alley, a report says how many singers go another way, which
 means that their route differs anywhere. Unless that's nobody, it also says how much farther or
 less far they walk on average, to the nearest meter with halves away from zero, and how much more
@@ -60,8 +67,8 @@ or less street is used. The next report replaces it, and a change of stretch, ni
 it. A refusal shows for five seconds, or until the next change, and leaves the report as it is.
 
 Neither covers the place that it speaks of, and each moves aside as the camera brings that near. If
-a small window has no other room, it lies over the title, or failing that a panel. When drifts are
-cleared from all over the window, their report covers as little of those places as it can.
+a small window has no other room, it lies over the title, or failing that a panel. When it speaks of
+drifts or gates all over the window, it covers as little of those places as it can.
 
 These are **proved** of the routes, for any streets, any residents and any stretch:
 
