@@ -141,6 +141,18 @@ pub fn Evening.toggle(edit self, gate: Gate) -> ignorable Report {
   @toggle_piece(gate.street)
 }
 
+// The gates that aren't as a new town has them: the blocked bridges and the open alleys.
+pub fn Evening.moved_gates(self) -> List<Gate> {
+  @town.gates.filter(gate => @is_open(gate) != @network.streets[gate.street].is_open)
+}
+
+// Moves them all back at once, or none if the drifts would then cut off a house.
+pub fn Evening.put_gates_back(edit self) -> ignorable Report {
+  var streets = copy @routes.streets
+  for gate in @town.gates { streets[gate.street] = @network.streets[gate.street] }
+  @reroute_or_refuse(streets)
+}
+
 pub fn Evening.has_drift(self, street: Size) -> Bool {
   @network.drifts[street] is some(drift) and not @routes.streets[drift.piece].is_open
 }
@@ -182,6 +194,12 @@ fn Evening.toggle_piece(edit self, piece: Size) -> Report {
 
   var streets = copy @routes.streets
   streets[piece].is_open = not streets[piece].is_open
+  @reroute_or_refuse(streets)
+}
+
+fn Evening.reroute_or_refuse(edit self, streets: [Street]) -> Report {
+  proved require differ_only_at_closings(streets, @network, @town.gates)
+
   houses = count_cut_off(@network.doorsteps, @network.corners.size, streets)
   if houses > 0 { fail Refusal.cuts_off(houses) }
   @reroute(streets)

@@ -17,6 +17,7 @@ pub type Change =
   | blizzard(seed: u8)
   | maze(seed: u8)
   | clear_drifts
+  | put_gates_back
 
 pub type Changes = List<Change> where it.size <= 6
 
@@ -36,6 +37,7 @@ pub fn make(change: Change, edit evening: Evening) {
     :blizzard(seed) => snow_in(edit evening, blizzard(seed, evening))
     :maze(seed) => snow_in(edit evening, maze(seed, evening))
     :clear_drifts => evening.clear_drifts()
+    :put_gates_back => evening.put_gates_back() catch _ {}
   }
 }
 
@@ -451,4 +453,84 @@ test "with a drift tried in every street, each house has one way home, night aft
   evening.invite_new_singers()
   expect evening.households != households and evening.drifted_streets() == drifts
   expect Evening(3, 25).drifted_streets().is_empty()
+}
+
+// ## Putting the gates back
+
+type GateNumbers = List<GateNumber> where it.size <= 4
+
+fn toggle_gates(names: [Str], edit evening: Evening) {
+  for name in names { evening.toggle(gate_named(name, evening)) }
+}
+
+test "putting back a bridge and an alley is one change, and restores every route" {
+  var evening = Evening(2, 25)
+  first = copy evening.routes
+  expect evening.moved_gates().is_empty()
+  toggle_gates(["Goose Bridge", "Mitten Alley"], edit evening)
+  expect evening.moved_gates().map(gate => gate.name) == ["Goose Bridge", "Mitten Alley"]
+  expect evening.put_gates_back() == Report { singers: 1322, farther: -87, street: 33 }
+  expect evening.routes == first and evening.moved_gates().is_empty()
+}
+
+test "no gate is put back while a drift leaves an alley as the only way to some houses" {
+  var evening = Evening(2, 25)
+  street = street_at(-340, 97, evening)
+  toggle_gates(["Goose Bridge", "Mitten Alley"], edit evening)
+  evening.toggle_drift(street)
+  before = copy evening.routes
+  expect evening.put_gates_back() fails :cuts_off(3)
+  expect evening.routes == before
+  evening.toggle_drift(street)
+  evening.put_gates_back()
+  expect evening.routes == Evening(2, 25).routes
+}
+
+test "an alley that's needed only while a bridge is blocked is put back along with it" {
+  var evening = Evening(2, 25)
+  (town, alley) = (copy evening.town, gate_named("Ivy Alley", evening))
+
+  // A wall of drifts divides the north bank, and the alley is the one gap in it.
+  wall = evening.place_of(alley.street).x
+  for index, street in town.streets {
+    (from, to) = town.ends_of(street)
+    is_crossing = (from.x < wall) != (to.x < wall) and town.land.south_of_river(from) < 0
+    if is_crossing and index != alley.street { evening.toggle_drift(index) }
+  }
+
+  walled = copy evening.routes
+  toggle_gates(["Ivy Alley", "Ferry Bridge"], edit evening)
+  expect evening.toggle(alley) fails :cuts_off(_)
+  evening.put_gates_back()
+  expect evening.routes == walled
+}
+
+// Most changes leave the gates alone, so `numbers` moves some more of them first.
+test "the gates go back to open bridges and shut alleys, unless that cuts off houses" (
+  seed: u32,
+  numbers: GateNumbers,
+  changes: Changes,
+) {
+  set_time_limit(8m)
+  before = evening_after(seed, numbers.map(number => Change.toggle(number)) + changes)
+  expect before.moved_gates()
+    == gates_of(before, :bridge).filter(gate => not before.is_open(gate))
+      + gates_of(before, :alley).filter(gate => before.is_open(gate))
+
+  var evening = copy before, closings = closings_of(before)
+  for gate in before.town.gates {
+    middle = F32(before.town.streets[gate.street].meters) / 2
+    closings[gate.street] = if gate.kind == :alley { middle } else { none }
+  }
+
+  cut_off = ways_to_doors(closings, before).count(way => way is none)
+  if cut_off > 0 {
+    expect evening.put_gates_back() fails :cuts_off(houses) and houses == cut_off
+    expect evening.routes == before.routes
+  } else {
+    report = evening.put_gates_back()
+    expect closings_of(evening) == closings and report == plain_report(before, evening)
+    expect evening.households == before.households
+    expect evening.routes.stretch == before.routes.stretch
+  }
 }
