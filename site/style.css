@@ -46,10 +46,11 @@ canvas.laying { cursor: crosshair; }
 .zoom { position: relative; flex: auto; margin-bottom: -8px; pointer-events: auto; }
 .choices { display: grid; gap: 8px; width: 300px; }
 .choices .panel { width: auto; }
-.drifts { display: flex; gap: 8px; justify-self: start; }
-.drifts button { pointer-events: auto; }
+.changes { display: flex; flex-direction: column-reverse; align-items: start; gap: 8px; }
+.changes button { pointer-events: auto; }
+.drifts { display: flex; gap: 8px; }
 .drifts button[aria-pressed=true] { background: #f2b756; color: #2a1a05; }
-.zoom button, .drifts button { border: 1px solid #a9bde622; background: #0a1024cc; color: inherit; }
+.zoom button, .changes button { border: 1px solid #a9bde622; background: #0a1024cc; color: inherit; }
 .panel {
   width: 300px; padding: 10px 14px; box-sizing: border-box; pointer-events: auto;
   border: 1px solid #a9bde622; border-radius: 12px; background: #0a1024cc;
@@ -102,6 +103,14 @@ canvas.laying { cursor: crosshair; }
   .title p { font-size: 12px; }
   .census dd { font-size: 19px; }
   .dock { inset: auto 8px 8px; }
+
+  /* There may be no room for a second row of buttons, so a count can take two lines instead. */
+  .changes { flex-flow: row wrap-reverse; }
+  .drifts { flex: 1 1 186px; max-width: max-content; }
+  .drifts button + button { flex-shrink: 1; }
+  .put-back { flex: 1 1 72px; max-width: max-content; }
+  .changes:has(.put-back):has(button + button) button { padding: 0 7px; line-height: 1.1; text-wrap: balance; }
+
   .companion { right: 8px; display: grid; grid-template-columns: 1fr auto; gap: 0 8px; }
   .companion dt::before { width: 14px; margin-right: 6px; }
   .companion :is(header, p) { grid-column: 1 / -1; }

@@ -5,7 +5,9 @@ import graphics
 import shading { vec2 }
 import widgets/tooltips
 import ./card { CompanionCard }
-import ./controls { Census, DriftControl, PlaybackControl, StretchControl, Title, ZoomControl }
+import ./controls {
+  Census, DriftControl, PlaybackControl, PutBackControl, StretchControl, Title, ZoomControl,
+}
 import ./gates { GateButtons }
 import ./keys
 import ./notices { Notices }
@@ -113,7 +115,10 @@ view Page() {
       <Census/>
       <div class="dock">
         <div class="choices">
-          <DriftControl/>
+          <div class="changes">
+            <DriftControl/>
+            <PutBackControl/>
+          </div>
           <StretchControl/>
         </div>
         <ZoomControl/>

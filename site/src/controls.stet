@@ -47,6 +47,14 @@ pub view DriftControl() {
   </div>
 }
 
+pub view PutBackControl() {
+  if state.moved_gate_count > 0 {
+    <button class="put-back small" on.click={state.put_gates_back()}>
+      "Put back {state.moved_gate_count.with_noun("gate", "gates")}"
+    </button>
+  }
+}
+
 pub view StretchControl() {
   live stretch = state.evening.routes.stretch
   live used = state.evening.routes.meters_used()

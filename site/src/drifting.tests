@@ -3,7 +3,7 @@ import shading { Vec2, vec2 }
 import test_tabs { BoundingBox, BrowserTab, css, wait }
 import ./camera { Camera }
 import ./looking {
-  close_in, color_at, first_evening, is_bright, is_trodden, is_white, look, open_town, wind_to,
+  click_at, close_in, color_at, first_evening, has_tool, is_bright, is_trodden, is_white, look, open_town, point_at, refusal, report, sentence, street_used, wind_to,
 }
 import ./procession/procession { Procession }
 import ./scene/night { up }
@@ -15,20 +15,6 @@ with test_tabs
 
 fn site_in(street: Size, evening: Evening) -> Site {
   evening.network.drifts[street]?.site else panic("the street has no room")
-}
-
-fn street_used(tab: BrowserTab) -> Text { tab.texts(css(".stretch b"))[0] }
-
-// Clicks so far east and north of the middle of the square.
-fn click_at(tab: BrowserTab, east: F32, north: F32) {
-  point_at(tab, east, north)
-  tab.pointer_down()
-  tab.pointer_up()
-}
-
-fn point_at(tab: BrowserTab, east: F32, north: F32) {
-  pixel = Camera {}.pixel_of(vec2(east, -north))
-  tab.point_at(css("canvas"), F64(pixel.x), F64(pixel.y))
 }
 
 fn tap_at(tab: BrowserTab, east: F32, north: F32) {
@@ -43,17 +29,7 @@ fn open_with_tool() -> BrowserTab {
   tab
 }
 
-fn has_tool(tab: BrowserTab) -> Bool { tab.attribute("Snowdrifts", "aria-pressed") == "true" }
-
 fn has_no_drifts(tab: BrowserTab) -> Bool { tab.texts(css(".drifts button")) == ["Snowdrifts"] }
-
-fn report(tab: BrowserTab) -> Text { tab.texts(css("[role=status] .report")).join("|") }
-
-fn refusal(tab: BrowserTab) -> Text { tab.texts(css("[role=status] .refusal")).join("|") }
-
-fn sentence(singers: Str, farther: Str, street: Str) -> Text {
-  "{singers} singers go another way, {farther} on average, and {street} street is used."
-}
 
 // From far off, its snowflake is white in the middle, and dark beyond its arms.
 fn has_flake(tab: BrowserTab, site: Site) -> Bool {

@@ -1,5 +1,5 @@
 // Helpers for the tests that open the page and look at its picture.
-import shading { Vec2 }
+import shading { Vec2, vec2 }
 import test_tabs { BrowserTab, TestColor, css, open_blank_tab, wait }
 import ./camera { Camera }
 import ./state
@@ -31,6 +31,18 @@ pub fn wind_to(tab: BrowserTab, thousandths: Int) {
   tab.type("Time of the evening", "{thousandths}")
 }
 
+// Clicks so far east and north of the middle of the square.
+pub fn click_at(tab: BrowserTab, east: F32, north: F32) {
+  point_at(tab, east, north)
+  tab.pointer_down()
+  tab.pointer_up()
+}
+
+pub fn point_at(tab: BrowserTab, east: F32, north: F32) {
+  pixel = Camera {}.pixel_of(vec2(east, -north))
+  tab.point_at(css("canvas"), F64(pixel.x), F64(pixel.y))
+}
+
 // Pinches a place to eight times its size, and returns what the camera should then be.
 pub fn close_in(tab: BrowserTab, place: Vec2) -> Camera {
   pixel = Camera {}.pixel_of(place)
@@ -47,6 +59,20 @@ pub fn close_in(tab: BrowserTab, place: Vec2) -> Camera {
 pub fn color_at(tab: BrowserTab, place: Vec2, camera: Camera = Camera {}) -> TestColor {
   pixel = camera.pixel_of(place)
   tab.color_at(css("canvas"), F64(pixel.x), F64(pixel.y))
+}
+
+// ## What the page says
+
+pub fn street_used(tab: BrowserTab) -> Text { tab.texts(css(".stretch b"))[0] }
+
+pub fn has_tool(tab: BrowserTab) -> Bool { tab.attribute("Snowdrifts", "aria-pressed") == "true" }
+
+pub fn report(tab: BrowserTab) -> Text { tab.texts(css("[role=status] .report")).join("|") }
+
+pub fn refusal(tab: BrowserTab) -> Text { tab.texts(css("[role=status] .refusal")).join("|") }
+
+pub fn sentence(singers: Str, farther: Str, street: Str) -> Text {
+  "{singers} singers go another way, {farther} on average, and {street} street is used."
 }
 
 // ## What things look like

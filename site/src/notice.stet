@@ -31,6 +31,11 @@ pub fn describe_refusal(refusal: Refusal, name: Str) -> Text {
   }
 }
 
+// Only drifts can leave a house with no way home when the gates are as a new town has them.
+pub fn describe_refused_put_back(refusal: Refusal) -> Text {
+  "The gates can't go back while these drifts lie. {describe_refusal(refusal, "An alley")}"
+}
+
 // ## The place
 
 const window_margin = 8

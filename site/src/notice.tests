@@ -14,6 +14,9 @@ test "a refusal says why" {
   expect describe_refusal(:cuts_off(1230), "That street")
     == "That street has to stay open, or 1,230 houses would be cut off."
   expect describe_refusal(:no_room, "That street").contains("no room for a drift")
+  expect describe_refused_put_back(:cuts_off(1))
+    == "The gates can't go back while these drifts lie. "
+      + "An alley has to stay open, or 1 house would be cut off."
 }
 
 test "wherever a place is in a small window, the notice keeps off it, and inside the window" {

@@ -35,7 +35,7 @@ view NoticeBox(kind: Literal, notice: Notice) {
 // A refusal gives way to a report.
 fn measure(kind: Str) -> Layout? {
   own = try page.rect(".notice.{kind}")
-  var panels = rects([".drifts", ".stretch", ".playback", ".companion"])
+  var panels = rects([".drifts", ".put-back", ".stretch", ".playback", ".companion"])
   if kind == "refusal" { panels.append(rects([".notice.report"])) }
   Layout {
     size: vec2(F32(own.width), F32(own.height)),

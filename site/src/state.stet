@@ -2,7 +2,7 @@
 import shading { Vec2 }
 import extra/gestures { Motion }
 import ./camera { Camera }
-import ./notice { Notice, describe_refusal, describe_report }
+import ./notice { Notice, describe_refusal, describe_refused_put_back, describe_report }
 import ./playback { Playback }
 import ./procession/companion { Companion, singer_near, singer_with_far_to_go }
 import ./procession/procession { Procession, Singer }
@@ -43,6 +43,7 @@ pub live procession = Procession.of(@evening)
 pub live companion = @chosen_singer.map(index => Companion.of(index, @evening, @procession))
 pub live is_walking_along = @shot == :walking_along
 pub live drift_count = @evening.drifted_streets().size
+pub live moved_gate_count = @evening.moved_gates().size
 
 pub live marked_street = if @has_tool and @pointer is some(pixel) {
   street_under(pixel)
@@ -73,21 +74,31 @@ pub fn set_stretch(stretch: Stretch) {
 
 pub fn toggle(gate: Gate) {
   outcome = @evening.toggle(gate) catch reason {
-    refuse(describe_refusal(reason, gate.name), gate.street)
+    refuse(describe_refusal(reason, gate.name), [gate.street])
     return
   }
 
   announce(outcome, [gate.street])
 }
 
+pub fn put_gates_back() {
+  streets = @evening.moved_gates().map(gate => gate.street)
+  outcome = @evening.put_gates_back() catch reason {
+    refuse(describe_refused_put_back(reason), streets)
+    return
+  }
+
+  announce(outcome, streets)
+}
+
 fn toggle_drift(street: Size) {
   if @evening.town.gate_on(street) is some(gate) {
-    refuse("{gate.name} takes no drifts, but has a button of its own.", street)
+    refuse("{gate.name} takes no drifts, but has a button of its own.", [street])
     return
   }
 
   outcome = @evening.toggle_drift(street) catch reason {
-    refuse(describe_refusal(reason, "That street"), street)
+    refuse(describe_refusal(reason, "That street"), [street])
     return
   }
 
@@ -104,10 +115,10 @@ fn announce(outcome: Report, streets: [Size]) {
   @report = Notice { text: describe_report(outcome), streets }
 }
 
-action refuse(text: Text, street: Size) {
+action refuse(text: Text, streets: List<Size>) {
   restart if running
 
-  @refusal = Notice { text, streets: [street] }
+  @refusal = Notice { text, streets }
   await sleep(5s)
   @refusal = none
 }
