@@ -589,12 +589,15 @@ test "in windows of every shape, the panels fit and keep clear of each other" {
   set_time_limit(8m)
   tab = open_town()
   tab.press("d")
+  has_moved_gate = each(false, true)
+  if has_moved_gate { tab.click("Block Goose Bridge") }
   tab.click("Walk with someone")
   for (width, height) in windows {
     tab.resize(width, height)
     wait(250ms)
     expect tab.bounding_boxes(css(".panel, .census, .title")).size == 5
-    boxes = tab.bounding_boxes(css(".panel, .census, .title, .zoom button, .drifts button"))
+    expect tab.is_visible("Put back 1 gate") == has_moved_gate
+    boxes = tab.bounding_boxes(css(".panel, .census, .title, .zoom button, .changes button"))
     for k, box in boxes {
       expect box.x >= 0 and box.x + box.width <= F64(width)
       expect box.y >= 0 and box.y + box.height <= F64(height)

@@ -3,7 +3,7 @@ import shading { Vec2, vec2 }
 import test_tabs { BoundingBox, BrowserTab, css, wait }
 import ./camera { Camera }
 import ./looking {
-  click_at, close_in, color_at, first_evening, has_tool, is_bright, is_trodden, is_white, look, open_town, point_at, refusal, report, sentence, street_used, wind_to,
+  click_at, close_in, color_at, drag_into, first_evening, has_tool, is_bright, is_trodden, is_white, look, open_town, point_at, refusal, report, sentence, street_used, wind_to,
 }
 import ./procession/procession { Procession }
 import ./scene/night { up }
@@ -262,26 +262,6 @@ test "a bridge, an alley, the square and the forest take no drift" {
   }
 
   expect has_no_drifts(tab) and report(tab) == "" and tab.count(css(".companion")) == 0
-}
-
-// Drags the town until a gate's button is in the middle of a box. Each drag starts in a corner of
-// the window, where there's no panel.
-fn drag_into(tab: BrowserTab, button: Str, box: BoundingBox) {
-  window = tab.bounding_box(css("canvas"))
-  for _ in 0..4 {
-    from = tab.bounding_box(button)
-    dx = (box.x + box.width / 2 - from.x - 13).clamp(8 - window.width, window.width - 8)
-    dy = (box.y + box.height / 2 - from.y - 13).clamp(8 - window.height, window.height - 8)
-    (x, y) = (if dx < 0 { window.width - 4 } else { 4 }, if dy < 0 { window.height - 4 } else { 4 })
-    tab.point_at(css("canvas"), x, y)
-    tab.pointer_down()
-    tab.point_at(css("canvas"), x + dx, y + dy)
-    tab.pointer_up()
-    if tab.bounding_box(button).overlaps(box) { break }
-  }
-
-  wait(250ms)
-  expect tab.bounding_box(button).overlaps(box)
 }
 
 test "a report or a refusal moves aside when its place comes under it, on a phone too" {

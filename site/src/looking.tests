@@ -1,6 +1,6 @@
 // Helpers for the tests that open the page and look at its picture.
 import shading { Vec2, vec2 }
-import test_tabs { BrowserTab, TestColor, css, open_blank_tab, wait }
+import test_tabs { BoundingBox, BrowserTab, TestColor, css, open_blank_tab, wait }
 import ./camera { Camera }
 import ./state
 import ./town/evening { Evening }
@@ -54,6 +54,26 @@ pub fn close_in(tab: BrowserTab, place: Vec2) -> Camera {
   tab.finger_up(finger: 1)
   tab.finger_up(finger: 2)
   Camera { zoom: 8, center: place + (Camera {}.center - place) / 8 }
+}
+
+// Drags the town until a gate's button is in the middle of a box. Each drag starts in a corner of
+// the window, where there's no panel.
+pub fn drag_into(tab: BrowserTab, button: Str, box: BoundingBox) {
+  window = tab.bounding_box(css("canvas"))
+  for _ in 0..4 {
+    from = tab.bounding_box(button)
+    dx = (box.x + box.width / 2 - from.x - 13).clamp(8 - window.width, window.width - 8)
+    dy = (box.y + box.height / 2 - from.y - 13).clamp(8 - window.height, window.height - 8)
+    (x, y) = (if dx < 0 { window.width - 4 } else { 4 }, if dy < 0 { window.height - 4 } else { 4 })
+    tab.point_at(css("canvas"), x, y)
+    tab.pointer_down()
+    tab.point_at(css("canvas"), x + dx, y + dy)
+    tab.pointer_up()
+    if tab.bounding_box(button).overlaps(box) { break }
+  }
+
+  wait(250ms)
+  expect tab.bounding_box(button).overlaps(box)
 }
 
 pub fn color_at(tab: BrowserTab, place: Vec2, camera: Camera = Camera {}) -> TestColor {

@@ -1,8 +1,10 @@
 // The button that puts the gates back. The tests start from the page as it opens.
 import test_tabs { BrowserTab, css, wait }
 import ./looking {
-  click_at, first_evening, has_tool, open_town, refusal, report, sentence, street_used, wind_to,
+  click_at, color_at, drag_into, first_evening, has_tool, is_red, is_trodden, look, open_town,
+  refusal, report, sentence, street_used, wind_to,
 }
+import ./scene/night { up }
 
 with test_tabs
 
@@ -116,4 +118,82 @@ test "a press that would cut off houses is refused, and changes nothing, not eve
   tab.click("Clear 1 drift")
   tab.click("Put back 2 gates")
   expect are_gates_as_new(tab) and refusal(tab) == "" and street_used(tab) == "9,801 m"
+}
+
+test "after a press, the bar swings aside and the footprints cross the bridge again" {
+  set_time_limit(8m)
+  (tab, town) = (open_town(), first_evening().town)
+  market = town.streets[town.gates[2].street]
+  bar = town.corners[market.a].mix(town.corners[market.b], 11 / F32(market.meters)) + up * 1.3
+  tab.click("Pause")
+  tab.click("Block Market Bridge")
+  wind_to(tab, 1000)
+  wait(2s)
+  look(tab)
+  expect is_red(color_at(tab, bar)) and not is_trodden(color_at(tab, town.middle_of(market)))
+  tab.click("Put back 1 gate")
+  wind_to(tab, 1000)
+  wait(2s)
+  look(tab)
+  expect not is_red(color_at(tab, bar)) and is_trodden(color_at(tab, town.middle_of(market)))
+}
+
+test "a companion stays, with a card that follows" {
+  set_time_limit(8m)
+  tab = open_town()
+  tab.click("Pause")
+  click_at(tab, -120, 180)
+  card = tab.texts(css(".companion :is(h2, dd)"))
+  tab.click("Block Goose Bridge")
+  expect card.size == 3 and tab.texts(css(".companion :is(h2, dd)")) != card
+  tab.click("Put back 1 gate")
+  expect tab.texts(css(".companion :is(h2, dd)")) == card
+}
+
+test "the report keeps off each gate that moved" {
+  set_time_limit(8m)
+  tab = open_town()
+  tab.click("Block Market Bridge")
+  wait(250ms)
+  usual_place = tab.bounding_box(css(".report"))
+  tab.click("Open Mitten Alley")
+  tab.press("+")
+  drag_into(tab, each("Reopen Market Bridge", "Shut Mitten Alley"), usual_place)
+  tab.click("Put back 2 gates")
+  wait(250ms)
+  for gate in ["Block Market Bridge", "Open Mitten Alley"] {
+    expect not tab.bounding_box(css(".report")).overlaps(tab.bounding_box(gate))
+  }
+}
+
+test "the button fades with the other controls, and the touch that wakes them doesn't press it" {
+  set_time_limit(8m)
+  tab = open_town()
+  tab.click("Block Goose Bridge")
+  box = tab.bounding_box("Put back 1 gate")
+  wait(16s)
+  expect tab.count(css(".idle .dock .put-back")) == 1
+  tab.finger_down(css("canvas"), box.x + box.width / 2, box.y + box.height / 2)
+  tab.finger_up()
+  wait(250ms)
+  expect tab.count(css(".idle")) == 0 and button(tab) == "Put back 1 gate"
+  tab.tap("Put back 1 gate")
+  expect are_gates_as_new(tab)
+}
+
+test "on a phone, the longest label keeps to one row with the drifts' buttons" {
+  set_time_limit(8m)
+  tab = open_town()
+  tab.press("p")
+  tab.press("d")
+  move_sixteen_gates(tab)
+  for (width, height) in [(320, 568), (568, 320)] {
+    tab.resize(width, height)
+    wait(250ms)
+    (own, other) = (tab.bounding_box("Put back 16 gates"), tab.bounding_box("Clear 1 drift"))
+    panel = tab.bounding_box(css(".stretch"))
+    expect own.y == other.y and own.height == other.height
+    expect other.x + other.width < own.x and own.x + own.width < panel.x + panel.width + 1
+    expect not tab.overflows_horizontally("Put back 16 gates")
+  }
 }
