@@ -126,6 +126,12 @@ canvas.laying { cursor: crosshair; }
   .companion { top: 114px; left: 8px; }
 }
 
+/* Here a companion's card would lie over the buttons, so it takes the place of the words. */
+@media (max-width: 700px) and (max-height: 520px) and (orientation: portrait) {
+  .companion { top: 8px; }
+  main:has(.companion) :is(.title, .census) { display: none; }
+}
+
 @media (max-width: 700px) and (orientation: landscape), (max-height: 480px) and (orientation: landscape) {
   .census { top: 12px; right: 14px; }
   .companion { top: 58px; }

@@ -197,3 +197,17 @@ test "on a phone, the longest label keeps to one row with the drifts' buttons" {
     expect not tab.overflows_horizontally("Put back 16 gates")
   }
 }
+
+test "on a short phone, a companion's card leaves the button clear, and the title comes back" {
+  set_time_limit(8m)
+  tab = open_town()
+  tab.resize(320, 480)
+  tab.press("d")
+  tab.press_in("Block Goose Bridge", "enter")
+  tab.click("Walk with someone")
+  box = tab.bounding_box("Put back 1 gate")
+  expect not tab.bounding_boxes(css(".panel, .drifts button")).any(other => other.overlaps(box))
+  expect not tab.is_visible("Walk Everyone Home")
+  tab.click("Say good night")
+  expect tab.is_visible("Walk Everyone Home")
+}
