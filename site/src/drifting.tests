@@ -3,7 +3,8 @@ import shading { Vec2, vec2 }
 import test_tabs { BoundingBox, BrowserTab, css, wait }
 import ./camera { Camera }
 import ./looking {
-  click_at, close_in, color_at, drag_into, first_evening, has_tool, is_bright, is_trodden, is_white, look, open_town, point_at, refusal, report, sentence, street_used, wind_to,
+  click_at, close_in, color_at, drag_into, first_evening, has_tool, is_bright, is_trodden, is_white,
+  look, open_town, point_at, refusal, report, sentence, street_used, wind_to,
 }
 import ./procession/procession { Procession }
 import ./scene/night { up }

@@ -35,8 +35,11 @@ pub type Evening {
   claim @routes.residents.size == @network.corners.size, @households.size == @houses.size
   claim are_housed(@routes.residents, @households, @network.doorsteps)
   claim differ_only_at_closings(@routes.streets, @network, @town.gates)
+  // No drift lies on a bridge or in an alley.
+  claim every gate in @town.gates { not @network.is_drift_piece(gate.street) }
   // Every house can be reached from the square, whether or not anybody from it is out.
   claim every doorstep in @network.doorsteps { is_reachable(doorstep, @routes.streets) }
+  claim every doorstep in @network.doorsteps { is_reachable(doorstep, @network.streets) }
   // The routes are what they would have been had the town been this way from the start.
   claim identical(some(@routes), built_up(@routes.streets, @routes.residents, @routes.stretch))
 
@@ -146,10 +149,51 @@ pub fn Evening.moved_gates(self) -> List<Gate> {
   @town.gates.filter(gate => @is_open(gate) != @network.streets[gate.street].is_open)
 }
 
+// The streets as they would be with every gate as a new town has it.
+spec fn Evening.with_gates_back(self) -> [Street] {
+  range_list(0, @routes.streets.size).map(index => {
+    is_gate = @town.gates.any(gate => gate.street == index)
+    if is_gate { @network.streets[index] } else { @routes.streets[index] }
+  })
+}
+
 // Moves them all back at once, or none if the drifts would then cut off a house.
 pub fn Evening.put_gates_back(edit self) -> ignorable Report {
+  spec put_back = old @with_gates_back()
+  spec cut_off = old @houses_cut_off(put_back)
+  claim fails == (cut_off > 0)
+  claim if fails :cuts_off(houses) { houses == cut_off } else { succeeds }
+  claim if fails { identical(self, old self) } else { @is_rerouted(old self, put_back, result) }
+
+  // Only a drift can stand in the way.
+  claim if fails {
+    any index, street in @routes.streets { @network.is_drift_piece(index) and not street.is_open }
+  }
+
+  // Nothing is left to put back, and no drift is laid or cleared.
+  claim if succeeds { @moved_gates().is_empty() }
+  claim every index, street in old @routes.streets {
+    if @network.is_drift_piece(index) { @routes.streets[index] == street }
+  }
+
   var streets = copy @routes.streets
-  for gate in @town.gates { streets[gate.street] = @network.streets[gate.street] }
+  for done, gate in @town.gates {
+    invariant streets.size == @routes.streets.size
+    invariant every index, street in streets {
+      is_done = @town.gates[..done].any(earlier => earlier.street == index)
+      street == (if is_done { @network.streets[index] } else { @routes.streets[index] })
+    }
+
+    streets[gate.street] = @network.streets[gate.street]
+  }
+
+  prove streets == put_back
+  prove every doorstep in @network.doorsteps {
+    if are_no_less_open(streets, @network.streets) { is_reachable(doorstep, streets) }
+  } by {
+    opening_cuts_nothing_off(@network.streets, streets, doorstep)
+  }
+
   @reroute_or_refuse(streets)
 }
 

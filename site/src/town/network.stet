@@ -27,6 +27,9 @@ pub spec fn Network.is_drift_piece(self, piece: Int) -> Bool {
 
 pub fn Network.of(town: Town, houses: [House]) -> Network {
   claim result.doorsteps.size == houses.size
+  claim every gate in town.gates {
+    if gate.street < town.streets.size { not result.is_drift_piece(gate.street) }
+  }
 
   var network = Network {
     corners: town.corners,
@@ -37,6 +40,11 @@ pub fn Network.of(town: Town, houses: [House]) -> Network {
   var addresses = List.filled(town.streets.size, List<(Int, Size)>())
   for index, house in houses { addresses[house.street].push((house.along, index)) }
   for index in 0..town.streets.size {
+    invariant network.streets.size >= town.streets.size
+    invariant every gate in town.gates {
+      if gate.street < town.streets.size { not network.is_drift_piece(gate.street) }
+    }
+
     site = find_site(index, addresses[index].map(((along, _)) => along), town)
     network.cut(index, addresses[index].sorted(), site)
   }
@@ -46,7 +54,14 @@ pub fn Network.of(town: Town, houses: [House]) -> Network {
 
 // `addresses` says how far along the street each of its houses is, nearest first.
 fn Network.cut(edit self, index: Size, addresses: [(Int, Size)], site: Site?) {
-  claim @doorsteps.size == old @doorsteps.size
+  claim @doorsteps.size == old @doorsteps.size, @streets.size >= old @streets.size
+
+  // Of the pieces that there were, only this street's own can gain a drift.
+  claim every piece in 0..old @streets.size {
+    if @is_drift_piece(piece) {
+      old @is_drift_piece(piece) or (piece == index and site is not none)
+    }
+  }
 
   street = copy @streets[index]
   (from, heading) =

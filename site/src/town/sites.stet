@@ -39,6 +39,8 @@ pub fn takes_drifts(index: Size, town: Town) -> Bool {
 // The site that's nearest a street's middle, to half a meter. `doorsteps` says how far along the
 // street each of its own is.
 pub fn find_site(index: Size, doorsteps: [Int], town: Town) -> Site? {
+  claim if town.gates.any(gate => gate.street == index) { result is none }
+
   if not takes_drifts(index, town) { return none }
   street = town.streets[index]
   (a, b) = town.ends_of(street)

@@ -39,6 +39,8 @@ pub data Town {
 }
 
 pub fn Town.new(edit rng: Rng) -> Town {
+  claim every gate in result.gates { gate.street < result.streets.size }
+
   var town = Town { land: Land(edit rng), corners: [Vec2.zero()] }
   town.add_square(between(edit rng, 0, tau))
   crossings = town.add_quays()
