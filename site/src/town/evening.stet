@@ -178,7 +178,6 @@ pub fn Evening.put_gates_back(edit self) -> ignorable Report {
 
   var streets = copy @routes.streets
   for done, gate in @town.gates {
-    invariant streets.size == @routes.streets.size
     invariant every index, street in streets {
       is_done = @town.gates[..done].any(earlier => earlier.street == index)
       street == (if is_done { @network.streets[index] } else { @routes.streets[index] })

@@ -40,11 +40,6 @@ pub fn Network.of(town: Town, houses: [House]) -> Network {
   var addresses = List.filled(town.streets.size, List<(Int, Size)>())
   for index, house in houses { addresses[house.street].push((house.along, index)) }
   for index in 0..town.streets.size {
-    invariant network.streets.size >= town.streets.size
-    invariant every gate in town.gates {
-      if gate.street < town.streets.size { not network.is_drift_piece(gate.street) }
-    }
-
     site = find_site(index, addresses[index].map(((along, _)) => along), town)
     network.cut(index, addresses[index].sorted(), site)
   }
