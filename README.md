@@ -70,6 +70,9 @@ Neither covers the place that it speaks of, and each moves aside as the camera b
 a small window has no other room, it lies over the title, or failing that a panel. When it speaks of
 drifts or gates all over the window, it covers as little of those places as it can.
 
+In an upright window that's at most 520 pixels high, a companion's card takes the place of the title
+and the census. A window that's small both ways, such as 360 by 360, has no room for all the panels.
+
 These are **proved** of the routes, for any streets, any residents and any stretch:
 
 - **At every corner, the singers arriving equal those continuing plus those who live there.** All
@@ -84,6 +87,11 @@ These are **proved** of the routes, for any streets, any residents and any stret
   a way home. A bridge, an alley or a drift that has room is refused just when some house would be
   cut off. The refusal has the exact number, and changes nothing. Otherwise that one piece of street
   changes, and no other. Clearing the drifts opens just the pieces where drifts lie.
+- **Putting the gates back leaves every gate as the town was laid out,** and changes no other piece
+  of street. It never lays or clears a drift, or changes the stretch or who is out. It's refused just
+  when some house would be cut off, which takes a drift. The refusal has the exact number, and
+  changes nothing. That towns are laid out with bridges open and alleys shut is only tested, and so
+  is the button's count.
 - **The routes are for this town and these people.** A corner's residents are the singers of the
   houses whose doorstep it is, and the streets are the ones that were laid out, apart from the gates
   and the drifts. A change of gate, drift or stretch leaves every household and resident as they
@@ -137,8 +145,11 @@ These are **only tested:**
   change of bridge, drift, stretch or night, and the page shows the right figures.
 - The tool traces and marks the streets, and lays drifts only when it should. Reports and refusals
   come and go as they should, and move aside from their places.
-- The keys work from any control, a touch on the town presses no hidden control, and the panels keep
-  clear of each other in windows from 320 pixels up. The scene's time keeps its pace for a year.
+- The button that puts the gates back comes and goes with them. The bars, the footprints and a
+  companion's card follow a press, and the tool stays in hand.
+- The keys work from any control, a touch on the town presses no hidden control, and the panels and
+  their buttons keep clear of each other in windows from 320 by 568 pixels up, either way round. The
+  scene's time keeps its pace for a year.
 
 Nothing checks how the forest looks, the smoke, the shadows, a lantern's flight between its two
 ends, or how the lines are drawn that show a companion's ways and preview new routes. The page has
