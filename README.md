@@ -88,8 +88,8 @@ These are **proved** of the routes, for any streets, any residents and any stret
   cut off. The refusal has the exact number, and changes nothing. Otherwise that one piece of street
   changes, and no other. Clearing the drifts opens just the pieces where drifts lie.
 - **Putting the gates back leaves every gate as the town was laid out,** and changes no other piece
-  of street. It never lays or clears a drift, or changes the stretch or who is out. It's refused just
-  when some house would be cut off, which takes a drift. The refusal has the exact number, and
+  of street. It never lays or clears a drift, or changes the stretch or who is out. It's refused
+  just when some house would be cut off, which takes a drift. The refusal has the exact number, and
   changes nothing. That towns are laid out with bridges open and alleys shut is only tested, and so
   is the button's count.
 - **The routes are for this town and these people.** A corner's residents are the singers of the
