@@ -73,46 +73,52 @@ drifts or gates all over the window, it covers as little of those places as it c
 In an upright window that's at most 520 pixels high, a companion's card takes the place of the title
 and the census. A window that's small both ways, such as 360 by 360, has no room for all the panels.
 
-These are **proved** of the routes, for any streets, any residents and any stretch:
+These are **proved** of the routes, for any streets, any residents and any stretch. The routes cut
+each street into pieces at its doorsteps, and a gate or a drift closes one piece.
 
 - **At every corner, the singers arriving equal those continuing plus those who live there.** All
   20,000 leave the square.
-- **Nobody walks farther than the allowed stretch over their shortest way,** either to their
-  doorstep or on to their door. Every route is a real walk along open streets, and it's compared
-  with every other walk to that doorstep.
+- **Nobody's route is longer than the allowed stretch over their shortest way,** either to their
+  doorstep or on to their door. Every route follows open streets, and no walk at all is shorter than
+  that shortest way.
 - **Routes are merged only when that reduces the total street used.** A merge that's refused changes
-  nothing. The total is less than it is with everyone on a shortest way, unless everyone is on one.
-- **More stretch never uses more street,** going up from any stop of the slider.
+  nothing. If anyone takes a detour, less street is used than with no merging.
+- **Moving the slider up never uses more street.**
 - **Every house can always be reached from the square,** so whichever households come out, each has
-  a way home. A bridge, an alley or a drift that has room is refused just when some house would be
-  cut off. The refusal has the exact number, and changes nothing. Otherwise that one piece of street
-  changes, and no other. Clearing the drifts opens just the pieces where drifts lie.
-- **Putting the gates back leaves every gate as the town was laid out,** and changes no other piece
-  of street. It never lays or clears a drift, or changes the stretch or who is out. It's refused
-  just when some house would be cut off, which takes a drift. The refusal has the exact number, and
-  changes nothing. That towns are laid out with bridges open and alleys shut is only tested, and so
-  is the button's count.
-- **The routes are for this town and these people.** A corner's residents are the singers of the
-  houses whose doorstep it is, and the streets are the ones that were laid out, apart from the gates
-  and the drifts. A change of gate, drift or stretch leaves every household and resident as they
-  were, and a new night leaves the town, the gates, the drifts and the stretch.
-- **The routes don't depend on the order of the viewer's changes,** but only on the streets, the
-  residents and the stretch that those lead to.
-- **The figures are exact:** the street used, what it would be without merging, and a companion's
-  two lengths. The longest detour is one that somebody really walks, rounded up, and nobody's is
+  a way home.
+- **A change is refused just when it would cut off a house, or a drift has no room.** That goes for
+  moving a gate, laying a drift and putting the gates back. A refusal changes nothing, and its count
+  of houses is exact.
+- **A change does only what was asked.** Moving a gate or laying a drift changes that one piece of
+  street. Clearing the drifts opens just the pieces where they lie. None of these changes the
+  stretch or who is out. A new stretch leaves the streets and who is out, and a new night leaves the
+  town, the gates, the drifts and the stretch.
+- **Putting the gates back leaves every gate as the town was laid out.** It changes no other piece
+  of street, no drift, and neither the stretch nor who is out. It's never refused in a town with no
+  drifts.
+- **The routes are for this town and these people.** Each household is routed to its own doorstep,
+  along the streets that were laid out.
+- **The order of the viewer's changes doesn't matter.** The same streets, residents and stretch
+  always give the same routes.
+- **These figures are exact:** the street used, what it would be with no merging, and a companion's
+  two lengths. The longest detour is that of somebody who is out, rounded up, and nobody's is
   longer.
-- **So are a report's:** how many singers go another way, their rounded average, and the change in
-  the street used. Putting them into words is only tested.
+- **So are a report's figures:** how many singers go another way, how much farther on average, and
+  the change in the street used.
 
 Where the proofs stop:
 
-- They end at whole numbers. The town's geometry, cutting its streets at the doorsteps, finding
-  where a drift lies and which piece it closes, the drawn singers and the page are only tested.
-- The search for merges makes proposals. `Routes`, which nothing else can write to, **checks each one
-  as it runs,** and keeps it only if it obeys the rules. That check is proved, but not that the search
-  finds any merge at all.
-- They're about calls that return, and don't say that planning ends or never panics. That a toggled
-  gate or street is the town's own is **checked at run time.**
+- They're about the measured routes, and not the picture. A drawn singer's lane can take them a
+  little past the stretch.
+- Laying out a town is only tested. That includes measuring and cutting its streets, starting with
+  the bridges open and the alleys shut, and finding whether a drift has room and which piece it
+  closes.
+- The page is only tested. That includes which change a click or a key asks for, the words of
+  reports and refusals, and the counts in the census and on the buttons.
+- A search proposes the merges. **Each is checked as the program runs,** and kept only if it obeys
+  the rules. That check is proved, but not that the search finds any merge at all.
+- Nothing proves that planning the routes always ends, or never panics. That a gate or street being
+  changed belongs to this town is **checked at run time.**
 
 These are **only tested:**
 
