@@ -21,6 +21,14 @@ pub fn open_town() -> BrowserTab {
   tab
 }
 
+pub fn open_paused(width: Int = 960, height: Int = 600) -> BrowserTab {
+  tab = open_town()
+  tab.resize(width, height)
+  tab.press("p")
+  wait(250ms)
+  tab
+}
+
 pub fn look(tab: BrowserTab) {
   tab.set_gpu_drawing(true)
   wait(250ms)
@@ -79,6 +87,17 @@ pub fn drag_into(tab: BrowserTab, button: Str, box: BoundingBox) {
 pub fn color_at(tab: BrowserTab, place: Vec2, camera: Camera = Camera {}) -> TestColor {
   pixel = camera.pixel_of(place)
   tab.color_at(css("canvas"), F64(pixel.x), F64(pixel.y))
+}
+
+// ## Pixels of the window, whatever is there
+
+pub fn middle_of(box: BoundingBox) -> (F64, F64) { (box.x + box.width / 2, box.y + box.height / 2) }
+
+pub fn is_within(box: BoundingBox, outer: BoundingBox) -> Bool {
+  outer.x <= box.x
+    and box.x + box.width <= outer.x + outer.width
+    and outer.y <= box.y
+    and box.y + box.height <= outer.y + outer.height
 }
 
 // ## What the page says
