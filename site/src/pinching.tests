@@ -1,7 +1,7 @@
 // Pinches that start on the controls. The browser takes the fingers from the page when it magnifies
 // it, so a town that has followed the whole of a pinch shows that the page wasn't magnified.
-import test_tabs { BrowserTab, css }
-import ./looking { is_within, middle_of, open_paused }
+import test_tabs { BrowserTab, css, wait }
+import ./looking { has_tool, is_within, middle_of, open_paused }
 
 with test_tabs
 
@@ -30,4 +30,87 @@ test "on a phone, a pinch on a companion's card or the stretch's words zooms jus
     expect panels.size == 3 and panels.all(box => is_within(box, tab.bounding_box(css("canvas"))))
     expect tab.texts(css(".stretch output")) == ["25%"]
   }
+}
+
+// The tool is in hand, and every control is on the page.
+fn open_with_everything() -> BrowserTab {
+  tab = open_paused()
+  for key in ["d", "w", "0"] { tab.press(key) }
+  tab.click("Block Goose Bridge")
+  tab.click("Snowdrifts")
+  wait(250ms)
+  tab
+}
+
+// The middle of each thing that lies on the town, with one gate for all.
+fn starting_places(tab: BrowserTab) -> List<(F64, F64)> {
+  things =
+    css("main :is(button:not(.gate), input, section, header, p, dl), .gate.bridge:not(.open)")
+  tab.bounding_boxes(things).map(box => middle_of(box))
+}
+
+fn words_shown(tab: BrowserTab) -> List<Text> {
+  tab.texts(css(".title, .census, .dock, .companion, .notice"))
+}
+
+test "wherever a pinch starts, it zooms the town and does nothing else" {
+  set_time_limit(8m)
+  tab = open_with_everything()
+  tab.press("+")
+  (width, words) = (town_width(tab), words_shown(tab))
+
+  // The other finger is on a street, where a tap would lay a drift.
+  street = (430.0, 310.0)
+  for place in starting_places(tab) {
+    for (first, second) in [(place, street), (street, place)] {
+      tab.finger_down(css("body"), first.0, first.1, finger: 1)
+      tab.finger_down(css("body"), second.0, second.1, finger: 2)
+      (x, y) = (first.0 * 0.75 + second.0 * 0.25, first.1 * 0.75 + second.1 * 0.25)
+      tab.finger_move(css("body"), x, y, finger: 1)
+      tab.finger_up(finger: 1)
+      tab.finger_up(finger: 2)
+      expect (town_width(tab) / width - 0.75).abs() < 0.01 and words_shown(tab) == words
+      for key in ["0", "+"] { tab.press(key) }
+    }
+  }
+}
+
+// A trackpad sends a pinch as a turn of the wheel with Ctrl held.
+test "wherever a trackpad's pinch starts, it zooms the town" {
+  set_time_limit(8m)
+  tab = open_with_everything()
+  for (x, y) in starting_places(tab) {
+    tab.press("0")
+    width = town_width(tab)
+    tab.point_at(css("body"), x, y)
+    tab.key_down("ctrl")
+    tab.scroll_by(css("body"), 0, -20)
+    tab.key_up("ctrl")
+    expect town_width(tab) > width + 1
+  }
+}
+
+test "one finger still works the sliders and the buttons, and doesn't drag the town by a panel" {
+  set_time_limit(8m)
+  tab = open_paused(390, 844)
+  bridge = tab.bounding_box("Block Market Bridge")
+  for (slider, most) in [("Extra walking accepted", "100"), ("Time of the evening", "1000")] {
+    box = tab.bounding_box(slider)
+    tab.finger_down(slider, 2, box.height / 2)
+    tab.finger_up()
+    expect tab.value(slider) == "0"
+    tab.finger_down(slider, 2, box.height / 2)
+    tab.finger_move(slider, box.width, box.height / 2)
+    expect tab.value(slider) == most
+    tab.finger_up()
+  }
+
+  expect tab.texts(css(".stretch output")) == ["100%"]
+    and tab.texts(css(".census dd"))[2] == "20,000"
+  tab.finger_down(css(".stretch p"), 20, 10)
+  tab.finger_move(css(".stretch p"), 120, 10)
+  tab.finger_up()
+  expect tab.bounding_box("Block Market Bridge") == bridge
+  tab.tap("Snowdrifts")
+  expect has_tool(tab)
 }
