@@ -7,7 +7,7 @@ at its tips. Then fresh snow covers it, the lanterns gather again, and other hou
 
     stet run     # serves it at http://127.0.0.1:8080, for a browser that has WebGPU
     stet prove
-    stet test    # takes a few minutes, since the tests' GPU is drawn in software
+    stet test    # takes a while, since the tests' GPU is drawn in software
 
 ## What you can do
 
@@ -22,7 +22,8 @@ at its tips. Then fresh snow covers it, the lanterns gather again, and other hou
 - **Pick a house or a singer** to compare their route with their shortest way, and walk along with
   them. H picks whoever is nearest the middle of the window, W picks someone for you, and Escape
   lets them go, once the tool is put away.
-- Drag, pinch, scroll, or use the arrows, + and -, to look closer. Time slows down close up.
+- Drag, pinch, scroll, or use the arrows, + and -, to look closer. Time slows down close up. A pinch,
+  by fingers or on a trackpad, zooms the town wherever it starts, and never magnifies the page.
 - Pause (P), wind the evening to any moment, or lay out a new town (N).
 - Or do nothing. The controls fade away, and night follows night.
 
@@ -153,6 +154,7 @@ These are **only tested:**
   come and go as they should, and move aside from their places.
 - The button that puts the gates back comes and goes with them. The bars, the footprints and a
   companion's card follow a press, and the tool stays in hand.
+- A pinch that starts on any panel, button or slider zooms the town and changes nothing else.
 - The keys work from any control, a touch on the town presses no hidden control, and the panels and
   their buttons keep clear of each other in windows from 320 by 568 pixels up, either way round. The
   scene's time keeps its pace for a year.
@@ -172,6 +174,8 @@ It's all in site/src.
 | procession/ | Turns routes into curves, lanes and departures, so that a singer's place follows from the clock |
 | scene/ | Draws it all from flat quads. Start with scene.stet |
 | the rest | The page: app.stet runs the frames, state.stet has the state, and the others are its controls and notices |
+
+site/test has a script that pinches the built page in Chromium. `stet test --scripts` runs it.
 
 The page uses Stet's look, icons, tooltips, shortcuts, gestures and zoom buttons. It leaves
 out extra/zoomable's frame, which scales finished markup, where this canvas has to be drawn afresh

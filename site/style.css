@@ -1,16 +1,17 @@
 @import "stet/look";
 @palette { color: #f2a93b; gray: cool }
 
-html, body { margin: 0; height: 100%; overflow: hidden; background: #1b2440; }
+/* Fingers never magnify the page, since a pinch on the town couldn't undo that. */
+html, body { margin: 0; height: 100%; overflow: hidden; background: #1b2440; touch-action: none; }
 main { color: #dbe5fa; font-size: 14px; -webkit-user-select: none; user-select: none; }
 h1, h2, output, .census dd {
   font-family: "Iowan Old Style", Palatino, Georgia, serif; font-weight: 400; color: #ffe2ad;
 }
-.no-gpu { position: fixed; top: 45%; left: 50%; translate: -50%; }
+.no-gpu { position: fixed; top: 45%; left: 50%; translate: -50%; pointer-events: none; }
 
 /* The town, and the buttons beside its bridges and alleys. */
 .touch-layer { position: fixed; inset: 0; pointer-events: none; }
-.touch-layer :is(canvas, button) { pointer-events: auto; touch-action: none; }
+.touch-layer :is(canvas, button) { pointer-events: auto; }
 canvas { display: block; width: 100%; height: 100%; cursor: grab; }
 canvas.laying { cursor: crosshair; }
 

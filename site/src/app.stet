@@ -15,7 +15,7 @@ import ./scene/guide
 import ./scene/scene { Scene }
 import ./scene/street_plan
 import ./state
-import ./touch { TouchLayer }
+import ./touch { PanelLayer, TouchLayer }
 
 var screen: HTMLCanvasElement? = none
 var has_gpu: Bool? = none
@@ -113,23 +113,25 @@ view Page() {
     if @has_gpu == true {
       <Title/>
       <Census/>
-      <div class="dock">
-        <div class="choices">
-          <div class="changes">
-            <DriftControl/>
-            <PutBackControl/>
+      <PanelLayer>
+        <div class="dock">
+          <div class="choices">
+            <div class="changes">
+              <DriftControl/>
+              <PutBackControl/>
+            </div>
+            <StretchControl/>
           </div>
-          <StretchControl/>
+          <ZoomControl/>
+          <PlaybackControl/>
         </div>
-        <ZoomControl/>
-        <PlaybackControl/>
-      </div>
-      if state.companion is some(companion) { <CompanionCard companion={companion}/> }
+        if state.companion is some(companion) { <CompanionCard companion={companion}/> }
+        <tooltips.Tooltips/>
+      </PanelLayer>
       <Notices/>
       <TouchLayer><GateButtons/></TouchLayer>
     } else if @has_gpu == false {
       <p class="no-gpu alert">"This page needs a browser that has WebGPU."</p>
     }
-    <tooltips.Tooltips/>
   </main>
 }

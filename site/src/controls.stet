@@ -6,6 +6,7 @@ import ./camera { most_zoom }
 import ./keys
 import ./rules/merging { stretch_step }
 import ./state
+import ./touch
 
 pub view Title() {
   <header class="title">
@@ -55,6 +56,28 @@ pub view PutBackControl() {
   }
 }
 
+// A finger that lands on a slider may be the first of a pinch, so where it `landed` only counts
+// once it has slid or lifted alone.
+view Slider(position: Int, on.slide: Int, ...input) {
+  var landed: Int? = none
+
+  <input
+    ...
+    type="range"
+    min="0"
+    value={position}
+    on.input={
+      @landed = if touch.gesture_in_progress == :press { value } else { none }
+      if touch.gesture_in_progress is none | some(:drag) { on.slide(value) }
+    }
+    on.pointerup={
+      if @landed.take() is some(landed) and touch.gesture_in_progress != :pinch { on.slide(landed) }
+    }
+    on.pointercancel={@landed = none}
+    on.keydown={keys.keep_arrows(event)}
+  />
+}
+
 pub view StretchControl() {
   live stretch = state.evening.routes.stretch
   live used = state.evening.routes.meters_used()
@@ -65,15 +88,12 @@ pub view StretchControl() {
       <label for="stretch">"Extra walking accepted"</label>
       <output for="stretch">"{@stretch}%"</output>
     </header>
-    <input
+    <Slider
       id="stretch"
-      type="range"
-      min="0"
       max="100"
       step={stretch_step}
-      value={@stretch}
-      on.input={state.set_stretch(value)}
-      on.keydown={keys.keep_arrows(event)}
+      position={@stretch}
+      on.slide={state.set_stretch(value)}
     />
     <p>
       "They use "
@@ -99,14 +119,11 @@ pub view PlaybackControl() {
     >
       <Icon name={if state.playback.is_paused { icons.play } else { icons.pause }}/>
     </button>
-    <input
-      type="range"
+    <Slider
       aria-label="Time of the evening"
-      min="0"
       max="1000"
-      value={state.playback.progress(state.procession.end)}
-      on.input={state.seek(value)}
-      on.keydown={keys.keep_arrows(event)}
+      position={state.playback.progress(state.procession.end)}
+      on.slide={state.seek(value)}
     />
     <div>
       <button
