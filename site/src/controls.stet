@@ -71,7 +71,7 @@ view Slider(position: Int, on.slide: Int, ...input) {
       if touch.gesture_in_progress is none | some(:drag) { on.slide(value) }
     }
     on.pointerup={
-      if @landed.take() is some(landed) and touch.gesture_in_progress != :pinch { on.slide(landed) }
+      if @landed.take() is some(landed) and touch.gesture_in_progress == :press { on.slide(landed) }
     }
     on.pointercancel={@landed = none}
     on.keydown={keys.keep_arrows(event)}

@@ -93,6 +93,14 @@ test "one finger still works the sliders and the buttons, and doesn't drag the t
 
   expect tab.texts(css(".stretch output")) == ["100%"]
     and tab.texts(css(".census dd"))[2] == "20,000"
+
+  // A finger that slides to where the thumb already is leaves it there.
+  box = tab.bounding_box("Extra walking accepted")
+  tab.finger_down("Extra walking accepted", box.width - 17, box.height / 2)
+  tab.finger_move("Extra walking accepted", box.width + 5, box.height / 2)
+  tab.finger_up()
+  expect tab.texts(css(".stretch output")) == ["100%"]
+
   tab.finger_down(css(".stretch p"), 20, 10)
   tab.finger_move(css(".stretch p"), 120, 10)
   tab.finger_up()
