@@ -93,6 +93,17 @@ pub fn color_at(tab: BrowserTab, place: Vec2, camera: Camera = Camera {}) -> Tes
 
 pub fn middle_of(box: BoundingBox) -> (F64, F64) { (box.x + box.width / 2, box.y + box.height / 2) }
 
+pub fn click_pixel(tab: BrowserTab, x: F64, y: F64) {
+  tab.point_at(css("body"), x, y)
+  tab.pointer_down()
+  tab.pointer_up()
+}
+
+pub fn tap_pixel(tab: BrowserTab, x: F64, y: F64) {
+  tab.finger_down(css("body"), x, y)
+  tab.finger_up()
+}
+
 pub fn is_within(box: BoundingBox, outer: BoundingBox) -> Bool {
   outer.x <= box.x
     and box.x + box.width <= outer.x + outer.width
