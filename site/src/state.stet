@@ -3,8 +3,9 @@ import shading { Vec2 }
 import extra/gestures { Motion }
 import ./camera { Camera }
 import ./notice { Notice, describe_refusal, describe_refused_put_back, describe_report }
+import ./picking { singer_at, singer_in_middle }
 import ./playback { Playback }
-import ./procession/companion { Companion, singer_near, singer_with_far_to_go }
+import ./procession/companion { Companion, singer_with_far_to_go }
 import ./procession/procession { Procession, Singer }
 import ./rules/report { Report }
 import ./rules/routes { Stretch }
@@ -149,7 +150,7 @@ pub fn point_at(pixel: Vec2?) { @pointer = pixel }
 
 pub fn tap(pixel: Vec2) {
   if not @has_tool {
-    pick_within(24, pixel)
+    pick(singer_at(pixel, @camera, @evening, @procession, @playback.clock))
   } else if street_under(pixel) is some(street) {
     toggle_drift(street)
   }
@@ -164,14 +165,11 @@ fn street_under(pixel: Vec2) -> Size? {
 
 // ## The companion
 
-// The keys move the camera in long steps, so this reaches across the whole window.
-pub fn pick_in_middle() { pick_within(@camera.window.length() / 2, @camera.window / 2) }
+pub fn pick_in_middle() { pick(singer_in_middle(@camera, @evening, @procession, @playback.clock)) }
 
-fn pick_within(pixels: F32, pixel: Vec2) {
-  reach = max(pixels / @camera.pixels_per_meter(), 6)
-  @chosen_singer =
-    singer_near(@camera.place_under(pixel), reach, @evening, @procession, @playback.clock)
-  if @chosen_singer is none { part_company() }
+fn pick(singer: Size?) {
+  @chosen_singer = singer
+  if singer is none { part_company() }
 }
 
 pub fn walk_with_someone() {
