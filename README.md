@@ -21,7 +21,9 @@ at its tips. Then fresh snow covers it, the lanterns gather again, and other hou
 - **Set how much extra walking people accept,** from 0 to 100%, and see how much street that saves.
 - **Pick a house or a singer** to compare their route with their shortest way, and walk along with
   them. H picks whoever is nearest the middle of the window, W picks someone for you, and Escape
-  lets them go, once the tool is put away.
+  lets them go, once the tool is put away. A click or a tap on any part of a house that's in sight
+  picks its household, if they're out. Any other picks the singer or the household that's nearest,
+  if that's within 24 pixels or 6 m.
 - Drag, pinch, scroll, or use the arrows, + and -, to look closer. Time slows down close up. A pinch,
   by fingers or on a trackpad, zooms the town wherever it starts, and never magnifies the page.
 - Pause (P), wind the evening to any moment, or lay out a new town (N).
@@ -150,6 +152,9 @@ These are **only tested:**
 - The picture has the river, streets, bridges, bars, drifts, houses, lanterns, figures, footprints,
   lit windows, falling snow and a companion's door where they should be. Its lanterns follow a
   change of bridge, drift, stretch or night, and the page shows the right figures.
+- A click picks the house that's drawn in front there. That's compared with a model of solid houses
+  and firs, in generated towns and at any zoom, except within a pixel or 20 cm of an edge, on a
+  fir's ragged outline, and where two stand within a meter of being equally far south.
 - The tool traces and marks the streets, and lays drifts only when it should. Reports and refusals
   come and go as they should, and move aside from their places.
 - The button that puts the gates back comes and goes with them. The bars, the footprints and a

@@ -3,16 +3,23 @@ import shading { Vec2 }
 import ./camera { Camera }
 import ./procession/companion { singer_near }
 import ./procession/procession { Procession }
+import ./scene/panels { Panel }
 import ./town/evening { Evening }
 
+// One of the household whose house is in sight there, if they're out, or else whoever is near.
+// Those in the street are drawn behind the houses.
 pub fn singer_at(
   pixel: Vec2,
   camera: Camera,
+  panels: [Panel],
   evening: Evening,
   procession: Procession,
   clock: F32,
 ) -> Size? {
-  singer_near(camera.place_under(pixel), reach(24, camera), evening, procession, clock)
+  place = camera.place_under(pixel)
+  house = panels.last_where(panel => panel.covers(place, 1 / camera.pixels_per_meter()))?.house
+  procession.singers.find_where(singer => singer.house == house)
+    else singer_near(place, reach(24, camera), evening, procession, clock)
 }
 
 // The keys move the camera in long steps, so this reaches across the whole window.

@@ -6,7 +6,7 @@ import ./scene/buildings { Building }
 import ./scene/firs
 import ./scene/garland
 import ./scene/night { up }
-import ./scene/panels { Panel }
+import ./scene/scenery { panels_of }
 import ./town/land { between }
 
 // ## A slow model of what the viewer sees, which takes the houses as solids
@@ -75,14 +75,14 @@ test "a click on a house that's in sight picks its household, and any other pick
   set_time_limit(8m)
   var rng = random.new(seed)
   evening = Evening(seed, 0)
-  procession = Procession.of(evening)
+  (procession, panels) = (Procession.of(evening), panels_of(evening))
   trees = firs.plant(evening) + [firs.fir(Vec2.zero(), garland.fir_height, 0.5)]
   for _ in 0..40 {
     house = evening.houses[rng.below(evening.houses.size)]
     place = house.at + vec2(between(edit rng, -6, 6), between(edit rng, -10, 4))
     camera = Camera { center: house.at, zoom: F32(2).pow(between(edit rng, 0, 4)) }
     (pixel, clock) = (1 / camera.pixels_per_meter(), between(edit rng, 0, procession.end))
-    picked = singer_at(camera.pixel_of(place), camera, evening, procession, clock)
+    picked = singer_at(camera.pixel_of(place), camera, panels, evening, procession, clock)
     match clear_sight_at(place, pixel, evening, trees) {
       :unsure => {}
       :house(index) if evening.households[index] > 0 => {

@@ -67,6 +67,7 @@ pub fn Building.chimney(self) -> Building {
     rise: 0.1,
     color: bricks,
     seed: @seed,
+    house: @house,
   }
 }
 
@@ -115,5 +116,6 @@ fn Building.roof(self, outward: Vec2) -> Panel {
     color: tiles,
     moon: 0.12 + moon_on(normal),
     seed: @seed,
+    house: @house,
   }
 }

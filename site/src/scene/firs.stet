@@ -3,7 +3,7 @@ import random
 import shading { Quad, Rgba, Vec2, abs, fract, mix, noise, rgb, smoothstep, vec2 }
 import ../town/evening { Evening }
 import ../town/land { between, river_half_width, square_radius, town_middle, town_reach }
-import ./night { Night, shade, snow, up }
+import ./night { Night, detail_at, shade, snow, up }
 import ./panels { Panel }
 
 const needles = rgb(0.03, 0.13, 0.1)
@@ -40,18 +40,26 @@ pub fn fir(foot: Vec2, height: F32, seed: F32) -> Panel {
   Panel { kind: :fir, quad, foot, size, color: needles, moon: 1, seed }
 }
 
+// A place that's `inside` meters within a fir's outline, and a share of the way up its `tier`.
+pub data Bough { tier: F32, half_width: F32, inside: F32 }
+
 // `at` runs from -0.5 to 0.5 across the tree, and from 0 to 1 up it. Each tier of branches droops
-// toward its tips, and carries snow on top.
-pub fn color_at(at: Vec2, fir: Panel, night: Night) -> Rgba {
+// toward its tips.
+pub fn bough_at(at: Vec2, fir: Panel, pixel: F32) -> Bough {
   (height, seed) = (fir.size.y, fir.seed)
-  ragged = (noise(vec2(at.x * 16 + seed * 99, at.y * 5)) - 0.5) * night.detail(height * 0.05)
+  ragged = (noise(vec2(at.x * 16 + seed * 99, at.y * 5)) - 0.5) * detail_at(height * 0.05, pixel)
   tier = fract((at.y - at.x * at.x * 0.4) * (3.6 + height * 0.09) + ragged * 0.45)
   half_width = (1 - at.y) * 0.5 * (1 - tier * 0.3)
   inside =
     min((half_width - abs(at.x)) * 0.46, (at.y - at.x * at.x * 0.3 + ragged * 0.03) * 0.6) * height
+  Bough { tier, half_width, inside }
+}
 
+// Each tier carries snow on top.
+pub fn color_at(at: Vec2, fir: Panel, night: Night) -> Rgba {
+  Bough { tier, half_width, inside } = bough_at(at, fir, night.pixel)
   roundness = at.x / max(half_width, 0.01)
-  laden = mix(0.3, smoothstep(0.42, 0.58, tier - roundness * 0.14), night.detail(height * 0.17))
+  laden = mix(0.3, smoothstep(0.42, 0.58, tier - roundness * 0.14), night.detail(fir.size.y * 0.17))
   shade(
     needles.mix(snow, laden * 0.8),
     0.6 - roundness * 0.5,

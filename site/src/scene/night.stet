@@ -32,7 +32,9 @@ pub fn shade(color: Rgb, moon: F32, lamps: Rgb) -> Rgb {
 pub fn Night.coverage(self, inside: F32) -> F32 { saturate(inside / @pixel + 0.5) }
 
 // A pattern of this size fades out as it nears the size of a pixel, where it would only shimmer.
-pub fn Night.detail(self, meters: F32) -> F32 { smoothstep(1, 3, meters / @pixel) }
+pub fn detail_at(meters: F32, pixel: F32) -> F32 { smoothstep(1, 3, meters / pixel) }
+
+pub fn Night.detail(self, meters: F32) -> F32 { detail_at(meters, @pixel) }
 
 // The last touches to a pixel: lanterns glow in the air, the country fades into mist, and bright
 // lights ease toward white.

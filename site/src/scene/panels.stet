@@ -11,6 +11,7 @@ pub type PanelKind = wall | roof | fir
 
 // `foot` is the place on the ground that it stands on, `size` is its width and height in meters,
 // and `moon` is how much moonlight it catches. The top `gable` meters of a wall come to a point.
+// `house` is the one that it's a part of.
 pub data Panel {
   kind: PanelKind,
   quad: Quad,
@@ -47,24 +48,41 @@ fn Panel.spans(self) -> Vec2 {
   vec2(area / @quad.down.length(), area / @quad.across.length())
 }
 
-// `warmth` is the share of the windows that are lit.
-pub fn Panel.color_at(self, spot: Spot, warmth: F32, night: Night) -> Rgba {
-  // `local` runs from -1 to 1 across the panel, and `at` is in meters from the middle of its foot.
-  local = spot.local * @margin(night)
-  at = vec2(local.x, 1 - local.y) * @size / 2
-  inside = (vec2(1, 1) - local.abs()) * @spans()
-
-  // Panels overlap their neighbors a little, or the ground would show through the seams.
-  coverage = night.coverage(min(inside.x, inside.y) + night.pixel * 0.25)
-  match @kind {
-    :wall => @wall_at(at, warmth, night).with_alpha(coverage * @under_gable(at, night))
-    :roof => @roof_at(at, night).with_alpha(coverage)
-    :fir => firs.color_at(at / @size, self, night)
+// Whether it's drawn over a place, in a picture whose pixels are this many meters wide.
+pub fn Panel.covers(self, place: Vec2, pixel: F32) -> Bool {
+  offset = place - @quad.center
+  local = vec2(offset.cross(@quad.down), @quad.across.cross(offset)) / @quad.across.cross(@quad.down)
+  at = @meters_from_foot(local)
+  @within_edges(local, pixel) > 0 and match @kind {
+    :wall => @under_gable(at, pixel) > 0
+    :roof => true
+    :fir => firs.bough_at(at / @size, self, pixel).inside > 0
   }
 }
 
-fn Panel.under_gable(self, at: Vec2, night: Night) -> F32 {
-  night.coverage((@size.y - @gable * abs(at.x) * 2 / @size.x - at.y) * 0.5 + night.pixel * 0.25)
+// `local` runs from -1 to 1 across the panel.
+fn Panel.meters_from_foot(self, local: Vec2) -> Vec2 { vec2(local.x, 1 - local.y) * @size / 2 }
+
+// In meters. Panels overlap their neighbors a little, or the ground would show through the seams.
+fn Panel.within_edges(self, local: Vec2, pixel: F32) -> F32 {
+  inside = (vec2(1, 1) - local.abs()) * @spans()
+  min(inside.x, inside.y) + pixel * 0.25
+}
+
+fn Panel.under_gable(self, at: Vec2, pixel: F32) -> F32 {
+  (@size.y - @gable * abs(at.x) * 2 / @size.x - at.y) * 0.5 + pixel * 0.25
+}
+
+// `warmth` is the share of the windows that are lit.
+pub fn Panel.color_at(self, spot: Spot, warmth: F32, night: Night) -> Rgba {
+  local = spot.local * @margin(night)
+  at = @meters_from_foot(local)
+  coverage = night.coverage(@within_edges(local, night.pixel))
+  match @kind {
+    :wall => @wall_at(at, warmth, night).with_alpha(coverage * night.coverage(@under_gable(at, night.pixel)))
+    :roof => @roof_at(at, night).with_alpha(coverage)
+    :fir => firs.color_at(at / @size, self, night)
+  }
 }
 
 fn Panel.wall_at(self, at: Vec2, warmth: F32, night: Night) -> Rgb {

@@ -25,19 +25,32 @@ data Shadow {
 pub type Scenery { panels: gpu.Buffer<Panel>, shadows: gpu.Buffer<Shadow> }
 
 pub fn Scenery.new(evening: Evening) -> Scenery {
-  buildings =
-    List.filled_by(evening.houses.size, index => Building.of(evening.houses[index], index))
-  trees = firs.plant(evening) + [firs.fir(Vec2.zero(), garland.fir_height, 0.5)]
+  (buildings, trees) = (buildings_of(evening), trees_of(evening))
+  Scenery {
+    panels: gpu.Buffer.of(back_to_front(buildings, trees)),
+    shadows: gpu.Buffer.of(buildings.map(shadow_of_building) + trees.map(shadow_of_fir)),
+  }
+}
 
+// The town's panels, in the order that they're drawn.
+pub fn panels_of(evening: Evening) -> List<Panel> {
+  back_to_front(buildings_of(evening), trees_of(evening))
+}
+
+fn buildings_of(evening: Evening) -> List<Building> {
+  List.filled_by(evening.houses.size, index => Building.of(evening.houses[index], index))
+}
+
+fn trees_of(evening: Evening) -> List<Panel> {
+  firs.plant(evening) + [firs.fir(Vec2.zero(), garland.fir_height, 0.5)]
+}
+
+fn back_to_front(buildings: [Building], trees: [Panel]) -> List<Panel> {
   var standing =
     buildings.map(building => (building.at.y, building.panels() + building.chimney().panels()))
   for tree in trees { standing.push((tree.foot.y, [tree])) }
   standing.sort_by(((south, _)) => south.to_int_clamped())
-
-  Scenery {
-    panels: gpu.Buffer.of(standing.flat_map(((_, panels)) => panels)),
-    shadows: gpu.Buffer.of(buildings.map(shadow_of_building) + trees.map(shadow_of_fir)),
-  }
+  standing.flat_map(((_, panels)) => panels)
 }
 
 fn shadow_of_building(building: Building) -> Shadow {
