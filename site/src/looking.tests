@@ -121,6 +121,12 @@ pub fn report(tab: BrowserTab) -> Text { tab.texts(css("[role=status] .report"))
 
 pub fn refusal(tab: BrowserTab) -> Text { tab.texts(css("[role=status] .refusal")).join("|") }
 
+// All that the panels and the notices say, and where the sliders stand.
+pub fn readings(tab: BrowserTab) -> List<Text> {
+  tab.texts(css(".title, .census, .dock, .companion, .notice"))
+    + ["Extra walking accepted", "Time of the evening"].map(slider => tab.value(slider))
+}
+
 pub fn sentence(singers: Str, farther: Str, street: Str) -> Text {
   "{singers} singers go another way, {farther} on average, and {street} street is used."
 }

@@ -1,7 +1,7 @@
 // Pinches that start on the controls. The browser takes the fingers from the page when it magnifies
 // it, so a town that has followed the whole of a pinch shows that the page wasn't magnified.
 import test_tabs { BrowserTab, css, wait }
-import ./looking { has_tool, is_within, middle_of, open_paused }
+import ./looking { has_tool, is_within, middle_of, open_paused, readings }
 
 with test_tabs
 
@@ -47,11 +47,6 @@ fn starting_places(tab: BrowserTab) -> List<(F64, F64)> {
   things =
     css("main :is(button:not(.gate), input, section, header, p, dl), .gate.bridge:not(.open)")
   tab.bounding_boxes(things).map(box => middle_of(box))
-}
-
-fn readings(tab: BrowserTab) -> List<Text> {
-  tab.texts(css(".title, .census, .dock, .companion, .notice"))
-    + ["Extra walking accepted", "Time of the evening"].map(slider => tab.value(slider))
 }
 
 test "wherever a pinch starts, it zooms the town and does nothing else" {

@@ -1,6 +1,8 @@
 // Presses of the buttons that are doubled, or that turn into drags.
 import test_tabs { BrowserTab, css, wait }
-import ./looking { click_pixel, has_tool, middle_of, open_paused, report, sentence, street_used }
+import ./looking {
+  click_pixel, has_tool, middle_of, open_paused, readings, report, sentence, street_used, tap_pixel,
+}
 
 with test_tabs
 
@@ -29,4 +31,56 @@ test "a double click on Put back 1 gate lays no drift" {
   expect tab.is_visible("Block Goose Bridge")
   expect changes(tab) == ["Snowdrifts"] and street_used(tab) == "9,801 m"
   expect report(tab) == sentence("1,142", "111 m less far", "7 m less")
+}
+
+// There's a drift and a moved gate, and `button` is on the page.
+fn prepare(tab: BrowserTab, button: Str, wants_tool: Bool) {
+  wait(1s)
+  if tab.count(css(".companion")) > 0 { tab.press_in("Say good night", "enter") }
+  if not tab.is_visible("Clear 1 drift") { tab.press("d") }
+  if not tab.is_visible("Put back 1 gate") { tab.press_in("Block Goose Bridge", "enter") }
+  if has_tool(tab) != wants_tool { tab.press_in("Snowdrifts", "enter") }
+  if not tab.is_visible(button) { tab.press("h") }
+}
+
+fn press_pixel(tab: BrowserTab, x: F64, y: F64, is_finger: Bool) {
+  if is_finger { tap_pixel(tab, x, y) } else { click_pixel(tab, x, y) }
+}
+
+// The second press is slow and a little off. In a small window, another control may be there by
+// then.
+test "a double click or tap on any button that goes away does just what one press does" {
+  set_time_limit(8m)
+  (width, height) = each((960, 600), (320, 568))
+  tab = open_paused(width, height)
+  tab.press("0")
+  for button in ["Clear 1 drift", "Put back 1 gate", "Say good night"] {
+    for wants_tool in [true, false] {
+      prepare(tab, button, wants_tool)
+      (x, y) = middle_of(tab.bounding_box(button))
+      click_pixel(tab, x, y)
+      after_one = readings(tab)
+      expect not tab.is_visible(button)
+      for (is_finger, slip) in [(false, 2.0), (true, 10.0)] {
+        prepare(tab, button, wants_tool)
+        press_pixel(tab, x, y, is_finger)
+        wait(500ms)
+        press_pixel(tab, x - slip, y + slip, is_finger)
+        expect readings(tab) == after_one
+      }
+    }
+  }
+}
+
+test "a button that stays takes both presses, and a quick click elsewhere goes to the town" {
+  set_time_limit(8m)
+  tab = open_paused()
+  tab.double_click("Snowdrifts")
+  expect not has_tool(tab)
+  for _ in 0..3 { tab.tap("Snowdrifts") }
+  expect has_tool(tab)
+  click_pixel(tab, 430, 310)
+  tab.click("Clear 1 drift")
+  click_pixel(tab, 430, 310)
+  expect street_used(tab) == "9,728 m"
 }
