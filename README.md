@@ -29,6 +29,10 @@ at its tips. Then fresh snow covers it, the lanterns gather again, and other hou
 - Pause (P), wind the evening to any moment, or lay out a new town (N).
 - Or do nothing. The controls fade away, and night follows night.
 
+A double click or tap on a button that goes away when it's pressed does just what one press does.
+The second half is ignored if it comes within 0.7 seconds, and within 8 pixels for a mouse or 30 for
+a finger, or if the system calls it a double click.
+
 Nobody is turned back in the street by a change, since they might then walk too far. The evening is
 told again instead: each lantern flies to where it would be by now, had the town been that way from
 the start.
@@ -160,6 +164,7 @@ These are **only tested:**
 - The button that puts the gates back comes and goes with them. The bars, the footprints and a
   companion's card follow a press, and the tool stays in hand.
 - A pinch that starts on any panel, button or slider zooms the town and changes nothing else.
+- A double click or tap on a button that goes away is one press.
 - The keys work from any control, a touch on the town presses no hidden control, and the panels and
   their buttons keep clear of each other in windows from 320 by 568 pixels up, either way round. The
   scene's time keeps its pace for a year.

@@ -8,6 +8,7 @@ import ./card { CompanionCard }
 import ./controls {
   Census, DriftControl, PlaybackControl, PutBackControl, StretchControl, Title, ZoomControl,
 }
+import ./double_press
 import ./gates { GateButtons }
 import ./keys
 import ./notices { Notices }
@@ -89,10 +90,16 @@ view Page() {
   <main
     class="dark"
     class.idle={not stay_awake.running}
-    on.mount={stay_awake()}
+    on.mount={
+      stay_awake()
+      double_press.stop_strays(element)
+    }
     on.pointermove={stay_awake()}
     on.focusin={stay_awake()}
-    on.pointerup={stay_awake()}
+    on.pointerup={
+      stay_awake()
+      double_press.note_lift(event)
+    }
     on.wheel={stay_awake()}
     on.input={stay_awake()}
     on.keydown={

@@ -1,6 +1,7 @@
 // A button beside each bridge and alley, which follows it as the camera moves.
 import icons { Icon }
 import shading { vec2 }
+import ./double_press
 import ./state
 import ./town/town { Gate, GateKind }
 
@@ -41,7 +42,10 @@ view GateButton(gate: Gate) {
     style.top="{F64(@pixel.y).round_to(1)}px"
     aria-label={@label}
     data-tip={if @is_open { "{@label} ({@traffic.with_commas()} go this way)" } else { @label }}
-    on.pointerdown={if not event.touch { event.stop_propagation() }}
+    on.pointerdown={
+      double_press.note_press(event)
+      if not event.touch { event.stop_propagation() }
+    }
     on.pointermove={}
     on.click={state.toggle(gate)}
   >

@@ -1,6 +1,7 @@
 // Drags, pinches and taps on the town, and pinches on the panels.
 import shading { Vec2, vec2 }
 import extra/gestures
+import ./double_press
 import ./state
 
 // What the pointers that are down, or were last, have done. A `press` is one pointer that has gone
@@ -16,6 +17,10 @@ var is_on_panel = false
 pub live gesture_in_progress = if @pointers.count() > 0 { @gesture } else { none }
 
 fn press(event: PointerEvent, is_on_panel: Bool) {
+  double_press.note_press(event)
+
+  // A mouse can't pinch, so on a panel it only works the controls.
+  if event.button != 0 or (is_on_panel and not event.touch) { return }
   @pointers.press(event)
   @gesture = if @pointers.count() > 1 { :pinch } else { :press }
   @is_on_panel = is_on_panel
@@ -37,7 +42,7 @@ fn turn_wheel(event: PointerEvent) {
 pub view TouchLayer(children: view(), on.tap: Vec2, on.point: Vec2?) {
   <div
     class="touch-layer"
-    on.pointerdown={if event.button == 0 { press(event, false) }}
+    on.pointerdown={press(event, false)}
     on.pointermove={
       move(event)
       on.point(vec2(F32(event.x), F32(event.y)))
@@ -45,7 +50,8 @@ pub view TouchLayer(children: view(), on.tap: Vec2, on.point: Vec2?) {
     on.pointerleave={on.point(none)}
     on.pointerup={
       // A panel may have gone from under the finger.
-      if @pointers.lift(event) and not @is_on_panel { on.tap(vec2(F32(event.x), F32(event.y))) }
+      is_meant_for_town = not @is_on_panel and not double_press.is_stray
+      if @pointers.lift(event) and is_meant_for_town { on.tap(vec2(F32(event.x), F32(event.y))) }
     }
     on.pointercancel={@pointers.cancel(event)}
     on.wheel={turn_wheel(event)}
@@ -63,7 +69,7 @@ pub view PanelLayer(children: view()) {
     on.wheel={if event.ctrl { turn_wheel(event) }}
   >
     // On the same element as on.pointermove, this would take every pointer from the controls.
-    <div on.pointerdown={if event.touch { press(event, true) }}>
+    <div on.pointerdown={press(event, true)}>
       children()
     </div>
   </div>
