@@ -84,3 +84,34 @@ test "a button that stays takes both presses, and a quick click elsewhere goes t
   click_pixel(tab, 430, 310)
   expect street_used(tab) == "9,728 m"
 }
+
+fn drag_pixel(tab: BrowserTab, from: (F64, F64), step: (F64, F64), is_finger: Bool) {
+  if is_finger {
+    tab.finger_down(css("body"), from.0, from.1)
+    tab.finger_move(css("body"), from.0 + step.0, from.1 + step.1)
+    tab.finger_up()
+  } else {
+    tab.point_at(css("body"), from.0, from.1)
+    tab.pointer_down()
+    tab.point_at(css("body"), from.0 + step.0, from.1 + step.1)
+    tab.pointer_up()
+  }
+}
+
+fn place_of_town(tab: BrowserTab) -> (F64, F64) { middle_of(tab.bounding_box("Block Mill Bridge")) }
+
+test "a mouse drag from a gate's button moves the town as one from the ground does, and no gate" {
+  set_time_limit(8m)
+  tab = open_paused()
+  tab.press("+")
+  drag_pixel(tab, (600, 100), (100, 200), false)
+  from_ground = place_of_town(tab)
+  for key in ["0", "+"] { tab.press(key) }
+  expect place_of_town(tab) != from_ground
+
+  drag_pixel(tab, middle_of(tab.bounding_box("Block Goose Bridge")), (100, 200), false)
+  expect place_of_town(tab) == from_ground
+  expect report(tab) == "" and street_used(tab) == "9,801 m"
+  tab.click("Block Goose Bridge")
+  expect street_used(tab) == "9,808 m"
+}
