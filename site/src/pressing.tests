@@ -115,3 +115,41 @@ test "a mouse drag from a gate's button moves the town as one from the ground do
   tab.click("Block Goose Bridge")
   expect street_used(tab) == "9,808 m"
 }
+
+test "a press on a gate moves the gate or the camera but never both, however far it slips" {
+  set_time_limit(8m)
+  (is_finger, gate) = (each(false, true), css("[aria-label$='Market Bridge']"))
+  tab = open_paused()
+  tab.click("Snowdrifts")
+  for slip in [0.0, 1, 2, 4, 6, 9, 12, 16, 40, 300] {
+    for key in ["0", "+"] { tab.press(key) }
+    (label, town) = (tab.name_of(gate), place_of_town(tab))
+    drag_pixel(tab, middle_of(tab.bounding_box(gate)), (-slip, slip), is_finger)
+    (has_moved_gate, has_moved_town) = (tab.name_of(gate) != label, place_of_town(tab) != town)
+    expect not (has_moved_gate and has_moved_town) and not tab.is_visible("Clear 1 drift")
+    if slip <= 2 { expect has_moved_gate }
+    if slip >= 12 { expect has_moved_town }
+
+    // The keyboard works whatever the pointer did last.
+    before_key = tab.name_of(gate)
+    tab.press_in(gate, "enter")
+    expect tab.name_of(gate) != before_key
+  }
+
+  // Nor is it a press if it comes back to where it started, or if the town can't move.
+  tab.press("0")
+  (label, box) = (tab.name_of(gate), tab.bounding_box(gate))
+  (x, y) = middle_of(box)
+  if is_finger {
+    tab.finger_down(css("body"), x, y)
+    for to in [x + 50, x] { tab.finger_move(css("body"), to, y) }
+    tab.finger_up()
+  } else {
+    tab.hover(gate)
+    tab.pointer_down()
+    for to in [x + 50, x] { tab.point_at(css("body"), to, y) }
+    tab.pointer_up()
+  }
+
+  expect tab.name_of(gate) == label
+}
