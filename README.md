@@ -12,7 +12,8 @@ at its tips. Then fresh snow covers it, the lanterns gather again, and other hou
 ## What you can do
 
 - **Block a bridge or open an alley,** by the button beside it. While any bridge is blocked or any
-  alley is open, a button near Snowdrifts counts those gates and puts them all back.
+  alley is open, a button near Snowdrifts counts those gates and puts them all back. A drag that
+  starts on a gate's button moves the camera, and no gate.
 - **Close any other street with a snowdrift.** Snowdrifts takes up the tool, and a click or a tap
   then lays a drift, or clears the one that's there. That button, Escape or the controls' fading
   puts it away. With or without it, D does the same to the street nearest the middle of the window.
@@ -164,7 +165,8 @@ These are **only tested:**
 - The button that puts the gates back comes and goes with them. The bars, the footprints and a
   companion's card follow a press, and the tool stays in hand.
 - A pinch that starts on any panel, button or slider zooms the town and changes nothing else.
-- A double click or tap on a button that goes away is one press.
+- A double click or tap on a button that goes away is one press. A press on a gate that slips, by
+  mouse or finger, moves the gate or the camera but never both.
 - The keys work from any control, a touch on the town presses no hidden control, and the panels and
   their buttons keep clear of each other in windows from 320 by 568 pixels up, either way round. The
   scene's time keeps its pace for a year.

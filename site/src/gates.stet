@@ -1,8 +1,8 @@
 // A button beside each bridge and alley, which follows it as the camera moves.
 import icons { Icon }
 import shading { vec2 }
-import ./double_press
 import ./state
+import ./touch
 import ./town/town { Gate, GateKind }
 
 table verb(kind: GateKind, is_open: Bool) -> Str {
@@ -33,7 +33,7 @@ view GateButton(gate: Gate) {
   live pixel =
     state.camera.pixel_of(@place + (if gate.kind == :bridge { vec2(9, 0) } else { vec2(0, -4) }))
 
-  // A finger that lands here can still pan or pinch. The two pointer handlers keep its click from
+  // A finger or a mouse that comes down here can still pan or pinch. The two pointer handlers keep its click from
   // going to the layer around the button.
   <button
     class="gate plain {gate.kind.name}"
@@ -42,12 +42,9 @@ view GateButton(gate: Gate) {
     style.top="{F64(@pixel.y).round_to(1)}px"
     aria-label={@label}
     data-tip={if @is_open { "{@label} ({@traffic.with_commas()} go this way)" } else { @label }}
-    on.pointerdown={
-      double_press.note_press(event)
-      if not event.touch { event.stop_propagation() }
-    }
+    on.pointerdown={}
     on.pointermove={}
-    on.click={state.toggle(gate)}
+    on.click={if touch.is_plain_click(event) { state.toggle(gate) }}
   >
     <Icon name={icon(gate.kind, @is_open)}/>
   </button>

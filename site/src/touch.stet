@@ -16,6 +16,9 @@ var is_on_panel = false
 
 pub live gesture_in_progress = if @pointers.count() > 0 { @gesture } else { none }
 
+// A browser may send a click at the end of a drag. One from the keyboard has a count of 0.
+pub fn is_plain_click(event: PointerEvent) -> Bool { event.click_count == 0 or @gesture == :press }
+
 fn press(event: PointerEvent, is_on_panel: Bool) {
   double_press.note_press(event)
 
