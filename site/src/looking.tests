@@ -9,10 +9,10 @@ import ./town/evening { Evening }
 pub fn first_evening() -> Evening { Evening(state.first_seed, state.first_stretch) }
 
 // The GPU is slow in a test, so it only draws when `look` asks it to.
-pub fn open_town() -> BrowserTab {
+pub fn open_town(has_touch_screen: Bool = true) -> BrowserTab {
   tab = open_blank_tab()
   tab.add_gpu()
-  tab.add_touch_screen()
+  if has_touch_screen { tab.add_touch_screen() }
   tab.resize(960, 600)
   tab.set_frame_rate(4)
   tab.visit("/")
