@@ -1,5 +1,7 @@
 import test_tabs { BrowserTab, css, role, wait }
-import ./looking { open_town, wind_to }
+import ./looking { first_evening, open_town, wind_to }
+import ./town/evening { Evening }
+import ./town/land { town_middle }
 
 with test_tabs
 
@@ -41,4 +43,78 @@ test "a gate's tip follows the night, under a mouse that keeps moving" {
   }
 
   expect tip(tab) == "Block Goose Bridge (1,676 go this way)"
+}
+
+test "no control's tip outlasts the controls, whether the focus or the mouse brought it up" {
+  set_time_limit(8m)
+  tab = open_town(has_touch_screen: false)
+  tab.press("p")
+  for control in ["Snowdrifts", "Play", "Walk with someone", "New town", "Open Candle Alley"] {
+    for is_by_mouse in [true, false] {
+      tab.press("0")
+      if is_by_mouse { tab.hover(control) } else { tab.focus(control) }
+      wait(500ms)
+      expect tip(tab).starts_with(tab.attribute(control, "data-tip") else "?")
+      wait(12s)
+      expect is_faded(tab) and tip(tab) == ""
+      tab.point_at(css("canvas"), 20, 200)
+    }
+  }
+}
+
+// Follows each household back to the square.
+fn tip_for_goose_bridge(evening: Evening) -> Text {
+  var singers = 0
+  for house, household in evening.households {
+    var corner = evening.network.doorsteps[house]
+    while evening.routes.ways[corner]?.last is some(step) {
+      if step.street == evening.town.gates[1].street { singers += household }
+      corner = step.from
+    }
+  }
+
+  "Block Goose Bridge ({singers.with_commas()} go this way)"
+}
+
+// A press or a key would hide the tip, so the changes come as they do from a screen reader.
+test "whatever changes the routes under a gate's tip, it has their count" {
+  set_time_limit(8m)
+  var evening = first_evening()
+  tab = open_at_end_of_evening()
+  tab.press("p")
+  tab.press("d")
+  evening.toggle_drift(evening.town.street_nearest(town_middle))
+  if each(false, true) { tab.hover("Block Goose Bridge") } else { tab_to_goose_bridge(tab) }
+  wait(500ms)
+  expect tip(tab) == tip_for_goose_bridge(evening)
+
+  evening.toggle(copy evening.town.gates[2])
+  expect_tip_to_follow(tab, "Block Market Bridge", evening)
+  evening.put_gates_back()
+  expect_tip_to_follow(tab, "Put back 1 gate", evening)
+  evening.clear_drifts()
+  expect_tip_to_follow(tab, "Clear 1 drift", evening)
+}
+
+fn expect_tip_to_follow(tab: BrowserTab, button: Str, evening: Evening) {
+  exact = tip_for_goose_bridge(evening)
+  tab.fire_event(button, "click")
+  expect tip(tab) == "" or tip(tab) == exact
+  wait(500ms)
+  expect tip(tab) == exact
+}
+
+test "a press on a gate still hides its tip" {
+  set_time_limit(8m)
+  tab = open_at_end_of_evening()
+  tab_to_goose_bridge(tab)
+  tab.press("enter")
+  wait(1s)
+  expect tab.is_visible("Reopen Goose Bridge") and tip(tab) == ""
+  tab.hover("Block Mill Bridge")
+  wait(1s)
+  expect tip(tab) == "Block Mill Bridge (164 go this way)"
+  tab.click("Block Mill Bridge")
+  wait(1s)
+  expect tip(tab) == ""
 }
