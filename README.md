@@ -28,7 +28,7 @@ at its tips. Then fresh snow covers it, the lanterns gather again, and other hou
 - Drag, pinch, scroll, or use the arrows, + and -, to look closer. Time slows down close up. A pinch,
   by fingers or on a trackpad, zooms the town wherever it starts, and never magnifies the page.
 - Pause (P), wind the evening to any moment, or lay out a new town (N).
-- Or do nothing. The controls fade away, and night follows night.
+- Or do nothing. The controls fade away, their tips go with them, and night follows night.
 
 A double click or tap on a button that goes away when it's pressed does just what one press does.
 The second half is ignored if it comes within 0.7 seconds, and within 8 pixels for a mouse or 30 for
@@ -167,6 +167,7 @@ These are **only tested:**
 - A pinch that starts on any panel, button or slider zooms the town and changes nothing else.
 - A double click or tap on a button that goes away is one press. A press on a gate that slips, by
   mouse or finger, moves the gate or the camera but never both.
+- No tip shows while the controls are faded, and a gate's tip has the present routes' count.
 - The keys work from any control, a touch on the town presses no hidden control, and the panels and
   their buttons keep clear of each other in windows from 320 by 568 pixels up, either way round. The
   scene's time keeps its pace for a year.

@@ -28,6 +28,9 @@ canvas.laying { cursor: crosshair; }
 .gate.bridge:not(.open) { background: #b3261ed9; color: white; }
 .gate.alley.open { background: #f2b756e0; color: #2a1a05; }
 
+/* A tip whose count is out of date takes a frame to go. */
+main:has(.gate[aria-describedby]:not([data-tip])) .floating-panel { visibility: hidden; }
+
 /* The words along the top. A shade keeps them readable when a bright crowd passes under them. */
 .title, .census { position: fixed; top: 18px; margin: 0; pointer-events: none; text-shadow: 0 1px 8px #060b1c; }
 .title { left: 22px; }

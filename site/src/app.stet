@@ -133,7 +133,7 @@ view Page() {
           <PlaybackControl/>
         </div>
         if state.companion is some(companion) { <CompanionCard companion={companion}/> }
-        <tooltips.Tooltips/>
+        if stay_awake.running { <tooltips.Tooltips/> }
       </PanelLayer>
       <Notices/>
       <TouchLayer><GateButtons/></TouchLayer>

@@ -1,5 +1,6 @@
 // A button beside each bridge and alley, which follows it as the camera moves.
 import icons { Icon }
+import page
 import shading { vec2 }
 import ./state
 import ./touch
@@ -32,6 +33,20 @@ view GateButton(gate: Gate) {
   live place = state.evening.town.middle_of(state.evening.town.streets[gate.street])
   live pixel =
     state.camera.pixel_of(@place + (if gate.kind == :bridge { vec2(9, 0) } else { vec2(0, -4) }))
+  live tip = if @is_open { "{@label} ({@traffic.with_commas()} go this way)" } else { @label }
+  var has_tip = true
+
+  // A tip that's showing keeps the words that it came up with, so it has to go and come back.
+  task renew_tip {
+    restart on @tip
+
+    while page.exists("[role=tooltip]") and page.exists(".gate[aria-describedby]") {
+      @has_tip = false
+      _ = await Window.next_frame()
+    }
+
+    @has_tip = true
+  }
 
   // A finger or a mouse that comes down here can still pan or pinch. The two pointer handlers keep its click from
   // going to the layer around the button.
@@ -41,7 +56,7 @@ view GateButton(gate: Gate) {
     style.left="{F64(@pixel.x).round_to(1)}px"
     style.top="{F64(@pixel.y).round_to(1)}px"
     aria-label={@label}
-    data-tip={if @is_open { "{@label} ({@traffic.with_commas()} go this way)" } else { @label }}
+    data-tip={if @has_tip { @tip } else { none }}
     on.pointerdown={}
     on.pointermove={}
     on.click={if touch.is_plain_click(event) { state.toggle(gate) }}

@@ -49,7 +49,7 @@ test "no control's tip outlasts the controls, whether the focus or the mouse bro
   set_time_limit(8m)
   tab = open_town(has_touch_screen: false)
   tab.press("p")
-  for control in ["Snowdrifts", "Play", "Walk with someone", "New town", "Open Candle Alley"] {
+  for control in ["Snowdrifts", "Play", "Walk with someone", "New town", "Block Mill Bridge"] {
     for is_by_mouse in [true, false] {
       tab.press("0")
       if is_by_mouse { tab.hover(control) } else { tab.focus(control) }
