@@ -1,0 +1,55 @@
+// The panels, in windows of at least 320 pixels each way.
+import test_tabs { BrowserTab, css, wait }
+import ./looking { has_tool, is_within, open_paused, street_used }
+
+with test_tabs
+
+// What's wrong with the panels that show, the words, and their controls.
+fn faults(tab: BrowserTab) -> List<Text> {
+  window = tab.bounding_box(css("canvas"))
+  panels = tab.bounding_boxes(css(".panel, .census, .title, .zoom button, .changes button"))
+  controls = tab.bounding_boxes(css(".panel :is(button, input)"))
+  var faults = List<Text>()
+  for boxes in [panels, controls] {
+    for k, box in boxes {
+      place = "in {window.width} by {window.height}, the box at {box.x}, {box.y}"
+      if not is_within(box, window) { faults.push("{place} leaves the window") }
+      if not panels.any(panel => is_within(box, panel)) { faults.push("{place} leaves its panel") }
+      if boxes[..k].any(other => other.overlaps(box)) { faults.push("{place} lies over another") }
+    }
+  }
+
+  faults
+}
+
+test "in a small window the card can be closed, and then every control can be pressed" {
+  set_time_limit(8m)
+  tab = open_paused()
+  tab.press("d")
+  tab.click("Block Goose Bridge")
+  tab.press("w")
+  (width, height) = each((480, 320), (360, 360), (320, 320))
+  tab.resize(width, height)
+  wait(250ms)
+  expect faults(tab) == []
+  tab.click("Say good night")
+  wait(1s)
+  expect faults(tab) == [] and tab.is_visible("Walk Everyone Home") and tab.is_visible("Walking")
+
+  for button in ["Snowdrifts", "Clear 1 drift", "Put back 1 gate"] {
+    tab.click(button)
+    wait(1s)
+  }
+
+  expect has_tool(tab) and street_used(tab) == "9,801 m"
+  for slider in ["Extra walking accepted", "Time of the evening"] {
+    tab.point_at(slider, 2, tab.bounding_box(slider).height / 2)
+    tab.pointer_down()
+    tab.pointer_up()
+    expect tab.value(slider) == "0"
+  }
+
+  before = street_used(tab)
+  for button in ["New town", "Pause", "Walk with someone"] { tab.click(button) }
+  expect street_used(tab) != before and tab.is_visible("Stand back") and faults(tab) == []
+}
