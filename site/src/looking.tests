@@ -39,6 +39,14 @@ pub fn wind_to(tab: BrowserTab, thousandths: Int) {
   tab.type("Time of the evening", "{thousandths}")
 }
 
+// That's as many as can be moved.
+pub fn move_sixteen_gates(tab: BrowserTab) {
+  for gate in first_evening().town.gates {
+    verb = if gate.kind == :bridge { "Block" } else { "Open" }
+    if gate.name != "Ferry Bridge" { tab.press_in("{verb} {gate.name}", "enter") }
+  }
+}
+
 // Clicks so far east and north of the middle of the square.
 pub fn click_at(tab: BrowserTab, east: F32, north: F32) {
   point_at(tab, east, north)

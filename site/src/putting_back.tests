@@ -1,7 +1,7 @@
 // The button that puts the gates back. The tests start from the page as it opens.
 import test_tabs { BrowserTab, css, wait }
 import ./looking {
-  click_at, color_at, drag_into, first_evening, has_tool, is_red, is_trodden, look, open_town,
+  click_at, color_at, drag_into, first_evening, has_tool, is_red, is_trodden, look, move_sixteen_gates, open_town,
   refusal, report, sentence, street_used, wind_to,
 }
 import ./scene/night { up }
@@ -13,14 +13,6 @@ fn button(tab: BrowserTab) -> Text { tab.texts(css(".put-back")).join("|") }
 fn are_gates_as_new(tab: BrowserTab) -> Bool {
   tab.count(css(".gate[aria-label^=Block]")) == 5
     and tab.count(css(".gate[aria-label^=Open]")) == 12
-}
-
-// That's as many as can be moved.
-fn move_sixteen_gates(tab: BrowserTab) {
-  for gate in first_evening().town.gates {
-    verb = if gate.kind == :bridge { "Block" } else { "Open" }
-    if gate.name != "Ferry Bridge" { tab.press_in("{verb} {gate.name}", "enter") }
-  }
 }
 
 test "the button counts a bridge and an alley, puts both back with one report, and goes" {

@@ -1,6 +1,7 @@
 // The panels, in windows of at least 320 pixels each way.
+import random
 import test_tabs { BrowserTab, css, wait }
-import ./looking { has_tool, is_within, open_paused, street_used }
+import ./looking { has_tool, is_within, move_sixteen_gates, open_paused, open_town, street_used }
 
 with test_tabs
 
@@ -52,4 +53,30 @@ test "in a small window the card can be closed, and then every control can be pr
   before = street_used(tab)
   for button in ["New town", "Pause", "Walk with someone"] { tab.click(button) }
   expect street_used(tab) != before and tab.is_visible("Stand back") and faults(tab) == []
+}
+
+// Those on each side of the sizes at which the layout changes, and some others.
+fn windows() -> List<(Int, Int)> {
+  var rng = random.new(1)
+  heights = [320, 400, 401, 480, 481, 520, 521, 701]
+  [320, 360, 481, 567, 568, 700, 701, 761].flat_map(width => heights.map(height => (width, height)))
+    + List.filled_by(40, _ => (320 + rng.below(480), 320 + rng.below(300)))
+}
+
+test "in any window from 320 pixels up, the panels fit, and only a card takes a control's place" {
+  set_time_limit(8m)
+  tab = open_town(has_touch_screen: each(false, true))
+  for key in ["p", "d"] { tab.press(key) }
+  move_sixteen_gates(tab)
+  tab.type("Extra walking accepted", "0")
+  for (key, has_card) in [("w", true), ("escape", false)] {
+    tab.press(key)
+    for (width, height) in windows() {
+      tab.resize(width, height)
+      expect faults(tab) == [] and tab.is_visible("Say good night") == has_card
+      if not has_card or height > 400 {
+        expect tab.bounding_boxes(css(".dock :is(.panel, .changes) :is(button, input)")).size == 8
+      }
+    }
+  }
 }
