@@ -78,8 +78,10 @@ Neither covers the place that it speaks of, and each moves aside as the camera b
 a small window has no other room, it lies over the title, or failing that a panel. When it speaks of
 drifts or gates all over the window, it covers as little of those places as it can.
 
-In an upright window that's at most 520 pixels high, a companion's card takes the place of the title
-and the census. A window that's small both ways, such as 360 by 360, has no room for all the panels.
+In any window that's at least 320 pixels each way, no panel or button of theirs lies over another or
+leaves the window. In one that's under 568 wide and at most 540 high, a companion's card takes the
+place of the title and the census until it's closed. If that's at most 440 high, the card also takes
+the place of the stretch's panel and the buttons above it, and the title has no hint under it.
 
 These are **proved** of the routes, for any streets, any residents and any stretch. The routes cut
 each street into pieces at its doorsteps, and a gate or a drift closes one piece.
@@ -169,8 +171,8 @@ These are **only tested:**
   mouse or finger, moves the gate or the camera but never both.
 - No tip shows while the controls are faded, and a gate's tip has the present routes' count.
 - The keys work from any control, a touch on the town presses no hidden control, and the panels and
-  their buttons keep clear of each other in windows from 320 by 568 pixels up, either way round. The
-  scene's time keeps its pace for a year.
+  their buttons keep clear of each other in over 100 windows from 320 by 320 pixels up, at the
+  browser's usual size of type. The scene's time keeps its pace for a year.
 
 Nothing checks how the forest looks, the smoke, the shadows, a lantern's flight between its two
 ends, or how the lines are drawn that show a companion's ways and preview new routes. The page has

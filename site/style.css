@@ -68,7 +68,7 @@ main:has(.gate[aria-describedby]:not([data-tip])) .floating-panel { visibility: 
 .panel button.small:not(.ghost):hover { background: #a9bde62b; }
 
 .playback { display: grid; grid-template-columns: auto 1fr; align-items: center; gap: 4px 6px; padding-top: 4px; }
-.playback div { grid-column: 1 / -1; display: flex; gap: 8px; }
+.playback div { grid-column: 1 / -1; display: flex; flex-wrap: wrap; gap: 8px; }
 .playback div button { flex: auto; }
 
 .companion { position: fixed; top: 84px; right: 16px; z-index: 1; width: 250px; }
@@ -122,7 +122,8 @@ main:has(.gate[aria-describedby]:not([data-tip])) .floating-panel { visibility: 
   .companion > button { align-self: end; }
 }
 
-@media (max-width: 700px) and (orientation: portrait) {
+/* Here there's no room for two panels side by side. */
+@media (max-width: 700px) and (orientation: portrait), (width < 568px) {
   .census { top: 66px; left: 14px; right: 14px; justify-content: space-between; text-align: left; }
   .census div:last-child { text-align: right; }
   .dock { flex-direction: column; align-items: stretch; }
@@ -130,13 +131,31 @@ main:has(.gate[aria-describedby]:not([data-tip])) .floating-panel { visibility: 
   .companion { top: 114px; left: 8px; }
 }
 
+/* On its side, such a window has room for some town beside them. */
+@media (width < 568px) and (orientation: landscape) {
+  .choices, .playback, .companion { max-width: 320px; }
+}
+
 /* Here a companion's card would lie over the buttons, so it takes the place of the words. */
-@media (max-width: 700px) and (max-height: 520px) and (orientation: portrait) {
+@media (width < 568px) and (max-height: 540px) {
   .companion { top: 8px; }
   main:has(.companion) :is(.title, .census) { display: none; }
 }
 
-@media (max-width: 700px) and (orientation: landscape), (max-height: 480px) and (orientation: landscape) {
+/* Here everything closes up, even with buttons sized for fingers, and the card takes the place of the choices too. */
+@media (width < 568px) and (max-height: 440px) {
+  .title { top: 4px; }
+  .title h1 { font-size: 18px; }
+  .title p { display: none; }
+  .census { top: 27px; }
+  .census dd { font-size: 16px; }
+  .dock, .choices { gap: 4px; }
+  .panel { padding-block: 4px; }
+  .panel p { line-height: 1.25; }
+  main:has(.companion) .choices { display: none; }
+}
+
+@media (568px <= width <= 700px) and (orientation: landscape), (width >= 568px) and (max-height: 480px) {
   .census { top: 12px; right: 14px; }
   .companion { top: 58px; }
   .companion, .notice { width: min(300px, 50% - 12px); }

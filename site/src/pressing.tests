@@ -51,7 +51,7 @@ fn press_pixel(tab: BrowserTab, x: F64, y: F64, is_finger: Bool) {
 // then.
 test "a double click or tap on any button that goes away does just what one press does" {
   set_time_limit(8m)
-  (width, height) = each((960, 600), (320, 568))
+  (width, height) = each((960, 600), (320, 568), (320, 320))
   tab = open_paused(width, height)
   tab.press("0")
   for button in ["Clear 1 drift", "Put back 1 gate", "Say good night"] {

@@ -51,14 +51,16 @@ test "in a small window the card can be closed, and then every control can be pr
   }
 
   before = street_used(tab)
-  for button in ["New town", "Pause", "Walk with someone"] { tab.click(button) }
-  expect street_used(tab) != before and tab.is_visible("Stand back") and faults(tab) == []
+  tab.click("New town")
+  expect street_used(tab) != before
+  for button in ["Pause", "Walk with someone"] { tab.click(button) }
+  expect tab.is_visible("Play") and tab.is_visible("Stand back") and faults(tab) == []
 }
 
 // Those on each side of the sizes at which the layout changes, and some others.
 fn windows() -> List<(Int, Int)> {
   var rng = random.new(1)
-  heights = [320, 400, 401, 480, 481, 520, 521, 701]
+  heights = [320, 440, 441, 480, 481, 540, 541, 701]
   [320, 360, 481, 567, 568, 700, 701, 761].flat_map(width => heights.map(height => (width, height)))
     + List.filled_by(40, _ => (320 + rng.below(480), 320 + rng.below(300)))
 }
@@ -74,7 +76,7 @@ test "in any window from 320 pixels up, the panels fit, and only a card takes a 
     for (width, height) in windows() {
       tab.resize(width, height)
       expect faults(tab) == [] and tab.is_visible("Say good night") == has_card
-      if not has_card or height > 400 {
+      if not has_card or height > 440 {
         expect tab.bounding_boxes(css(".dock :is(.panel, .changes) :is(button, input)")).size == 8
       }
     }
