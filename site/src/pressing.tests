@@ -1,7 +1,8 @@
 // Presses of the buttons that are doubled, or that turn into drags.
 import test_tabs { BrowserTab, css, wait }
 import ./looking {
-  click_pixel, has_tool, middle_of, open_paused, readings, report, sentence, street_used, tap_pixel,
+  click_pixel, has_tool, middle_of, open_paused, readings, refusal, report, sentence, street_used,
+  tap_pixel,
 }
 
 with test_tabs
@@ -152,4 +153,17 @@ test "a press on a gate moves the gate or the camera but never both, however far
   }
 
   expect tab.name_of(gate) == label
+}
+
+test "a press lays no drift if its button goes before it's let go" {
+  set_time_limit(8m)
+  tab = open_paused()
+  tab.click("Snowdrifts")
+  for gate in 0..5 {
+    (x, y) = middle_of(tab.bounding_boxes(css(".gate.alley"))[gate])
+    tab.finger_down(css("body"), x, y)
+    tab.press("n")
+    tab.finger_up()
+    expect not tab.is_visible("Clear 1 drift") and refusal(tab) == ""
+  }
 }
