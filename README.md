@@ -25,8 +25,9 @@ at its tips. Then fresh snow covers it, the lanterns gather again, and other hou
   lets them go, once the tool is put away. A click or a tap on any part of a house that's in sight
   picks its household, if they're out. Any other picks the singer or the household that's nearest,
   if that's within 24 pixels or 6 m.
-- Drag, pinch, scroll, or use the arrows, + and -, to look closer. Time slows down close up. A pinch,
-  by fingers or on a trackpad, zooms the town wherever it starts, and never magnifies the page.
+- Drag, pinch, scroll, or use the arrows, + and -, to look closer. Time slows down close up. A
+  pinch, by fingers or on a trackpad, zooms the town wherever it starts, and never magnifies the
+  page.
 - Pause (P), wind the evening to any moment, or lay out a new town (N).
 - Or do nothing. The controls fade away, their tips go with them, and night follows night.
 
@@ -82,6 +83,7 @@ In any window that's at least 320 pixels each way, no panel or button of theirs 
 leaves the window. In one that's under 568 wide and at most 540 high, a companion's card takes the
 place of the title and the census until it's closed. If that's at most 440 high, the card also takes
 the place of the stretch's panel and the buttons above it, and the title has no hint under it.
+Large type in the browser's settings makes the buttons taller, so they then need a larger window.
 
 These are **proved** of the routes, for any streets, any residents and any stretch. The routes cut
 each street into pieces at its doorsteps, and a gate or a drift closes one piece.
@@ -188,7 +190,7 @@ It's all in site/src.
 | town/ | Lays out a town from a seed, cuts its streets at the doorsteps, finds where drifts can lie, and chooses who is out. `Evening` has all that the viewer can change |
 | procession/ | Turns routes into curves, lanes and departures, so that a singer's place follows from the clock |
 | scene/ | Draws it all from flat quads. Start with scene.stet |
-| the rest | The page: app.stet runs the frames, state.stet has the state, and the others are its controls and notices |
+| the rest | The page: app.stet runs the frames, state.stet has the state, and the others are its controls, gestures and notices |
 
 site/test has a script that pinches the built page in Chromium. `stet test --scripts` runs it.
 

@@ -44,7 +44,8 @@ fn hear_click(event: MouseEvent) {
   if @is_stray {
     event.stop_propagation()
   } else {
-    @last_click = event.target_element?.closest("button").map(button => Click { button, x: event.client_x, y: event.client_y, time: @last_lift_time })
+    @last_click = event.target_element?.closest("button")
+      .map(button => Click { button, x: event.client_x, y: event.client_y, time: @last_lift_time })
   }
 }
 

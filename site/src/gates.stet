@@ -48,8 +48,8 @@ view GateButton(gate: Gate) {
     @has_tip = true
   }
 
-  // A finger or a mouse that comes down here can still pan or pinch. The two pointer handlers keep its click from
-  // going to the layer around the button.
+  // A finger or a mouse that comes down here can still pan or pinch. The two pointer handlers keep
+  // its click from going to the layer around the button.
   <button
     class="gate plain {gate.kind.name}"
     class.open={@is_open}

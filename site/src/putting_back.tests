@@ -1,8 +1,8 @@
 // The button that puts the gates back. The tests start from the page as it opens.
 import test_tabs { BrowserTab, css, wait }
 import ./looking {
-  click_at, color_at, drag_into, first_evening, has_tool, is_red, is_trodden, look, move_sixteen_gates, open_town,
-  refusal, report, sentence, street_used, wind_to,
+  click_at, color_at, drag_into, first_evening, has_tool, is_red, is_trodden, look,
+  move_sixteen_gates, open_town, refusal, report, sentence, street_used, wind_to,
 }
 import ./scene/night { up }
 

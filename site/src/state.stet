@@ -167,7 +167,9 @@ fn street_under(pixel: Vec2) -> Size? {
 
 // ## The companion
 
-pub fn pick_in_middle() { pick(singer_in_middle(@camera, @evening, @procession, @playback.clock)) }
+pub fn pick_in_middle() {
+  pick(singer_in_middle(@camera, @evening, @procession, @playback.clock))
+}
 
 fn pick(singer: Size?) {
   @chosen_singer = singer

@@ -72,8 +72,6 @@ pub view PanelLayer(children: view()) {
     on.wheel={if event.ctrl { turn_wheel(event) }}
   >
     // On the same element as on.pointermove, this would take every pointer from the controls.
-    <div on.pointerdown={press(event, true)}>
-      children()
-    </div>
+    <div on.pointerdown={press(event, true)}>children()</div>
   </div>
 }

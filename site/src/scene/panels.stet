@@ -51,7 +51,8 @@ fn Panel.spans(self) -> Vec2 {
 // Whether it's drawn over a place, in a picture whose pixels are this many meters wide.
 pub fn Panel.covers(self, place: Vec2, pixel: F32) -> Bool {
   offset = place - @quad.center
-  local = vec2(offset.cross(@quad.down), @quad.across.cross(offset)) / @quad.across.cross(@quad.down)
+  local =
+    vec2(offset.cross(@quad.down), @quad.across.cross(offset)) / @quad.across.cross(@quad.down)
   at = @meters_from_foot(local)
   @within_edges(local, pixel) > 0 and match @kind {
     :wall => @under_gable(at, pixel) > 0
@@ -79,7 +80,8 @@ pub fn Panel.color_at(self, spot: Spot, warmth: F32, night: Night) -> Rgba {
   at = @meters_from_foot(local)
   coverage = night.coverage(@within_edges(local, night.pixel))
   match @kind {
-    :wall => @wall_at(at, warmth, night).with_alpha(coverage * night.coverage(@under_gable(at, night.pixel)))
+    :wall => @wall_at(at, warmth, night)
+      .with_alpha(coverage * night.coverage(@under_gable(at, night.pixel)))
     :roof => @roof_at(at, night).with_alpha(coverage)
     :fir => firs.color_at(at / @size, self, night)
   }
