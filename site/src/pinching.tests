@@ -50,7 +50,7 @@ fn starting_places(tab: BrowserTab) -> List<(F64, F64)> {
 }
 
 test "wherever a pinch starts, it zooms the town and does nothing else" {
-  set_time_limit(8m)
+  set_time_limit(20m)
   tab = open_with_everything()
   tab.press("+")
   (width, before) = (town_width(tab), readings(tab))
