@@ -180,6 +180,14 @@ Nothing checks how the forest looks, the smoke, the shadows, a lantern's flight 
 ends, or how the lines are drawn that show a companion's ways and preview new routes. The page has
 only been run on Chromium's software GPU, so its frame rate on a real one hasn't been measured.
 
+## Known limits
+
+- An open tip takes an Escape, so letting a companion go can take one more press.
+- A drift where nobody walks may change the routes.
+- A new town or a reload loses the viewer's gates and drifts.
+- A refused putting back doesn't name the alley.
+- In a small window, a report or a button may hide a companion.
+
 ## The code
 
 It's all in site/src.
