@@ -8,8 +8,9 @@ import ./looking {
 }
 import ./procession/procession { Procession }
 import ./scene/night { up }
-import ./town/evening { Evening, street_at }
+import ./town/evening { Evening }
 import ./town/land { town_middle }
+import ./town/sample_evenings { street_at }
 import ./town/sites { Site }
 
 with test_tabs

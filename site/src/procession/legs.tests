@@ -1,4 +1,4 @@
-import ../town/evening { Changes, evening_after }
+import ../town/sample_evenings { Changes, evening_after }
 
 test "along every street, its singers are shared out among the legs that leave it" {
   evening = Evening(each(0..3), each(0, 60))

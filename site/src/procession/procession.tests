@@ -1,4 +1,4 @@
-import ../town/evening { Change, Changes, evening_after }
+import ../town/sample_evenings { Change, Changes, evening_after }
 import ../town/land { distance_to_line, river_half_width }
 import ../town/town { crowd_reach }
 

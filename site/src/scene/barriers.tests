@@ -1,6 +1,6 @@
 import ../procession/legs { Leg }
 import ../procession/procession { Procession, Singer }
-import ../town/evening { Changes, evening_after }
+import ../town/sample_evenings { Changes, evening_after }
 import ../town/town { cross_each_other }
 
 // The lines along which the closed bars are drawn.

@@ -1,5 +1,5 @@
 import ../procession/procession { Procession, Singer }
-import ../town/evening { Changes, evening_after, snowed_in_evening }
+import ../town/sample_evenings { Changes, evening_after, snowed_in_evening }
 import ../town/land { distance_to_line, river_half_width }
 import ../town/town { bridge_half_width }
 

@@ -1,118 +1,14 @@
 import graph
-import random
-import shading { vec2 }
 import ../rules/ways { Way }
 import ./houses { address_of }
-import ./town
-
-pub type GateNumber = Int where 0 <= it < 17
-pub type SliderStop = Int where 0 <= it <= 20
-
-// What can happen to an evening.
-pub type Change =
-  | toggle(GateNumber)
-  | slide(SliderStop)
-  | next_night
-  | drift(u16)
-  | blizzard(seed: u8)
-  | maze(seed: u8)
-  | clear_drifts
-  | put_gates_back
-
-pub type Changes = List<Change> where it.size <= 6
-
-pub fn evening_after(seed: Int, changes: [Change]) -> Evening {
-  var evening = Evening(seed, 25)
-  for change in changes { make(change, edit evening) }
-  evening
+import ./sample_evenings {
+  Change, Changes, GateNumber, evening_after, gate_named, gates_of, snowed_in_evening, street_at,
 }
 
-// A change that's refused is passed over.
-pub fn make(change: Change, edit evening: Evening) {
-  match change {
-    :toggle(number) => evening.toggle(copy evening.town.gates[number]) catch _ {}
-    :slide(stop) => evening.set_stretch(stop * 5)
-    :next_night => evening.invite_new_singers()
-    :drift(number) => evening.toggle_drift(number % evening.town.streets.size) catch _ {}
-    :blizzard(seed) => snow_in(edit evening, blizzard(seed, evening))
-    :maze(seed) => snow_in(edit evening, maze(seed, evening))
-    :clear_drifts => evening.clear_drifts()
-    :put_gates_back => evening.put_gates_back() catch _ {}
-  }
-}
-
-// Tries a drift in a half, three quarters or all of the streets.
-fn blizzard(seed: Int, evening: Evening) -> List<Size> {
-  var rng = random.new(seed), streets = all_streets(evening)
-  rng.shuffle(edit streets)
-  streets[..streets.size * (4 - seed % 3) / 4]
-}
-
-// Spares only a way that wanders from one of the square's exits for as long as it can, so that the
-// whole crowd goes down narrow streets and round sharp bends, for many kilometers.
-fn maze(seed: Int, evening: Evening) -> List<Size> {
-  var rng = random.new(seed), streets = all_streets(evening), spared = Set<Size>()
-  rng.shuffle(edit streets)
-  var seen = Set.of([0, 1, 2, 3, 4, 5, 6, 7]), trail: List<Size> = [1 + seed % 7]
-  while trail.pop() is some(corner) {
-    index = streets.first_where(index => {
-      street = evening.town.streets[index]
-      street.is_open
-        and (street.a == corner or street.b == corner)
-        and not seen.has(street.other_end(corner))
-    }) else continue
-
-    next = evening.town.streets[index].other_end(corner)
-    trail.extend([corner, next])
-    _ = seen.add(next)
-    _ = spared.add(index)
-  }
-
-  streets.filter(index => not spared.has(index))
-}
-
-fn all_streets(evening: Evening) -> List<Size> {
-  List.filled_by(evening.town.streets.size, index => index)
-}
-
-// Lays drifts in these streets, and takes back those that divide the town. It plans only once,
-// which is much quicker than laying them one by one.
-fn snow_in(edit evening: Evening, chosen: [Size]) {
-  var streets = copy evening.routes.streets
-  pieces = chosen.filter_map(index => evening.network.drifts[index]?.piece)
-  for piece in pieces { streets[piece].is_open = false }
-  var parts = List.filled_by(evening.network.corners.size, corner => Size(corner))
-  for street in streets {
-    if street.is_open { _ = join(edit parts, street) }
-  }
-
-  for piece in pieces { streets[piece].is_open = join(edit parts, streets[piece]) }
+// This is for sample_evenings.tests, since no other file of tests may set an evening's routes.
+pub fn plan_along(streets: [Street], edit evening: Evening) {
   evening.routes = plan(streets, evening.routes.residents, evening.routes.stretch)
     else panic("somebody is cut off")
-}
-
-// Returns whether the street's ends were in different parts of the town.
-fn join(edit parts: List<Size>, street: Street) -> Bool {
-  var a = street.a, b = street.b
-  while parts[a] != a { a = parts[a] }
-  while parts[b] != b { b = parts[b] }
-  parts[max(a, b)] = min(a, b)
-  a != b
-}
-
-// The street whose middle is so far east and north of the middle of the square.
-pub fn street_at(east: F32, north: F32, evening: Evening) -> Size {
-  town = evening.town
-  town.streets.find_where(street => (town.middle_of(street) - vec2(east, -north)).length() < 1)
-    else panic("no street has its middle there")
-}
-
-fn gate_named(name: Str, evening: Evening) -> Gate {
-  evening.town.gates.first_where(gate => gate.name == name) else panic("there's no such gate")
-}
-
-fn gates_of(evening: Evening, kind: town.GateKind) -> List<Gate> {
-  evening.town.gates.filter(gate => gate.kind == kind)
 }
 
 // The shortest way to each house's door, coming in from whichever end of its street is better. This
@@ -427,17 +323,6 @@ test "a street whose doorsteps leave no room refuses a drift" {
   expect evening.town.gate_on(69) is none
   expect evening.toggle_drift(69) fails :no_room
   expect evening.drifted_streets().is_empty()
-}
-
-// Tries a drift in every street of the first town in turn.
-pub fn snowed_in_evening() -> Evening {
-  var evening = Evening(2, 0)
-  for street in 0..evening.town.streets.size {
-    evening.toggle_drift(street) catch _ {}
-  }
-
-  evening.set_stretch(25)
-  evening
 }
 
 test "with a drift tried in every street, each house has one way home, night after night" {
