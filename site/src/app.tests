@@ -9,8 +9,9 @@ import ./procession/legs { Leg }
 import ./procession/procession { Procession }
 import ./scene/garland { fir_height }
 import ./scene/night { up }
-import ./town/evening { Evening, houses_over_river, plain_figures }
+import ./town/evening { Evening }
 import ./town/houses { House }
+import ./town/slow_models { houses_over_river, plain_figures }
 
 with test_tabs
 

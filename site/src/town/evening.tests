@@ -1,9 +1,11 @@
-import graph
-import ../rules/ways { Way }
-import ./houses { address_of }
 import ./sample_evenings {
   Change, Changes, GateNumber, evening_after, gate_named, gates_of, snowed_in_evening, street_at,
 }
+import ./slow_models {
+  Figures, closings_of, houses_over_river, plain_figures, plain_report, shortest_ways_to_doors,
+  ways_to_doors,
+}
+import ./houses { address_of }
 
 // This is for sample_evenings.tests, since no other file of tests may set an evening's routes.
 pub fn plan_along(streets: [Street], edit evening: Evening) {
@@ -11,48 +13,7 @@ pub fn plan_along(streets: [Street], edit evening: Evening) {
     else panic("somebody is cut off")
 }
 
-// The shortest way to each house's door, coming in from whichever end of its street is better. This
-// goes by the town's own streets, and the graph library. `closings` says how far along each street
-// its bar or drift is, if it has one.
-fn ways_to_doors(closings: [F32?], evening: Evening) -> List<Int?> {
-  streets = evening.town.streets
-  open = List.filled_by(streets.size, k => k).filter(k => closings[k] is none).map(k => streets[k])
-  network = graph.Network.undirected(
-    evening.town.corners.size,
-    open.map(street => (street.a, street.b)),
-  ) else panic("a corner is out of range")
-  paths = network.shortest_paths([square], open.map(street => u32(street.meters)))
-
-  evening.houses.map(house => {
-    address = address_of(house, evening.town)
-    street = streets[address.street]
-    ends = [(street.a, address.along), (street.b, street.meters - address.along)]
-    sides = match closings[address.street] {
-      some(along) => if F32(address.along) < along { ends[..1] } else { ends[1..] }
-      none => ends[..]
-    }
-
-    sides.filter_map(((end, meters)) => (try paths.cost(end)) + meters + address.path).min()
-  })
-}
-
-fn closings_of(evening: Evening) -> List<F32?> {
-  var closings: List<F32?> = List.filled(evening.town.streets.size, none)
-  for street in evening.drifted_streets() {
-    closings[street] = evening.network.drifts[street]?.site.along
-  }
-
-  for gate in evening.town.gates {
-    middle = F32(evening.town.streets[gate.street].meters) / 2
-    if not evening.is_open(gate) { closings[gate.street] = middle }
-  }
-
-  closings
-}
-
-fn shortest_ways_to_doors(evening: Evening) -> List<Int> {
-  ways_to_doors(closings_of(evening), evening).map(way => way else panic("a house is cut off"))
-}
+// ## The routes and their figures
 
 test "nobody in the first town exceeds the stretch over a way in from either end of their street" {
   stretch = each(25, 0)
@@ -81,44 +42,6 @@ test "a shortest way is the shortest to the door, and no street is passed off as
     expect evening.journey_to(index).shortest_meters == shortest
     expect evening.houses[index].path_meters == address_of(evening.houses[index], evening.town).path
   }
-}
-
-pub data Figures { used: Int, unmerged: Int, longest_detour: Int }
-
-// Works out the page's figures the plain way, by following each household home. The lengths of the
-// shortest ways come from the graph library.
-pub fn plain_figures(evening: Evening) -> Figures {
-  routes = evening.routes
-  open = routes.streets.filter(street => street.is_open)
-  network = graph.Network.undirected(routes.ways.size, open.map(street => (street.a, street.b)))
-    else panic("a corner is out of range")
-  paths = network.shortest_paths([square], open.map(street => u32(street.meters)))
-
-  var used = Set<Size>(), unmerged = Set<Size>(), longest_detour = 0
-  for index, house in evening.houses {
-    if evening.households[index] == 0 { continue }
-    doorstep = evening.network.doorsteps[index]
-    route = streets_to(doorstep, routes.ways)
-    for street in route { used.add(street) }
-    for street in streets_to(doorstep, routes.shortest) { unmerged.add(street) }
-
-    walked = route.sum(street => routes.streets[street].meters) + house.path_meters
-    least = (paths.cost(doorstep) else panic("somebody is cut off")) + house.path_meters
-    while walked * 100 > least * (100 + longest_detour) { longest_detour += 1 }
-  }
-
-  Figures { used: meters_in(used, routes), unmerged: meters_in(unmerged, routes), longest_detour }
-}
-
-fn streets_to(corner: Size, ways: [Way?]) -> List<Size> {
-  step = ways[corner]?.last else return []
-  streets_to(step.from, ways) + [step.street]
-}
-
-fn meters_in(streets: Set<Size>, routes: Routes) -> Int {
-  var total = 0
-  for index in streets { total += routes.streets[index].meters }
-  total
 }
 
 test "the figures agree with following each household home" (seed: u32, changes: Changes) {
@@ -158,9 +81,37 @@ test "in a town, each stop of the slider uses no more street than the one below"
   expect used == used.sorted().reversed() and used[0] > used[1] > used[5] > used[20]
 }
 
-pub fn houses_over_river(evening: Evening) -> Int {
-  evening.houses.count(house => evening.town.land.south_of_river(house.at) < 0)
+test "another night brings out other households, who are routed to their own doorsteps" {
+  var evening = Evening(1, 25)
+  before = copy evening.households
+  evening.invite_new_singers()
+  expect evening.households != before
+  var expected = List.filled(evening.network.corners.size, 0)
+  for index, doorstep in evening.network.doorsteps {
+    expected[doorstep] += evening.households[index]
+  }
+
+  for corner, singers in evening.routes.residents { expect singers == expected[corner] }
 }
+
+test "a report agrees with following each household home" (
+  seed: u32,
+  changes: Changes,
+  number: GateNumber,
+) {
+  set_time_limit(8m)
+  before = evening_after(seed, changes)
+  var cleared = copy before
+  report = cleared.clear_drifts()
+  expect report == plain_report(before, cleared) and cleared.drifted_streets().is_empty()
+  expect before.town.gates.all(gate => cleared.is_open(gate) == before.is_open(gate))
+
+  var toggled = copy cleared
+  gate_report = toggled.toggle(before.town.gates[number]) catch :cuts_off(_) { return }
+  expect gate_report == plain_report(cleared, toggled)
+}
+
+// ## Gates
 
 test "a blocked bridge's singers cross by the others, and the last can't be blocked" {
   var evening = Evening(1, 25)
@@ -192,18 +143,7 @@ test "most alleys are taken once they're opened" {
   expect alleys.count(alley => evening.singers_through(alley) > 0) > 6
 }
 
-test "another night brings out other households, who are routed to their own doorsteps" {
-  var evening = Evening(1, 25)
-  before = copy evening.households
-  evening.invite_new_singers()
-  expect evening.households != before
-  var expected = List.filled(evening.network.corners.size, 0)
-  for index, doorstep in evening.network.doorsteps {
-    expected[doorstep] += evening.households[index]
-  }
-
-  for corner, singers in evening.routes.residents { expect singers == expected[corner] }
-}
+// ## Drifts
 
 test "a drift is refused just when it has no room or cuts off houses, and says how many" (
   seed: u32,
@@ -229,39 +169,6 @@ test "a drift is refused just when it has no room or cuts off houses, and says h
     evening.toggle_drift(street)
     expect closings_of(evening) == closings
   }
-}
-
-// Works out a report the plain way, by following each household home before and after.
-fn plain_report(before: Evening, after: Evening) -> Report {
-  var singers = 0, meters = 0
-  for index, doorstep in before.network.doorsteps {
-    household = before.households[index]
-    if household == 0 { continue }
-    if streets_to(doorstep, before.routes.ways) != streets_to(doorstep, after.routes.ways) {
-      singers += household
-      meters += household * (after.journey_to(index).meters - before.journey_to(index).meters)
-    }
-  }
-
-  farther = (F64(meters) / F64(max(singers, 1))).round().to_int_clamped()
-  Report { singers, farther, street: plain_figures(after).used - plain_figures(before).used }
-}
-
-test "a report agrees with following each household home" (
-  seed: u32,
-  changes: Changes,
-  number: GateNumber,
-) {
-  set_time_limit(8m)
-  before = evening_after(seed, changes)
-  var cleared = copy before
-  report = cleared.clear_drifts()
-  expect report == plain_report(before, cleared) and cleared.drifted_streets().is_empty()
-  expect before.town.gates.all(gate => cleared.is_open(gate) == before.is_open(gate))
-
-  var toggled = copy cleared
-  gate_report = toggled.toggle(before.town.gates[number]) catch :cuts_off(_) { return }
-  expect gate_report == plain_report(cleared, toggled)
 }
 
 test "a drift near the square sends thousands round, and clearing it restores every route" {
