@@ -1,10 +1,11 @@
 import shading { Vec2, vec2 }
 import test_tabs { BoundingBox, BrowserTab, becomes_true, css, open_tab, wait }
 import ./camera { Camera }
-import ./looking {
-  close_in, color_at, first_evening, is_bright, is_dark, is_guide, is_red, is_snow, is_trodden,
-  look, open_town, wind_to,
+import ./page_tests/helpers/looking {
+  color_at, is_bright, is_dark, is_guide, is_red, is_snow, is_trodden, look,
 }
+import ./page_tests/helpers/opening { first_evening, open_town, wind_to }
+import ./page_tests/helpers/pointing { close_in }
 import ./procession/legs { Leg }
 import ./procession/procession { Procession }
 import ./scene/garland { fir_height }

@@ -1,7 +1,8 @@
 import random
 import shading { vec2 }
 import test_tabs { BrowserTab, css }
-import ./looking { click_pixel, open_paused, tap_pixel, wind_to }
+import ./page_tests/helpers/opening { open_paused, wind_to }
+import ./page_tests/helpers/pointing { click_pixel, tap_pixel }
 import ./scene/buildings { Building }
 import ./scene/firs
 import ./scene/garland

@@ -1,3 +1,4 @@
+import ./houses { address_of }
 import ./sample_evenings {
   Change, Changes, GateNumber, evening_after, gate_named, gates_of, snowed_in_evening, street_at,
 }
@@ -5,7 +6,6 @@ import ./slow_models {
   Figures, closings_of, houses_over_river, plain_figures, plain_report, shortest_ways_to_doors,
   ways_to_doors,
 }
-import ./houses { address_of }
 
 // This is for sample_evenings.tests, since no other file of tests may set an evening's routes.
 pub fn plan_along(streets: [Street], edit evening: Evening) {

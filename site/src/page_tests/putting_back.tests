@@ -1,10 +1,10 @@
 // The button that puts the gates back. The tests start from the page as it opens.
 import test_tabs { BrowserTab, css, wait }
-import ./looking {
-  click_at, color_at, drag_into, first_evening, has_tool, is_red, is_trodden, look,
-  move_sixteen_gates, open_town, refusal, report, sentence, street_used, wind_to,
-}
-import ./scene/night { up }
+import ../scene/night { up }
+import ./helpers/looking { color_at, is_red, is_trodden, look }
+import ./helpers/opening { first_evening, move_sixteen_gates, open_town, wind_to }
+import ./helpers/pointing { click_at, drag_into }
+import ./helpers/reading { has_tool, refusal, report, sentence, street_used }
 
 with test_tabs
 

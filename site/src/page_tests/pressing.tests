@@ -1,9 +1,8 @@
 // Presses of the buttons that are doubled, or that turn into drags.
 import test_tabs { BrowserTab, css, wait }
-import ./looking {
-  click_pixel, has_tool, middle_of, open_paused, readings, refusal, report, sentence, street_used,
-  tap_pixel,
-}
+import ./helpers/opening { open_paused }
+import ./helpers/pointing { click_pixel, middle_of, tap_pixel }
+import ./helpers/reading { has_tool, readings, refusal, report, sentence, street_used }
 
 with test_tabs
 

@@ -1,7 +1,9 @@
 // Pinches that start on the controls. The browser takes the fingers from the page when it magnifies
 // it, so a town that has followed the whole of a pinch shows that the page wasn't magnified.
 import test_tabs { BrowserTab, css, wait }
-import ./looking { has_tool, is_within, middle_of, open_paused, readings }
+import ./helpers/opening { open_paused }
+import ./helpers/pointing { middle_of }
+import ./helpers/reading { has_tool, is_within, readings }
 
 with test_tabs
 

@@ -1,7 +1,8 @@
 // The panels, in windows of at least 320 pixels each way.
 import random
 import test_tabs { BrowserTab, css, wait }
-import ./looking { has_tool, is_within, move_sixteen_gates, open_paused, open_town, street_used }
+import ./helpers/opening { move_sixteen_gates, open_paused, open_town }
+import ./helpers/reading { has_tool, is_within, street_used }
 
 with test_tabs
 

@@ -1,7 +1,7 @@
 import test_tabs { BrowserTab, css, role, wait }
-import ./looking { first_evening, open_town, wind_to }
-import ./town/evening { Evening }
-import ./town/land { town_middle }
+import ../town/evening { Evening }
+import ../town/land { town_middle }
+import ./helpers/opening { first_evening, open_town, wind_to }
 
 with test_tabs
 

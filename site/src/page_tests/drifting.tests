@@ -1,17 +1,17 @@
 // The page's snowdrifts. They start from the page as it opens.
-import shading { Vec2, vec2 }
+import shading { vec2 }
 import test_tabs { BoundingBox, BrowserTab, css, wait }
-import ./camera { Camera }
-import ./looking {
-  click_at, close_in, color_at, drag_into, first_evening, has_tool, is_bright, is_trodden, is_white,
-  look, open_town, point_at, refusal, report, sentence, street_used, wind_to,
-}
-import ./procession/procession { Procession }
-import ./scene/night { up }
-import ./town/evening { Evening }
-import ./town/land { town_middle }
-import ./town/sample_evenings { street_at }
-import ./town/sites { Site }
+import ../camera { Camera }
+import ../procession/procession { Procession }
+import ../scene/night { up }
+import ../town/evening { Evening }
+import ../town/land { town_middle }
+import ../town/sample_evenings { street_at }
+import ../town/sites { Site }
+import ./helpers/looking { color_at, is_bright, is_trodden, is_white, look }
+import ./helpers/opening { first_evening, open_town, wind_to }
+import ./helpers/pointing { click_at, close_in, drag_into, point_at }
+import ./helpers/reading { has_tool, refusal, report, sentence, street_used }
 
 with test_tabs
 

@@ -1,0 +1,27 @@
+// Reads what the page says, and where its parts are.
+import test_tabs { BoundingBox, BrowserTab, css }
+
+pub fn street_used(tab: BrowserTab) -> Text { tab.texts(css(".stretch b"))[0] }
+
+pub fn has_tool(tab: BrowserTab) -> Bool { tab.attribute("Snowdrifts", "aria-pressed") == "true" }
+
+pub fn report(tab: BrowserTab) -> Text { tab.texts(css("[role=status] .report")).join("|") }
+
+pub fn refusal(tab: BrowserTab) -> Text { tab.texts(css("[role=status] .refusal")).join("|") }
+
+// All that the panels and the notices say, and where the sliders stand.
+pub fn readings(tab: BrowserTab) -> List<Text> {
+  tab.texts(css(".title, .census, .dock, .companion, .notice"))
+    + ["Extra walking accepted", "Time of the evening"].map(slider => tab.value(slider))
+}
+
+pub fn sentence(singers: Str, farther: Str, street: Str) -> Text {
+  "{singers} singers go another way, {farther} on average, and {street} street is used."
+}
+
+pub fn is_within(box: BoundingBox, outer: BoundingBox) -> Bool {
+  outer.x <= box.x
+    and box.x + box.width <= outer.x + outer.width
+    and outer.y <= box.y
+    and box.y + box.height <= outer.y + outer.height
+}
