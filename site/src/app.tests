@@ -5,7 +5,7 @@ import ./page_tests/helpers/looking {
   color_at, is_bright, is_dark, is_guide, is_red, is_snow, is_trodden, look,
 }
 import ./page_tests/helpers/opening { first_evening, open_town, wind_to }
-import ./page_tests/helpers/pointing { close_in }
+import ./page_tests/helpers/pointing { Point, close_in, move_mouse, pixel, point_of, press }
 import ./procession/legs { Leg }
 import ./procession/procession { Procession }
 import ./scene/garland { fir_height }
@@ -346,10 +346,7 @@ test "touching a house shows who lives there and their way home, and the camera 
       .min_by(k => (evening.houses[k].at - vec2(-330, 60)).length().to_int_clamped())
     else panic("nobody is out")
   house = evening.houses[index]
-  pixel = Camera {}.pixel_of(house.at - vec2(0, 3))
-  tab.point_at(css("canvas"), F64(pixel.x), F64(pixel.y))
-  tab.pointer_down()
-  tab.pointer_up()
+  press(tab, point_of(house.at - vec2(0, 3)))
   expect tab.is_visible("Lives with {evening.households[index] - 1} other singers")
   doorstep = evening.network.doorsteps[index]
   ways = [evening.routes.ways[doorstep], evening.routes.shortest[doorstep]]
@@ -524,7 +521,7 @@ test "whatever the viewer does wakes the controls" {
   tab = open_town()
   tab.hover(css("canvas"))
   expect_to_wake(tab, () => tab.scroll_by(css("canvas"), 0, -100))
-  expect_to_wake(tab, () => tab.point_at(css("canvas"), 20, 200))
+  expect_to_wake(tab, () => move_mouse(tab, pixel(20, 200).on_town()))
   tab.pointer_down()
   expect_to_wake(tab, () => tab.pointer_up())
   expect_to_wake(tab, () => tab.press("-"))
@@ -539,12 +536,16 @@ fn expect_to_wake(tab: BrowserTab, act: fn()) {
   expect tab.count(css("main.idle")) == 0
 }
 
+// The town is there, since the control that has this box is hidden.
+fn near_left_end(box: BoundingBox) -> Point { pixel(box.x + 12, box.y + box.height / 2).on_town() }
+
 test "the touch that wakes the controls doesn't press the hidden button under it" {
   set_time_limit(8m)
   tab = open_town()
   (button, figures) = (tab.bounding_box("New town"), tab.texts(css(".stretch b")))
   wait(16s)
-  touch_town_at(tab, button)
+  press(tab, near_left_end(button), by: :finger)
+  wait(250ms)
   expect tab.count(css("main.idle")) == 0 and tab.texts(css(".stretch b")) == figures
 }
 
@@ -563,7 +564,8 @@ test "a touch on the town presses nothing, whichever control then comes up under
   figures = tab.texts(css(".stretch, .census"))
   for box in targets.map(target => tab.bounding_box(target)) {
     wait(13s)
-    touch_town_at(tab, box)
+    press(tab, near_left_end(box), by: :finger)
+    wait(250ms)
     expect tab.count(css("[aria-label^=Block], [aria-label=Play], [aria-pressed=false]")) == 7
     expect tab.texts(css(".stretch, .census")) == figures and tab.is_disabled("Zoom out")
   }
@@ -572,14 +574,9 @@ test "a touch on the town presses nothing, whichever control then comes up under
   tab.press("w")
   button = tab.bounding_box("Stand back")
   tab.click("Say good night")
-  touch_town_at(tab, BoundingBox { ..button, x: button.x + 160 })
-  expect tab.is_visible("Walk along")
-}
-
-fn touch_town_at(tab: BrowserTab, box: BoundingBox) {
-  tab.finger_down(css("canvas"), box.x + 12, box.y + box.height / 2)
-  tab.finger_up()
+  press(tab, near_left_end(button).moved(160, 0), by: :finger)
   wait(250ms)
+  expect tab.is_visible("Walk along")
 }
 
 const windows = [

@@ -2,7 +2,7 @@ import random
 import shading { vec2 }
 import test_tabs { BrowserTab, css }
 import ./page_tests/helpers/opening { open_paused, wind_to }
-import ./page_tests/helpers/pointing { click_pixel, tap_pixel }
+import ./page_tests/helpers/pointing { Pointer, pixel, press }
 import ./scene/buildings { Building }
 import ./scene/firs
 import ./scene/garland
@@ -119,8 +119,8 @@ test "a click or a tap on a house's wall or its roof picks its household" with t
     ((30.0, 258.0), (58.0, 275.0), 52, "218 m"),
   ] {
     for (x, y) in [wall, roof] {
-      for is_finger in [false, true] {
-        if is_finger { tap_pixel(tab, x, y) } else { click_pixel(tab, x, y) }
+      for pointer in Pointer.all {
+        press(tab, pixel(x, y), by: pointer)
         expect tab.is_visible("Lives with {housemates} other singers")
         expect tab.texts(css(".companion dd"))[0] == route
         tab.press("escape")

@@ -10,19 +10,13 @@ import ../town/sample_evenings { street_at }
 import ../town/sites { Site }
 import ./helpers/looking { color_at, is_bright, is_trodden, is_white, look }
 import ./helpers/opening { first_evening, open_town, wind_to }
-import ./helpers/pointing { click_at, close_in, drag_into, point_at }
+import ./helpers/pointing { close_in, drag, drag_into, east_north, move_mouse, point_of, press }
 import ./helpers/reading { has_tool, refusal, report, sentence, street_used }
 
 with test_tabs
 
 fn site_in(street: Size, evening: Evening) -> Site {
   evening.network.drifts[street]?.site else panic("the street has no room")
-}
-
-fn tap_at(tab: BrowserTab, east: F32, north: F32) {
-  pixel = Camera {}.pixel_of(vec2(east, -north))
-  tab.finger_down(css("canvas"), F64(pixel.x), F64(pixel.y))
-  tab.finger_up()
 }
 
 fn open_with_tool() -> BrowserTab {
@@ -86,7 +80,7 @@ test "a click lays a drift and picks no house, no footprints lead up to it, and 
   set_time_limit(8m)
   (tab, evening) = (open_with_tool(), first_evening())
   site = site_in(street_at(-48, 30, evening), evening)
-  click_at(tab, -48, 30)
+  press(tab, east_north(-48, 30))
   expect street_used(tab) == "9,728 m" and tab.count(css(".companion")) == 0
   expect report(tab) == sentence("4,566", "23 m farther", "73 m less")
   tab.press("escape")
@@ -106,7 +100,7 @@ test "a click lays a drift and picks no house, no footprints lead up to it, and 
 
   tab.press("0")
   tab.click("Snowdrifts")
-  tap_at(tab, -48, 30)
+  press(tab, east_north(-48, 30), by: :finger)
   expect street_used(tab) == "9,801 m" and has_no_drifts(tab)
   expect report(tab) == sentence("4,566", "23 m less far", "73 m more")
 }
@@ -115,15 +109,15 @@ test "a button counts the drifts and clears them, and they last until then or a 
   set_time_limit(8m)
   tab = open_with_tool()
   expect has_no_drifts(tab)
-  click_at(tab, 135, 49)
+  press(tab, east_north(135, 49))
   expect tab.is_visible("Clear 1 drift")
-  click_at(tab, -48, 30)
+  press(tab, east_north(-48, 30))
   expect tab.texts(css(".stretch b"))[..2] == ["9,753 m", "2,425 m"]
   tab.click("Clear 2 drifts")
   expect has_no_drifts(tab) and street_used(tab) == "9,801 m"
   expect report(tab) == sentence("8,383", "22 m less far", "48 m more")
 
-  click_at(tab, -48, 30)
+  press(tab, east_north(-48, 30))
   tab.type("Extra walking accepted", "60")
   figures = tab.texts(css(".stretch b"))
   wind_to(tab, 1000)
@@ -136,15 +130,12 @@ test "a button counts the drifts and clears them, and they last until then or a 
 test "dragging and pinching lay no drift, and nor does a tap once the controls have faded" {
   set_time_limit(8m)
   tab = open_with_tool()
-  point_at(tab, -68, 30)
-  tab.pointer_down()
-  point_at(tab, -48, 30)
-  tab.pointer_up()
+  drag(tab, east_north(-68, 30), [east_north(-48, 30)])
   _ = close_in(tab, vec2(-48, -30))
   expect has_tool(tab) and has_no_drifts(tab) and tab.is_enabled("Zoom out")
   tab.press("0")
   wait(13s)
-  tap_at(tab, -48, 30)
+  press(tab, east_north(-48, 30), by: :finger)
   expect not has_tool(tab) and has_no_drifts(tab)
 }
 
@@ -159,9 +150,9 @@ test "its button or Escape puts the tool away, and a companion stays, with a car
       and before.houses[k].at.x < -300
   }) else panic("nobody has farther to go")
 
-  click_at(tab, before.houses[index].at.x, 3 - before.houses[index].at.y)
+  press(tab, point_of(before.houses[index].at - vec2(0, 3)))
   tab.click("Snowdrifts")
-  click_at(tab, -48, 30)
+  press(tab, east_north(-48, 30))
   journey = after.journey_to(index)
   expect tab.texts(css(".companion dd")) == ["{journey.meters} m", "{journey.shortest_meters} m"]
 
@@ -176,7 +167,7 @@ test "its button or Escape puts the tool away, and a companion stays, with a car
   expect not has_tool(tab)
   tab.click("Snowdrifts")
   tab.click("Snowdrifts")
-  click_at(tab, 135, 49)
+  press(tab, east_north(135, 49))
   expect not has_tool(tab) and tab.is_visible("Clear 1 drift")
 }
 
@@ -187,11 +178,11 @@ test "with the tool in hand, the streets are traced, and the one under the point
   middles = [(312, 242), (152, 279), (-340, 97)].map(
     ((east, north)) => town.middle_of(town.streets[street_at(F32(east), F32(north), evening)])
   )
-  point_at(tab, -340, 97)
+  move_mouse(tab, east_north(-340, 97))
   look(tab)
   plain = middles.map(at => color_at(tab, at))
   tab.click("Snowdrifts")
-  point_at(tab, -340, 97)
+  move_mouse(tab, east_north(-340, 97))
   look(tab)
   for k, at in middles {
     color = color_at(tab, at)
@@ -206,9 +197,9 @@ test "with the tool in hand, the streets are traced, and the one under the point
 test "each report replaces the last, and a change of stretch, night or town removes it" {
   set_time_limit(8m)
   tab = open_with_tool()
-  click_at(tab, 312, 242)
+  press(tab, east_north(312, 242))
   expect report(tab) == "Nobody goes another way." and tab.is_visible("Clear 1 drift")
-  click_at(tab, 312, 242)
+  press(tab, east_north(312, 242))
   tab.click("Block Goose Bridge")
   wait(14s)
   expect report(tab) == sentence("1,142", "111 m farther", "7 m more")
@@ -232,7 +223,7 @@ test "a refusal says how many houses would be cut off, and changes nothing, not 
   set_time_limit(8m)
   tab = open_with_tool()
   for (east, north) in [(F32(152), F32(279)), (-340, 97)] {
-    click_at(tab, east, north)
+    press(tab, east_north(east, north))
     expect refusal(tab) == "That street has to stay open, or 3 houses would be cut off."
     expect has_no_drifts(tab) and report(tab) == ""
     wait(6s)
@@ -241,12 +232,12 @@ test "a refusal says how many houses would be cut off, and changes nothing, not 
 
   tab.click("Open Mitten Alley")
   expect report(tab) == sentence("180", "64 m less far", "48 m less")
-  click_at(tab, -340, 97)
+  press(tab, east_north(-340, 97))
   tab.click("Shut Mitten Alley")
   expect refusal(tab) == "Mitten Alley has to stay open, or 3 houses would be cut off."
   expect report(tab) == sentence("128", "38 m farther", "30 m more")
   expect street_used(tab) == "9,783 m"
-  click_at(tab, -340, 97)
+  press(tab, east_north(-340, 97))
   expect refusal(tab) == ""
   tab.click("Shut Mitten Alley")
   expect tab.is_visible("Open Mitten Alley") and street_used(tab) == "9,801 m"
@@ -255,11 +246,14 @@ test "a refusal says how many houses would be cut off, and changes nothing, not 
 test "a bridge, an alley, the square and the forest take no drift" {
   set_time_limit(8m)
   (tab, town) = (open_with_tool(), first_evening().town)
-  for (east, north) in [(F32(0), F32(0)), (0, 40), (-460, 200)] { click_at(tab, east, north) }
+  for (east, north) in [(F32(0), F32(0)), (0, 40), (-460, 200)] {
+    press(tab, east_north(east, north))
+  }
+
   expect refusal(tab) == ""
   for gate in [town.gates[0], town.gates[5]] {
     middle = town.middle_of(town.streets[gate.street])
-    click_at(tab, middle.x, -middle.y)
+    press(tab, point_of(middle))
     expect refusal(tab) == "{gate.name} takes no drifts, but has a button of its own."
   }
 
@@ -297,12 +291,11 @@ test "with a drift tried in street after street, the lanterns take their long wa
   controls = tab.bounding_boxes(css(".gate, .panel, .zoom button"))
     + [BoundingBox { ..tab.bounding_box("Snowdrifts"), width: 260 }]
   for street in 0..evening.town.streets.size {
-    place = evening.place_of(street)
-    pixel = Camera {}.pixel_of(place)
-    near = BoundingBox { x: F64(pixel.x) - 4, y: F64(pixel.y) - 4, width: 8, height: 8 }
+    point = point_of(evening.place_of(street))
+    near = BoundingBox { x: point.x - 4, y: point.y - 4, width: 8, height: 8 }
     if controls.any(box => box.overlaps(near)) { continue }
     evening.toggle_drift(street) catch _ { continue }
-    click_at(tab, place.x, -place.y)
+    press(tab, point)
   }
 
   count = evening.drifted_streets().size

@@ -2,7 +2,7 @@
 // it, so a town that has followed the whole of a pinch shows that the page wasn't magnified.
 import test_tabs { BrowserTab, css, wait }
 import ./helpers/opening { open_paused }
-import ./helpers/pointing { middle_of }
+import ./helpers/pointing { Point, drag, middle_of, pinch, pixel, press }
 import ./helpers/reading { has_tool, is_within, readings }
 
 with test_tabs
@@ -10,7 +10,7 @@ with test_tabs
 // How many pixels apart the two outermost bridges are.
 fn town_width(tab: BrowserTab) -> F64 {
   bridges = tab.bounding_boxes(css(".gate.bridge"))
-  middle_of(bridges[4]).0 - middle_of(bridges[0]).0
+  middle_of(bridges[4]).x - middle_of(bridges[0]).x
 }
 
 test "on a phone, a pinch on a companion's card or the stretch's words zooms just the town" {
@@ -19,14 +19,9 @@ test "on a phone, a pinch on a companion's card or the stretch's words zooms jus
   tab.tap("Walk with someone")
   for target in [".companion", ".stretch p"] {
     tab.press("0")
-    (x, y) = middle_of(tab.bounding_box(css(target)))
+    middle = middle_of(tab.bounding_box(css(target)))
     before = town_width(tab)
-    tab.finger_down(css("body"), x - 20, y, finger: 1)
-    tab.finger_down(css("body"), x + 20, y, finger: 2)
-    tab.finger_move(css("body"), x - 90, y, finger: 1)
-    tab.finger_move(css("body"), x + 90, y, finger: 2)
-    tab.finger_up(finger: 1)
-    tab.finger_up(finger: 2)
+    pinch(tab, middle.each_side(20), middle.each_side(90))
     expect (town_width(tab) / before - 4.5).abs() < 0.05
     panels = tab.bounding_boxes(css(".panel"))
     expect panels.size == 3 and panels.all(box => is_within(box, tab.bounding_box(css("canvas"))))
@@ -45,7 +40,7 @@ fn open_with_everything() -> BrowserTab {
 }
 
 // The middle of each thing that lies on the town, with one gate for all.
-fn starting_places(tab: BrowserTab) -> List<(F64, F64)> {
+fn starting_places(tab: BrowserTab) -> List<Point> {
   things =
     css("main :is(button:not(.gate), input, section, header, p, dl), .gate.bridge:not(.open)")
   tab.bounding_boxes(things).map(box => middle_of(box))
@@ -58,15 +53,11 @@ test "wherever a pinch starts, it zooms the town and does nothing else" {
   (width, before) = (town_width(tab), readings(tab))
 
   // The other finger is on a street, where a tap would lay a drift.
-  street = (430.0, 310.0)
+  street = pixel(430, 310)
   for place in starting_places(tab) {
     for (first, second) in [(place, street), (street, place)] {
-      tab.finger_down(css("body"), first.0, first.1, finger: 1)
-      tab.finger_down(css("body"), second.0, second.1, finger: 2)
-      (x, y) = (first.0 * 0.75 + second.0 * 0.25, first.1 * 0.75 + second.1 * 0.25)
-      tab.finger_move(css("body"), x, y, finger: 1)
-      tab.finger_up(finger: 1)
-      tab.finger_up(finger: 2)
+      nearer = pixel(first.x * 0.75 + second.x * 0.25, first.y * 0.75 + second.y * 0.25)
+      pinch(tab, [first, second], [nearer])
       expect (town_width(tab) / width - 0.75).abs() < 0.01 and readings(tab) == before
       for key in ["0", "+"] { tab.press(key) }
     }
@@ -79,8 +70,7 @@ test "one finger still works the sliders and the buttons, and doesn't drag the t
   bridge = tab.bounding_box("Block Market Bridge")
   for (slider, most) in [("Extra walking accepted", "100"), ("Time of the evening", "1000")] {
     box = tab.bounding_box(slider)
-    tab.finger_down(slider, 2, box.height / 2)
-    tab.finger_up()
+    press(tab, Point { target: slider, x: 2, y: box.height / 2 }, by: :finger)
     expect tab.value(slider) == "0"
     tab.finger_down(slider, 2, box.height / 2)
     tab.finger_move(slider, box.width, box.height / 2)
@@ -93,14 +83,12 @@ test "one finger still works the sliders and the buttons, and doesn't drag the t
 
   // A finger that slides to where the thumb already is leaves it there.
   box = tab.bounding_box("Extra walking accepted")
-  tab.finger_down("Extra walking accepted", box.width - 17, box.height / 2)
-  tab.finger_move("Extra walking accepted", box.width + 5, box.height / 2)
-  tab.finger_up()
+  near_end = Point { target: "Extra walking accepted", x: box.width - 17, y: box.height / 2 }
+  drag(tab, near_end, [near_end.moved(22, 0)], by: :finger)
   expect tab.texts(css(".stretch output")) == ["100%"]
 
-  tab.finger_down(css(".stretch p"), 20, 10)
-  tab.finger_move(css(".stretch p"), 120, 10)
-  tab.finger_up()
+  on_words = Point { target: css(".stretch p"), x: 20, y: 10 }
+  drag(tab, on_words, [on_words.moved(100, 0)], by: :finger)
   expect tab.bounding_box("Block Market Bridge") == bridge
   tab.tap("Snowdrifts")
   expect has_tool(tab)

@@ -1,7 +1,7 @@
 // Presses of the buttons that are doubled, or that turn into drags.
 import test_tabs { BrowserTab, css, wait }
 import ./helpers/opening { open_paused }
-import ./helpers/pointing { click_pixel, middle_of, tap_pixel }
+import ./helpers/pointing { Point, Pointer, drag, middle_of, pixel, press }
 import ./helpers/reading { has_tool, readings, refusal, report, sentence, street_used }
 
 with test_tabs
@@ -12,13 +12,13 @@ test "a double click on Clear 1 drift lays no other, and a click there a second 
   set_time_limit(8m)
   tab = open_paused()
   tab.click("Snowdrifts")
-  click_pixel(tab, 430, 310)
-  (x, y) = middle_of(tab.bounding_box("Clear 1 drift"))
+  press(tab, pixel(430, 310))
+  middle = middle_of(tab.bounding_box("Clear 1 drift"))
   tab.double_click("Clear 1 drift")
   expect changes(tab) == ["Snowdrifts"] and street_used(tab) == "9,801 m" and has_tool(tab)
   expect report(tab) == sentence("4,566", "23 m less far", "73 m more")
   wait(1s)
-  click_pixel(tab, x, y)
+  press(tab, middle)
   expect changes(tab) == ["Snowdrifts", "Clear 1 drift"] and street_used(tab) == "9,763 m"
 }
 
@@ -43,10 +43,6 @@ fn prepare(tab: BrowserTab, button: Str, wants_tool: Bool) {
   if not tab.is_visible(button) { tab.press("h") }
 }
 
-fn press_pixel(tab: BrowserTab, x: F64, y: F64, is_finger: Bool) {
-  if is_finger { tap_pixel(tab, x, y) } else { click_pixel(tab, x, y) }
-}
-
 // The second press is slow and a little off. In a small window, another control may be there by
 // then.
 test "a double click or tap on any button that goes away does just what one press does" {
@@ -57,15 +53,15 @@ test "a double click or tap on any button that goes away does just what one pres
   for button in ["Clear 1 drift", "Put back 1 gate", "Say good night"] {
     for wants_tool in [true, false] {
       prepare(tab, button, wants_tool)
-      (x, y) = middle_of(tab.bounding_box(button))
-      click_pixel(tab, x, y)
+      middle = middle_of(tab.bounding_box(button))
+      press(tab, middle)
       after_one = readings(tab)
       expect not tab.is_visible(button)
-      for (is_finger, slip) in [(false, 2.0), (true, 10.0)] {
+      for (pointer, slip) in [(Pointer.mouse, 2.0), (:finger, 10.0)] {
         prepare(tab, button, wants_tool)
-        press_pixel(tab, x, y, is_finger)
+        press(tab, middle, by: pointer)
         wait(500ms)
-        press_pixel(tab, x - slip, y + slip, is_finger)
+        press(tab, middle.moved(-slip, slip), by: pointer)
         expect readings(tab) == after_one
       }
     }
@@ -79,37 +75,25 @@ test "a button that stays takes both presses, and a quick click elsewhere goes t
   expect not has_tool(tab)
   for _ in 0..3 { tab.tap("Snowdrifts") }
   expect has_tool(tab)
-  click_pixel(tab, 430, 310)
+  press(tab, pixel(430, 310))
   tab.click("Clear 1 drift")
-  click_pixel(tab, 430, 310)
+  press(tab, pixel(430, 310))
   expect street_used(tab) == "9,728 m"
 }
 
-fn drag_pixel(tab: BrowserTab, from: (F64, F64), step: (F64, F64), is_finger: Bool) {
-  if is_finger {
-    tab.finger_down(css("body"), from.0, from.1)
-    tab.finger_move(css("body"), from.0 + step.0, from.1 + step.1)
-    tab.finger_up()
-  } else {
-    tab.point_at(css("body"), from.0, from.1)
-    tab.pointer_down()
-    tab.point_at(css("body"), from.0 + step.0, from.1 + step.1)
-    tab.pointer_up()
-  }
-}
-
-fn place_of_town(tab: BrowserTab) -> (F64, F64) { middle_of(tab.bounding_box("Block Mill Bridge")) }
+fn place_of_town(tab: BrowserTab) -> Point { middle_of(tab.bounding_box("Block Mill Bridge")) }
 
 test "a mouse drag from a gate's button moves the town as one from the ground does, and no gate" {
   set_time_limit(8m)
   tab = open_paused()
   tab.press("+")
-  drag_pixel(tab, (600, 100), (100, 200), false)
+  drag(tab, pixel(600, 100), [pixel(700, 300)])
   from_ground = place_of_town(tab)
   for key in ["0", "+"] { tab.press(key) }
   expect place_of_town(tab) != from_ground
 
-  drag_pixel(tab, middle_of(tab.bounding_box("Block Goose Bridge")), (100, 200), false)
+  gate = middle_of(tab.bounding_box("Block Goose Bridge"))
+  drag(tab, gate, [gate.moved(100, 200)])
   expect place_of_town(tab) == from_ground
   expect report(tab) == "" and street_used(tab) == "9,801 m"
   tab.click("Block Goose Bridge")
@@ -118,13 +102,14 @@ test "a mouse drag from a gate's button moves the town as one from the ground do
 
 test "a press on a gate moves the gate or the camera but never both, however far it slips" {
   set_time_limit(8m)
-  (is_finger, gate) = (each(false, true), css("[aria-label$='Market Bridge']"))
+  (pointer, gate) = (each(Pointer.mouse, :finger), css("[aria-label$='Market Bridge']"))
   tab = open_paused()
   tab.click("Snowdrifts")
   for slip in [0.0, 1, 2, 4, 6, 9, 12, 16, 40, 300] {
     for key in ["0", "+"] { tab.press(key) }
     (label, town) = (tab.name_of(gate), place_of_town(tab))
-    drag_pixel(tab, middle_of(tab.bounding_box(gate)), (-slip, slip), is_finger)
+    start = middle_of(tab.bounding_box(gate))
+    drag(tab, start, [start.moved(-slip, slip)], by: pointer)
     (has_moved_gate, has_moved_town) = (tab.name_of(gate) != label, place_of_town(tab) != town)
     expect not (has_moved_gate and has_moved_town) and not tab.is_visible("Clear 1 drift")
     if slip <= 2 { expect has_moved_gate }
@@ -139,18 +124,8 @@ test "a press on a gate moves the gate or the camera but never both, however far
   // Nor is it a press if it comes back to where it started, or if the town can't move.
   tab.press("0")
   (label, box) = (tab.name_of(gate), tab.bounding_box(gate))
-  (x, y) = middle_of(box)
-  if is_finger {
-    tab.finger_down(css("body"), x, y)
-    for to in [x + 50, x] { tab.finger_move(css("body"), to, y) }
-    tab.finger_up()
-  } else {
-    tab.hover(gate)
-    tab.pointer_down()
-    for to in [x + 50, x] { tab.point_at(css("body"), to, y) }
-    tab.pointer_up()
-  }
-
+  middle = Point { target: gate, x: box.width / 2, y: box.height / 2 }
+  drag(tab, middle, [middle_of(box).moved(50, 0), middle_of(box)], by: pointer)
   expect tab.name_of(gate) == label
 }
 
@@ -159,8 +134,8 @@ test "a press lays no drift if its button goes before it's let go" {
   tab = open_paused()
   tab.click("Snowdrifts")
   for gate in 0..5 {
-    (x, y) = middle_of(tab.bounding_boxes(css(".gate.alley"))[gate])
-    tab.finger_down(css("body"), x, y)
+    middle = middle_of(tab.bounding_boxes(css(".gate.alley"))[gate])
+    tab.finger_down(middle.target, middle.x, middle.y)
     tab.press("n")
     tab.finger_up()
     expect not tab.is_visible("Clear 1 drift") and refusal(tab) == ""

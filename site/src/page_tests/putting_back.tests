@@ -3,7 +3,7 @@ import test_tabs { BrowserTab, css, wait }
 import ../scene/night { up }
 import ./helpers/looking { color_at, is_red, is_trodden, look }
 import ./helpers/opening { first_evening, move_sixteen_gates, open_town, wind_to }
-import ./helpers/pointing { click_at, drag_into }
+import ./helpers/pointing { drag_into, east_north, middle_of, press }
 import ./helpers/reading { has_tool, refusal, report, sentence, street_used }
 
 with test_tabs
@@ -51,7 +51,7 @@ test "a drift isn't counted and stays where it lies, and the tool stays in hand"
   set_time_limit(8m)
   tab = open_town()
   tab.click("Snowdrifts")
-  click_at(tab, -48, 30)
+  press(tab, east_north(-48, 30))
   expect button(tab) == ""
   tab.click("Block Market Bridge")
   tab.click("Open Candle Alley")
@@ -59,7 +59,7 @@ test "a drift isn't counted and stays where it lies, and the tool stays in hand"
   tab.click("Put back 2 gates")
   expect report(tab) == sentence("5,155", "21 m less far", "61 m more")
   expect street_used(tab) == "9,728 m" and tab.is_visible("Clear 1 drift") and has_tool(tab)
-  click_at(tab, -48, 30)
+  press(tab, east_north(-48, 30))
   expect street_used(tab) == "9,801 m"
 }
 
@@ -100,7 +100,7 @@ test "a press that would cut off houses is refused, and changes nothing, not eve
   tab.click("Block Goose Bridge")
   tab.click("Open Mitten Alley")
   tab.click("Snowdrifts")
-  click_at(tab, -340, 97)
+  press(tab, east_north(-340, 97))
   before = tab.texts(css(".changes, .stretch, .report"))
   tab.click("Put back 2 gates")
   expect refusal(tab).ends_with("An alley has to stay open, or 3 houses would be cut off.")
@@ -134,7 +134,7 @@ test "a companion stays, with a card that follows" {
   set_time_limit(8m)
   tab = open_town()
   tab.click("Pause")
-  click_at(tab, -120, 180)
+  press(tab, east_north(-120, 180))
   card = tab.texts(css(".companion :is(h2, dd)"))
   tab.click("Block Goose Bridge")
   expect card.size == 3 and tab.texts(css(".companion :is(h2, dd)")) != card
@@ -165,8 +165,7 @@ test "the button fades with the other controls, and the touch that wakes them do
   box = tab.bounding_box("Put back 1 gate")
   wait(16s)
   expect tab.count(css(".idle .dock .put-back")) == 1
-  tab.finger_down(css("canvas"), box.x + box.width / 2, box.y + box.height / 2)
-  tab.finger_up()
+  press(tab, middle_of(box).on_town(), by: :finger)
   wait(250ms)
   expect tab.count(css(".idle")) == 0 and button(tab) == "Put back 1 gate"
   tab.tap("Put back 1 gate")

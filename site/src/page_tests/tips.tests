@@ -2,6 +2,7 @@ import test_tabs { BrowserTab, css, role, wait }
 import ../town/evening { Evening }
 import ../town/land { town_middle }
 import ./helpers/opening { first_evening, open_town, wind_to }
+import ./helpers/pointing { move_mouse, pixel }
 
 with test_tabs
 
@@ -57,7 +58,7 @@ test "no control's tip outlasts the controls, whether the focus or the mouse bro
       expect tip(tab).starts_with(tab.attribute(control, "data-tip") else "?")
       wait(12s)
       expect is_faded(tab) and tip(tab) == ""
-      tab.point_at(css("canvas"), 20, 200)
+      move_mouse(tab, pixel(20, 200).on_town())
     }
   }
 }

@@ -2,6 +2,7 @@
 import random
 import test_tabs { BrowserTab, css, wait }
 import ./helpers/opening { move_sixteen_gates, open_paused, open_town }
+import ./helpers/pointing { Point, press }
 import ./helpers/reading { has_tool, is_within, street_used }
 
 with test_tabs
@@ -45,9 +46,7 @@ test "in a small window the card can be closed, and then every control can be pr
 
   expect has_tool(tab) and street_used(tab) == "9,801 m"
   for slider in ["Extra walking accepted", "Time of the evening"] {
-    tab.point_at(slider, 2, tab.bounding_box(slider).height / 2)
-    tab.pointer_down()
-    tab.pointer_up()
+    press(tab, Point { target: slider, x: 2, y: tab.bounding_box(slider).height / 2 })
     expect tab.value(slider) == "0"
   }
 

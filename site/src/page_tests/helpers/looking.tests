@@ -1,7 +1,8 @@
 // Looks at the page's picture.
 import shading { Vec2 }
-import test_tabs { BrowserTab, TestColor, css, wait }
+import test_tabs { BrowserTab, TestColor, wait }
 import ../../camera { Camera }
+import ./pointing { point_of }
 
 pub fn look(tab: BrowserTab) {
   tab.set_gpu_drawing(true)
@@ -10,8 +11,8 @@ pub fn look(tab: BrowserTab) {
 }
 
 pub fn color_at(tab: BrowserTab, place: Vec2, camera: Camera = Camera {}) -> TestColor {
-  pixel = camera.pixel_of(place)
-  tab.color_at(css("canvas"), F64(pixel.x), F64(pixel.y))
+  point = point_of(place, camera: camera)
+  tab.color_at(point.target, point.x, point.y)
 }
 
 // ## What things look like
