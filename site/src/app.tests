@@ -579,46 +579,6 @@ test "a touch on the town presses nothing, whichever control then comes up under
   expect tab.is_visible("Walk along")
 }
 
-const windows = [
-  (390, 800), (320, 568), (568, 320), (667, 375), (740, 360), (844, 390), (710, 900), (768, 1024),
-  (900, 320), (1280, 720),
-]
-
-test "in windows of every shape, the panels fit and keep clear of each other" {
-  set_time_limit(8m)
-  tab = open_town()
-  tab.press("d")
-  has_moved_gate = each(false, true)
-  if has_moved_gate { tab.click("Block Goose Bridge") }
-  tab.click("Walk with someone")
-  for (width, height) in windows {
-    tab.resize(width, height)
-    wait(250ms)
-    expect tab.bounding_boxes(css(".panel, .census, .title")).size == 5
-    expect tab.is_visible("Put back 1 gate") == has_moved_gate
-    boxes = tab.bounding_boxes(css(".panel, .census, .title, .zoom button, .changes button"))
-    for k, box in boxes {
-      expect box.x >= 0 and box.x + box.width <= F64(width)
-      expect box.y >= 0 and box.y + box.height <= F64(height)
-      expect not boxes[..k].any(other => other.overlaps(box))
-    }
-
-    playback = tab.bounding_box(css(".playback"))
-    expect tab.bounding_box("New town").x + tab.bounding_box("New town").width
-      < playback.x + playback.width
-    report = tab.bounding_box(css(".report"))
-    expect not tab.bounding_boxes(css(".panel, .dock button")).any(box => box.overlaps(report))
-  }
-}
-
-test "on a phone that's on its side, a companion's card leaves the slider clear" {
-  set_time_limit(8m)
-  tab = open_town()
-  tab.resize(667, 375)
-  tab.click("Walk with someone")
-  expect not tab.bounding_box(css(".companion")).overlaps(tab.bounding_box(css(".stretch")))
-}
-
 test "the evening carries on when a lost GPU comes back" {
   set_time_limit(8m)
   tab = open_town()

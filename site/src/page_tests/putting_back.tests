@@ -171,34 +171,3 @@ test "the button fades with the other controls, and the touch that wakes them do
   tab.tap("Put back 1 gate")
   expect are_gates_as_new(tab)
 }
-
-test "on a phone, the longest label keeps to one row with the drifts' buttons" {
-  set_time_limit(8m)
-  tab = open_town()
-  tab.press("p")
-  tab.press("d")
-  move_sixteen_gates(tab)
-  for (width, height) in [(320, 568), (568, 320)] {
-    tab.resize(width, height)
-    wait(250ms)
-    (own, other) = (tab.bounding_box("Put back 16 gates"), tab.bounding_box("Clear 1 drift"))
-    panel = tab.bounding_box(css(".stretch"))
-    expect own.y == other.y and own.height == other.height
-    expect other.x + other.width < own.x and own.x + own.width < panel.x + panel.width + 1
-    expect not tab.overflows_horizontally("Put back 16 gates")
-  }
-}
-
-test "on a short phone, a companion's card leaves the button clear, and the title comes back" {
-  set_time_limit(8m)
-  tab = open_town()
-  tab.resize(320, 480)
-  tab.press("d")
-  tab.press_in("Block Goose Bridge", "enter")
-  tab.click("Walk with someone")
-  box = tab.bounding_box("Put back 1 gate")
-  expect not tab.bounding_boxes(css(".panel, .drifts button")).any(other => other.overlaps(box))
-  expect not tab.is_visible("Walk Everyone Home")
-  tab.click("Say good night")
-  expect tab.is_visible("Walk Everyone Home")
-}

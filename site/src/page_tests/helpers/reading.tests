@@ -19,9 +19,9 @@ pub fn sentence(singers: Str, farther: Str, street: Str) -> Text {
   "{singers} singers go another way, {farther} on average, and {street} street is used."
 }
 
-pub fn is_within(box: BoundingBox, outer: BoundingBox) -> Bool {
-  outer.x <= box.x
-    and box.x + box.width <= outer.x + outer.width
-    and outer.y <= box.y
-    and box.y + box.height <= outer.y + outer.height
+pub fn is_within(box: BoundingBox, outer: BoundingBox, margin: F64 = 0) -> Bool {
+  outer.x + margin <= box.x
+    and box.x + box.width <= outer.x + outer.width - margin
+    and outer.y + margin <= box.y
+    and box.y + box.height <= outer.y + outer.height - margin
 }

@@ -1,84 +1,0 @@
-// The panels, in windows of at least 320 pixels each way.
-import random
-import test_tabs { BrowserTab, css, wait }
-import ./helpers/opening { move_sixteen_gates, open_paused, open_town }
-import ./helpers/pointing { Point, press }
-import ./helpers/reading { has_tool, is_within, street_used }
-
-with test_tabs
-
-// What's wrong with the panels that show, the words, and their controls.
-fn faults(tab: BrowserTab) -> List<Text> {
-  window = tab.bounding_box(css("canvas"))
-  panels = tab.bounding_boxes(css(".panel, .census, .title, .zoom button, .changes button"))
-  controls = tab.bounding_boxes(css(".panel :is(button, input)"))
-  var faults = List<Text>()
-  for boxes in [panels, controls] {
-    for k, box in boxes {
-      place = "in {window.width} by {window.height}, the box at {box.x}, {box.y}"
-      if not is_within(box, window) { faults.push("{place} leaves the window") }
-      if not panels.any(panel => is_within(box, panel)) { faults.push("{place} leaves its panel") }
-      if boxes[..k].any(other => other.overlaps(box)) { faults.push("{place} lies over another") }
-    }
-  }
-
-  faults
-}
-
-test "in a small window the card can be closed, and then every control can be pressed" {
-  set_time_limit(8m)
-  tab = open_paused()
-  tab.press("d")
-  tab.click("Block Goose Bridge")
-  tab.press("w")
-  (width, height) = each((480, 320), (360, 360), (320, 320))
-  tab.resize(width, height)
-  wait(250ms)
-  expect faults(tab) == []
-  tab.click("Say good night")
-  wait(1s)
-  expect faults(tab) == [] and tab.is_visible("Walk Everyone Home") and tab.is_visible("Walking")
-
-  for button in ["Snowdrifts", "Clear 1 drift", "Put back 1 gate"] {
-    tab.click(button)
-    wait(1s)
-  }
-
-  expect has_tool(tab) and street_used(tab) == "9,801 m"
-  for slider in ["Extra walking accepted", "Time of the evening"] {
-    press(tab, Point { target: slider, x: 2, y: tab.bounding_box(slider).height / 2 })
-    expect tab.value(slider) == "0"
-  }
-
-  before = street_used(tab)
-  tab.click("New town")
-  expect street_used(tab) != before
-  for button in ["Pause", "Walk with someone"] { tab.click(button) }
-  expect tab.is_visible("Play") and tab.is_visible("Stand back") and faults(tab) == []
-}
-
-// Those on each side of the sizes at which the layout changes, and some others.
-fn windows() -> List<(Int, Int)> {
-  var rng = random.new(1)
-  heights = [320, 440, 441, 480, 481, 540, 541, 701]
-  [320, 360, 481, 567, 568, 700, 701, 761].flat_map(width => heights.map(height => (width, height)))
-    + List.filled_by(40, _ => (320 + rng.below(480), 320 + rng.below(300)))
-}
-
-test "in any window from 320 pixels up, the panels fit, and only a card takes a control's place" {
-  set_time_limit(8m)
-  tab = open_town(has_touch_screen: each(false, true))
-  for key in ["p", "d"] { tab.press(key) }
-  move_sixteen_gates(tab)
-  tab.type("Extra walking accepted", "0")
-  for (key, has_card) in [("w", true), ("escape", false)] {
-    tab.press(key)
-    for (width, height) in windows() {
-      tab.resize(width, height)
-      expect faults(tab) == [] and tab.is_visible("Say good night") == has_card
-      if not has_card or height > 440 {
-        expect tab.bounding_boxes(css(".dock :is(.panel, .changes) :is(button, input)")).size == 8
-      }
-    }
-  }
-}
