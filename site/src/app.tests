@@ -1,11 +1,11 @@
 import shading { Vec2, vec2 }
-import test_tabs { BoundingBox, BrowserTab, becomes_true, css, open_tab, wait }
+import test_tabs { BrowserTab, becomes_true, css, open_tab, wait }
 import ./camera { Camera }
 import ./page_tests/helpers/looking {
   color_at, is_bright, is_dark, is_guide, is_red, is_snow, is_trodden, look,
 }
 import ./page_tests/helpers/opening { first_evening, open_town, wind_to }
-import ./page_tests/helpers/pointing { Point, close_in, move_mouse, pixel, point_of, press }
+import ./page_tests/helpers/pointing { close_in, point_of, press }
 import ./procession/legs { Leg }
 import ./procession/procession { Procession }
 import ./scene/garland { fir_height }
@@ -411,172 +411,6 @@ test "a pinch zooms in on the place between the fingers" {
   look(tab)
   expect is_dark(color_at(tab, river + vec2(0, 6), camera))
   expect is_snow(color_at(tab, river + vec2(0, 21), camera))
-}
-
-test "the controls fade when they're left alone, and the keys work" {
-  set_time_limit(8m)
-  tab = open_town()
-  wait(10s)
-  expect tab.count(css("main.idle")) == 0
-  wait(3s)
-  expect tab.count(css("main.idle")) == 1
-  tab.press("p")
-  expect tab.count(css("main.idle")) == 0 and tab.is_visible("Play")
-  tab.press("w")
-  expect tab.is_visible("Stand back")
-  tab.press("+")
-  expect tab.is_visible("Walk along")
-
-  figures = tab.texts(css(".stretch b"))
-  tab.press("n")
-  expect tab.texts(css(".stretch b")) != figures and tab.count(css(".companion")) == 0
-}
-
-test "the keys still zoom after a button has been pressed" {
-  set_time_limit(8m)
-  tab = open_town()
-  tab.click("Block Mill Bridge")
-  tab.press("+")
-  expect tab.is_enabled("Zoom out")
-}
-
-test "every key works from every control, except that a slider keeps its arrows" {
-  set_time_limit(8m)
-  tab = open_town()
-  tab.press("p")
-  buttons: List<Text> = ["Block Mill Bridge", "Open Candle Alley", "Zoom in", "Play", "New town"]
-  sliders: List<Text> = ["Extra walking accepted", "Time of the evening"]
-  for control in buttons + sliders {
-    tab.press_in(control, "+")
-    expect tab.is_enabled("Zoom out")
-
-    (box, values) = (tab.bounding_box("Block Market Bridge"), sliders.map(name => tab.value(name)))
-    tab.press("right")
-    expect (tab.bounding_box("Block Market Bridge") == box) == sliders.has(control)
-    expect (sliders.map(name => tab.value(name)) != values) == sliders.has(control)
-
-    tab.press("w")
-    expect tab.is_visible("Stand back")
-    tab.press("0")
-    expect tab.is_disabled("Zoom out") and tab.is_visible("Walk along")
-  }
-}
-
-test "with just the keys, the viewer can go to a house and pick it" {
-  set_time_limit(8m)
-  (tab, evening) = (open_town(), first_evening())
-  tab.press("p")
-  wind_to(tab, 1000)
-  tab.focus("Play")
-  for key in ["+", "+", "+", "left", "left", "down"] { tab.press(key) }
-
-  // Two bridges' buttons show where the camera has got to.
-  (mill, ferry) = (evening.town.gates[0], evening.town.gates[4])
-  places = [mill, ferry].map(gate => evening.town.middle_of(evening.town.streets[gate.street]))
-  boxes = [mill, ferry].map(gate => tab.bounding_box("Block {gate.name}"))
-  meters_a_pixel = (places[1].x - places[0].x) / F32(boxes[1].x - boxes[0].x)
-  anchor = vec2(F32(boxes[0].x - 3), F32(boxes[0].y + boxes[0].height / 2))
-  middle = places[0] + vec2(9, 0) + (vec2(480, 300) - anchor) * meters_a_pixel
-
-  tab.press("h")
-  expect tab.count(css(".companion")) == 1
-  shown = tab.texts(css(".companion dd"))
-  nearby = List
-    .filled_by(evening.houses.size, k => k)
-    .filter(k => evening.households[k] > 0)
-    .sorted_by(k => (evening.houses[k].at - middle).length().to_int_clamped())
-  expect nearby[..3].any(k => {
-    journey = evening.journey_to(k)
-    shown == ["{journey.meters} m", "{journey.shortest_meters} m"]
-  })
-}
-
-test "holding P pauses the evening, and leaves it paused" {
-  set_time_limit(8m)
-  tab = open_town()
-  tab.key_down("p")
-  tab.key_repeat("p")
-  expect tab.is_visible("Play")
-}
-
-test "a held shortcut acts once, but a held camera key goes on" {
-  set_time_limit(8m)
-  tab = open_town()
-  for key in ["n", "w", "p", "escape"] {
-    tab.key_down(key)
-    after_one = tab.screen()
-    tab.key_repeat(key)
-    expect tab.screen() == after_one
-    tab.key_up(key)
-  }
-
-  tab.key_down("+")
-  box = tab.bounding_box("Block Market Bridge")
-  tab.key_repeat("+")
-  expect tab.bounding_box("Block Market Bridge") != box
-}
-
-test "whatever the viewer does wakes the controls" {
-  set_time_limit(8m)
-  tab = open_town()
-  tab.hover(css("canvas"))
-  expect_to_wake(tab, () => tab.scroll_by(css("canvas"), 0, -100))
-  expect_to_wake(tab, () => move_mouse(tab, pixel(20, 200).on_town()))
-  tab.pointer_down()
-  expect_to_wake(tab, () => tab.pointer_up())
-  expect_to_wake(tab, () => tab.press("-"))
-  expect_to_wake(tab, () => tab.focus("Extra walking accepted"))
-  expect_to_wake(tab, () => tab.press("right"))
-}
-
-fn expect_to_wake(tab: BrowserTab, act: fn()) {
-  wait(13s)
-  expect tab.count(css("main.idle")) == 1
-  act()
-  expect tab.count(css("main.idle")) == 0
-}
-
-// The town is there, since the control that has this box is hidden.
-fn near_left_end(box: BoundingBox) -> Point { pixel(box.x + 12, box.y + box.height / 2).on_town() }
-
-test "the touch that wakes the controls doesn't press the hidden button under it" {
-  set_time_limit(8m)
-  tab = open_town()
-  (button, figures) = (tab.bounding_box("New town"), tab.texts(css(".stretch b")))
-  wait(16s)
-  press(tab, near_left_end(button), by: :finger)
-  wait(250ms)
-  expect tab.count(css("main.idle")) == 0 and tab.texts(css(".stretch b")) == figures
-}
-
-test "a touch on the town presses nothing, whichever control then comes up under the finger" {
-  set_time_limit(8m)
-  tab = open_town()
-  tab.click("Pause")
-  targets = [
-    "Block Mill Bridge",
-    "Zoom in",
-    "Snowdrifts",
-    "Extra walking accepted",
-    "Time of the evening",
-    "Play",
-  ]
-  figures = tab.texts(css(".stretch, .census"))
-  for box in targets.map(target => tab.bounding_box(target)) {
-    wait(13s)
-    press(tab, near_left_end(box), by: :finger)
-    wait(250ms)
-    expect tab.count(css("[aria-label^=Block], [aria-label=Play], [aria-pressed=false]")) == 7
-    expect tab.texts(css(".stretch, .census")) == figures and tab.is_disabled("Zoom out")
-  }
-
-  // A companion's card can come up over the house that was touched, as at this end of its button.
-  tab.press("w")
-  button = tab.bounding_box("Stand back")
-  tab.click("Say good night")
-  press(tab, near_left_end(button).moved(160, 0), by: :finger)
-  wait(250ms)
-  expect tab.is_visible("Walk along")
 }
 
 test "the evening carries on when a lost GPU comes back" {

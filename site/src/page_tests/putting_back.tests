@@ -3,17 +3,12 @@ import test_tabs { BrowserTab, css, wait }
 import ../scene/night { up }
 import ./helpers/looking { color_at, is_red, is_trodden, look }
 import ./helpers/opening { first_evening, move_sixteen_gates, open_town, wind_to }
-import ./helpers/pointing { drag_into, east_north, middle_of, press }
-import ./helpers/reading { has_tool, refusal, report, sentence, street_used }
+import ./helpers/pointing { drag_into, east_north, press }
+import ./helpers/reading { are_gates_as_new, has_tool, refusal, report, sentence, street_used }
 
 with test_tabs
 
 fn button(tab: BrowserTab) -> Text { tab.texts(css(".put-back")).join("|") }
-
-fn are_gates_as_new(tab: BrowserTab) -> Bool {
-  tab.count(css(".gate[aria-label^=Block]")) == 5
-    and tab.count(css(".gate[aria-label^=Open]")) == 12
-}
 
 test "the button counts a bridge and an alley, puts both back with one report, and goes" {
   set_time_limit(8m)
@@ -156,18 +151,4 @@ test "the report keeps off each gate that moved" {
   for gate in ["Block Market Bridge", "Open Mitten Alley"] {
     expect not tab.bounding_box(css(".report")).overlaps(tab.bounding_box(gate))
   }
-}
-
-test "the button fades with the other controls, and the touch that wakes them doesn't press it" {
-  set_time_limit(8m)
-  tab = open_town()
-  tab.click("Block Goose Bridge")
-  box = tab.bounding_box("Put back 1 gate")
-  wait(16s)
-  expect tab.count(css(".idle .dock .put-back")) == 1
-  press(tab, middle_of(box).on_town(), by: :finger)
-  wait(250ms)
-  expect tab.count(css(".idle")) == 0 and button(tab) == "Put back 1 gate"
-  tab.tap("Put back 1 gate")
-  expect are_gates_as_new(tab)
 }

@@ -1,14 +1,14 @@
-import test_tabs { BrowserTab, css, role, wait }
+// The tips that come up beside the controls.
+import test_tabs { BrowserTab, role, wait }
 import ../town/evening { Evening }
 import ../town/land { town_middle }
 import ./helpers/opening { first_evening, open_town, wind_to }
 import ./helpers/pointing { move_mouse, pixel }
+import ./helpers/reading { is_faded }
 
 with test_tabs
 
 fn tip(tab: BrowserTab) -> Text { tab.texts(role(:tooltip)).join("|") }
-
-fn is_faded(tab: BrowserTab) -> Bool { tab.count(css("main.idle")) == 1 }
 
 // On a touch screen, a mouse brings up no tips.
 fn open_at_end_of_evening() -> BrowserTab {

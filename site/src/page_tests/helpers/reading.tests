@@ -5,6 +5,13 @@ pub fn street_used(tab: BrowserTab) -> Text { tab.texts(css(".stretch b"))[0] }
 
 pub fn has_tool(tab: BrowserTab) -> Bool { tab.attribute("Snowdrifts", "aria-pressed") == "true" }
 
+pub fn is_faded(tab: BrowserTab) -> Bool { tab.count(css("main.idle")) == 1 }
+
+pub fn are_gates_as_new(tab: BrowserTab) -> Bool {
+  tab.count(css(".gate[aria-label^=Block]")) == 5
+    and tab.count(css(".gate[aria-label^=Open]")) == 12
+}
+
 pub fn report(tab: BrowserTab) -> Text { tab.texts(css("[role=status] .report")).join("|") }
 
 pub fn refusal(tab: BrowserTab) -> Text { tab.texts(css("[role=status] .refusal")).join("|") }
