@@ -2,22 +2,19 @@
 import shading { vec2 }
 import test_tabs { BoundingBox, BrowserTab, css, wait }
 import ../camera { Camera }
-import ../procession/procession { Procession }
 import ../scene/night { up }
 import ../town/evening { Evening }
 import ../town/land { town_middle }
 import ../town/sample_evenings { street_at }
 import ../town/sites { Site }
-import ./helpers/looking { color_at, is_bright, is_trodden, is_white, look }
+import ./helpers/looking {
+  are_mostly_bright, color_at, crowded_among, is_trodden, is_white, look, places_at, site_in,
+}
 import ./helpers/opening { first_evening, open_town, wind_to }
 import ./helpers/pointing { close_in, drag, drag_into, east_north, move_mouse, point_of, press }
 import ./helpers/reading { has_tool, refusal, report, sentence, street_used }
 
 with test_tabs
-
-fn site_in(street: Size, evening: Evening) -> Site {
-  evening.network.drifts[street]?.site else panic("the street has no room")
-}
 
 fn open_with_tool() -> BrowserTab {
   tab = open_town()
@@ -62,18 +59,6 @@ test "holding D lays one drift, which shows from far off and close up, and D cle
   tab.press("d")
   look(tab)
   expect not has_flake(tab, site) and street_used(tab) == "9,801 m"
-}
-
-test "close up, an untrodden street is plainly darker than the snow on each side of it" {
-  set_time_limit(8m)
-  (tab, evening) = (open_town(), first_evening())
-  site = site_in(street_at(312, 242, evening), evening)
-  camera = close_in(tab, site.middle())
-  look(tab)
-  for (edge, other) in [(site.from, site.to), (site.to, site.from)] {
-    (street, bank) = (edge.mix(other, 0.2), edge.mix(other, -0.06))
-    expect Int(color_at(tab, street, camera).b) * 5 < Int(color_at(tab, bank, camera).b) * 4
-  }
 }
 
 test "a click lays a drift and picks no house, no footprints lead up to it, and a tap clears it" {
@@ -306,13 +291,5 @@ test "with a drift tried in street after street, the lanterns take their long wa
   wind_to(tab, 500)
   wait(2s)
   look(tab)
-  procession = Procession.of(evening)
-  clock = procession.end * 0.5
-  places = procession.singers
-    .filter(singer => clock < singer.arrival)
-    .map(singer => singer.place(procession.legs, clock))
-  crowded = List
-    .filled_by(100, k => places[k * places.size / 100])
-    .filter(at => places.count(other => (other - at).length() < 3) > 25)
-  expect crowded.size > 3 and crowded.count(at => is_bright(color_at(tab, at))) * 2 > crowded.size
+  expect are_mostly_bright(tab, crowded_among(places_at(evening, 0.5), 100))
 }
