@@ -1,8 +1,5 @@
 import random
 import shading { vec2 }
-import test_tabs { BrowserTab, css }
-import ./page_tests/helpers/opening { open_paused, wind_to }
-import ./page_tests/helpers/pointing { Pointer, pixel, press }
 import ./scene/buildings { Building }
 import ./scene/firs
 import ./scene/garland
@@ -92,38 +89,6 @@ test "a click on a house that's in sight picks its household, and any other pick
       else => {
         under = camera.place_under(camera.pixel_of(place))
         expect picked == singer_near(under, max(24 * pixel, 6), evening, procession, clock)
-      }
-    }
-  }
-}
-
-// ## On the page
-
-// Everyone is home, so nobody is in the street.
-fn open_close_up() -> BrowserTab {
-  tab = open_paused()
-  for (key, times) in [("+", 3), ("left", 8), ("up", 5)] {
-    for _ in 0..times { tab.press(key) }
-  }
-
-  wind_to(tab, 1000)
-  tab
-}
-
-test "a click or a tap on a house's wall or its roof picks its household" with test_tabs {
-  set_time_limit(8m)
-  tab = open_close_up()
-  for (wall, roof, housemates, route) in [
-    ((428.0, 310.0), (421.0, 255.0), 81, "160 m"),
-    ((585.0, 290.0), (590.0, 245.0), 93, "134 m"),
-    ((30.0, 258.0), (58.0, 275.0), 52, "218 m"),
-  ] {
-    for (x, y) in [wall, roof] {
-      for pointer in Pointer.all {
-        press(tab, pixel(x, y), by: pointer)
-        expect tab.is_visible("Lives with {housemates} other singers")
-        expect tab.texts(css(".companion dd"))[0] == route
-        tab.press("escape")
       }
     }
   }

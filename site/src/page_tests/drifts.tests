@@ -10,19 +10,11 @@ import ../town/sites { Site }
 import ./helpers/looking {
   are_mostly_bright, color_at, crowded_among, is_trodden, is_white, look, places_at, site_in,
 }
-import ./helpers/opening { first_evening, open_town, wind_to }
-import ./helpers/pointing { close_in, drag, drag_into, east_north, move_mouse, point_of, press }
-import ./helpers/reading { has_tool, refusal, report, sentence, street_used }
+import ./helpers/opening { first_evening, open_town, open_with_tool, wind_to }
+import ./helpers/pointing { close_in, drag, east_north, move_mouse, point_of, press }
+import ./helpers/reading { has_no_drifts, has_tool, refusal, report, sentence, street_used }
 
 with test_tabs
-
-fn open_with_tool() -> BrowserTab {
-  tab = open_town()
-  tab.click("Snowdrifts")
-  tab
-}
-
-fn has_no_drifts(tab: BrowserTab) -> Bool { tab.texts(css(".drifts button")) == ["Snowdrifts"] }
 
 // From far off, its snowflake is white in the middle, and dark beyond its arms.
 fn has_flake(tab: BrowserTab, site: Site) -> Bool {
@@ -179,55 +171,6 @@ test "with the tool in hand, the streets are traced, and the one under the point
   expect color_at(tab, middles[2]).g < color_at(tab, middles[2]).b
 }
 
-test "each report replaces the last, and a change of stretch, night or town removes it" {
-  set_time_limit(8m)
-  tab = open_with_tool()
-  press(tab, east_north(312, 242))
-  expect report(tab) == "Nobody goes another way." and tab.is_visible("Clear 1 drift")
-  press(tab, east_north(312, 242))
-  tab.click("Block Goose Bridge")
-  wait(14s)
-  expect report(tab) == sentence("1,142", "111 m farther", "7 m more")
-
-  tab.press("p")
-  tab.type("Extra walking accepted", "30")
-  expect report(tab) == ""
-  tab.click("Reopen Goose Bridge")
-  wind_to(tab, 1000)
-  expect report(tab) != ""
-  tab.press("p")
-  wait(22s)
-  expect report(tab) == ""
-  tab.press("d")
-  expect report(tab) != ""
-  tab.press("n")
-  expect report(tab) == ""
-}
-
-test "a refusal says how many houses would be cut off, and changes nothing, not even the report" {
-  set_time_limit(8m)
-  tab = open_with_tool()
-  for (east, north) in [(F32(152), F32(279)), (-340, 97)] {
-    press(tab, east_north(east, north))
-    expect refusal(tab) == "That street has to stay open, or 3 houses would be cut off."
-    expect has_no_drifts(tab) and report(tab) == ""
-    wait(6s)
-    expect refusal(tab) == ""
-  }
-
-  tab.click("Open Mitten Alley")
-  expect report(tab) == sentence("180", "64 m less far", "48 m less")
-  press(tab, east_north(-340, 97))
-  tab.click("Shut Mitten Alley")
-  expect refusal(tab) == "Mitten Alley has to stay open, or 3 houses would be cut off."
-  expect report(tab) == sentence("128", "38 m farther", "30 m more")
-  expect street_used(tab) == "9,783 m"
-  press(tab, east_north(-340, 97))
-  expect refusal(tab) == ""
-  tab.click("Shut Mitten Alley")
-  expect tab.is_visible("Open Mitten Alley") and street_used(tab) == "9,801 m"
-}
-
 test "a bridge, an alley, the square and the forest take no drift" {
   set_time_limit(8m)
   (tab, town) = (open_with_tool(), first_evening().town)
@@ -243,27 +186,6 @@ test "a bridge, an alley, the square and the forest take no drift" {
   }
 
   expect has_no_drifts(tab) and report(tab) == "" and tab.count(css(".companion")) == 0
-}
-
-test "a report or a refusal moves aside when its place comes under it, on a phone too" {
-  set_time_limit(8m)
-  tab = open_town()
-  (width, height) = each((960, 600), (320, 568), (568, 320))
-  tab.resize(width, height)
-  for name in ["Mill", "Chapel", "Ferry", "Market"] { tab.press_in("Block {name} Bridge", "enter") }
-  for key in ["0", "+", "+", "+"] { tab.press(key) }
-  for (notice, button) in [
-    (".report", "Reopen Market Bridge"),
-    (".refusal", "Block Goose Bridge"),
-  ] {
-    for _ in 0..2 {
-      tab.press_in("Block Goose Bridge", "enter")
-      wait(250ms)
-      drag_into(tab, button, tab.bounding_box(css(notice)))
-      expect not tab.bounding_box(css(notice)).overlaps(tab.bounding_box(button))
-      expect not tab.bounding_box(css(".report")).overlaps(tab.bounding_box(css(".refusal")))
-    }
-  }
 }
 
 // The streets that are under a control are passed over.

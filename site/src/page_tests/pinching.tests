@@ -1,11 +1,22 @@
-// Pinches that start on the controls. The browser takes the fingers from the page when it magnifies
-// it, so a town that has followed the whole of a pinch shows that the page wasn't magnified.
+// Pinches, on the town and on the controls. The browser takes the fingers from the page when it
+// magnifies it, so a town that has followed the whole of a pinch shows that it wasn't magnified.
+import shading { vec2 }
 import test_tabs { BrowserTab, css, wait }
-import ./helpers/opening { open_paused }
-import ./helpers/pointing { Point, drag, middle_of, pinch, pixel, press }
+import ./helpers/looking { color_at, is_dark, is_snow, look }
+import ./helpers/opening { first_evening, open_paused, open_town }
+import ./helpers/pointing { Point, close_in, drag, middle_of, pinch, pixel, press }
 import ./helpers/reading { has_tool, is_within, readings }
 
 with test_tabs
+
+test "a pinch zooms in on the place between the fingers" {
+  set_time_limit(8m)
+  (tab, river) = (open_town(), first_evening().town.land.river_at(250))
+  camera = close_in(tab, river)
+  look(tab)
+  expect is_dark(color_at(tab, river + vec2(0, 6), camera))
+  expect is_snow(color_at(tab, river + vec2(0, 21), camera))
+}
 
 // How many pixels apart the two outermost bridges are.
 fn town_width(tab: BrowserTab) -> F64 {

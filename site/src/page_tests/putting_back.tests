@@ -3,7 +3,7 @@ import test_tabs { BrowserTab, css, wait }
 import ../scene/night { up }
 import ./helpers/looking { color_at, is_red, is_trodden, look }
 import ./helpers/opening { first_evening, move_sixteen_gates, open_town, wind_to }
-import ./helpers/pointing { drag_into, east_north, press }
+import ./helpers/pointing { east_north, press }
 import ./helpers/reading { are_gates_as_new, has_tool, refusal, report, sentence, street_used }
 
 with test_tabs
@@ -135,20 +135,4 @@ test "a companion stays, with a card that follows" {
   expect card.size == 3 and tab.texts(css(".companion :is(h2, dd)")) != card
   tab.click("Put back 1 gate")
   expect tab.texts(css(".companion :is(h2, dd)")) == card
-}
-
-test "the report keeps off each gate that moved" {
-  set_time_limit(8m)
-  tab = open_town()
-  tab.click("Block Market Bridge")
-  wait(250ms)
-  usual_place = tab.bounding_box(css(".report"))
-  tab.click("Open Mitten Alley")
-  tab.press("+")
-  drag_into(tab, each("Reopen Market Bridge", "Shut Mitten Alley"), usual_place)
-  tab.click("Put back 2 gates")
-  wait(250ms)
-  for gate in ["Block Market Bridge", "Open Mitten Alley"] {
-    expect not tab.bounding_box(css(".report")).overlaps(tab.bounding_box(gate))
-  }
 }

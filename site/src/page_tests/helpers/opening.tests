@@ -27,6 +27,12 @@ pub fn open_paused(width: Int = 960, height: Int = 600) -> BrowserTab {
   tab
 }
 
+pub fn open_with_tool() -> BrowserTab {
+  tab = open_town()
+  tab.click("Snowdrifts")
+  tab
+}
+
 pub fn wind_to(tab: BrowserTab, thousandths: Int) {
   tab.type("Time of the evening", "{thousandths}")
 }

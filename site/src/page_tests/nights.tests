@@ -1,0 +1,58 @@
+// The course of a night, and what lasts into the next.
+import shading { vec2 }
+import test_tabs { BrowserTab, becomes_true, css, wait }
+import ../procession/procession { Procession }
+import ./helpers/looking { color_at, is_bright, is_leg_trodden, is_snow, look }
+import ./helpers/opening { first_evening, open_town, wind_to }
+
+with test_tabs
+
+fn census(tab: BrowserTab) -> List<Int> {
+  tab.texts(css(".census dd")).filter_map(figure => figure.replace(",", "").to_int())
+}
+
+test "the census follows the crowd from the square, through the streets, and home" {
+  set_time_limit(8m)
+  tab = open_town()
+  expect tab.texts(css(".census dt")) == ["In the square", "Walking", "Home"]
+  expect census(tab).sum() == 20_000 and census(tab)[0] > census(tab)[1] > census(tab)[2]
+  wait(30s)
+  expect census(tab).sum() == 20_000 and census(tab)[1] > census(tab)[2] > census(tab)[0]
+  wind_to(tab, 990)
+  expect census(tab)[1] > 0
+  expect becomes_true(5s, () => census(tab) == [0, 0, 20_000])
+}
+
+test "the evening can be paused and wound to any moment" {
+  set_time_limit(8m)
+  tab = open_town()
+  tab.click("Pause")
+  before = census(tab)
+  wait(2s)
+  expect census(tab) == before
+  wind_to(tab, 1000)
+  expect census(tab) == [0, 0, 20_000]
+  wind_to(tab, 0)
+  expect census(tab) == [20_000, 0, 0]
+  tab.click("Play")
+  wait(10s)
+  expect census(tab)[1] > 0
+}
+
+test "fresh snow covers the footprints, and the next night keeps the viewer's choices" {
+  set_time_limit(8m)
+  tab = open_town()
+  tab.click("Block Mill Bridge")
+  wind_to(tab, 1000)
+  figures = tab.texts(css(".stretch b"))
+  wait(20s)
+  look(tab)
+  trunks = Procession.of(first_evening()).legs.filter(leg => leg.singers > 3000 and leg.start == 0)
+  expect trunks.size > 0 and trunks.all(leg => is_snow(color_at(tab, leg.curve.point(0.7))))
+  expect not trunks.any(leg => is_leg_trodden(tab, leg))
+
+  wait(9s)
+  look(tab)
+  expect census(tab) == [20_000, 0, 0] and is_bright(color_at(tab, vec2(-18, 0)))
+  expect tab.is_visible("Reopen Mill Bridge") and tab.texts(css(".stretch b")) != figures
+}
