@@ -4,6 +4,7 @@ import test_tabs { BrowserTab, css, wait }
 import ./helpers/looking { color_at, is_guide, look }
 import ./helpers/opening { first_evening, open_paused, open_town, wind_to }
 import ./helpers/pointing { Pointer, pixel, point_of, press }
+import ./helpers/reading { has_card, street_used }
 
 with test_tabs
 
@@ -39,7 +40,7 @@ test "touching a house shows who lives there and their way home, and the camera 
   expect tab.bounding_box("Block Mill Bridge").x < -500
   tab.click("Say good night")
   wait(8s)
-  expect tab.count(css(".companion")) == 0 and tab.bounding_box("Block Mill Bridge").x > 100
+  expect not has_card(tab) and tab.bounding_box("Block Mill Bridge").x > 100
 }
 
 // Everyone is home, so nobody is in the street.
@@ -70,4 +71,59 @@ test "a click or a tap on a house's wall or its roof picks its household" {
       }
     }
   }
+}
+
+test "a click in the forest lets a companion go, and changes no route" {
+  set_time_limit(8m)
+  tab = open_paused()
+  tab.press("h")
+  expect has_card(tab)
+  press(tab, pixel(20, 200))
+  expect not has_card(tab) and street_used(tab) == "9,801 m"
+}
+
+// The evening is paused at its end.
+fn open_with_jonas() -> BrowserTab {
+  tab = open_paused()
+  wind_to(tab, 1000)
+  press(tab, pixel(360, 150))
+  expect tab.texts(css(".companion h2")) == ["Jonas Orr"]
+  tab
+}
+
+test "the card says where its singer is, and in what company, as the evening is wound" {
+  set_time_limit(8m)
+  tab = open_with_jonas()
+  expect tab.is_visible("Lives with 18 other singers")
+  expect tab.texts(css(".companion dd")) == ["321 m", "321 m"]
+  for (thousandths, whereabouts) in [
+    (200, "Waiting in the square"),
+    (300, "Sharing this street with 4,155 others"),
+    (400, "Sharing this street with 1,251 others"),
+    (500, "Sharing this street with 89 others"),
+    (600, "Home, by the fire"),
+  ] {
+    wind_to(tab, thousandths)
+    expect tab.is_visible(whereabouts)
+  }
+}
+
+test "a companion stays until the next night begins" {
+  set_time_limit(8m)
+  tab = open_with_jonas()
+  tab.press("p")
+  wait(15s)
+  expect has_card(tab) and street_used(tab) == "9,801 m"
+  wait(10s)
+  expect not has_card(tab) and street_used(tab) == "9,184 m"
+}
+
+test "walking along starts from the square, and ends by itself once the companion is home" {
+  set_time_limit(8m)
+  tab = open_with_jonas()
+  tab.click("Walk along")
+  expect tab.is_visible("Waiting in the square") and tab.is_visible("Stand back")
+  wind_to(tab, 1000)
+  wait(1s)
+  expect tab.is_visible("Home, by the fire") and tab.is_visible("Walk along")
 }

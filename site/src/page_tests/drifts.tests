@@ -12,7 +12,9 @@ import ./helpers/looking {
 }
 import ./helpers/opening { first_evening, open_town, open_with_tool, wind_to }
 import ./helpers/pointing { close_in, drag, east_north, move_mouse, point_of, press }
-import ./helpers/reading { has_no_drifts, has_tool, refusal, report, sentence, street_used }
+import ./helpers/reading {
+  has_card, has_no_drifts, has_tool, refusal, report, sentence, street_used,
+}
 
 with test_tabs
 
@@ -58,7 +60,7 @@ test "a click lays a drift and picks no house, no footprints lead up to it, and 
   (tab, evening) = (open_with_tool(), first_evening())
   site = site_in(street_at(-48, 30, evening), evening)
   press(tab, east_north(-48, 30))
-  expect street_used(tab) == "9,728 m" and tab.count(css(".companion")) == 0
+  expect street_used(tab) == "9,728 m" and not has_card(tab)
   expect report(tab) == sentence("4,566", "23 m farther", "73 m less")
   tab.press("escape")
   tab.press("p")
@@ -134,9 +136,9 @@ test "its button or Escape puts the tool away, and a companion stays, with a car
   expect tab.texts(css(".companion dd")) == ["{journey.meters} m", "{journey.shortest_meters} m"]
 
   tab.press("escape")
-  expect not has_tool(tab) and tab.count(css(".companion")) == 1
+  expect not has_tool(tab) and has_card(tab)
   tab.press("escape")
-  expect tab.count(css(".companion")) == 0
+  expect not has_card(tab)
   tab.press_in("Snowdrifts", "enter")
   wait(1s)
   expect has_tool(tab)
@@ -185,7 +187,7 @@ test "a bridge, an alley, the square and the forest take no drift" {
     expect refusal(tab) == "{gate.name} takes no drifts, but has a button of its own."
   }
 
-  expect has_no_drifts(tab) and report(tab) == "" and tab.count(css(".companion")) == 0
+  expect has_no_drifts(tab) and report(tab) == "" and not has_card(tab)
 }
 
 // The streets that are under a control are passed over.

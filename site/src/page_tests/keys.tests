@@ -2,6 +2,7 @@
 import shading { vec2 }
 import test_tabs { css, wait }
 import ./helpers/opening { first_evening, open_town, wind_to }
+import ./helpers/reading { has_card }
 
 with test_tabs
 
@@ -18,7 +19,7 @@ test "the keys pause, walk with someone, zoom and lay out a new town" {
 
   figures = tab.texts(css(".stretch b"))
   tab.press("n")
-  expect tab.texts(css(".stretch b")) != figures and tab.count(css(".companion")) == 0
+  expect tab.texts(css(".stretch b")) != figures and not has_card(tab)
 }
 
 test "the keys still zoom after a button has been pressed" {
@@ -68,7 +69,7 @@ test "with just the keys, the viewer can go to a house and pick it" {
   middle = places[0] + vec2(9, 0) + (vec2(480, 300) - anchor) * meters_a_pixel
 
   tab.press("h")
-  expect tab.count(css(".companion")) == 1
+  expect has_card(tab)
   shown = tab.texts(css(".companion dd"))
   nearby = List
     .filled_by(evening.houses.size, k => k)

@@ -2,7 +2,7 @@
 import random
 import test_tabs { BrowserTab, css, wait }
 import ./helpers/opening { move_sixteen_gates, open_paused, open_town }
-import ./helpers/pointing { Point, press }
+import ./helpers/pointing { Point, pixel, press }
 import ./helpers/reading { has_tool, is_within, street_used }
 
 with test_tabs
@@ -42,12 +42,12 @@ test "in any window from 320 pixels up, the panels fit, and only a card takes a 
   for key in ["p", "d"] { tab.press(key) }
   move_sixteen_gates(tab)
   tab.type("Extra walking accepted", "0")
-  for (key, has_card) in [("w", true), ("escape", false)] {
+  for (key, wants_card) in [("w", true), ("escape", false)] {
     tab.press(key)
     for (width, height) in windows() {
       tab.resize(width, height)
-      expect faults(tab) == [] and tab.is_visible("Say good night") == has_card
-      if not has_card or height > 440 {
+      expect faults(tab) == [] and tab.is_visible("Say good night") == wants_card
+      if not wants_card or height > 440 {
         expect tab.bounding_boxes(css(".dock :is(.panel, .changes) :is(button, input)")).size == 8
       }
     }
@@ -144,4 +144,37 @@ test "in a small window the card can be closed, and then every control can be pr
   expect street_used(tab) != before
   for button in ["Pause", "Walk with someone"] { tab.click(button) }
   expect tab.is_visible("Play") and tab.is_visible("Stand back") and faults(tab) == []
+}
+
+test "the zoom buttons show only in a window that's over 760 pixels wide" {
+  set_time_limit(8m)
+  tab = open_paused(761, 600)
+  expect tab.is_visible("Zoom in")
+  tab.resize(760, 600)
+  expect not tab.is_visible("Zoom in")
+}
+
+test "each layout puts the card in its place, and hides what there's no room for" {
+  set_time_limit(8m)
+  tab = open_paused()
+  tab.press("d")
+  tab.click("Block Goose Bridge")
+  press(tab, pixel(360, 150))
+  layouts: List<((Int, Int), (F64, F64, F64), Bool, F64?)> = [
+    ((960, 600), (694, 84, 250), true, 300),
+    ((390, 844), (8, 114, 374), true, 374),
+    ((667, 375), (359, 58, 300), true, 300),
+    ((320, 480), (8, 8, 304), false, 304),
+    ((480, 320), (8, 8, 320), false, none),
+  ]
+
+  for ((width, height), corner_and_width, has_words, stretch_width) in layouts {
+    tab.resize(width, height)
+    (card, stretch) = (tab.bounding_box(css(".companion")), css(".stretch"))
+    expect (card.x, card.y, card.width) == corner_and_width
+    expect tab.is_visible(css(".title")) == has_words
+      and tab.is_visible(css(".census")) == has_words
+    expect (if tab.is_visible(stretch) { tab.bounding_box(stretch).width } else { none })
+      == stretch_width
+  }
 }

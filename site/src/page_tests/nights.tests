@@ -3,7 +3,9 @@ import shading { vec2 }
 import test_tabs { BrowserTab, becomes_true, css, wait }
 import ../procession/procession { Procession }
 import ./helpers/looking { color_at, is_bright, is_leg_trodden, is_snow, look }
-import ./helpers/opening { first_evening, open_town, wind_to }
+import ./helpers/opening { first_evening, open_paused, open_town, wind_to }
+import ./helpers/pointing { pixel, press }
+import ./helpers/reading { has_tool, report, street_used }
 
 with test_tabs
 
@@ -55,4 +57,17 @@ test "fresh snow covers the footprints, and the next night keeps the viewer's ch
   look(tab)
   expect census(tab) == [20_000, 0, 0] and is_bright(color_at(tab, vec2(-18, 0)))
   expect tab.is_visible("Reopen Mill Bridge") and tab.texts(css(".stretch b")) != figures
+}
+
+test "a new town plays, keeps the stretch and the tool, and has no drift, moved gate or report" {
+  set_time_limit(8m)
+  tab = open_paused()
+  tab.type("Extra walking accepted", "60")
+  tab.click("Snowdrifts")
+  press(tab, pixel(430, 310))
+  tab.click("Block Goose Bridge")
+  expect street_used(tab) == "9,046 m" and report(tab) != ""
+  tab.click("New town")
+  expect tab.texts(css(".stretch output")) == ["60%"] and has_tool(tab) and tab.is_visible("Pause")
+  expect report(tab) == "" and tab.texts(css(".changes button")) == ["Snowdrifts"]
 }

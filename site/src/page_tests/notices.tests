@@ -1,6 +1,6 @@
 // When reports and refusals come and go, and where they're put.
 import test_tabs { css, wait }
-import ./helpers/opening { open_town, open_with_tool, wind_to }
+import ./helpers/opening { open_paused, open_town, open_with_tool, wind_to }
 import ./helpers/pointing { drag_into, east_north, press }
 import ./helpers/reading { has_no_drifts, refusal, report, sentence, street_used }
 
@@ -90,4 +90,18 @@ test "the report of putting the gates back keeps off each gate that moved" {
   for gate in ["Block Market Bridge", "Open Mitten Alley"] {
     expect not tab.bounding_box(css(".report")).overlaps(tab.bounding_box(gate))
   }
+}
+
+test "a second refusal gets its own five seconds, even in the same words" {
+  set_time_limit(8m)
+  tab = open_paused()
+  tab.click("Snowdrifts")
+  for point in [east_north(152, 279), east_north(-340, 97)] {
+    press(tab, point)
+    wait(4s)
+    expect refusal(tab) == "That street has to stay open, or 3 houses would be cut off."
+  }
+
+  wait(2s)
+  expect refusal(tab) == ""
 }

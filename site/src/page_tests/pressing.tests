@@ -2,7 +2,7 @@
 import test_tabs { BrowserTab, css, wait }
 import ./helpers/opening { open_paused }
 import ./helpers/pointing { Point, Pointer, drag, middle_of, pixel, press }
-import ./helpers/reading { has_tool, readings, refusal, report, sentence, street_used }
+import ./helpers/reading { has_card, has_tool, readings, refusal, report, sentence, street_used }
 
 with test_tabs
 
@@ -36,7 +36,7 @@ test "a double click on Put back 1 gate lays no drift" {
 // There's a drift and a moved gate, and `button` is on the page.
 fn prepare(tab: BrowserTab, button: Str, wants_tool: Bool) {
   wait(1s)
-  if tab.count(css(".companion")) > 0 { tab.press_in("Say good night", "enter") }
+  if has_card(tab) { tab.press_in("Say good night", "enter") }
   if not tab.is_visible("Clear 1 drift") { tab.press("d") }
   if not tab.is_visible("Put back 1 gate") { tab.press_in("Block Goose Bridge", "enter") }
   if has_tool(tab) != wants_tool { tab.press_in("Snowdrifts", "enter") }

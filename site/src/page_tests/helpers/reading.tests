@@ -5,6 +5,8 @@ pub fn street_used(tab: BrowserTab) -> Text { tab.texts(css(".stretch b"))[0] }
 
 pub fn has_tool(tab: BrowserTab) -> Bool { tab.attribute("Snowdrifts", "aria-pressed") == "true" }
 
+pub fn has_card(tab: BrowserTab) -> Bool { tab.count(css(".companion")) == 1 }
+
 pub fn has_no_drifts(tab: BrowserTab) -> Bool { tab.texts(css(".drifts button")) == ["Snowdrifts"] }
 
 pub fn is_faded(tab: BrowserTab) -> Bool { tab.count(css("main.idle")) == 1 }

@@ -1,5 +1,5 @@
-// Pinches, on the town and on the controls. The browser takes the fingers from the page when it
-// magnifies it, so a town that has followed the whole of a pinch shows that it wasn't magnified.
+// Zooming, by a pinch or by the wheel. A browser that magnifies the page takes the fingers from it,
+// so a town that has followed the whole of a pinch shows that the page wasn't magnified.
 import shading { vec2 }
 import test_tabs { BrowserTab, css, wait }
 import ./helpers/looking { color_at, is_dark, is_snow, look }
@@ -103,4 +103,14 @@ test "one finger still works the sliders and the buttons, and doesn't drag the t
   expect tab.bounding_box("Block Market Bridge") == bridge
   tab.tap("Snowdrifts")
   expect has_tool(tab)
+}
+
+test "the wheel zooms the town, but not from a panel" {
+  set_time_limit(8m)
+  tab = open_paused()
+  before = town_width(tab)
+  tab.scroll_by(css(".stretch p"), 0, -100)
+  expect town_width(tab) == before
+  tab.scroll_by(css("canvas"), 0, -100)
+  expect town_width(tab) > before + 1
 }
