@@ -59,7 +59,7 @@ view GateButton(gate: Gate) {
     data-tip={if @has_tip { @tip } else { none }}
     on.pointerdown={}
     on.pointermove={}
-    on.click={if touch.is_plain_click(event) { state.toggle(gate) }}
+    on.click={if touch.is_plain_click(event) { state.toggle_gate(gate) }}
   >
     <Icon name={icon(gate.kind, @is_open)}/>
   </button>

@@ -3,7 +3,7 @@ import shading { Vec2 }
 import ./camera { Camera }
 import ./procession/companion { singer_near }
 import ./procession/procession { Procession }
-import ./scene/panels { Panel }
+import ./scene/facets { Facet }
 import ./town/evening { Evening }
 
 // One of the household whose house is in sight there, if they're out, or else whoever is near.
@@ -11,13 +11,13 @@ import ./town/evening { Evening }
 pub fn singer_at(
   pixel: Vec2,
   camera: Camera,
-  panels: [Panel],
+  facets: [Facet],
   evening: Evening,
   procession: Procession,
   clock: F32,
 ) -> Size? {
   place = camera.place_under(pixel)
-  house = panels.last_where(panel => panel.covers(place, 1 / camera.pixels_per_meter()))?.house
+  house = facets.last_where(facet => facet.covers(place, 1 / camera.pixels_per_meter()))?.house
   procession.singers.find_where(singer => singer.house == house)
     else singer_near(place, reach(24, camera), evening, procession, clock)
 }

@@ -4,7 +4,7 @@ import ./scene/buildings { Building }
 import ./scene/firs
 import ./scene/garland
 import ./scene/night { up }
-import ./scene/scenery { panels_of }
+import ./scene/scenery { facets_of }
 import ./town/land { between }
 
 // ## A slow model of what the viewer sees, which takes the houses as solids
@@ -34,7 +34,7 @@ fn is_in_sight(building: Building, place: Vec2) -> Bool {
 }
 
 // A fir's outline is ragged, so only its heart is sure to hide what's behind it.
-fn sight_of_fir(fir: Panel, place: Vec2) -> Sight? {
+fn sight_of_fir(fir: Facet, place: Vec2) -> Sight? {
   height = (place.y - fir.foot.y) / up.y / fir.size.y
   width = (place.x - fir.foot.x).abs() * 2 / fir.size.x
   if height < -0.05 or width > 1 - height { return none }
@@ -42,7 +42,7 @@ fn sight_of_fir(fir: Panel, place: Vec2) -> Sight? {
 }
 
 // Whatever stands farther south is in front, if that's by a meter or more.
-fn sight_at(place: Vec2, evening: Evening, trees: [Panel]) -> Sight {
+fn sight_at(place: Vec2, evening: Evening, trees: [Facet]) -> Sight {
   var hits = trees.filter_map(fir => (fir.foot.y, try sight_of_fir(fir, place)))
   for index, house in evening.houses {
     if (house.at - place).length() > 16 { continue }
@@ -61,7 +61,7 @@ fn sight_at(place: Vec2, evening: Evening, trees: [Panel]) -> Sight {
 }
 
 // It's unsure within a pixel of an edge.
-fn clear_sight_at(place: Vec2, pixel: F32, evening: Evening, trees: [Panel]) -> Sight {
+fn clear_sight_at(place: Vec2, pixel: F32, evening: Evening, trees: [Facet]) -> Sight {
   sight = sight_at(place, evening, trees)
   steps = [vec2(1, 0), vec2(0, 1), vec2(-1, 0), vec2(0, -1)].map(step => step * max(pixel, 0.2))
   if steps.all(step => sight_at(place + step, evening, trees) == sight) { sight } else { :unsure }
@@ -73,14 +73,14 @@ test "a click on a house that's in sight picks its household, and any other pick
   set_time_limit(8m)
   var rng = random.new(seed)
   evening = Evening(seed, 0)
-  (procession, panels) = (Procession.of(evening), panels_of(evening))
+  (procession, facets) = (Procession.of(evening), facets_of(evening))
   trees = firs.plant(evening) + [firs.fir(Vec2.zero(), garland.fir_height, 0.5)]
   for _ in 0..40 {
     house = evening.houses[rng.below(evening.houses.size)]
     place = house.at + vec2(between(edit rng, -6, 6), between(edit rng, -10, 4))
     camera = Camera { center: house.at, zoom: F32(2).pow(between(edit rng, 0, 4)) }
     (pixel, clock) = (1 / camera.pixels_per_meter(), between(edit rng, 0, procession.end))
-    picked = singer_at(camera.pixel_of(place), camera, panels, evening, procession, clock)
+    picked = singer_at(camera.pixel_of(place), camera, facets, evening, procession, clock)
     match clear_sight_at(place, pixel, evening, trees) {
       :unsure => {}
       :house(index) if evening.households[index] > 0 => {

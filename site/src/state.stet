@@ -9,7 +9,7 @@ import ./procession/companion { Companion, singer_with_far_to_go }
 import ./procession/procession { Procession, Singer }
 import ./rules/report { Report }
 import ./rules/routes { Stretch }
-import ./scene/scenery { panels_of }
+import ./scene/scenery { facets_of }
 import ./town/evening { Evening }
 import ./town/land { town_middle }
 import ./town/town { Gate }
@@ -42,7 +42,7 @@ var chosen_singer: Size? = none
 var shot = Shot.standing_back
 
 pub live procession = Procession.of(@evening)
-live panels = panels_of(@evening)
+live facets = facets_of(@evening)
 pub live companion = @chosen_singer.map(index => Companion.of(index, @evening, @procession))
 pub live is_walking_along = @shot == :walking_along
 pub live drift_count = @evening.drifted_streets().size
@@ -75,8 +75,8 @@ pub fn set_stretch(stretch: Stretch) {
   note_change()
 }
 
-pub fn toggle(gate: Gate) {
-  outcome = @evening.toggle(gate) catch reason {
+pub fn toggle_gate(gate: Gate) {
+  outcome = @evening.toggle_gate(gate) catch reason {
     refuse(describe_refusal(reason, gate.name), [gate.street])
     return
   }
@@ -152,7 +152,7 @@ pub fn point_at(pixel: Vec2?) { @pointer = pixel }
 
 pub fn tap(pixel: Vec2) {
   if not @has_tool {
-    pick(singer_at(pixel, @camera, @panels, @evening, @procession, @playback.clock))
+    pick(singer_at(pixel, @camera, @facets, @evening, @procession, @playback.clock))
   } else if street_under(pixel) is some(street) {
     toggle_drift(street)
   }

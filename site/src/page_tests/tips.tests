@@ -89,7 +89,7 @@ test "whatever changes the routes under a gate's tip, it has their count" {
   wait(500ms)
   expect tip(tab) == tip_for_goose_bridge(evening)
 
-  evening.toggle(copy evening.town.gates[2])
+  evening.toggle_gate(copy evening.town.gates[2])
   expect_tip_to_follow(tab, "Block Market Bridge", evening)
   evening.put_gates_back()
   expect_tip_to_follow(tab, "Put back 1 gate", evening)

@@ -21,7 +21,7 @@ test "the whole crowd starts in the square, and each singer ends at their own do
 
 test "nobody jumps, and nobody crosses the river but by an open bridge" {
   var evening = Evening(1, 40)
-  for gate in evening.town.gates[1..4].map(gate => gate) { evening.toggle(gate) }
+  for gate in evening.town.gates[1..4].map(gate => gate) { evening.toggle_gate(gate) }
   (town, procession) = (evening.town, Procession.of(evening))
   bridges = [town.gates[0], town.gates[4]].map(gate => town.middle_of(town.streets[gate.street]))
   for k in 0..singer_count by 50 {
@@ -49,7 +49,7 @@ fn steps_in_square(singer: Singer, legs: [Leg]) -> List<F32> {
 
 // With only Ferry Bridge open, many have to leave by the side of the square that's away from home.
 test "nobody leaps across the square, or takes the long way round it" {
-  evening = evening_after(2, [:toggle(0), :toggle(1), :toggle(2), :toggle(3)])
+  evening = evening_after(2, [:toggle_gate(0), :toggle_gate(1), :toggle_gate(2), :toggle_gate(3)])
   procession = Procession.of(evening)
   var longest_step: F32 = 0, longest_walk: F32 = 0
   for singer in procession.singers {
@@ -137,7 +137,9 @@ test "so does one on the outside of a wide crowd, at one bend after another" {
 
 test "so does one on the inside, when drifts send the whole crowd round sharp bends" {
   set_time_limit(8m)
-  changes: List<Change> = [:toggle(0), :toggle(2), :toggle(3), :toggle(4), :maze(138)]
+  changes: List<Change> = [
+    :toggle_gate(0), :toggle_gate(2), :toggle_gate(3), :toggle_gate(4), :maze(138),
+  ]
   expect_singers_on_their_routes(evening_after(1142, changes))
 }
 

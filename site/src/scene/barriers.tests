@@ -41,7 +41,7 @@ test "nobody walks through the bars of a blocked bridge" {
   var evening = Evening(each(2, 28), 0)
   left_open = each(0..5)
   for k in 0..5 {
-    if k != left_open { evening.toggle(copy evening.town.gates[k]) }
+    if k != left_open { evening.toggle_gate(copy evening.town.gates[k]) }
   }
 
   bars = closed_bars(Barriers(evening))
@@ -60,7 +60,7 @@ test "a gate's bars lie across the middle of its street, and only its own move w
   for gate in copy evening.town.gates {
     street = evening.town.ends_of(evening.town.streets[gate.street])
     for _ in 0..2 {
-      evening.toggle(gate)
+      evening.toggle_gate(gate)
       barriers.swing(evening, 1)
       in_the_way = barriers.bars.any(bar => cross_each_other((bar.hinge, bar.tip()), street))
       expect in_the_way == not evening.is_open(gate)
@@ -73,6 +73,6 @@ test "those who take an opened alley pass where its bar was" {
   var evening = Evening(2, 25)
   bars = closed_bars(Barriers(evening))
   alley = copy evening.town.gates[5]
-  evening.toggle(alley)
+  evening.toggle_gate(alley)
   expect singers_through(bars, evening) > evening.singers_through(alley) * 3 / 4 > 0
 }

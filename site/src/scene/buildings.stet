@@ -1,8 +1,8 @@
-// Folds each house out of panels.
+// Folds each house out of facets.
 import shading { Quad, Rgb, Vec2, Vec3, random, rgb, vec2 }
 import ../town/houses { House }
+import ./facets { Facet, storey_height }
 import ./night { moon_on, up }
-import ./panels { Panel, storey_height }
 
 const plasters: [Rgb; _] = [
   rgb(0.62, 0.16, 0.08),
@@ -71,20 +71,20 @@ pub fn Building.chimney(self) -> Building {
   }
 }
 
-// The panels that can be seen from the south, from back to front.
-pub fn Building.panels(self) -> List<Panel> {
+// The facets that can be seen from the south, from back to front.
+pub fn Building.facets(self) -> List<Facet> {
   (side, end) = (southward(@across), southward(@along))
-  panels = [@roof(-side), @wall(side, @along, 0), @wall(end, @across, @rise), @roof(side)]
-  panels.filter(panel => not panel.is_edge_on())
+  facets = [@roof(-side), @wall(side, @along, 0), @wall(end, @across, @rise), @roof(side)]
+  facets.filter(facet => not facet.is_edge_on())
 }
 
 fn southward(offset: Vec2) -> Vec2 {
   if offset.y < 0 { -offset } else { offset }
 }
 
-fn Building.wall(self, outward: Vec2, sideways: Vec2, gable: F32) -> Panel {
+fn Building.wall(self, outward: Vec2, sideways: Vec2, gable: F32) -> Facet {
   (foot, normal, height) = (@at + outward, outward.normalize_or_zero(), @height + gable)
-  Panel {
+  Facet {
     kind: :wall,
     quad: Quad {
       center: foot + up * (@base + height / 2),
@@ -102,13 +102,13 @@ fn Building.wall(self, outward: Vec2, sideways: Vec2, gable: F32) -> Panel {
   }
 }
 
-fn Building.roof(self, outward: Vec2) -> Panel {
+fn Building.roof(self, outward: Vec2) -> Facet {
   ridge = @at + up * (@base + @top())
   eaves = outward.length() * 0.12
   slope = (outward - up * @rise) * (1 + eaves / outward.length())
   across = @along * (1 + eaves / @along.length())
   normal = Vec3.of(outward.normalize_or_zero() * @rise, outward.length()).normalize_or_zero()
-  Panel {
+  Facet {
     kind: :roof,
     quad: Quad { center: ridge + slope / 2, across, down: slope / 2 },
     foot: @at + outward,

@@ -27,15 +27,15 @@ const coats: [Rgb; 4] = [
 const skin = rgb(0.8, 0.48, 0.33)
 
 // `presence` falls to 0 as a singer goes indoors, and `stride` swings from -1 to 1 as they walk.
-// When the routes change, a lantern flies to its new place from `drift` away, and is `aloft` until
-// it's nearly there.
+// When the routes change, a lantern flies to its new place from `takeoff_offset` away, and is
+// `aloft` until it's nearly there.
 data Caroler {
   at: Vec2,
   light: Rgb = black,
   presence: F32 = 0,
   stride: F32 = 0,
   whim: F32 = 0,
-  drift: Vec2 = Vec2.zero(),
+  takeoff_offset: Vec2 = Vec2.zero(),
   former_presence: F32 = 0,
   aloft: F32 = 0,
 }
@@ -69,7 +69,7 @@ pub fn Carolers.move(edit self, seconds: F32, clock: F32, time: F32) {
     singer = @singers.items()[index]
     (place, walked) = (singer.place(@legs.items(), clock), clock - singer.departure)
     if is_taking_off {
-      (caroler.drift, caroler.former_presence) = (caroler.at - place, caroler.presence)
+      (caroler.takeoff_offset, caroler.former_presence) = (caroler.at - place, caroler.presence)
     }
 
     caroler.whim = singer.whim
@@ -84,8 +84,9 @@ pub fn Carolers.move(edit self, seconds: F32, clock: F32, time: F32) {
 fn Caroler.fly(edit self, place: Vec2, presence: F32, flown: F32) {
   delay = fract(@whim * 43) * 0.35
   left = smoothstep(delay + 0.65, delay, flown)
-  swerve = @drift.perpendicular() * (0.2 + fract(@whim * 83) * 0.5) + up * (@drift.length() * 0.4)
-  @at = place + @drift * left + swerve * (left * (1 - left))
+  swerve = @takeoff_offset.perpendicular() * (0.2 + fract(@whim * 83) * 0.5)
+    + up * (@takeoff_offset.length() * 0.4)
+  @at = place + @takeoff_offset * left + swerve * (left * (1 - left))
   @aloft = smoothstep(3, 8, (@at - place).length())
   @presence = max(presence * smoothstep(1, 0.9, left), @former_presence * smoothstep(0, 0.1, left))
 }

@@ -3,13 +3,13 @@ import random
 import shading { Quad, Rgba, Vec2, abs, fract, mix, noise, rgb, smoothstep, vec2 }
 import ../town/evening { Evening }
 import ../town/land { between, river_half_width, square_radius, town_middle, town_reach }
+import ./facets { Facet }
 import ./night { Night, detail_at, shade, snow, up }
-import ./panels { Panel }
 
 const needles = rgb(0.03, 0.13, 0.1)
 
-pub fn plant(evening: Evening) -> List<Panel> {
-  var rng = random.new(evening.houses.size), plots = copy evening.plots, firs = List<Panel>()
+pub fn plant(evening: Evening) -> List<Facet> {
+  var rng = random.new(evening.houses.size), plots = copy evening.plots, firs = List<Facet>()
   land = evening.town.land
   for _ in 0..30_000 {
     reach = vec2(between(edit rng, -1, 1), between(edit rng, -1, 1))
@@ -29,7 +29,7 @@ pub fn plant(evening: Evening) -> List<Panel> {
   firs
 }
 
-pub fn fir(foot: Vec2, height: F32, seed: F32) -> Panel {
+pub fn fir(foot: Vec2, height: F32, seed: F32) -> Facet {
   size = vec2(height * 0.46, height)
   quad = Quad {
     center: foot + up * (height / 2),
@@ -37,7 +37,7 @@ pub fn fir(foot: Vec2, height: F32, seed: F32) -> Panel {
     down: up * (-height / 2),
   }
 
-  Panel { kind: :fir, quad, foot, size, color: needles, moon: 1, seed }
+  Facet { kind: :fir, quad, foot, size, color: needles, moon: 1, seed }
 }
 
 // A place that's `inside` meters within a fir's outline, and a share of the way up its `tier`.
@@ -45,7 +45,7 @@ pub data Bough { tier: F32, half_width: F32, inside: F32 }
 
 // `at` runs from -0.5 to 0.5 across the tree, and from 0 to 1 up it. Each tier of branches droops
 // toward its tips.
-pub fn bough_at(at: Vec2, fir: Panel, pixel: F32) -> Bough {
+pub fn bough_at(at: Vec2, fir: Facet, pixel: F32) -> Bough {
   (height, seed) = (fir.size.y, fir.seed)
   ragged = (noise(vec2(at.x * 16 + seed * 99, at.y * 5)) - 0.5) * detail_at(height * 0.05, pixel)
   tier = fract((at.y - at.x * at.x * 0.4) * (3.6 + height * 0.09) + ragged * 0.45)
@@ -56,7 +56,7 @@ pub fn bough_at(at: Vec2, fir: Panel, pixel: F32) -> Bough {
 }
 
 // Each tier carries snow on top.
-pub fn color_at(at: Vec2, fir: Panel, night: Night) -> Rgba {
+pub fn color_at(at: Vec2, fir: Facet, night: Night) -> Rgba {
   Bough { tier, half_width, inside } = bough_at(at, fir, night.pixel)
   roundness = at.x / max(half_width, 0.01)
   laden = mix(0.3, smoothstep(0.42, 0.58, tier - roundness * 0.14), night.detail(fir.size.y * 0.17))

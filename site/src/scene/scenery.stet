@@ -4,12 +4,12 @@ import graphics { RenderPass }
 import shading { Quad, Vec2, smoothstep, vec2 }
 import ../town/evening { Evening }
 import ./buildings { Building }
+import ./facets { Facet }
 import ./firs
 import ./garland
 import ./ground { Marks }
 import ./hearths { Hearths }
 import ./night { Night, shadow_offset }
-import ./panels { Panel }
 import ./quads
 
 // A shadow is a box with round corners, swept from its foot to its tip. A house's is nearly all
@@ -22,18 +22,18 @@ data Shadow {
   foot_radius: F32,
 }
 
-pub type Scenery { panels: gpu.Buffer<Panel>, shadows: gpu.Buffer<Shadow> }
+pub type Scenery { facets: gpu.Buffer<Facet>, shadows: gpu.Buffer<Shadow> }
 
 pub fn Scenery.new(evening: Evening) -> Scenery {
   (buildings, trees) = (buildings_of(evening), trees_of(evening))
   Scenery {
-    panels: gpu.Buffer.of(back_to_front(buildings, trees)),
+    facets: gpu.Buffer.of(back_to_front(buildings, trees)),
     shadows: gpu.Buffer.of(buildings.map(shadow_of_building) + trees.map(shadow_of_fir)),
   }
 }
 
-// The town's panels, in the order that they're drawn.
-pub fn panels_of(evening: Evening) -> List<Panel> {
+// The town's facets, in the order that they're drawn.
+pub fn facets_of(evening: Evening) -> List<Facet> {
   back_to_front(buildings_of(evening), trees_of(evening))
 }
 
@@ -41,16 +41,16 @@ fn buildings_of(evening: Evening) -> List<Building> {
   List.filled_by(evening.houses.size, index => Building.of(evening.houses[index], index))
 }
 
-fn trees_of(evening: Evening) -> List<Panel> {
+fn trees_of(evening: Evening) -> List<Facet> {
   firs.plant(evening) + [firs.fir(Vec2.zero(), garland.fir_height, 0.5)]
 }
 
-fn back_to_front(buildings: [Building], trees: [Panel]) -> List<Panel> {
+fn back_to_front(buildings: [Building], trees: [Facet]) -> List<Facet> {
   var standing =
-    buildings.map(building => (building.at.y, building.panels() + building.chimney().panels()))
+    buildings.map(building => (building.at.y, building.facets() + building.chimney().facets()))
   for tree in trees { standing.push((tree.foot.y, [tree])) }
   standing.sort_by(((south, _)) => south.to_int_clamped())
-  standing.flat_map(((_, panels)) => panels)
+  standing.flat_map(((_, facets)) => facets)
 }
 
 fn shadow_of_building(building: Building) -> Shadow {
@@ -63,7 +63,7 @@ fn shadow_of_building(building: Building) -> Shadow {
   }
 }
 
-fn shadow_of_fir(fir: Panel) -> Shadow {
+fn shadow_of_fir(fir: Facet) -> Shadow {
   tip = fir.foot + shadow_offset * (fir.size.y * 0.8)
   Shadow { foot: fir.foot, tip, foot_radius: fir.size.x * 0.4 }
 }
@@ -94,12 +94,12 @@ fn Shadow.darkness_at(self, at: Vec2) -> F32 {
 pub fn Scenery.draw(self, edit pass: RenderPass, hearths: Hearths, night: Night) {
   quads.draw(
     edit pass,
-    @panels,
+    @facets,
     :alpha,
-    panel => panel.outline(night),
-    (spot, panel) => {
-      warmth = if panel.house is some(house) { hearths.all.items()[house].warmth } else { 0 }
-      panel.color_at(spot, warmth, night)
+    facet => facet.outline(night),
+    (spot, facet) => {
+      warmth = if facet.house is some(house) { hearths.all.items()[house].warmth } else { 0 }
+      facet.color_at(spot, warmth, night)
     },
   )
 }

@@ -133,7 +133,7 @@ spec fn Evening.is_rerouted(self, before: Evening, streets: [Street], report: Re
 }
 
 // Opens a closed gate, or closes an open one.
-pub fn Evening.toggle(edit self, gate: Gate) -> ignorable Report {
+pub fn Evening.toggle_gate(edit self, gate: Gate) -> ignorable Report {
   require @town.gates.any(known => known.street == gate.street)
   spec toggled = old @toggled(gate.street)
   spec cut_off = old @houses_cut_off(toggled)

@@ -71,7 +71,7 @@ test "a modest detour saves a good deal of street, and no less than it has befor
 }
 
 test "in a town, each stop of the slider uses no more street than the one below" {
-  var evening = evening_after(each(0..8), each([], [:toggle(2), :toggle(5), :next_night]))
+  var evening = evening_after(each(0..8), each([], [:toggle_gate(2), :toggle_gate(5), :next_night]))
   var used = List<Int>()
   for stop in 0..=20 {
     evening.set_stretch(stop * 5)
@@ -107,7 +107,7 @@ test "a report agrees with following each household home" (
   expect before.town.gates.all(gate => cleared.is_open(gate) == before.is_open(gate))
 
   var toggled = copy cleared
-  gate_report = toggled.toggle(before.town.gates[number]) catch :cuts_off(_) { return }
+  gate_report = toggled.toggle_gate(before.town.gates[number]) catch :cuts_off(_) { return }
   expect gate_report == plain_report(cleared, toggled)
 }
 
@@ -117,20 +117,21 @@ test "a blocked bridge's singers cross by the others, and the last can't be bloc
   var evening = Evening(1, 25)
   bridges = gates_of(evening, :bridge)
   northerners = bridges.sum(bridge => evening.singers_through(bridge))
-  for bridge in bridges[..4] { evening.toggle(bridge) }
-  expect evening.toggle(bridges[4]) fails :cuts_off(houses) and houses == houses_over_river(evening)
+  for bridge in bridges[..4] { evening.toggle_gate(bridge) }
+  expect evening.toggle_gate(bridges[4]) fails :cuts_off(houses)
+    and houses == houses_over_river(evening)
   expect bridges.map(bridge => evening.singers_through(bridge)) == [0, 0, 0, 0, northerners]
 }
 
 test "night follows night with only one bridge open, and it still can't be blocked" {
   var evening = Evening(each(0..4), 25)
   bridges = gates_of(evening, :bridge)
-  for bridge in bridges[1..] { evening.toggle(bridge) }
+  for bridge in bridges[1..] { evening.toggle_gate(bridge) }
   for _ in 0..3 {
     before = copy evening.households
     evening.invite_new_singers()
     expect evening.households != before
-    expect evening.toggle(bridges[0]) fails :cuts_off(houses)
+    expect evening.toggle_gate(bridges[0]) fails :cuts_off(houses)
       and houses == houses_over_river(evening)
   }
 }
@@ -139,7 +140,7 @@ test "most alleys are taken once they're opened" {
   var evening = Evening(each(0..4), 25)
   alleys = gates_of(evening, :alley)
   expect alleys.all(alley => evening.singers_through(alley) == 0)
-  for alley in alleys { evening.toggle(alley) }
+  for alley in alleys { evening.toggle_gate(alley) }
   expect alleys.count(alley => evening.singers_through(alley) > 0) > 6
 }
 
@@ -187,19 +188,19 @@ test "a drift where nobody walks changes no route, and a blocked bridge is repor
   expect evening.toggle_drift(street).singers == 0 and evening.has_drift(street)
   expect evening.toggle_drift(street).singers == 0
   goose = gate_named("Goose Bridge", evening)
-  expect evening.toggle(goose) == Report { singers: 1142, farther: 111, street: 7 }
+  expect evening.toggle_gate(goose) == Report { singers: 1142, farther: 111, street: 7 }
 }
 
 test "an open alley makes way for a drift, and then can't be shut until that's cleared" {
   var evening = Evening(2, 25)
   (street, alley) = (street_at(-340, 97, evening), gate_named("Mitten Alley", evening))
   expect evening.toggle_drift(street) fails :cuts_off(3)
-  expect evening.toggle(alley) == Report { singers: 180, farther: -64, street: -48 }
+  expect evening.toggle_gate(alley) == Report { singers: 180, farther: -64, street: -48 }
   expect evening.toggle_drift(street) == Report { singers: 128, farther: 38, street: 30 }
-  expect evening.toggle(alley) fails :cuts_off(3)
+  expect evening.toggle_gate(alley) fails :cuts_off(3)
   expect evening.routes.meters_used() == 9783
   evening.toggle_drift(street)
-  evening.toggle(alley)
+  evening.toggle_gate(alley)
   expect not evening.is_open(alley)
 }
 
@@ -252,7 +253,7 @@ test "with a drift tried in every street, each house has one way home, night aft
 type GateNumbers = List<GateNumber> where it.size <= 4
 
 fn toggle_gates(names: [Str], edit evening: Evening) {
-  for name in names { evening.toggle(gate_named(name, evening)) }
+  for name in names { evening.toggle_gate(gate_named(name, evening)) }
 }
 
 test "putting back a bridge and an alley is one change, and restores every route" {
@@ -292,7 +293,7 @@ test "an alley that's needed only while a bridge is blocked is put back along wi
 
   walled = copy evening.routes
   toggle_gates(["Ivy Alley", "Ferry Bridge"], edit evening)
-  expect evening.toggle(alley) fails :cuts_off(_)
+  expect evening.toggle_gate(alley) fails :cuts_off(_)
   evening.put_gates_back()
   expect evening.routes == walled
 }
@@ -304,7 +305,7 @@ test "the gates go back to open bridges and shut alleys, unless that cuts off ho
   changes: Changes,
 ) {
   set_time_limit(8m)
-  before = evening_after(seed, numbers.map(number => Change.toggle(number)) + changes)
+  before = evening_after(seed, numbers.map(number => Change.toggle_gate(number)) + changes)
   expect before.moved_gates()
     == gates_of(before, :bridge).filter(gate => not before.is_open(gate))
       + gates_of(before, :alley).filter(gate => before.is_open(gate))

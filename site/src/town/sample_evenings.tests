@@ -10,7 +10,7 @@ pub type SliderStop = Int where 0 <= it <= 20
 
 // What can happen to an evening.
 pub type Change =
-  | toggle(GateNumber)
+  | toggle_gate(GateNumber)
   | slide(SliderStop)
   | next_night
   | drift(u16)
@@ -30,7 +30,7 @@ pub fn evening_after(seed: Int, changes: [Change]) -> Evening {
 // A change that's refused is passed over.
 fn make(change: Change, edit evening: Evening) {
   match change {
-    :toggle(number) => evening.toggle(copy evening.town.gates[number]) catch _ {}
+    :toggle_gate(number) => evening.toggle_gate(copy evening.town.gates[number]) catch _ {}
     :slide(stop) => evening.set_stretch(stop * 5)
     :next_night => evening.invite_new_singers()
     :drift(number) => evening.toggle_drift(number % evening.town.streets.size) catch _ {}
