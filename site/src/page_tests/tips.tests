@@ -2,6 +2,7 @@
 import test_tabs { BrowserTab, role, wait }
 import ../town/evening { Evening }
 import ../town/land { town_middle }
+import ../town/network { piece_of }
 import ./helpers/opening { first_evening, open_town, wind_to }
 import ./helpers/pointing { move_mouse, pixel }
 import ./helpers/reading { is_faded }
@@ -69,7 +70,7 @@ fn tip_for_goose_bridge(evening: Evening) -> Text {
   for house, household in evening.households {
     var corner = evening.network.doorsteps[house]
     while evening.routes.ways[corner]?.last is some(step) {
-      if step.street == evening.town.gates[1].street { singers += household }
+      if step.piece == piece_of(evening.town.gates[1]) { singers += household }
       corner = step.from
     }
   }

@@ -2,7 +2,7 @@
 // where they turn off, so each keeps to a lane, and nobody has to push across the crowd at a
 // corner.
 import shading { Vec2, mix, smoothstep }
-import ../rules/streets { square }
+import ../rules/pieces { square }
 import ../town/evening { Evening }
 import ../town/land { distance_to_line }
 import ../town/town { Town }
@@ -136,7 +136,7 @@ fn turning_into(
   (town, routes, corners) = (evening.town, evening.routes, evening.network.corners)
   var last = stops[0], meters: F32 = 0, doors = List<Door>()
   for stop in stops[1..] {
-    piece = routes.streets[routes.street_into(stop) else break]
+    piece = routes.pieces[routes.piece_into(stop) else break]
     if not piece.joins(last, stop) { break }
     meters += F32(piece.meters)
     for house in houses_out[stop] {

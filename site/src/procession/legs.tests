@@ -47,7 +47,7 @@ test "a house's legs are the streets of its route, each with that street's lengt
       }
 
       if step.from < evening.town.corners.size {
-        expect leg.start == F32(way.meters - routes.streets[step.street].meters)
+        expect leg.start == F32(way.meters - routes.pieces[step.piece].meters)
         expect leg.singers == F32(routes.arriving[corner])
         leg = legs.all[leg.parent]
       }

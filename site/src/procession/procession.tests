@@ -68,7 +68,7 @@ fn lines_home(index: Size, evening: Evening) -> List<(Vec2, Vec2)> {
   var corner = evening.network.doorsteps[index]
   var lines = List.filled(house.path_meters, (corners[corner], house.door()))
   while routes.ways[corner]?.last is some(step) {
-    lines.grow_by(routes.streets[step.street].meters, (corners[step.from], corners[corner]))
+    lines.grow_by(routes.pieces[step.piece].meters, (corners[step.from], corners[corner]))
     corner = step.from
   }
 

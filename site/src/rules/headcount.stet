@@ -1,5 +1,5 @@
 // How many singers come to each corner, when each of them follows the way to their own.
-import ./streets { Street, square }
+import ./pieces { Piece, square }
 import ./ways { Way, are_ways }
 
 pub spec fn comes_from(way: Way?, corner: Int) -> Bool { way?.last?.from == corner }
@@ -20,8 +20,8 @@ pub spec fn is_everyone_counted(arriving: [Size], ways: [Way?], residents: [Size
 }
 
 // Traces each corner's residents back to the square, and counts them at every corner on the way.
-pub fn count_arrivals(ways: [Way?], residents: [Size], streets: [Street]) -> List<Size> {
-  proved require are_ways(ways, streets), residents.size == ways.size
+pub fn count_arrivals(ways: [Way?], residents: [Size], pieces: [Piece]) -> List<Size> {
+  proved require are_ways(ways, pieces), residents.size == ways.size
   proved require every home, singers in residents { singers == 0 or ways[home] is not none }
   claim is_everyone_counted(result, ways, residents)
 

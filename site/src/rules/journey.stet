@@ -1,6 +1,6 @@
 // A whole walk home: along the streets to a corner, and then by a house's own path to its door.
+import ./pieces { Meters, is_walk, length_of }
 import ./routes { Routes }
-import ./streets { Meters, is_walk, length_of }
 import ./ways { no_walk_is_shorter, walk_to }
 
 pub data Journey { meters: Int, shortest_meters: Int } where 0 < shortest_meters <= meters
@@ -19,17 +19,17 @@ pub fn Journey.detour(self) -> Int {
 // The journey of somebody whose door is `path` meters on from a corner.
 pub fn Journey.of(routes: Routes, corner: Size, path: Meters) -> Journey {
   require corner < routes.residents.size and routes.residents[corner] > 0
-  spec route = walk_to(corner, routes.ways, routes.streets)
-  spec shortest = walk_to(corner, routes.shortest, routes.streets)
+  spec route = walk_to(corner, routes.ways, routes.pieces)
+  spec shortest = walk_to(corner, routes.shortest, routes.pieces)
 
   // Both figures are the lengths of real walks, and no walk is shorter than the second.
-  claim is_walk(route, routes.streets, corner)
-    and result.meters == length_of(route, routes.streets) + path
-  claim is_walk(shortest, routes.streets, corner)
-    and result.shortest_meters == length_of(shortest, routes.streets) + path
+  claim is_walk(route, routes.pieces, corner)
+    and result.meters == length_of(route, routes.pieces) + path
+  claim is_walk(shortest, routes.pieces, corner)
+    and result.shortest_meters == length_of(shortest, routes.pieces) + path
   claim every walk: List<Int> {
-    if is_walk(walk, routes.streets, corner) {
-      result.shortest_meters <= length_of(walk, routes.streets) + path
+    if is_walk(walk, routes.pieces, corner) {
+      result.shortest_meters <= length_of(walk, routes.pieces) + path
     }
   }
 
@@ -37,9 +37,9 @@ pub fn Journey.of(routes: Routes, corner: Size, path: Meters) -> Journey {
 
   (some(way), some(least)) = (routes.ways[corner], routes.shortest[corner]) else never
   prove every walk: List<Int> {
-    if is_walk(walk, routes.streets, corner) { least.meters <= length_of(walk, routes.streets) }
+    if is_walk(walk, routes.pieces, corner) { least.meters <= length_of(walk, routes.pieces) }
   } by {
-    no_walk_is_shorter(routes.shortest, routes.streets, walk, corner)
+    no_walk_is_shorter(routes.shortest, routes.pieces, walk, corner)
   }
 
   Journey { meters: way.meters + path, shortest_meters: least.meters + path }

@@ -1,26 +1,26 @@
 // The search for company. It looks for a branch that could hang from a neighbor by a link that's
 // shorter than the street that it has to itself. It only proposes: Routes decides.
+import ./pieces { Piece, are_within, square }
 import ./routes { Routes, Stretch, is_someone_cut_off }
-import ./streets { Street, are_within, square }
 
 pub const stretch_step = 5
 const most_junctions_in_link = 4
 
 // The routes for a town, or none if somebody has no way home.
-pub fn plan(streets: [Street], residents: [Size], stretch: Stretch) -> Routes? {
-  require residents.size > 0, are_within(streets, residents.size)
+pub fn plan(pieces: [Piece], residents: [Size], stretch: Stretch) -> Routes? {
+  require residents.size > 0, are_within(pieces, residents.size)
   claim if result is some(routes) {
-    routes.streets == streets and routes.residents == residents and routes.stretch == stretch
+    routes.pieces == pieces and routes.residents == residents and routes.stretch == stretch
   }
 
-  claim if result is none { is_someone_cut_off(streets, residents) }
-  claim identical(result, built_up(streets, residents, stretch))
+  claim if result is none { is_someone_cut_off(pieces, residents) }
+  claim identical(result, built_up(pieces, residents, stretch))
 
   // Small detours are tried first, so that a greedy merge doesn't use up everyone's patience.
   below = if stretch == 0 {
-    Routes(streets, residents, 0)
+    Routes(pieces, residents, 0)
   } else {
-    plan(streets, residents, step_below(stretch))
+    plan(pieces, residents, step_below(stretch))
   }
 
   merged(below, stretch)
@@ -29,19 +29,19 @@ pub fn plan(streets: [Street], residents: [Size], stretch: Stretch) -> Routes? {
 fn step_below(stretch: Stretch) -> Stretch { max(stretch - 1, 0) / stretch_step * stretch_step }
 
 // What `plan` returns, in a form that a proof can follow from one step to the next.
-pub spec fn built_up(streets: [Street], residents: [Size], stretch: Stretch) -> Routes? {
-  require residents.size > 0, are_within(streets, residents.size)
+pub spec fn built_up(pieces: [Piece], residents: [Size], stretch: Stretch) -> Routes? {
+  require residents.size > 0, are_within(pieces, residents.size)
   decreases stretch
 
-  if stretch == 0 { return merged(Routes(streets, residents, 0), 0) }
-  merged(built_up(streets, residents, step_below(stretch)), stretch)
+  if stretch == 0 { return merged(Routes(pieces, residents, 0), 0) }
+  merged(built_up(pieces, residents, step_below(stretch)), stretch)
 }
 
 // Allows the stretch, and merges until the search finds nothing more.
 fn merged(take below: Routes?, stretch: Stretch) -> Routes? {
   claim (result is none) == (below is none)
   claim if result is some(after) and below is some(before) {
-    after.streets == before.streets
+    after.pieces == before.pieces
       and after.residents == before.residents
       and after.stretch == max(stretch, before.stretch)
       and after.street_used() <= before.street_used()
@@ -50,38 +50,38 @@ fn merged(take below: Routes?, stretch: Stretch) -> Routes? {
 
   var routes = try below
   routes.allow(max(stretch, routes.stretch))
-  exits = open_exits(routes.streets, routes.residents.size)
+  exits = open_exits(routes.pieces, routes.residents.size)
   while merge_where_possible(edit routes, exits) {}
   routes
 }
 
 // Moving the slider up, from any of its stops, never makes the procession use more street.
 pub proof fn more_stretch_never_uses_more_street(
-  streets: [Street],
+  pieces: [Piece],
   residents: [Size],
   less: Stretch,
   more: Stretch,
 ) {
-  require residents.size > 0, are_within(streets, residents.size)
+  require residents.size > 0, are_within(pieces, residents.size)
   require less <= more, less % stretch_step == 0
   decreases more
-  claim if built_up(streets, residents, more) is some(after) {
-    built_up(streets, residents, less) is some(before)
+  claim if built_up(pieces, residents, more) is some(after) {
+    built_up(pieces, residents, less) is some(before)
       and after.street_used() <= before.street_used()
   }
 
   if less < more {
-    more_stretch_never_uses_more_street(streets, residents, less, step_below(more))
+    more_stretch_never_uses_more_street(pieces, residents, less, step_below(more))
   }
 }
 
-// The open streets at each corner.
-fn open_exits(streets: [Street], corner_count: Size) -> List<List<Size>> {
+// The open pieces at each corner.
+fn open_exits(pieces: [Piece], corner_count: Size) -> List<List<Size>> {
   var exits = List.filled(corner_count, List<Size>())
-  for index, street in streets {
-    if street.is_open {
-      exits[street.a].push(index)
-      exits[street.b].push(index)
+  for index, piece in pieces {
+    if piece.is_open {
+      exits[piece.a].push(index)
+      exits[piece.b].push(index)
     }
   }
 
@@ -90,7 +90,7 @@ fn open_exits(streets: [Street], corner_count: Size) -> List<List<Size>> {
 
 // Visits each corner once, and returns whether anything was merged.
 fn merge_where_possible(edit routes: Routes, exits: [List<Size>]) -> Bool {
-  claim routes.streets == old routes.streets, routes.residents == old routes.residents
+  claim routes.pieces == old routes.pieces, routes.residents == old routes.residents
   claim routes.stretch == old routes.stretch, routes.street_used() <= old routes.street_used()
   claim routes.ways == old routes.ways or routes.street_used() < old routes.street_used()
 
@@ -99,7 +99,7 @@ fn merge_where_possible(edit routes: Routes, exits: [List<Size>]) -> Bool {
     if routes.arriving[corner] == 0 { continue }
     merges = links_from(corner, routes, exits).filter_map(link => tree.best_merge(link))
     best = merges.max_by(merge => merge.saving) else continue
-    if routes.try_merge(best.streets(routes, exits)) {
+    if routes.try_merge(best.pieces(routes, exits)) {
       tree = Tree.of(routes)
       has_merged = true
     }
@@ -108,22 +108,22 @@ fn merge_where_possible(edit routes: Routes, exits: [List<Size>]) -> Bool {
   has_merged
 }
 
-// A way between two corners of the procession, by streets that nobody walks yet. `junctions` counts
+// A way between two corners of the procession, by pieces that nobody walks yet. `junctions` counts
 // the corners on it where there's a choice of ways.
-data Link { start: Size, end: Size, streets: List<Size> = [], meters: Int = 0, junctions: Int = 0 }
+data Link { start: Size, end: Size, pieces: List<Size> = [], meters: Int = 0, junctions: Int = 0 }
 
 fn links_from(start: Size, routes: Routes, exits: [List<Size>]) -> List<Link> {
   var links = List<Link>(), unfinished: List<Link> = [Link { start, end: start }]
   while unfinished.pop() is some(link) {
     for index in exits[link.end] {
-      if link.streets.has(index) or is_walked(index, routes) { continue }
-      street = routes.streets[index]
-      end = street.other_end(link.end)
+      if link.pieces.has(index) or is_walked(index, routes) { continue }
+      piece = routes.pieces[index]
+      end = piece.other_end(link.end)
       longer = Link {
         start,
         end,
-        streets: link.streets + [index],
-        meters: link.meters + street.meters,
+        pieces: link.pieces + [index],
+        meters: link.meters + piece.meters,
         junctions: link.junctions + (if exits[end].size > 2 { 1 } else { 0 }),
       }
 
@@ -139,32 +139,32 @@ fn links_from(start: Size, routes: Routes, exits: [List<Size>]) -> List<Link> {
 }
 
 fn is_walked(index: Size, routes: Routes) -> Bool {
-  street = routes.streets[index]
-  routes.street_into(street.a) == index or routes.street_into(street.b) == index
+  piece = routes.pieces[index]
+  routes.piece_into(piece.a) == index or routes.piece_into(piece.b) == index
 }
 
-// The procession takes the link, and gives up the street that leads into the corner `cut`.
+// The procession takes the link, and gives up the piece that leads into the corner `cut`.
 data Merge { link: Link, cut: Size, saving: Int }
 
 // They're listed outward from the square, so that their ways are found in a single pass.
-fn Merge.streets(self, routes: Routes, exits: [List<Size>]) -> List<Size> {
-  var is_unlisted = List.filled(routes.streets.size, false)
-  for index in @link.streets { is_unlisted[index] = true }
+fn Merge.pieces(self, routes: Routes, exits: [List<Size>]) -> List<Size> {
+  var is_unlisted = List.filled(routes.pieces.size, false)
+  for index in @link.pieces { is_unlisted[index] = true }
   for corner in 0..routes.ways.size {
-    if corner != @cut and routes.street_into(corner) is some(index) { is_unlisted[index] = true }
+    if corner != @cut and routes.piece_into(corner) is some(index) { is_unlisted[index] = true }
   }
 
-  var streets = List<Size>(), reached: List<Size> = [square]
+  var pieces = List<Size>(), reached: List<Size> = [square]
   while reached.pop() is some(corner) {
     for index in exits[corner] {
       if replace(edit is_unlisted[index], false) {
-        streets.push(index)
-        reached.push(routes.streets[index].other_end(corner))
+        pieces.push(index)
+        reached.push(routes.pieces[index].other_end(corner))
       }
     }
   }
 
-  streets
+  pieces
 }
 
 // What the search needs to know about a corner. `patience` is how many more meters the people who
@@ -205,7 +205,7 @@ fn Tree.of(routes: Routes) -> Tree {
   Tree { forks }
 }
 
-// The link closes a loop, and cutting any street between its start and the top of that loop makes a
+// The link closes a loop, and cutting any piece between its start and the top of that loop makes a
 // tree again. Those who live between the start and the cut are then reached from the other side.
 fn Tree.best_merge(self, link: Link) -> Merge? {
   top = @last_shared_corner(link.start, link.end)

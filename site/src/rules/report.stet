@@ -1,6 +1,6 @@
 // What came of opening or closing streets.
+import ./pieces { Piece, length_of }
 import ./routes { Routes }
-import ./streets { Street, length_of }
 import ./ways { Way, are_ways, walk_to }
 
 // `singers` go another way, and walk `farther` meters more on average. `street` is how many more
@@ -15,7 +15,7 @@ pub spec fn Report.is_exact(self, before: Routes, after: Routes) -> Bool {
 }
 
 spec fn route(home: Int, routes: Routes) -> [Int] {
-  if 0 <= home < routes.ways.size { walk_to(home, routes.ways, routes.streets) } else { [] }
+  if 0 <= home < routes.ways.size { walk_to(home, routes.ways, routes.pieces) } else { [] }
 }
 
 // The singers whose route differs anywhere, of those who live at the first `count` corners.
@@ -28,7 +28,7 @@ spec fn singers_rerouted(before: Routes, after: Routes, count: Int) -> Int {
 spec fn meters_added(before: Routes, after: Routes, count: Int) -> Int {
   range_list(0, count).sum(home => {
     (was, now) = (route(home, before), route(home, after))
-    added = length_of(now, after.streets) - length_of(was, before.streets)
+    added = length_of(now, after.pieces) - length_of(was, before.pieces)
     if was == now { 0 } else { before.residents[home] * added }
   })
 }
@@ -49,8 +49,7 @@ pub fn Report.between(before: Routes, after: Routes) -> Report {
     invariant meters == meters_added(before, after, home)
 
     if residents == 0 { continue }
-    if streets_to(home, before.ways, before.streets)
-        == streets_to(home, after.ways, after.streets) {
+    if pieces_to(home, before.ways, before.pieces) == pieces_to(home, after.ways, after.pieces) {
       continue
     }
 
@@ -70,15 +69,15 @@ fn rounded_average(total: Int, count: Int) -> Int {
   (total * 2 + (if total < 0 { -count } else { count })) / (count * 2)
 }
 
-fn streets_to(goal: Size, ways: [Way?], streets: [Street]) -> List<Int> {
-  proved require are_ways(ways, streets), goal < ways.size
-  claim result == walk_to(goal, ways, streets)
+fn pieces_to(goal: Size, ways: [Way?], pieces: [Piece]) -> List<Int> {
+  proved require are_ways(ways, pieces), goal < ways.size
+  claim result == walk_to(goal, ways, pieces)
 
   var at = goal, backward = List<Int>()
   while ways[at]?.last is some(step) {
-    invariant walk_to(goal, ways, streets) == walk_to(at, ways, streets) + backward.reversed()
+    invariant walk_to(goal, ways, pieces) == walk_to(at, ways, pieces) + backward.reversed()
 
-    backward.push(step.street)
+    backward.push(step.piece)
     at = step.from
   }
 

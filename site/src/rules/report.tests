@@ -1,15 +1,15 @@
 // Corner 1 is reached straight from the square, or by way of corner 3, which takes `round` meters.
 // Corner 2 lies beyond it, and corner 4 is by itself.
 fn loop_routes(is_straight_open: Bool, round: Int) -> Routes {
-  streets = [
-    Street { a: 0, b: 1, meters: 20, is_open: is_straight_open },
-    Street { a: 1, b: 2, meters: 7 },
-    Street { a: 0, b: 3, meters: 10 },
-    Street { a: 3, b: 1, meters: round - 10 },
-    Street { a: 0, b: 4, meters: 50 },
+  pieces = [
+    Piece { a: 0, b: 1, meters: 20, is_open: is_straight_open },
+    Piece { a: 1, b: 2, meters: 7 },
+    Piece { a: 0, b: 3, meters: 10 },
+    Piece { a: 3, b: 1, meters: round - 10 },
+    Piece { a: 0, b: 4, meters: 50 },
   ]
 
-  Routes(streets, [0, 2, 3, 0, 100], 0) else panic("somebody is cut off")
+  Routes(pieces, [0, 2, 3, 0, 100], 0) else panic("somebody is cut off")
 }
 
 test "a route that differs only at its start counts, and the average is of those who changed" {

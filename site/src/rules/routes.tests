@@ -1,16 +1,16 @@
 // Two homes lie 100 m from the square, and 20 m from each other. Nobody lives at corner 3.
-const fork: List<Street> = [
-  Street { a: 0, b: 1, meters: 100 },
-  Street { a: 0, b: 2, meters: 100 },
-  Street { a: 1, b: 2, meters: 20 },
-  Street { a: 2, b: 3, meters: 5 },
+const fork: List<Piece> = [
+  Piece { a: 0, b: 1, meters: 100 },
+  Piece { a: 0, b: 2, meters: 100 },
+  Piece { a: 1, b: 2, meters: 20 },
+  Piece { a: 2, b: 3, meters: 5 },
 ]
 
 pub fn fork_routes(stretch: Stretch) -> Routes {
   Routes(fork, [1, 7, 3, 0], stretch) else panic("the fork is connected")
 }
 
-test "at first everyone takes their shortest way, and an empty street isn't counted" {
+test "at first everyone takes their shortest way, and an empty piece isn't counted" {
   routes = fork_routes(20)
   expect routes.arriving == [11, 7, 3, 0]
   expect routes.meters_used() == 200
@@ -41,7 +41,7 @@ test "a merge that leaves someone out is refused" {
 }
 
 test "there are no routes if a home is cut off, though an empty corner may be" {
-  blocked = [Street { a: 0, b: 1, meters: 10, is_open: false }]
+  blocked = [Piece { a: 0, b: 1, meters: 10, is_open: false }]
   expect Routes(blocked, [0, 1], 50) is none
   expect Routes(blocked, [1, 0], 50) is not none
 }

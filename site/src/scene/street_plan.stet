@@ -2,7 +2,7 @@
 import gpu
 import graphics { RenderPass }
 import shading { Quad, Rgba, Vec2, mix, rgb, smoothstep }
-import ../rules/streets { square }
+import ../rules/pieces { square }
 import ../town/land { distance_to_line }
 import ../town/town { Town }
 import ./night { Night }

@@ -8,9 +8,9 @@ import ./slow_models {
 }
 
 // This is for sample_evenings.tests, since no other file of tests may set an evening's routes.
-pub fn plan_along(streets: [Street], edit evening: Evening) {
-  evening.routes = plan(streets, evening.routes.residents, evening.routes.stretch)
-    else panic("somebody is cut off")
+pub fn plan_along(pieces: [Piece], edit evening: Evening) {
+  evening.routes =
+    plan(pieces, evening.routes.residents, evening.routes.stretch) else panic("somebody is cut off")
 }
 
 // ## The routes and their figures

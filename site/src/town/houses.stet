@@ -3,7 +3,7 @@ import random { Rng }
 import shading { Quad, Vec2, mix, smoothstep }
 import ./land { Land, between, river_half_width, square_radius }
 import ./plots { Plots, corners_of }
-import ../rules/streets { Meters, square }
+import ../rules/pieces { Meters, square }
 import ./town { Town }
 
 pub type Storeys = Int where 1 <= it <= 3

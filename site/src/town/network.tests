@@ -3,8 +3,8 @@ import ./houses { built_town }
 test "each piece of street is as long as it looks, and the pieces add up to the town's streets" {
   (town, houses) = built_town(each(0..3))
   network = Network.of(town, houses)
-  expect network.streets.sum(piece => piece.meters) == town.streets.sum(street => street.meters)
-  for piece in network.streets {
+  expect network.pieces.sum(piece => piece.meters) == town.streets.sum(street => street.meters)
+  for piece in network.pieces {
     length = (network.corners[piece.a] - network.corners[piece.b]).length()
     expect (F32(piece.meters) - length).abs() < 0.51
   }

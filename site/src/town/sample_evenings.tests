@@ -1,7 +1,7 @@
 // Evenings for tests to try: a town, after any changes that a viewer could make.
 import random
 import shading { vec2 }
-import ../rules/streets { Street }
+import ../rules/pieces { Piece }
 import ./evening { Evening, plan_along }
 import ./town { Gate, GateKind }
 
@@ -90,22 +90,22 @@ fn all_streets(evening: Evening) -> List<Size> {
 
 // Lays drifts in these streets, and takes back those that divide the town. It plans only once,
 // which is much quicker than laying them one by one.
-fn snow_in(edit evening: Evening, chosen: [Size]) {
-  var streets = copy evening.routes.streets
-  pieces = chosen.filter_map(index => evening.network.drifts[index]?.piece)
-  for piece in pieces { streets[piece].is_open = false }
+fn snow_in(edit evening: Evening, streets: [Size]) {
+  var pieces = copy evening.routes.pieces
+  drifted = streets.filter_map(street => evening.network.drifts[street]?.piece)
+  for index in drifted { pieces[index].is_open = false }
   var parts = List.filled_by(evening.network.corners.size, corner => Size(corner))
-  for street in streets {
-    if street.is_open { _ = join(edit parts, street) }
+  for piece in pieces {
+    if piece.is_open { _ = join(edit parts, piece) }
   }
 
-  for piece in pieces { streets[piece].is_open = join(edit parts, streets[piece]) }
-  plan_along(streets, edit evening)
+  for index in drifted { pieces[index].is_open = join(edit parts, pieces[index]) }
+  plan_along(pieces, edit evening)
 }
 
-// Returns whether the street's ends were in different parts of the town.
-fn join(edit parts: List<Size>, street: Street) -> Bool {
-  var a = street.a, b = street.b
+// Returns whether the piece's ends were in different parts of the town.
+fn join(edit parts: List<Size>, piece: Piece) -> Bool {
+  var a = piece.a, b = piece.b
   while parts[a] != a { a = parts[a] }
   while parts[b] != b { b = parts[b] }
   parts[max(a, b)] = min(a, b)

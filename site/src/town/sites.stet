@@ -1,7 +1,7 @@
 // Where each street has room for a snowdrift.
 import shading { Quad, Vec2 }
 import ./land { distance_to_line, square_radius }
-import ../rules/streets { square }
+import ../rules/pieces { square }
 import ./town { Town }
 
 // The line of a drift's crest keeps this far from every doorstep, and from the edge of the square

@@ -25,7 +25,7 @@ test "a drift lies across the whole of its street, and crosses only the piece th
       expect (distance_to_line(end, a, b) - town.half_width_of(index)).abs() < 0.01
     }
 
-    for number, piece in network.streets {
+    for number, piece in network.pieces {
       line = (network.corners[piece.a], network.corners[piece.b])
       expect cross_each_other((drift.site.from, drift.site.to), line) == (number == drift.piece)
     }

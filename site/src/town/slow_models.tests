@@ -3,7 +3,7 @@
 import graph
 import ../rules/report { Report }
 import ../rules/routes { Routes }
-import ../rules/streets { square }
+import ../rules/pieces { square }
 import ../rules/ways { Way }
 import ./evening { Evening }
 import ./houses { address_of }
@@ -65,20 +65,20 @@ pub data Figures { used: Int, unmerged: Int, longest_detour: Int }
 // shortest ways come from the graph library.
 pub fn plain_figures(evening: Evening) -> Figures {
   routes = evening.routes
-  open = routes.streets.filter(street => street.is_open)
-  network = graph.Network.undirected(routes.ways.size, open.map(street => (street.a, street.b)))
+  open = routes.pieces.filter(piece => piece.is_open)
+  network = graph.Network.undirected(routes.ways.size, open.map(piece => (piece.a, piece.b)))
     else panic("a corner is out of range")
-  paths = network.shortest_paths([square], open.map(street => u32(street.meters)))
+  paths = network.shortest_paths([square], open.map(piece => u32(piece.meters)))
 
   var used = Set<Size>(), unmerged = Set<Size>(), longest_detour = 0
   for index, house in evening.houses {
     if evening.households[index] == 0 { continue }
     doorstep = evening.network.doorsteps[index]
-    route = streets_to(doorstep, routes.ways)
-    for street in route { used.add(street) }
-    for street in streets_to(doorstep, routes.shortest) { unmerged.add(street) }
+    route = pieces_to(doorstep, routes.ways)
+    for piece in route { used.add(piece) }
+    for piece in pieces_to(doorstep, routes.shortest) { unmerged.add(piece) }
 
-    walked = route.sum(street => routes.streets[street].meters) + house.path_meters
+    walked = route.sum(piece => routes.pieces[piece].meters) + house.path_meters
     least = (paths.cost(doorstep) else panic("somebody is cut off")) + house.path_meters
     while walked * 100 > least * (100 + longest_detour) { longest_detour += 1 }
   }
@@ -92,7 +92,7 @@ pub fn plain_report(before: Evening, after: Evening) -> Report {
   for index, doorstep in before.network.doorsteps {
     household = before.households[index]
     if household == 0 { continue }
-    if streets_to(doorstep, before.routes.ways) != streets_to(doorstep, after.routes.ways) {
+    if pieces_to(doorstep, before.routes.ways) != pieces_to(doorstep, after.routes.ways) {
       singers += household
       meters += household * (after.journey_to(index).meters - before.journey_to(index).meters)
     }
@@ -102,13 +102,13 @@ pub fn plain_report(before: Evening, after: Evening) -> Report {
   Report { singers, farther, street: plain_figures(after).used - plain_figures(before).used }
 }
 
-fn streets_to(corner: Size, ways: [Way?]) -> List<Size> {
+fn pieces_to(corner: Size, ways: [Way?]) -> List<Size> {
   step = ways[corner]?.last else return []
-  streets_to(step.from, ways) + [step.street]
+  pieces_to(step.from, ways) + [step.piece]
 }
 
-fn meters_in(streets: Set<Size>, routes: Routes) -> Int {
+fn meters_in(pieces: Set<Size>, routes: Routes) -> Int {
   var total = 0
-  for index in streets { total += routes.streets[index].meters }
+  for index in pieces { total += routes.pieces[index].meters }
   total
 }

@@ -5,7 +5,7 @@ import shading { Vec2, direction, smoothstep, vec2 }
 import ./land {
   Land, between, distance_to_line, river_half_width, square_radius, town_middle, town_reach,
 }
-import ../rules/streets { Street, square }
+import ../rules/pieces { Piece, square }
 import ../rules/ways { shortest_ways }
 
 const square_exits = 7
@@ -24,6 +24,10 @@ const alley_names: List<Text> = [
   "Candle", "Holly", "Pudding", "Robin", "Chestnut", "Ivy", "Mitten", "Cinder", "Plum", "Wren",
   "Bell", "Ginger",
 ]
+
+// A street runs from one of the town's corners to another. It's all one piece, until a Network cuts
+// it at its doorsteps.
+pub type Street = Piece
 
 pub type GateKind = bridge | alley
 
