@@ -1,11 +1,21 @@
-import random
-import shading { vec2 }
 import ./scene/buildings { Building }
 import ./scene/firs
 import ./scene/garland
 import ./scene/night { up }
 import ./scene/scenery { facets_of }
 import ./town/land { between }
+
+test "whoever is near is a singer in the street or one of a household, and is nobody in the forest" {
+  evening = Evening(1, 25)
+  procession = Procession.of(evening)
+  singer = procession.singers[7000]
+  clock = singer.departure + 60
+  expect singer_near(singer.place(procession.legs, clock), 5, evening, procession, clock) == 7000
+
+  on_house = singer_near(evening.houses[singer.house].at - vec2(0, 3), 5, evening, procession, 0)
+  expect on_house.map(index => procession.singers[index].house) == singer.house
+  expect singer_near(vec2(480, 280), 20, evening, procession, clock) is none
+}
 
 // ## A slow model of what the viewer sees, which takes the houses as solids
 

@@ -3,9 +3,9 @@ import shading { Vec2 }
 import extra/gestures { Motion }
 import ./camera { Camera }
 import ./notice { Notice, describe_refusal, describe_refused_put_back, describe_report }
-import ./picking { singer_at, singer_in_middle }
+import ./picking { singer_at, singer_in_middle, singer_with_far_to_go }
 import ./playback { Playback }
-import ./procession/companion { Companion, singer_with_far_to_go }
+import ./procession/companion { Companion }
 import ./procession/procession { Procession, Singer }
 import ./rules/report { Report }
 import ./rules/routes { Stretch }

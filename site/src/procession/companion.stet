@@ -1,6 +1,5 @@
 // One singer, picked out of the crowd for the viewer to walk with.
-import random
-import shading { Vec2, vec2 }
+import shading { Vec2 }
 import ../rules/journey { Journey }
 import ../town/evening { Evening }
 import ./procession { Procession, Singer }
@@ -63,30 +62,4 @@ fn trace_shortest(house: Size, evening: Evening) -> List<Vec2> {
   }
 
   points
-}
-
-// The singer who is nearest to a place, or whose house is, if either is within reach of it.
-pub fn singer_near(
-  place: Vec2,
-  reach: F32,
-  evening: Evening,
-  procession: Procession,
-  clock: F32,
-) -> Size? {
-  var nearest: Size? = none, least = reach
-  for index, singer in procession.singers {
-    to_house = (evening.houses[singer.house].at - vec2(0, 3) - place).length()
-    distance = min(to_house, (singer.place(procession.legs, clock) - place).length())
-    if distance < least { (nearest, least) = (index, distance) }
-  }
-
-  nearest
-}
-
-// Of a handful of singers, the one who will be out the longest.
-pub fn singer_with_far_to_go(procession: Procession, seed: Int) -> Size {
-  var rng = random.new(seed)
-  candidates = List.filled_by(12, _ => rng.below(procession.singers.size))
-  candidates.max_by(index => procession.singers[index].arrival.to_int_clamped())
-    else panic("there are twelve")
 }

@@ -16,15 +16,3 @@ test "a companion's two lines lead from the door to the square, and are about as
     expect 0.9 < length_of(companion.route + [Vec2.zero()]) / F32(companion.journey.meters) < 1.15
   }
 }
-
-test "a touch picks the singer or the house that's under it, and nobody in the forest" {
-  evening = Evening(1, 25)
-  procession = Procession.of(evening)
-  singer = procession.singers[7000]
-  clock = singer.departure + 60
-  expect singer_near(singer.place(procession.legs, clock), 5, evening, procession, clock) == 7000
-
-  on_house = singer_near(evening.houses[singer.house].at - vec2(0, 3), 5, evening, procession, 0)
-  expect on_house.map(index => procession.singers[index].house) == singer.house
-  expect singer_near(vec2(480, 280), 20, evening, procession, clock) is none
-}
