@@ -11,7 +11,7 @@ import ./controls {
 import ./double_press
 import ./gates { GateButtons }
 import ./keys
-import ./notices { Notices }
+import ./notices/board { Notices }
 import ./scene/guide
 import ./scene/scene { Scene }
 import ./scene/street_plan

@@ -2,7 +2,8 @@
 import shading { Vec2 }
 import extra/gestures { Motion }
 import ./camera { Camera }
-import ./notice { Notice, describe_refusal, describe_refused_put_back, describe_report }
+import ./notices/board
+import ./notices/wording
 import ./picking { singer_at, singer_in_middle, singer_with_far_to_go }
 import ./playback { Playback }
 import ./procession/companion { Companion }
@@ -28,9 +29,6 @@ pub var changes = 0
 pub var evening = Evening(first_seed, first_stretch)
 pub var playback = Playback {}
 pub var camera = Camera {}
-
-pub var report: Notice? = none
-pub var refusal: Notice? = none
 
 // Whether the viewer has taken up the tool that lays drifts.
 pub var has_tool = false
@@ -60,7 +58,7 @@ pub fn advance(seconds: F32) {
     @evening.invite_new_singers()
     @playback.begin_night()
     @nights += 1
-    remove_notices()
+    board.clear()
     part_company()
   }
 
@@ -77,7 +75,7 @@ pub fn set_stretch(stretch: Stretch) {
 
 pub fn toggle_gate(gate: Gate) {
   outcome = @evening.toggle_gate(gate) catch reason {
-    refuse(describe_refusal(reason, gate.name), [gate.street])
+    board.refuse(wording.describe_refused_gate(reason, gate), [gate.street])
     return
   }
 
@@ -87,7 +85,7 @@ pub fn toggle_gate(gate: Gate) {
 pub fn put_gates_back() {
   streets = @evening.moved_gates().map(gate => gate.street)
   outcome = @evening.put_gates_back() catch reason {
-    refuse(describe_refused_put_back(reason), streets)
+    board.refuse(wording.describe_refused_put_back(reason), streets)
     return
   }
 
@@ -96,12 +94,12 @@ pub fn put_gates_back() {
 
 fn toggle_drift(street: Size) {
   if @evening.town.gate_on(street) is some(gate) {
-    refuse("{gate.name} takes no drifts, but has a button of its own.", [street])
+    board.refuse(wording.describe_drift_on_gate(gate), [street])
     return
   }
 
   outcome = @evening.toggle_drift(street) catch reason {
-    refuse(describe_refusal(reason, "That street"), [street])
+    board.refuse(wording.describe_refused_drift(reason), [street])
     return
   }
 
@@ -115,22 +113,12 @@ pub fn clear_drifts() {
 
 fn announce(outcome: Report, streets: [Size]) {
   note_change()
-  @report = Notice { text: describe_report(outcome), streets }
+  board.announce(outcome, streets)
 }
-
-action refuse(text: Text, streets: List<Size>) {
-  restart if running
-
-  @refusal = Notice { text, streets }
-  await sleep(5s)
-  @refusal = none
-}
-
-fn remove_notices() { (@report, @refusal) = (none, none) }
 
 fn note_change() {
   @changes += 1
-  remove_notices()
+  board.clear()
   @playback.linger(@procession.end)
 }
 
@@ -138,7 +126,7 @@ pub fn visit_another_town() {
   @seed = Random.below(1_000_000_000)
   @evening = Evening(@seed, @evening.routes.stretch)
   @playback = Playback { clock: 40 }
-  remove_notices()
+  board.clear()
   part_company()
 }
 
