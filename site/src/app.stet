@@ -2,7 +2,7 @@
 import browser
 import gpu
 import graphics
-import shading { vec2 }
+import shading { Vec2, vec2 }
 import widgets/tooltips
 import ./card { CompanionCard }
 import ./controls {
@@ -15,7 +15,11 @@ import ./notices/board { Notices }
 import ./scene/guide
 import ./scene/scene { Scene }
 import ./scene/street_plan
-import ./state
+import ./state/chosen
+import ./state/timeline
+import ./state/tonight
+import ./state/tool
+import ./state/viewpoint
 import ./touch { PanelLayer, TouchLayer }
 
 var screen: HTMLCanvasElement? = none
@@ -36,10 +40,10 @@ task find_gpu {
 
 task play {
   run while @has_gpu == true and @screen is some(canvas)
-  restart on state.seed
+  restart on tonight.seed
 
-  var scene = Scene(state.evening, state.procession)
-  var nights_shown = state.nights, changes_shown = state.changes
+  var scene = Scene(tonight.evening, tonight.procession)
+  var nights_shown = tonight.nights, changes_shown = tonight.changes
   var last_frame = await Window.next_frame()
   loop {
     now = await Window.next_frame()
@@ -48,32 +52,37 @@ task play {
     seconds = F32(min(now - last_frame, 250.0) / 1000.0)
     last_frame = now
     graphics.resize_to_display(canvas)
-    state.fit_window(vec2(F32(max(canvas.client_width, 1)), F32(max(canvas.client_height, 1))))
-    state.advance(seconds)
-    if replace(edit changes_shown, state.changes) != state.changes {
-      scene.change_routes(state.evening, state.procession)
+    viewpoint.fit_window(vec2(F32(max(canvas.client_width, 1)), F32(max(canvas.client_height, 1))))
+    timeline.advance(seconds)
+    viewpoint.steer(seconds)
+    if replace(edit changes_shown, tonight.changes) != tonight.changes {
+      scene.change_routes(tonight.evening, tonight.procession)
     }
 
-    if replace(edit nights_shown, state.nights) != state.nights {
-      scene.begin_night(state.evening, state.procession)
+    if replace(edit nights_shown, tonight.nights) != tonight.nights {
+      scene.begin_night(tonight.evening, tonight.procession)
     }
 
-    fresh_snow = state.playback.fresh_snow(state.procession.end)
-    scene.step(seconds, state.evening, state.playback.clock, fresh_snow)
+    fresh_snow = timeline.playback.fresh_snow(tonight.procession.end)
+    scene.step(seconds, tonight.evening, timeline.playback.clock, fresh_snow)
     draw(scene, canvas)
   }
 }
 
 fn draw(scene: Scene, canvas: HTMLCanvasElement) {
-  pen = 1 / state.camera.pixels_per_meter()
-  scene.draw(canvas, state.camera.view(), pen, (edit pass, night) => {
-    if state.has_tool {
-      street_plan.draw(edit pass, state.evening.town, state.marked_street, pen, night)
+  pen = 1 / viewpoint.camera.pixels_per_meter()
+  scene.draw(canvas, viewpoint.camera.view(), pen, (edit pass, night) => {
+    if tool.is_in_hand {
+      street_plan.draw(edit pass, tonight.evening.town, tool.marked_street, pen, night)
     }
 
-    companion = state.companion else return
-    guide.draw(edit pass, companion, state.place_of(companion.singer), pen, night)
+    companion = chosen.companion else return
+    guide.draw(edit pass, companion, chosen.place_of(companion), pen, night)
   })
+}
+
+fn tap_town(pixel: Vec2) {
+  if tool.is_in_hand { tool.use_at(pixel) } else { chosen.pick_at(pixel) }
 }
 
 // The controls fade away when they've been left alone for a while, so the town can be watched.
@@ -81,7 +90,7 @@ action stay_awake() {
   restart if running
 
   await sleep(12s)
-  state.put_tool_away()
+  tool.put_away()
 }
 
 // This has no on.pointerdown, since with on.pointermove that would take every pointer from the
@@ -107,12 +116,12 @@ view Page() {
       keys.press(event)
     }
   >
-    <TouchLayer on.tap={state.tap(value)} on.point={state.point_at(value)}>
+    <TouchLayer on.tap={tap_town(value)} on.point={tool.point_at(value)}>
       // A touch on the town mustn't end in a click, which would go to whatever it had brought up.
       <canvas
         role="img"
         aria-label="A snowy town at night, seen from above. Carolers with lanterns walk home from its square."
-        class.laying={state.has_tool}
+        class.laying={tool.is_in_hand}
         on.mount={@screen = element}
         on.touchend.prevent={}
       ></canvas>
@@ -132,7 +141,7 @@ view Page() {
           <ZoomControl/>
           <PlaybackControl/>
         </div>
-        if state.companion is some(companion) { <CompanionCard companion={companion}/> }
+        if chosen.companion is some(companion) { <CompanionCard companion={companion}/> }
         if stay_awake.running { <tooltips.Tooltips/> }
       </PanelLayer>
       <Notices/>

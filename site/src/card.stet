@@ -1,10 +1,15 @@
 // The card that tells of the singer whom the viewer has picked.
 import icons { Icon }
 import ./procession/companion { Companion }
-import ./state
+import ./state/chosen
+import ./state/timeline
+import ./state/tonight
+import ./state/viewpoint
 
 pub view CompanionCard(companion: Companion) {
-  live whereabouts = match companion.singer.stage(state.procession.legs, state.playback.clock) {
+  live whereabouts = match companion.singer.stage(
+    tonight.procession.legs, timeline.playback.clock,
+  ) {
     :in_square => "Waiting in the square"
     :walking(company) => "Sharing this street with {company.with_noun("other", "others")}"
     :nearly_home => "Turning in at the door"
@@ -14,7 +19,7 @@ pub view CompanionCard(companion: Companion) {
   <section class="panel companion" aria-label="Your companion">
     <header>
       <h2>{companion.name}</h2>
-      <button class="ghost icon small" aria-label="Say good night" on.click={state.part_company()}>
+      <button class="ghost icon small" aria-label="Say good night" on.click={chosen.let_go()}>
         <Icon name={icons.x}/>
       </button>
     </header>
@@ -29,9 +34,11 @@ pub view CompanionCard(companion: Companion) {
     </dl>
     <button
       class="small"
-      on.click={if state.is_walking_along { state.stand_back() } else { state.walk_along() }}
+      on.click={
+        if viewpoint.is_walking_along { viewpoint.stand_back() } else { viewpoint.walk_along() }
+      }
     >
-      if state.is_walking_along { "Stand back" } else { "Walk along" }
+      if viewpoint.is_walking_along { "Stand back" } else { "Walk along" }
     </button>
   </section>
 }

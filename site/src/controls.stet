@@ -5,13 +5,17 @@ import extra/zoomable/buttons
 import ./camera { most_zoom }
 import ./keys
 import ./rules/merging { stretch_step }
-import ./state
+import ./state/chosen
+import ./state/timeline
+import ./state/tonight
+import ./state/tool
+import ./state/viewpoint
 import ./touch
 
 pub view Title() {
   <header class="title">
     <h1>"Walk Everyone Home"</h1>
-    if state.has_tool {
+    if tool.is_in_hand {
       <p>"Pick a street to lay a drift, or to clear one."</p>
     } else {
       <p>"Block a bridge, open an alley, or pick a house."</p>
@@ -20,7 +24,7 @@ pub view Title() {
 }
 
 pub view Census() {
-  live census = state.procession.census(state.playback.clock)
+  live census = tonight.procession.census(timeline.playback.clock)
 
   <dl class="census">
     <div><dt>"In the square"</dt><dd>{@census.in_square.with_commas()}</dd></div>
@@ -33,25 +37,25 @@ pub view DriftControl() {
   <div class="drifts">
     <button
       class="small"
-      aria-pressed={state.has_tool}
+      aria-pressed={tool.is_in_hand}
       data-tip="Close streets with snow"
-      on.click={state.toggle_tool()}
+      on.click={tool.toggle()}
     >
       <Icon name={icons.snowflake}/>
       "Snowdrifts"
     </button>
-    if state.drift_count > 0 {
-      <button class="small" on.click={state.clear_drifts()}>
-        "Clear {state.drift_count.with_noun("drift", "drifts")}"
+    if tonight.drift_count > 0 {
+      <button class="small" on.click={tonight.clear_drifts()}>
+        "Clear {tonight.drift_count.with_noun("drift", "drifts")}"
       </button>
     }
   </div>
 }
 
 pub view PutBackControl() {
-  if state.moved_gate_count > 0 {
-    <button class="put-back small" on.click={state.put_gates_back()}>
-      "Put back {state.moved_gate_count.with_noun("gate", "gates")}"
+  if tonight.moved_gate_count > 0 {
+    <button class="put-back small" on.click={tonight.put_gates_back()}>
+      "Put back {tonight.moved_gate_count.with_noun("gate", "gates")}"
     </button>
   }
 }
@@ -79,9 +83,9 @@ view Slider(position: Int, on.slide: Int, ...input) {
 }
 
 pub view StretchControl() {
-  live stretch = state.evening.routes.stretch
-  live used = state.evening.routes.meters_used()
-  live saved = state.evening.routes.unmerged_meters - @used
+  live stretch = tonight.evening.routes.stretch
+  live used = tonight.evening.routes.meters_used()
+  live saved = tonight.evening.routes.unmerged_meters - @used
 
   <section class="panel stretch">
     <header>
@@ -93,7 +97,7 @@ pub view StretchControl() {
       max="100"
       step={stretch_step}
       position={@stretch}
-      on.slide={state.set_stretch(value)}
+      on.slide={tonight.set_stretch(value)}
     />
     <p>
       "They use "
@@ -101,13 +105,13 @@ pub view StretchControl() {
       " of street, and save "
       <b>"{@saved.with_commas()} m"</b>
       " by keeping company. "
-      "The longest detour is "<b>"{state.evening.longest_detour()}%"</b>"."
+      "The longest detour is "<b>"{tonight.evening.longest_detour()}%"</b>"."
     </p>
   </section>
 }
 
 pub view PlaybackControl() {
-  live pause_label = if state.playback.is_paused { "Play" } else { "Pause" }
+  live pause_label = if timeline.playback.is_paused { "Play" } else { "Pause" }
 
   <section class="panel playback">
     <button
@@ -115,22 +119,22 @@ pub view PlaybackControl() {
       aria-label={@pause_label}
       data-tip={@pause_label}
       data-tip-keys="P"
-      on.click={state.toggle_pause()}
+      on.click={timeline.toggle_pause()}
     >
-      <Icon name={if state.playback.is_paused { icons.play } else { icons.pause }}/>
+      <Icon name={if timeline.playback.is_paused { icons.play } else { icons.pause }}/>
     </button>
     <Slider
       aria-label="Time of the evening"
       max="1000"
-      position={state.playback.progress(state.procession.end)}
-      on.slide={state.seek(value)}
+      position={timeline.playback.progress(tonight.procession.end)}
+      on.slide={timeline.seek(value)}
     />
     <div>
       <button
         class="small"
         data-tip="Follow one singer home"
         data-tip-keys="W"
-        on.click={state.walk_with_someone()}
+        on.click={chosen.walk_with_someone()}
       >
         "Walk with someone"
       </button>
@@ -138,7 +142,7 @@ pub view PlaybackControl() {
         class="small"
         data-tip="Lay out other streets"
         data-tip-keys="N"
-        on.click={state.visit_another_town()}
+        on.click={tonight.visit_another_town()}
       >
         "New town"
       </button>
@@ -148,14 +152,14 @@ pub view PlaybackControl() {
 
 pub view ZoomControl() {
   fn zoom_by(scale: F64) {
-    middle = state.camera.window / 2
-    state.move_camera(Motion { x: F64(middle.x), y: F64(middle.y), scale })
+    middle = viewpoint.camera.window / 2
+    viewpoint.move(Motion { x: F64(middle.x), y: F64(middle.y), scale })
   }
 
   <div class="zoom">
     <buttons.Buttons
-      can_zoom_in={state.camera.zoom < most_zoom}
-      can_zoom_out={state.camera.zoom > 1}
+      can_zoom_in={viewpoint.camera.zoom < most_zoom}
+      can_zoom_out={viewpoint.camera.zoom > 1}
       on.zoom={zoom_by(value)}
     />
   </div>

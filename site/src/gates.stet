@@ -2,7 +2,8 @@
 import icons { Icon }
 import page
 import shading { vec2 }
-import ./state
+import ./state/tonight
+import ./state/viewpoint
 import ./touch
 import ./town/town { Gate, GateKind }
 
@@ -22,17 +23,18 @@ table icon(kind: GateKind, is_open: Bool) -> icons.Drawing {
 
 pub view GateButtons() {
   <div class="gates" role="group" aria-label="Bridges and alleys">
-    for gate in state.evening.town.gates key gate.street { <GateButton gate={gate}/> }
+    for gate in tonight.evening.town.gates key gate.street { <GateButton gate={gate}/> }
   </div>
 }
 
 view GateButton(gate: Gate) {
-  live is_open = state.evening.is_open(gate)
+  live is_open = tonight.evening.is_open(gate)
   live label = "{verb(gate.kind, @is_open)} {gate.name}"
-  live traffic = state.evening.singers_through(gate)
-  live place = state.evening.town.middle_of(state.evening.town.streets[gate.street])
-  live pixel =
-    state.camera.pixel_of(@place + (if gate.kind == :bridge { vec2(9, 0) } else { vec2(0, -4) }))
+  live traffic = tonight.evening.singers_through(gate)
+  live place = tonight.evening.town.middle_of(tonight.evening.town.streets[gate.street])
+  live pixel = viewpoint.camera.pixel_of(
+    @place + (if gate.kind == :bridge { vec2(9, 0) } else { vec2(0, -4) })
+  )
   live tip = if @is_open { "{@label} ({@traffic.with_commas()} go this way)" } else { @label }
   var has_tip = true
 
@@ -59,7 +61,7 @@ view GateButton(gate: Gate) {
     data-tip={if @has_tip { @tip } else { none }}
     on.pointerdown={}
     on.pointermove={}
-    on.click={if touch.is_plain_click(event) { state.toggle_gate(gate) }}
+    on.click={if touch.is_plain_click(event) { tonight.toggle_gate(gate) }}
   >
     <Icon name={icon(gate.kind, @is_open)}/>
   </button>

@@ -1,7 +1,11 @@
 // The keyboard.
 import extra/gestures
 import widgets/shortcuts { Command }
-import ./state
+import ./state/chosen
+import ./state/timeline
+import ./state/tonight
+import ./state/tool
+import ./state/viewpoint
 
 type Action = pause | walk | pick | drift | let_go | new_town
 
@@ -23,19 +27,17 @@ pub fn keep_arrows(event: KeyEvent) {
 
 pub fn press(event: KeyEvent) {
   // The town fills the window, so its keys work whichever control has the focus.
-  (window, on_town) = (state.camera.window, KeyEvent { ..event, target_is_self: true })
-  if gestures.key(on_town, F64(window.x), F64(window.y)) is some(motion) {
-    state.move_camera(motion)
-  }
+  (window, on_town) = (viewpoint.camera.window, KeyEvent { ..event, target_is_self: true })
+  if gestures.key(on_town, F64(window.x), F64(window.y)) is some(motion) { viewpoint.move(motion) }
 
   action = @listener.press(event, commands) else return
   if event.repeat { return }
   match action {
-    :pause => state.toggle_pause()
-    :walk => state.walk_with_someone()
-    :pick => state.pick_in_middle()
-    :drift => state.drift_in_middle()
-    :let_go => if state.has_tool { state.put_tool_away() } else { state.part_company() }
-    :new_town => state.visit_another_town()
+    :pause => timeline.toggle_pause()
+    :walk => chosen.walk_with_someone()
+    :pick => chosen.pick_in_middle()
+    :drift => tool.use_in_middle()
+    :let_go => if tool.is_in_hand { tool.put_away() } else { chosen.let_go() }
+    :new_town => tonight.visit_another_town()
   }
 }

@@ -2,7 +2,7 @@
 import shading { Vec2, vec2 }
 import extra/gestures
 import ./double_press
-import ./state
+import ./state/viewpoint
 
 // What the pointers that are down, or were last, have done. A `press` is one pointer that has gone
 // nowhere yet.
@@ -32,12 +32,12 @@ fn press(event: PointerEvent, is_on_panel: Bool) {
 fn move(event: PointerEvent) {
   motion = @pointers.move(event) else return
   if @gesture == :press { @gesture = :drag }
-  if @gesture == :pinch or not @is_on_panel { state.move_camera(motion) }
+  if @gesture == :pinch or not @is_on_panel { viewpoint.move(motion) }
 }
 
 fn turn_wheel(event: PointerEvent) {
   event.prevent_default()
-  state.move_camera(gestures.wheel(event, always_zooms: true))
+  viewpoint.move(gestures.wheel(event, always_zooms: true))
 }
 
 // This fills the window, and `on.tap` is given a pixel of it. So is `on.point`, until the pointer

@@ -3,7 +3,8 @@
 import page { Rect }
 import shading { vec2 }
 import ../rules/report { Report }
-import ../state
+import ../state/tonight
+import ../state/viewpoint
 import ./placing { Surroundings, box_for }
 import ./wording { describe_report }
 
@@ -37,7 +38,7 @@ pub view Notices() {
 view NoticeBox(kind: Literal, notice: Notice) {
   var surroundings: Surroundings? = none
   live box =
-    @surroundings.map(around => box_for(notice.streets, around, state.evening, state.camera))
+    @surroundings.map(around => box_for(notice.streets, around, tonight.evening, viewpoint.camera))
 
   // Panels come, go and change size, so they're measured at every frame.
   task follow_surroundings {

@@ -6,7 +6,7 @@ import ../procession/legs { Leg }
 import ../procession/procession { Procession }
 import ../scene/garland { fir_height }
 import ../scene/night { up }
-import ../state
+import ../state/tonight
 import ../town/evening { Evening }
 import ../town/houses { House }
 import ../town/sample_evenings { street_at }
@@ -149,7 +149,8 @@ fn crowded_only_in(second: [Vec2], first: [Vec2]) -> List<Vec2> {
 
 test "moving the slider moves the lanterns to the routes for that stretch" {
   set_time_limit(8m)
-  (first, second) = (places_at(first_evening(), 0.4), places_at(Evening(state.first_seed, 0), 0.4))
+  (first, second) =
+    (places_at(first_evening(), 0.4), places_at(Evening(tonight.first_seed, 0), 0.4))
   crowded_only_now = crowded_only_in(second, first)
 
   tab = open_town()

@@ -1,6 +1,6 @@
 // The slider that sets the stretch, and the figures under it.
 import test_tabs { css }
-import ../state
+import ../state/tonight
 import ../town/evening { Evening }
 import ../town/slow_models { plain_figures }
 import ./helpers/opening { open_town }
@@ -8,7 +8,7 @@ import ./helpers/opening { open_town }
 with test_tabs
 
 fn figures_at(stretch: Int) -> List<Text> {
-  figures = plain_figures(Evening(state.first_seed, stretch))
+  figures = plain_figures(Evening(tonight.first_seed, stretch))
   [
     "{figures.used.with_commas()} m",
     "{(figures.unmerged - figures.used).with_commas()} m",

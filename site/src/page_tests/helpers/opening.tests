@@ -1,10 +1,10 @@
 // Opens the page, and sets it up for a test.
 import test_tabs { BrowserTab, open_blank_tab, wait }
-import ../../state
+import ../../state/tonight
 import ../../town/evening { Evening }
 
 // The page's own town, so that a test knows where to look.
-pub fn first_evening() -> Evening { Evening(state.first_seed, state.first_stretch) }
+pub fn first_evening() -> Evening { Evening(tonight.first_seed, tonight.first_stretch) }
 
 // The GPU is slow in a test, so it only draws when `look` asks it to.
 pub fn open_town(has_touch_screen: Bool = true) -> BrowserTab {
