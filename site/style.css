@@ -10,8 +10,8 @@ h1, h2, output, .census dd {
 .no-gpu { position: fixed; top: 45%; left: 50%; translate: -50%; pointer-events: none; }
 
 /* The town, and the buttons beside its bridges and alleys. */
-.touch-layer { position: fixed; inset: 0; pointer-events: none; }
-.touch-layer :is(canvas, button) { pointer-events: auto; }
+.town-layer { position: fixed; inset: 0; pointer-events: none; }
+.town-layer :is(canvas, button) { pointer-events: auto; }
 canvas { display: block; width: 100%; height: 100%; cursor: grab; }
 canvas.laying { cursor: crosshair; }
 

@@ -8,10 +8,10 @@ import ./card { CompanionCard }
 import ./controls {
   Census, DriftControl, PlaybackControl, PutBackControl, StretchControl, Title, ZoomControl,
 }
-import ./double_press
 import ./gates { GateButtons }
 import ./keys
 import ./notices/board { Notices }
+import ./presses { PanelLayer, TownCanvas, TownLayer }
 import ./scene/guide
 import ./scene/scene { Scene }
 import ./scene/street_plan
@@ -20,7 +20,6 @@ import ./state/timeline
 import ./state/tonight
 import ./state/tool
 import ./state/viewpoint
-import ./touch { PanelLayer, TouchLayer }
 
 var screen: HTMLCanvasElement? = none
 var has_gpu: Bool? = none
@@ -93,22 +92,18 @@ action stay_awake() {
   tool.put_away()
 }
 
-// This has no on.pointerdown, since with on.pointermove that would take every pointer from the
-// town.
+// This mustn't have an on.pointerdown, as presses.stet explains.
 view Page() {
   <main
     class="dark"
     class.idle={not stay_awake.running}
     on.mount={
       stay_awake()
-      double_press.stop_strays(element)
+      presses.stop_strays(element)
     }
     on.pointermove={stay_awake()}
     on.focusin={stay_awake()}
-    on.pointerup={
-      stay_awake()
-      double_press.note_lift(event)
-    }
+    on.pointerup={stay_awake()}
     on.wheel={stay_awake()}
     on.input={stay_awake()}
     on.keydown={
@@ -116,16 +111,14 @@ view Page() {
       keys.press(event)
     }
   >
-    <TouchLayer on.tap={tap_town(value)} on.point={tool.point_at(value)}>
-      // A touch on the town mustn't end in a click, which would go to whatever it had brought up.
-      <canvas
+    <TownLayer on.tap={tap_town(value)} on.point={tool.point_at(value)}>
+      <TownCanvas
         role="img"
         aria-label="A snowy town at night, seen from above. Carolers with lanterns walk home from its square."
         class.laying={tool.is_in_hand}
         on.mount={@screen = element}
-        on.touchend.prevent={}
-      ></canvas>
-    </TouchLayer>
+      />
+    </TownLayer>
     if @has_gpu == true {
       <Title/>
       <Census/>
@@ -145,7 +138,7 @@ view Page() {
         if stay_awake.running { <tooltips.Tooltips/> }
       </PanelLayer>
       <Notices/>
-      <TouchLayer><GateButtons/></TouchLayer>
+      <TownLayer><GateButtons/></TownLayer>
     } else if @has_gpu == false {
       <p class="no-gpu alert">"This page needs a browser that has WebGPU."</p>
     }

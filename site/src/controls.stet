@@ -3,14 +3,13 @@ import icons { Icon }
 import extra/gestures { Motion }
 import extra/zoomable/buttons
 import ./camera { most_zoom }
-import ./keys
+import ./presses { Slider }
 import ./rules/merging { stretch_step }
 import ./state/chosen
 import ./state/timeline
 import ./state/tonight
 import ./state/tool
 import ./state/viewpoint
-import ./touch
 
 pub view Title() {
   <header class="title">
@@ -58,28 +57,6 @@ pub view PutBackControl() {
       "Put back {tonight.moved_gate_count.with_noun("gate", "gates")}"
     </button>
   }
-}
-
-// A finger that lands on a slider may be the first of a pinch, so where it `landed` only counts
-// once it has slid or lifted alone.
-view Slider(position: Int, on.slide: Int, ...input) {
-  var landed: Int? = none
-
-  <input
-    ...
-    type="range"
-    min="0"
-    value={position}
-    on.input={
-      @landed = if touch.gesture_in_progress == :press { value } else { none }
-      if touch.gesture_in_progress is none | some(:drag) { on.slide(value) }
-    }
-    on.pointerup={
-      if @landed.take() is some(landed) and touch.gesture_in_progress == :press { on.slide(landed) }
-    }
-    on.pointercancel={@landed = none}
-    on.keydown={keys.keep_arrows(event)}
-  />
 }
 
 pub view StretchControl() {

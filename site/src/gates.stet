@@ -2,9 +2,9 @@
 import icons { Icon }
 import page
 import shading { vec2 }
+import ./presses { TownButton }
 import ./state/tonight
 import ./state/viewpoint
-import ./touch
 import ./town/town { Gate, GateKind }
 
 table verb(kind: GateKind, is_open: Bool) -> Str {
@@ -50,19 +50,15 @@ view GateButton(gate: Gate) {
     @has_tip = true
   }
 
-  // A finger or a mouse that comes down here can still pan or pinch. The two pointer handlers keep
-  // its click from going to the layer around the button.
-  <button
+  <TownButton
     class="gate plain {gate.kind.name}"
     class.open={@is_open}
     style.left="{F64(@pixel.x).round_to(1)}px"
     style.top="{F64(@pixel.y).round_to(1)}px"
     aria-label={@label}
     data-tip={if @has_tip { @tip } else { none }}
-    on.pointerdown={}
-    on.pointermove={}
-    on.click={if touch.is_plain_click(event) { tonight.toggle_gate(gate) }}
+    on.press={tonight.toggle_gate(gate)}
   >
     <Icon name={icon(gate.kind, @is_open)}/>
-  </button>
+  </TownButton>
 }
