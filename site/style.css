@@ -1,6 +1,8 @@
 @import "stet/look";
 @palette { color: #f2a93b; gray: cool }
 
+/* These rules are for a roomy window. The layouts, at the end, set the measures and adapt the rest. */
+
 /* Fingers never magnify the page, since a pinch on the town couldn't undo that. */
 html, body { margin: 0; height: 100%; overflow: hidden; background: #1b2440; touch-action: none; }
 main { color: #dbe5fa; font-size: 14px; -webkit-user-select: none; user-select: none; }
@@ -32,18 +34,18 @@ canvas.laying { cursor: crosshair; }
 main:has(.gate[aria-describedby]:not([data-tip])) .floating-panel { visibility: hidden; }
 
 /* The words along the top. A shade keeps them readable when a bright crowd passes under them. */
-.title, .census { position: fixed; top: 18px; margin: 0; pointer-events: none; text-shadow: 0 1px 8px #060b1c; }
-.title { left: 22px; }
+.title, .census { position: fixed; margin: 0; pointer-events: none; text-shadow: 0 1px 8px #060b1c; }
+.title { top: var(--title-top); left: 22px; }
 .title::before {
   content: ""; position: fixed; inset: 0 0 auto; z-index: -1; height: 150px;
   background: linear-gradient(#060b1c99, #060b1c00);
 }
-.title h1 { margin: 0; font-size: 28px; line-height: 1.2; letter-spacing: 0.01em; }
+.title h1 { margin: 0; font-size: var(--title-size); line-height: 1.2; letter-spacing: 0.01em; }
 .title p { margin: 2px 0 0; }
-.census { right: 22px; display: flex; gap: 12px; text-align: right; }
+.census { top: var(--census-top); right: 22px; display: flex; gap: 12px; text-align: right; }
 .census div { min-width: 80px; }
 .census dt { font-size: 12px; color: inherit; }
-.census dd { margin: 0; font-size: 22px; line-height: 1.2; font-variant-numeric: lining-nums tabular-nums; }
+.census dd { margin: 0; font-size: var(--census-size); line-height: 1.2; font-variant-numeric: lining-nums tabular-nums; }
 
 /* The panels. */
 .dock { position: fixed; inset: auto 16px 16px; z-index: 1; display: flex; align-items: end; justify-content: space-between; gap: 8px; pointer-events: none; }
@@ -71,7 +73,7 @@ main:has(.gate[aria-describedby]:not([data-tip])) .floating-panel { visibility: 
 .playback div { grid-column: 1 / -1; display: flex; flex-wrap: wrap; gap: 8px; }
 .playback div button { flex: auto; }
 
-.companion { position: fixed; top: 84px; right: 16px; z-index: 1; width: 250px; }
+.companion { position: fixed; top: var(--card-top); right: 16px; z-index: 1; width: 250px; }
 .companion header { align-items: center; margin-right: -6px; }
 .companion h2 { margin: 0; font-size: 18px; }
 .companion dl { margin: 6px 0 10px; font-size: 12.5px; }
@@ -96,16 +98,34 @@ main:has(.gate[aria-describedby]:not([data-tip])) .floating-panel { visibility: 
 .idle :is(.gates, .dock) * { pointer-events: none; }
 .idle canvas { cursor: none; }
 
-@media (max-width: 760px) {
+/* The zoom buttons need room between the panels, whatever the layout. */
+@media (width <= 760px) {
   .zoom { display: none; }
 }
 
-/* A small window, whichever way up it is. */
-@media (max-width: 700px), (max-height: 480px) {
-  .title { top: 12px; left: 14px; }
-  .title h1 { font-size: 23px; }
+/*
+ * The layouts. Every window gets just one of these five.
+ *
+ *   Roomy     Over 700 wide and over 480 high. Any other window is small.
+ *   Sideways  Small, at least 568 wide, and wider than it's high, such as 600 by 400.
+ *   Tall      Any other small window that's over 540 high, such as 390 by 844.
+ *   Short     Under 568 wide, over 440 high and at most 540, such as 320 by 480.
+ *   Tiny      Under 568 wide, and at most 440 high, such as 480 by 320.
+ *
+ * A window gets its layout's block, and the rules that are shared in the blocks around that. No
+ * block undoes another, and each layout gives all five of the measures that the rules above use.
+ */
+
+/* Roomy: the panels are in the corners, and the card is under the census. */
+@media (width > 700px) and (height > 480px) {
+  main { --title-top: 18px; --title-size: 28px; --census-top: 18px; --census-size: 22px; --card-top: 84px; }
+}
+
+/* The four small layouts keep closer to the window's edges, and have a more compact card. */
+@media (width <= 700px), (height <= 480px) {
+  .title { left: 14px; }
   .title p { font-size: 12px; }
-  .census dd { font-size: 19px; }
+  .census { right: 14px; }
   .dock { inset: auto 8px 8px; }
 
   /* There may be no room for a second row of buttons, so a count can take two lines instead. */
@@ -120,43 +140,45 @@ main:has(.gate[aria-describedby]:not([data-tip])) .floating-panel { visibility: 
   .companion :is(header, p) { grid-column: 1 / -1; }
   .companion dl { margin-bottom: 0; }
   .companion > button { align-self: end; }
-}
 
-/* Here there's no room for two panels side by side. */
-@media (max-width: 700px) and (orientation: portrait), (width < 568px) {
-  .census { top: 66px; left: 14px; right: 14px; justify-content: space-between; text-align: left; }
-  .census div:last-child { text-align: right; }
-  .dock { flex-direction: column; align-items: stretch; }
-  .panel, .choices { width: auto; }
-  .companion { top: 114px; left: 8px; }
-}
+  /* Sideways: the panels are side by side, and a card and a notice each get half of the width above them. */
+  @media (width >= 568px) and (orientation: landscape) {
+    main { --title-top: 12px; --title-size: 23px; --census-top: 12px; --census-size: 19px; --card-top: 58px; }
+    .companion, .notice { width: min(300px, 50% - 12px); }
+  }
 
-/* On its side, such a window has room for some town beside them. */
-@media (width < 568px) and (orientation: landscape) {
-  .choices, .playback, .companion { max-width: 320px; }
-}
+  /* The other three have no room for two things side by side, so they stack them. */
+  @media (width < 568px), (orientation: portrait) {
+    .census { left: 14px; justify-content: space-between; text-align: left; }
+    .census div:last-child { text-align: right; }
+    .dock { flex-direction: column; align-items: stretch; }
+    .panel, .choices { width: auto; }
+    .companion { left: 8px; }
 
-/* Here a companion's card would lie over the buttons, so it takes the place of the words. */
-@media (width < 568px) and (max-height: 540px) {
-  .companion { top: 8px; }
-  main:has(.companion) :is(.title, .census) { display: none; }
-}
+    /* In any of the three, a window that's wider than it's high leaves some town beside the stack. */
+    @media (orientation: landscape) {
+      .choices, .playback, .companion { max-width: 320px; }
+    }
 
-/* Here everything closes up, even with buttons sized for fingers, and the card takes the place of the choices too. */
-@media (width < 568px) and (max-height: 440px) {
-  .title { top: 4px; }
-  .title h1 { font-size: 18px; }
-  .title p { display: none; }
-  .census { top: 27px; }
-  .census dd { font-size: 16px; }
-  .dock, .choices { gap: 4px; }
-  .panel { padding-block: 4px; }
-  .panel p { line-height: 1.25; }
-  main:has(.companion) .choices { display: none; }
-}
+    /* Tall: the card fits between the census and the buttons. */
+    @media (height > 540px) {
+      main { --title-top: 12px; --title-size: 23px; --census-top: 66px; --census-size: 19px; --card-top: 114px; }
+    }
 
-@media (568px <= width <= 700px) and (orientation: landscape), (width >= 568px) and (max-height: 480px) {
-  .census { top: 12px; right: 14px; }
-  .companion { top: 58px; }
-  .companion, .notice { width: min(300px, 50% - 12px); }
+    /* Short: the card would lie over the buttons there, so it takes the place of the words. */
+    @media (440px < height <= 540px) {
+      main { --title-top: 12px; --title-size: 23px; --census-top: 66px; --census-size: 19px; --card-top: 8px; }
+      main:has(.companion) :is(.title, .census) { display: none; }
+    }
+
+    /* Tiny: everything closes up, even with buttons sized for fingers, and the card takes the place of the choices too. */
+    @media (height <= 440px) {
+      main { --title-top: 4px; --title-size: 18px; --census-top: 27px; --census-size: 16px; --card-top: 8px; }
+      main:has(.companion) :is(.title, .census, .choices) { display: none; }
+      .title p { display: none; }
+      .dock, .choices { gap: 4px; }
+      .panel { padding-block: 4px; }
+      .panel p { line-height: 1.25; }
+    }
+  }
 }
