@@ -5,7 +5,7 @@ import ./scene/night { up }
 import ./scene/scenery { facets_of }
 import ./town/land { between }
 
-test "whoever is near is a singer in the street or one of a household, and is nobody in the forest" {
+test "the nearest singer is one who stands there or lives there, and there's none in the forest" {
   evening = Evening(1, 25)
   procession = Procession.of(evening)
   singer = procession.singers[7000]
